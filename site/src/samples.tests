@@ -1,0 +1,28 @@
+// Stages for tests, written by hand or generated.
+import ./plan { Stage }
+
+// Makes stages from their job count, time, memory and waits. They're named A, B, C and so on.
+pub fn stages_of(rows: [(Int, Int, Int, List<Size>)]) -> List<Stage> {
+  List.filled_by(rows.size, at => {
+    (jobs, time, memory, waits_for) = rows[at]
+    Stage { id: at, name: "{Char(u8('A' + at))}", jobs, time, memory, waits_for }
+  })
+}
+
+// Small numbers make ties, and jobs that only just fit, common.
+pub type Small = Int where 1 <= it <= 6
+pub data Sketch { jobs: Small, time: Small, memory: Small, waits: u8, rank: u8 }
+
+// Up to six stages whose jobs need from 0 to 5 units of memory. Each waits only for stages of a
+// lower rank, which may be listed after it, so there's never a circle.
+pub fn sketched(all_sketches: [Sketch]) -> List<Stage> {
+  sketches = all_sketches[..min(6, all_sketches.size)]
+  stages_of(sketches.map(sketch => {
+    var waits_for = List<Size>()
+    for at, other in sketches {
+      if other.rank < sketch.rank and (sketch.waits >> at) & 1 == 1 { waits_for.push(at) }
+    }
+
+    (sketch.jobs * 2 - sketch.time % 2, Int(sketch.time), sketch.memory - 1, waits_for)
+  }))
+}
