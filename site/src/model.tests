@@ -1,0 +1,45 @@
+// A slow, plain model of the scheduler, which looks at one job and one moment at a time.
+import ./plan { Stage }
+
+// What is going on during one unit of time. `running` has a stage's position for each job. Of the
+// jobs that haven't started, `held_back` are ready and `blocked` wait for another stage.
+pub data Moment { running: List<Size>, held_back: Int, blocked: Int }
+
+data Job { stage: Size, start: Int? = none }
+
+pub fn play(stages: [Stage], order: [Size], cores: Int, memory: Int) -> List<Moment> {
+  var jobs = order.flat_map(stage => List.filled(stages[stage].jobs, Job { stage }))
+  var moments = List<Moment>()
+  while not jobs.all(job => has_ended(stages, job, moments.size)) {
+    now = moments.size
+    var moment = Moment { running: [], held_back: 0, blocked: 0 }
+    for job in jobs {
+      if job.start is not none and not has_ended(stages, job, now) {
+        moment.running.push(job.stage)
+      }
+    }
+
+    for at in 0..jobs.size {
+      if jobs[at].start is not none { continue }
+      stage = stages[jobs[at].stage]
+      needed = moment.running.sum(other => Int(stages[other].memory)) + stage.memory
+      if jobs.any(job => stage.waits_for.has(job.stage) and not has_ended(stages, job, now)) {
+        moment.blocked += 1
+      } else if moment.running.size == cores or needed > memory {
+        moment.held_back += 1
+      } else {
+        jobs[at].start = now
+        moment.running.push(jobs[at].stage)
+      }
+    }
+
+    moment.running.sort()
+    moments.push(moment)
+  }
+
+  moments
+}
+
+fn has_ended(stages: [Stage], job: Job, now: Int) -> Bool {
+  job.start is some(start) and start + stages[job.stage].time <= now
+}
