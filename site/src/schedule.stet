@@ -20,9 +20,12 @@ pub type Schedule {
 pub fn Schedule.new(build: Build, cores: Int) -> Schedule {
   require cores >= 1
   claim result.build == build and result.cores == cores
+  claim terminates
 
   var run = Run(build, cores)
   loop {
+    decreases run.steps_left()
+
     run.start_all_that_fit()
     if run.running.is_empty() { break }
     run.wait_for_next_end()
@@ -82,6 +85,9 @@ fn Run.new(build: Build, cores: Int) -> Run {
   }
 }
 
+// Each job has still to start and to end, and each running batch to end.
+spec fn Run.steps_left(self) -> Int { 2 * @unstarted.sum() + @running.size }
+
 fn Run.is_ready(self, at: Size) -> Bool {
   @build.stages[at].waits_for.all(other => @unstarted[other] == 0 and @last_ends[other] <= @now)
 }
@@ -96,6 +102,7 @@ fn Run.room_for(self, at: Size) -> Int {
 
 fn Run.start_all_that_fit(edit self) {
   claim @build == old @build and @cores == old @cores
+  claim @steps_left() <= old @steps_left()
 
   // The build never stalls with jobs still to run.
   claim if @running.is_empty() {
@@ -104,6 +111,7 @@ fn Run.start_all_that_fit(edit self) {
 
   for rank in 0..@build.order.size {
     invariant @build == old @build and @cores == old @cores
+    invariant @steps_left() <= old @steps_left()
     invariant if @running.is_empty() {
       every at in @build.order[..rank] { @unstarted[at] == 0 }
     }
@@ -119,6 +127,7 @@ fn Run.start(edit self, at: Size, jobs: Int) {
   proved require 1 <= jobs <= min(@unstarted[at], @free_cores)
   proved require jobs * @build.stages[at].memory <= @free_memory
   claim @build == old @build and @cores == old @cores and not @running.is_empty()
+  claim @steps_left() <= old @steps_left()
 
   (time, memory) = (@build.stages[at].time, @build.stages[at].memory)
   batch = Batch { stage: at, jobs, start: @now, end: @now + time, memory: jobs * memory }
@@ -131,9 +140,11 @@ fn Run.start(edit self, at: Size, jobs: Int) {
 }
 
 fn Run.wait_for_next_end(edit self) {
+  proved require not @running.is_empty()
   claim @build == old @build and @cores == old @cores
+  claim @steps_left() < old @steps_left()
 
-  now = @running.min_by(batch => batch.end)?.end else return
+  now = @running.min_by(batch => batch.end)?.end else never
   proof filters_again(@batches, @now, now)
   @now = now
   @running.retain(batch => batch.end > now)
