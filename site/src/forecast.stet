@@ -1,0 +1,105 @@
+// Draws conclusions from a sweep: how many jobs to run, what limits the build, and what to buy.
+import ./build { Build, Chain }
+import ./sweep { Sweep, Trial, finish_time }
+
+// Cores have stopped helping once the build is within this many percent of its best time.
+pub const near_enough_percent = 5
+
+// How many counts to try for a machine. It's enough to show what doubling its cores would do, and
+// it goes up in large steps, so that the chart holds still while the cores are changed.
+pub fn counts_to_try(cores: Int) -> Int {
+  claim result >= 2 * cores
+
+  var count = 64
+  while count < 2 * cores { count *= 2 }
+  count
+}
+
+// What keeps a build from going faster, however many cores it gets.
+pub type Limit = memory | chain
+
+// `floor` is the best time that was found with any number of cores, including one for every job.
+pub type Forecast {
+  pub readonly build: Build,
+  pub readonly cores: Int,
+  pub readonly deadline: Int,
+  pub readonly trials: List<Trial>,
+  pub readonly chain: Chain,
+  pub readonly floor: Int,
+}
+  claim @cores >= 1 and @trials.size >= 2 * @cores
+  claim every at, trial in @trials { trial.cores == at + 1 }
+  claim every trial in @trials { trial.finish == finish_time(@build, trial.cores) }
+
+pub fn Forecast.new(sweep: Sweep, cores: Int, deadline: Int) -> Forecast {
+  require cores >= 1 and sweep.trials.size >= counts_to_try(cores)
+  claim result.build == sweep.build and result.cores == cores and result.deadline == deadline
+
+  build = sweep.build
+  trials = sweep.trials[..counts_to_try(cores)]
+  unlimited = finish_time(build, max(1, build.stages.sum(stage => Int(stage.jobs))))
+  floor = min(unlimited, trials.map(trial => trial.finish).min() else unlimited)
+  Forecast { build, cores, deadline, trials, chain: build.longest_chain(), floor }
+}
+
+// The smallest count that was tried and meets the deadline.
+pub fn Forecast.recommended(self) -> Trial? {
+  claim if result is some(chosen) {
+    @trials.has(chosen)
+      and finish_time(@build, chosen.cores) <= @deadline
+      and every trial in @trials { trial.cores >= chosen.cores or trial.finish > @deadline }
+  }
+
+  claim (result is none) == every trial in @trials { trial.finish > @deadline }
+
+  @trials.first_where(trial => trial.finish <= @deadline)
+}
+
+// The quickest way to use this many cores, which may leave some of them out.
+pub fn Forecast.fastest_within(self, cores: Int) -> Trial {
+  require 1 <= cores <= @trials.size
+  claim result.cores <= cores and @trials.has(result)
+  claim every trial in @trials { trial.cores > cores or result.finish <= trial.finish }
+
+  @trials[..cores].min_by(trial => trial.finish) else never
+}
+
+// The count at which more cores stop helping, or none if they still help at the last one tried.
+pub fn Forecast.knee(self) -> Trial? { @trials.first_where(trial => is_near(trial.finish, @floor)) }
+
+// With a core for every job, only memory can keep a build from the time of its longest chain.
+pub fn Forecast.limit(self) -> Limit {
+  if is_near(@floor, @chain.time) { :chain } else { :memory }
+}
+
+fn is_near(time: Int, best: Int) -> Bool { time * 100 <= best * (100 + near_enough_percent) }
+
+pub table Upgrade | label: Str         | core_factor: Int | memory_factor: Int {
+  as_it_is        | "This machine"     | 1                | 1
+  cores           | "Twice the cores"  | 2                | 1
+  memory          | "Twice the memory" | 1                | 2
+  both            | "Twice both"       | 2                | 2
+}
+
+// The best time on the upgraded machine, at whichever count suits it.
+pub fn Forecast.finish_with(self, upgrade: Upgrade) -> Int {
+  usable = @trials[..@cores * upgrade.core_factor]
+  has_more_memory = upgrade.memory_factor == 2
+  usable.map(trial => if has_more_memory { trial.roomy_finish } else { trial.finish }).min()
+    else never
+}
+
+pub fn Forecast.saving(self, upgrade: Upgrade) -> Int {
+  @finish_with(:as_it_is) - @finish_with(upgrade)
+}
+
+pub type BetterBuy = cores | memory | either | only_both | neither
+
+pub fn Forecast.better_buy(self) -> BetterBuy {
+  (by_cores, by_memory) = (@saving(:cores), @saving(:memory))
+  if by_cores <= 0 and by_memory <= 0 {
+    return if @saving(:both) > 0 { :only_both } else { :neither }
+  }
+
+  if by_cores == by_memory { :either } else if by_cores > by_memory { :cores } else { :memory }
+}

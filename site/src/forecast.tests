@@ -1,0 +1,69 @@
+import ./model
+import ./plan { Stage }
+import ./samples { Sketch, sketched, stages_of }
+
+pub fn forecast_of(stages: [Stage], cores: Int, memory: Int, deadline: Int) -> Forecast {
+  var sweep = Sweep(Build(stages, memory))
+  while sweep.trials.size < counts_to_try(cores) { _ = sweep.try_next() }
+  Forecast(sweep, cores, deadline)
+}
+
+expect counts_to_try(1) == 64 and counts_to_try(32) == 64 and counts_to_try(33) == 128
+
+test "a build that ends exactly at the deadline meets it" {
+  stages = stages_of([(12, 10, 1, [])])
+  expect forecast_of(stages, 2, 99, 30).recommended()?.cores == 4
+  expect forecast_of(stages, 2, 99, 29).recommended()?.cores == 6
+  expect forecast_of(stages, 2, 99, 500).recommended()?.cores == 1
+  expect forecast_of(stages, 2, 99, 9).recommended() is none
+}
+
+test "the recommendation agrees with the model" (sketches: List<Sketch>, deadline: u8) {
+  forecast = forecast_of(sketched(sketches), 4, 9, deadline)
+  chosen = forecast.recommended()?.cores else return
+  for cores in 1..=chosen {
+    moments = model.play(forecast.build.stages, forecast.build.order, cores, 9)
+    expect (moments.size <= deadline) == (cores == chosen)
+  }
+}
+
+test "cores stop helping where memory runs out" {
+  forecast = forecast_of(stages_of([(40, 10, 2, [])]), 8, 10, 1)
+  expect forecast.knee()?.cores == 5 and forecast.floor == 80 and forecast.limit() == :memory
+}
+
+test "cores stop helping where the chain takes nearly all the time" {
+  // Five cores take 420, which is just 5% more than the chain.
+  forecast = forecast_of(stages_of([(15, 10, 1, []), (1, 390, 1, [0])]), 8, 99, 1)
+  expect forecast.knee()?.cores == 5 and forecast.floor == 400 and forecast.limit() == :chain
+}
+
+test "cores may still help at the last count tried" {
+  expect forecast_of(stages_of([(1000, 10, 0, [])]), 8, 1, 1).knee() is none
+}
+
+fn buy(jobs: Int, cores: Int, memory: Int) -> BetterBuy {
+  forecast_of(stages_of([(jobs, 10, 1, [])]), cores, memory, 1).better_buy()
+}
+
+test "the better buy is the one that saves more" {
+  expect buy(24, 4, 99) == :cores
+  expect buy(24, 8, 4) == :memory
+  expect buy(24, 4, 4) == :only_both
+  expect buy(4, 4, 4) == :neither
+
+  // Cores halve the time of A, and memory halves that of B.
+  expect forecast_of(stages_of([(4, 10, 0, []), (2, 10, 4, [0])]), 2, 4, 1).better_buy() == :either
+}
+
+test "a count that's too slow can lie beyond one that's quick enough" {
+  // A third core lets two of C's jobs take the memory that B is about to need.
+  stages = stages_of([(1, 1, 1, []), (1, 5, 3, [0]), (3, 2, 1, [])])
+  forecast = forecast_of(stages, 3, 4, 6)
+  expect forecast.trials[..4].map(trial => trial.finish) == [12, 6, 7, 7]
+  expect forecast.recommended()?.cores == 2
+  expect forecast.fastest_within(3).cores == 2 and forecast.floor == 6
+
+  // The machine can get that time by leaving a core out, so no upgrade takes the credit for it.
+  expect forecast.finish_with(:as_it_is) == 6 and forecast.better_buy() == :neither
+}

@@ -1,0 +1,31 @@
+// Tries a build with one core, then two, and so on.
+import ./build { Build }
+import ./idle { Idle }
+import ./schedule { Schedule }
+
+// How a build goes with this many jobs at once. `roomy_finish` is with twice the memory.
+pub data Trial { cores: Int, finish: Int, idle: Idle, roomy_finish: Int }
+
+// The counts that have been tried so far. None is skipped, since one more core can make a build
+// slower, by starting a job that then gets in the way of a more urgent one.
+pub type Sweep { pub readonly build: Build, pub readonly trials: List<Trial> }
+  claim every at, trial in @trials { trial.cores == at + 1 }
+  claim every trial in @trials { trial.finish == finish_time(@build, trial.cores) }
+
+pub fn finish_time(build: Build, cores: Int) -> Int { Schedule(build, cores).finish }
+
+pub fn Sweep.new(build: Build) -> Sweep { Sweep { build, trials: [] } }
+
+// Tries one more core. It returns how many batches that laid out, as a measure of the effort.
+pub fn Sweep.try_next(edit self) -> Int {
+  cores = @trials.size + 1
+  schedule = Schedule(@build, cores)
+  @trials.push(Trial {
+    cores,
+    finish: schedule.finish,
+    idle: idle.idle_time(idle.periods(schedule)),
+    roomy_finish: finish_time(@build.with_memory(2 * @build.memory), cores),
+  })
+
+  schedule.batches.size
+}
