@@ -16,7 +16,7 @@ pub fn counts_to_try(cores: Int) -> Int {
 }
 
 // What keeps a build from going faster, however many cores it gets.
-pub type Limit = memory | chain
+pub type Limit = memory | chain | both
 
 // `floor` is the best time that was found with any number of cores, including one for every job.
 pub type Forecast {
@@ -67,9 +67,11 @@ pub fn Forecast.fastest_within(self, cores: Int) -> Trial {
 // The count at which more cores stop helping, or none if they still help at the last one tried.
 pub fn Forecast.knee(self) -> Trial? { @trials.first_where(trial => is_near(trial.finish, @floor)) }
 
-// With a core for every job, only memory can keep a build from the time of its longest chain.
+// With a core for every job, only memory can keep a build from the time of its longest chain. It
+// gets all the blame if it more than doubles that time.
 pub fn Forecast.limit(self) -> Limit {
-  if is_near(@floor, @chain.time) { :chain } else { :memory }
+  if is_near(@floor, @chain.time) { return :chain }
+  if @floor > 2 * @chain.time { :memory } else { :both }
 }
 
 fn is_near(time: Int, best: Int) -> Bool { time * 100 <= best * (100 + near_enough_percent) }

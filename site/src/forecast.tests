@@ -38,6 +38,11 @@ test "cores stop helping where the chain takes nearly all the time" {
   expect forecast.knee()?.cores == 5 and forecast.floor == 400 and forecast.limit() == :chain
 }
 
+test "memory shares the blame until it more than doubles the chain's time" {
+  expect forecast_of(stages_of([(10, 10, 2, [])]), 8, 10, 1).limit() == :both
+  expect forecast_of(stages_of([(11, 10, 2, [])]), 8, 10, 1).limit() == :memory
+}
+
 test "cores may still help at the last count tried" {
   expect forecast_of(stages_of([(1000, 10, 0, [])]), 8, 1, 1).knee() is none
 }

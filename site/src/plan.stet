@@ -6,13 +6,14 @@ import ./units { gigabyte, minute }
 pub const max_stages = 12
 pub const max_jobs = 50_000
 pub const max_cores = 256
-pub const max_time = 100_000 * minute
+pub const max_minutes = 100_000
 pub const max_memory = 100_000 * gigabyte
 pub const max_name_length = 40
 
 pub type JobCount = Int where 1 <= it <= max_jobs
 pub type CoreCount = Int where 1 <= it <= max_cores
-pub type Time = Int where 1 <= it <= max_time
+pub type Time = Int where 1 <= it <= max_minutes * minute
+pub type Minutes = Int where 1 <= it <= max_minutes
 pub type Memory = Int where 0 <= it <= max_memory
 pub type Name = Text where not it.is_blank() and it.char_count() <= max_name_length
 
@@ -46,17 +47,22 @@ pub type Plan {
   pub readonly stages: List<Stage>,
   pub readonly cores: CoreCount,
   pub readonly memory: Memory,
-  pub readonly deadline: Time,
+  pub readonly deadline_minutes: Minutes,
 }
   claim has_known_waits(@stages)
   claim has_distinct_ids(@stages)
 
 pub Plan is Json
 
-pub fn Plan.new(stages: [Stage], cores: CoreCount, memory: Memory, deadline: Time) -> Plan {
+pub fn Plan.new(
+  stages: [Stage],
+  cores: CoreCount,
+  memory: Memory,
+  deadline_minutes: Minutes,
+) -> Plan {
   require has_known_waits(stages) and has_distinct_ids(stages)
 
-  Plan { stages, cores, memory, deadline }
+  Plan { stages, cores, memory, deadline_minutes }
 }
 
 pub type StageChange = name(Name) | jobs(JobCount) | time(Time) | memory(Memory) | waits(List<Int>)
@@ -65,7 +71,7 @@ pub type StageChange = name(Name) | jobs(JobCount) | time(Time) | memory(Memory)
 pub type Change =
   | cores(CoreCount)
   | memory(Memory)
-  | deadline(Time)
+  | deadline(Minutes)
   | add_stage
   | remove_stage(StageId)
   | stage(StageId, StageChange)
@@ -75,7 +81,7 @@ pub fn Plan.apply(edit self, change: Change) {
   match change {
     :cores(cores) => @cores = cores
     :memory(memory) => @memory = memory
-    :deadline(deadline) => @deadline = deadline
+    :deadline(minutes) => @deadline_minutes = minutes
     :add_stage => @add_stage()
     :remove_stage(id) => if @position_of(id) is some(at) { @remove_stage(at) }
     :stage(id, part) => if @position_of(id) is some(at) { @change_stage(at, part) }

@@ -3,7 +3,7 @@ import ./samples { stages_of }
 // B waits for A, C for B, and D for A and C.
 fn four_stages() -> Plan {
   stages = stages_of([(1, 1, 1, []), (1, 1, 1, [0]), (1, 1, 1, [1]), (1, 1, 1, [0, 2])])
-  Plan { stages, cores: 4, memory: 8, deadline: 10 }
+  Plan { stages, cores: 4, memory: 8, deadline_minutes: 10 }
 }
 
 // Each stage's name, followed by the names of those that it waits for.

@@ -1,0 +1,55 @@
+// The plan that's being edited, and what has been worked out from it.
+import ./build { Build, Obstacle }
+import ./examples { Example }
+import ./forecast { Forecast, counts_to_try }
+import ./plan { Change, Plan }
+import ./sweep { Sweep }
+import ./units { minute }
+
+// A large build's sweep stops for a frame after about this many batches, so the page stays usable.
+const batches_per_frame = 20_000
+
+pub var plan = Example.browser.plan()
+
+pub fn change(edit_made: Change) { @plan.apply(edit_made) }
+
+// An obstacle comes with the plan that it's about, since it names stages by their positions.
+pub type Outcome = pending | no_stages | impossible(Plan, Obstacle) | ready(Forecast)
+
+// While `progress` has a percentage, `outcome` is still that of an earlier plan.
+pub var outcome = Outcome.pending
+pub var progress: Int? = none
+
+// It's kept, since a change of cores or deadline can use the same trials.
+var sweep: Sweep? = none
+
+task work_out {
+  restart on @plan
+
+  current = copy @plan
+  @outcome = await outcome_of(current)
+  @progress = none
+}
+
+fn outcome_of(current: Plan) -> Outcome {
+  if current.stages.is_empty() { return :no_stages }
+  build = Build(current.stages, current.memory) catch obstacle {
+    return :impossible(current, obstacle)
+  }
+
+  var tried = if @sweep is some(sweep) and sweep.build == build { sweep } else { Sweep(build) }
+  wanted = counts_to_try(current.cores)
+  var effort = 0
+  while tried.trials.size < wanted {
+    if effort > batches_per_frame {
+      @progress = 100 * tried.trials.size / wanted
+      _ = await Window.next_frame()
+      effort = 0
+    }
+
+    effort += tried.try_next()
+  }
+
+  @sweep = tried
+  :ready(Forecast(tried, current.cores, current.deadline_minutes * minute))
+}

@@ -1,0 +1,65 @@
+// The answer at the top of the page, or the reason why there is none.
+import icons { Icon }
+import ../build { Obstacle }
+import ../forecast { Forecast }
+import ../plan { Plan }
+import ../state
+import ../units { memory_text }
+import ../wording { Finding }
+
+pub view Verdict(forecast: Forecast) {
+  live advice = wording.recommendation(forecast)
+  live chosen = forecast.recommended()
+  live standing: Literal = match @chosen {
+    some(trial) if trial.cores <= forecast.cores => "met"
+    some(_) => "short"
+    none => "missed"
+  }
+
+  <section class="panel verdict" data-standing={@standing} aria-label="Recommendation">
+    <div class="answer" role="status">
+      <h2>{@advice.answer}</h2>
+      if @chosen is some(trial) { <code>"make -j{trial.cores}"</code> }
+      <p>{@advice.reason}</p>
+    </div>
+    <dl class="findings">
+      <Fact icon={icons.cpu} question="Cores stop helping" finding={wording.knee(forecast)}/>
+      <Fact
+        icon={icons.octagon_pause}
+        question="The limit is then"
+        finding={wording.limit(forecast)}
+      />
+    </dl>
+  </section>
+}
+
+view Fact(icon: icons.Drawing, question: Str, finding: Finding) {
+  <div>
+    <dt><Icon name={icon}/>{question}</dt>
+    <dd><strong>{finding.answer}</strong></dd>
+    <dd class="muted">{finding.reason}</dd>
+  </div>
+}
+
+pub view Impossible(plan: Plan, obstacle: Obstacle) {
+  <section class="panel verdict" data-standing="missed" role="alert">
+    <div class="answer">
+      match obstacle {
+        :too_large(positions) => {
+          needed = positions.map(at => plan.stages[at].memory).max() else plan.memory
+          <h2>"Too large to run at all"</h2>
+          <ul>
+            for at in positions { <li>{wording.too_large(plan.stages[at], plan.memory)}</li> }
+          </ul>
+          <button class="primary" on.click={state.change(:memory(needed))}>
+            "Give the machine {memory_text(needed)}"
+          </button>
+        }
+        :circle(positions) => {
+          <h2>"Stages wait in a circle"</h2>
+          <p>"{wording.circle(plan.stages, positions)} Remove one of those waits."</p>
+        }
+      }
+    </div>
+  </section>
+}

@@ -1,0 +1,90 @@
+// Puts a forecast into words.
+import ./forecast { Forecast, near_enough_percent }
+import ./plan { Stage }
+import ./sweep { Trial }
+import ./units { memory_text, time_text }
+
+// A short answer, and the sentences that back it up.
+pub data Finding { answer: Text, reason: Text }
+
+pub fn jobs_at_once(count: Int) -> Text {
+  if count == 1 { "1 job at a time" } else { "{count} jobs at once" }
+}
+
+pub fn recommendation(forecast: Forecast) -> Finding {
+  deadline = time_text(forecast.deadline)
+  if forecast.recommended() is some(chosen) {
+    return Finding {
+      answer: "Run {jobs_at_once(chosen.cores)}",
+      reason: "That's the fewest that meet the deadline of {deadline}, and the rebuild takes "
+        + "{time_text(chosen.finish)}. {fit_to_machine(forecast, chosen)}",
+    }
+  }
+
+  fastest = forecast.fastest_within(forecast.trials.size)
+  Finding {
+    answer: "No count meets the deadline",
+    reason: "The fastest from 1 to {forecast.trials.size} is {jobs_at_once(fastest.cores)}, which "
+      + "takes {time_text(fastest.finish)} and not {deadline}. {why_late(forecast)}",
+  }
+}
+
+fn fit_to_machine(forecast: Forecast, chosen: Trial) -> Text {
+  spare = forecast.cores - chosen.cores
+  if spare == 0 { return "It uses every core of this machine." }
+  if spare > 0 {
+    return "This machine has {spare.with_noun("core", "cores")} to spare."
+  }
+
+  best = time_text(forecast.finish_with(:as_it_is))
+  "This machine is {(-spare).with_noun("core", "cores")} short, and takes {best} at best."
+}
+
+fn why_late(forecast: Forecast) -> Text {
+  if forecast.chain.time > forecast.deadline {
+    "No machine can make it, since the longest chain alone takes {time_text(forecast.chain.time)}."
+  } else if forecast.floor > forecast.deadline {
+    "With {memory_text(forecast.build.memory)} of memory, even a core for every job is too slow."
+  } else {
+    "A machine with more cores than that could make it."
+  }
+}
+
+pub fn knee(forecast: Forecast) -> Finding {
+  floor = time_text(forecast.floor)
+  found = forecast.knee() else return Finding {
+    answer: "Beyond {forecast.trials.size} cores",
+    reason: "They still help at the last count tried. A core for every job would take {floor}.",
+  }
+
+  Finding {
+    answer: "At {found.cores.with_noun("core", "cores")}",
+    reason: "That takes {time_text(found.finish)}, which is within {near_enough_percent}% of the "
+      + "best time with this memory, {floor}.",
+  }
+}
+
+pub fn limit(forecast: Forecast) -> Finding {
+  names = forecast.chain.positions.map(at => forecast.build.stages[at].name).join(" → ")
+  (floor, chain) = (time_text(forecast.floor), time_text(forecast.chain.time))
+  held = "With cores to spare, {memory_text(forecast.build.memory)} holds the rebuild to {floor}."
+  match forecast.limit() {
+    :memory => Finding { answer: "Memory", reason: "{held} Its longest chain takes only {chain}." }
+    :both => Finding { answer: "Memory and a chain", reason: "{held} {names} takes {chain}." }
+    :chain => Finding {
+      answer: "A chain of stages",
+      reason: "{names} takes {chain} on any machine.",
+    }
+  }
+}
+
+pub fn too_large(stage: Stage, memory: Int) -> Text {
+  "One job of “{stage.name}” needs {memory_text(stage.memory)}, and the machine has "
+    + "{memory_text(memory)}."
+}
+
+pub fn circle(stages: [Stage], positions: [Size]) -> Text {
+  names = positions.map(at => "“{stages[at].name}”")
+  if names.size == 1 { return "{names[0]} waits for itself." }
+  "{names[0]} waits for {(names[1..] + [names[0]]).join(", which waits for ")}."
+}

@@ -1,0 +1,60 @@
+import ./forecast { forecast_of }
+import ./samples { stages_of }
+
+// A has twelve jobs of 10 minutes and 2 GB, and then B has one of 5 minutes.
+fn two_stages(cores: Int, gigabytes: Int, minutes: Int) -> Forecast {
+  stages = stages_of([(12, 1000, 200, []), (1, 500, 100, [0])])
+  forecast_of(stages, cores, gigabytes * 100, minutes * 100)
+}
+
+test "a recommendation says how it fits the machine" {
+  expect recommendation(two_stages(5, 64, 35)) == Finding {
+    answer: "Run 4 jobs at once",
+    reason: "That's the fewest that meet the deadline of 35 min, and the rebuild takes 35 min. "
+      + "This machine has 1 core to spare.",
+  }
+
+  expect recommendation(two_stages(4, 64, 35)).reason.ends_with("every core of this machine.")
+  expect recommendation(two_stages(2, 64, 35)).reason
+    .ends_with("This machine is 2 cores short, and takes 1 h 5 min at best.")
+  expect recommendation(two_stages(2, 64, 125)).answer == "Run 1 job at a time"
+}
+
+test "a missed deadline says what's in the way" {
+  expect recommendation(two_stages(4, 64, 14)) == Finding {
+    answer: "No count meets the deadline",
+    reason: "The fastest from 1 to 64 is 12 jobs at once, which takes 15 min and not 14 min. "
+      + "No machine can make it, since the longest chain alone takes 15 min.",
+  }
+
+  expect recommendation(two_stages(4, 8, 15)).reason
+    .ends_with("With 8 GB of memory, even a core for every job is too slow.")
+  wide = forecast_of(stages_of([(100, 100, 0, [])]), 4, 100, 100)
+  expect recommendation(wide).reason.ends_with("more cores than that could make it.")
+  expect knee(wide) == Finding {
+    answer: "Beyond 64 cores",
+    reason: "They still help at the last count tried. A core for every job would take 1 min.",
+  }
+}
+
+test "the limit is named with its figures" {
+  expect limit(two_stages(4, 64, 60))
+    == Finding { answer: "A chain of stages", reason: "A → B takes 15 min on any machine." }
+
+  expect limit(two_stages(4, 12, 60)) == Finding {
+    answer: "Memory and a chain",
+    reason: "With cores to spare, 12 GB holds the rebuild to 25 min. A → B takes 15 min.",
+  }
+
+  expect limit(two_stages(4, 8, 60)) == Finding {
+    answer: "Memory",
+    reason: "With cores to spare, 8 GB holds the rebuild to 35 min. Its longest chain takes only "
+      + "15 min.",
+  }
+}
+
+test "a circle is followed all the way round" {
+  stages = stages_of([(1, 1, 1, [2]), (1, 1, 1, [1]), (1, 1, 1, [0])])
+  expect circle(stages, [0, 2]) == "“A” waits for “C”, which waits for “A”."
+  expect circle(stages, [1]) == "“B” waits for itself."
+}
