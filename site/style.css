@@ -53,3 +53,38 @@ h1, h2, h3, p { margin: 0 }
   animation: appear 0.2s 0.25s backwards;
 }
 @keyframes appear { from { opacity: 0 } }
+
+.panel > header { display: flex; flex-wrap: wrap; align-items: start; justify-content: space-between; gap: 0.3rem 1rem }
+.panel > header h2 { font-size: 1.05rem }
+.panel > header hgroup p { margin: 0; color: var(--muted-foreground); font-size: 0.85rem }
+
+/* What the charts share. Their drawings stretch to fit, and their labels are HTML, which doesn't. */
+:root { --work: light-dark(#bcd9e4, #27505f) }
+
+.chart { padding: 0.6rem 0.6rem 0 4.4rem }
+.plot { position: relative; user-select: none }
+.layer { position: absolute; inset: 0; width: 100%; height: 100% }
+.y-mark { position: absolute; left: 0; right: 0; border-top: 1px solid var(--border) }
+.x-axis { position: relative; height: 1.5rem; border-top: 1px solid var(--input) }
+.y-mark span, .x-axis span {
+  position: absolute;
+  color: var(--muted-foreground);
+  font-size: 0.75rem;
+  white-space: nowrap;
+}
+.y-mark span { right: calc(100% + 0.5rem); translate: 0 -50% }
+.x-axis span { top: 0.2rem; translate: -50% }
+
+/* Idle time is always striped, and each cause has its own direction as well as its own color. */
+.idle {
+  fill: var(--cause);
+  mask-image: repeating-linear-gradient(var(--stripes), #000 0 1.5px, #0005 2.5px 5px, #000 6px);
+}
+[data-cause="memory"] { --cause: light-dark(#ee6c2b, #f58a4b); --stripes: 135deg }
+[data-cause="waiting"] { --cause: light-dark(#a68ae0, #8d72cf); --stripes: 45deg }
+[data-cause="no_jobs"] { --cause: light-dark(#b4bcc4, #5d6670); --stripes: 90deg }
+
+.legend { display: flex; flex-wrap: wrap; gap: 0.3rem 1.1rem; margin: 0; padding: 0; list-style: none; font-size: 0.85rem }
+.legend li { display: flex; align-items: center; gap: 0.35rem; margin: 0 }
+.swatch { flex: none; width: 0.9rem; height: 0.9rem; border-radius: 3px }
+.swatch.idle { background: var(--cause) }

@@ -1,6 +1,8 @@
 // A calculator that shows when more cores stop making a build faster.
 import icons { Icon }
+import ./forecast { Forecast }
 import ./state
+import ./views/curve_chart { CurveChart }
 import ./views/verdict { Impossible, Verdict }
 
 view Page() {
@@ -27,7 +29,14 @@ view Results() {
       :pending => {}
       :no_stages => <p class="panel empty">"Add a stage to see how long the rebuild takes."</p>
       :impossible(plan, obstacle) => <Impossible plan={plan} obstacle={obstacle}/>
-      :ready(forecast) => <Verdict forecast={forecast}/>
+      :ready(forecast) => <Report forecast={forecast}/>
     }
   </div>
+}
+
+view Report(forecast: Forecast) {
+  live shown = state.shown_trial(forecast)
+
+  <Verdict forecast={forecast}/>
+  <CurveChart forecast={forecast} shown={@shown}/>
 }

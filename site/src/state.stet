@@ -3,7 +3,7 @@ import ./build { Build, Obstacle }
 import ./examples { Example }
 import ./forecast { Forecast, counts_to_try }
 import ./plan { Change, Plan }
-import ./sweep { Sweep }
+import ./sweep { Sweep, Trial }
 import ./units { minute }
 
 // A large build's sweep stops for a frame after about this many batches, so the page stays usable.
@@ -52,4 +52,15 @@ fn outcome_of(current: Plan) -> Outcome {
 
   @sweep = tried
   :ready(Forecast(tried, current.cores, current.deadline_minutes * minute))
+}
+
+// The count that the person has chosen to look at, if any.
+var picked: Int? = none
+
+pub fn pick(count: Int?) { @picked = count }
+
+// Until one is picked, it's the recommended count, or else the best that the machine can do.
+pub fn shown_trial(forecast: Forecast) -> Trial {
+  if @picked is some(count) and count <= forecast.trials.size { return forecast.trials[count - 1] }
+  forecast.recommended() else forecast.fastest_within(forecast.cores)
 }
