@@ -1,0 +1,78 @@
+// The shapes in the drawing of one schedule: a lane for each core, and the memory in use.
+import ./axis { coordinate, percent }
+import ./build { Build }
+import ./idle { Period }
+import ./lanes { Activity, Lane, Strip }
+import ./schedule { Schedule }
+
+// Jobs are drawn one by one only if there's room to tell them apart.
+const most_jobs_across = 150
+const most_lanes_with_gaps = 64
+
+pub type Timeline {
+  pub readonly schedule: Schedule,
+  pub readonly periods: List<Period>,
+  pub readonly lanes: List<Lane>,
+}
+
+pub fn Timeline.new(build: Build, cores: Int) -> Timeline {
+  schedule = Schedule(build, cores)
+  periods = idle.periods(schedule)
+  Timeline { lanes: lanes.lay_out(schedule, periods), schedule, periods }
+}
+
+pub fn Timeline.has_gaps(self) -> Bool { @lanes.size <= most_lanes_with_gaps }
+
+// An SVG path with a box wherever a core does this. It's 100 wide, and each lane is 1 high.
+pub fn Timeline.path(self, activity: Activity) -> Text {
+  var path = ""
+  for row, lane in @lanes {
+    for strip in lane.strips {
+      if strip.activity != activity { continue }
+      step = @box_length(strip)
+      for box in 0..(strip.end - strip.start) / step {
+        start = strip.start + box * step
+        path.add("M{@x(start)} {row}H{@x(start + step)}v1H{@x(start)}z")
+      }
+    }
+  }
+
+  path
+}
+
+fn Timeline.box_length(self, strip: Strip) -> Int {
+  if strip.activity is :stage(at) and @shows_each_job(at) { return @schedule.build.stages[at].time }
+
+  strip.end - strip.start
+}
+
+pub fn Timeline.shows_each_job(self, stage: Size) -> Bool {
+  @has_gaps() and @schedule.build.stages[stage].time * most_jobs_across >= @schedule.finish
+}
+
+fn Timeline.x(self, time: Int) -> Text { coordinate(percent(time, @schedule.finish)) }
+
+// An SVG path around the memory in use. It's 100 wide, and the machine's memory is 100 high.
+pub fn Timeline.memory_path(self) -> Text {
+  var path = "M0 100", level = 0
+  for period in @periods {
+    if period.memory == level { continue }
+    level = period.memory
+    path.add("H{@x(period.start)}V{coordinate(100.0 - percent(level, @schedule.build.memory))}")
+  }
+
+  "{path}H100V100z"
+}
+
+pub fn Timeline.peak_memory(self) -> Int { @periods.map(period => period.memory).max() else 0 }
+
+// What's going on at one point of the drawing.
+pub data Spot { time: Int, core: Int, activity: Activity, period: Period }
+
+// `across` and `down` are fractions of the drawing's width and height.
+pub fn Timeline.spot(self, across: F64, down: F64) -> Spot? {
+  time = (across * F64(@schedule.finish)).to_int_clamped(0, @schedule.finish - 1)
+  row = (down * F64(@lanes.size)).to_int_clamped(0, @lanes.size - 1)
+  period = try @periods.first_where(it => time < it.end)
+  Spot { time, core: row + 1, activity: (try @lanes[row].strip_at(time)).activity, period }
+}
