@@ -88,3 +88,18 @@ h1, h2, h3, p { margin: 0 }
 .legend li { display: flex; align-items: center; gap: 0.35rem; margin: 0 }
 .swatch { flex: none; width: 0.9rem; height: 0.9rem; border-radius: 3px }
 .swatch.idle { background: var(--cause) }
+
+/* Stages keep clear of the orange and the violet that mean idle time. */
+[data-stage="0"] { --stage: light-dark(#33485e, #b9c8d8) }
+[data-stage="1"] { --stage: #3fb8af }
+[data-stage="2"] { --stage: #e0b030 }
+[data-stage="3"] { --stage: #3b86c6 }
+[data-stage="4"] { --stage: #c9446d }
+[data-stage="5"] { --stage: #6aa84a }
+[data-stage="6"] { --stage: #7cc4ee }
+[data-stage="7"] { --stage: #8d6748 }
+[data-stage="8"] { --stage: #1c7563 }
+[data-stage="9"] { --stage: #ee9dbb }
+[data-stage="10"] { --stage: #3f51b5 }
+[data-stage="11"] { --stage: #b3c94e }
+.swatch[data-stage] { background: var(--stage) }

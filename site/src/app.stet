@@ -3,6 +3,7 @@ import icons { Icon }
 import ./forecast { Forecast }
 import ./state
 import ./views/curve_chart { CurveChart }
+import ./views/timeline_chart { TimelineChart }
 import ./views/verdict { Impossible, Verdict }
 
 view Page() {
@@ -39,4 +40,5 @@ view Report(forecast: Forecast) {
 
   <Verdict forecast={forecast}/>
   <CurveChart forecast={forecast} shown={@shown}/>
+  <TimelineChart forecast={forecast} count={@shown.cores}/>
 }

@@ -1,4 +1,4 @@
-// Marks for an axis of time, and the coordinates that both charts use.
+// Marks for the axes, and the coordinates that both charts use.
 import ./units { hour, minute }
 
 // Charts are drawn in percent of their width and height, so they stretch to fit any screen.
@@ -34,6 +34,14 @@ pub fn time_marks(span: Int, most: Int) -> List<Int> {
   List.filled_by(span / step + 1, at => at * step)
 }
 
+// The cores whose lanes get a label: the first, and up to six more at even steps.
+pub fn core_marks(cores: Int) -> List<Int> {
+  var step = 1
+  while 6 * step < cores { step *= 2 }
+  [1] + List.filled_by(cores / step, at => (at + 1) * step).filter(core => core > 1)
+}
+
+expect core_marks(3) == [1, 2, 3] and core_marks(26) == [1, 8, 16, 24]
 expect time_marks(116 * minute, 6) == [0, 30 * minute, hour, 90 * minute]
 expect time_marks(3 * hour, 3) == [0, hour, 2 * hour, 3 * hour]
 expect time_step(1, 6) == 5 and time_step(700 * hour, 6) == 200 * hour

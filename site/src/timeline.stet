@@ -46,7 +46,7 @@ fn Timeline.box_length(self, strip: Strip) -> Int {
   strip.end - strip.start
 }
 
-pub fn Timeline.shows_each_job(self, stage: Size) -> Bool {
+fn Timeline.shows_each_job(self, stage: Size) -> Bool {
   @has_gaps() and @schedule.build.stages[stage].time * most_jobs_across >= @schedule.finish
 }
 

@@ -1,0 +1,31 @@
+import test_tabs { css, open_tab }
+
+with test_tabs
+
+test "the timeline follows the picked count, and goes back to the recommended one" {
+  tab = open_tab("/")
+  expect tab.texts(css("#timeline h2")) == ["The rebuild with 15 jobs at once"]
+  expect tab.count(css("#timeline button")) == 0
+  tab.type("Jobs at once", "1")
+  expect tab.texts(css("#timeline hgroup > *")) == [
+    "The rebuild with 1 job at a time",
+    "It takes 23 h 39 min, and uses at most 12 GB of 32 GB.",
+  ]
+  tab.click("Back to the recommended 15")
+  expect tab.texts(css("#timeline h2")) == ["The rebuild with 15 jobs at once"]
+}
+
+test "pointing at a lane says what that core is doing" {
+  tab = open_tab("/")
+  tab.type("Jobs at once", "24")
+  box = tab.bounding_box(css(".lanes"))
+
+  // Halfway through, 17 jobs of 1.8 GB leave no room for an eighteenth.
+  tab.point_at(css(".lanes"), box.width / 2.0, box.height * 16.5 / 24.0)
+  expect tab.texts(css(".readout b")) == ["Core 17: Compile C++"]
+  tab.point_at(css(".lanes"), box.width / 2.0, box.height * 17.5 / 24.0)
+  expect tab.texts(css(".readout b")) == ["Core 18: Short of memory"]
+  expect tab.texts(css(".readout span"))[1] == "17 running, in 30.6 GB"
+  tab.hover(css("h1"))
+  expect tab.count(css(".readout")) == 0
+}
