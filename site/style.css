@@ -103,3 +103,16 @@ h1, h2, h3, p { margin: 0 }
 [data-stage="10"] { --stage: #3f51b5 }
 [data-stage="11"] { --stage: #b3c94e }
 .swatch[data-stage] { background: var(--stage) }
+
+/* On a wide screen the inputs stay beside the results, and scroll by themselves. */
+.workspace { display: grid; grid-template-columns: 24.5rem minmax(0, 1fr); align-items: start; gap: 1rem }
+.inputs { display: grid; grid-template-columns: minmax(0, 1fr); align-content: start; gap: 1rem }
+.inputs > .panel { padding-inline: 1.1rem }
+
+@media screen and (width >= 62rem) {
+  .inputs { position: sticky; top: 0.75rem; max-height: calc(100dvh - 1.5rem); overflow-y: auto; scrollbar-width: thin }
+}
+
+@media (width < 62rem) {
+  .workspace { grid-template-columns: minmax(0, 1fr) }
+}

@@ -1,8 +1,10 @@
 // A calculator that shows when more cores stop making a build faster.
 import icons { Icon }
+import widgets/toasts
 import ./forecast { Forecast }
 import ./state
 import ./views/curve_chart { CurveChart }
+import ./views/machine_form { MachineForm }
 import ./views/timeline_chart { TimelineChart }
 import ./views/verdict { Impossible, Verdict }
 
@@ -15,7 +17,11 @@ view Page() {
         <p>"See when more cores stop helping, and what holds the build back."</p>
       </hgroup>
     </header>
-    <main class="workspace"><Results/></main>
+    <main class="workspace">
+      <div class="inputs"><MachineForm plan={state.plan}/></div>
+      <Results/>
+    </main>
+    <toasts.ToastList/>
   </div>
 }
 

@@ -1,0 +1,67 @@
+// The machine's cores and memory, and the deadline.
+import ../plan { Plan }
+import ../quantity { Quantity }
+import ../state
+import ../units { gigabyte }
+import ./number_field { NumberField }
+
+// A slider stops at the usual sizes, and its field takes any other.
+const usual_cores: List<Int> = [1, 2, 4, 6, 8, 12, 16, 20, 24, 32, 48, 64, 96, 128, 192, 256]
+
+const usual_memory: List<Int> =
+  [2, 4, 8, 12, 16, 24, 32, 48, 64, 96, 128, 192, 256, 384, 512, 1024].map(size => size * gigabyte)
+
+const usual_deadlines: List<Int> = [
+  5, 10, 15, 20, 30, 45, 60, 75, 90, 105, 120, 150, 180, 240, 360, 480, 720, 1440,
+]
+
+pub view MachineForm(plan: Plan) {
+  <section class="panel machine-form">
+    <header><h2>"Machine and deadline"</h2></header>
+    <Dial
+      label="Cores"
+      unit="cores"
+      quantity={:cores}
+      stops={usual_cores}
+      number={plan.cores}
+      on.change={state.change(:cores(value))}
+    />
+    <Dial
+      label="Memory"
+      unit="GB"
+      quantity={:memory}
+      stops={usual_memory}
+      number={plan.memory}
+      on.change={state.change(:memory(value))}
+    />
+    <Dial
+      label="Deadline"
+      unit="min"
+      quantity={:deadline}
+      stops={usual_deadlines}
+      number={plan.deadline_minutes}
+      on.change={state.change(:deadline(value))}
+    />
+  </section>
+}
+
+view Dial(label: Str, unit: Str, quantity: Quantity, stops: [Int], number: Int, on.change: Int) {
+  live nearest = stops.find(stops.min_by(stop => (stop - number).abs()) else number) else 0
+
+  <div class="dial">
+    <span>{label}</span>
+    <input
+      type="range"
+      aria-label="{label} slider"
+      aria-valuetext="{quantity.write(number)} {unit}"
+      min="0"
+      max={stops.size - 1}
+      value={Int(@nearest)}
+      on.input={on.change(stops[value])}
+    />
+    <span class="input">
+      <NumberField label={label} quantity={quantity} number={number} on.change={on.change(value)}/>
+      <span class="muted">{unit}</span>
+    </span>
+  </div>
+}
