@@ -5,6 +5,7 @@ import ./forecast { Forecast }
 import ./state
 import ./views/curve_chart { CurveChart }
 import ./views/machine_form { MachineForm }
+import ./views/stage_list { StageList }
 import ./views/timeline_chart { TimelineChart }
 import ./views/verdict { Impossible, Verdict }
 
@@ -18,7 +19,10 @@ view Page() {
       </hgroup>
     </header>
     <main class="workspace">
-      <div class="inputs"><MachineForm plan={state.plan}/></div>
+      <div class="inputs">
+        <MachineForm plan={state.plan}/>
+        <StageList plan={state.plan}/>
+      </div>
       <Results/>
     </main>
     <toasts.ToastList/>

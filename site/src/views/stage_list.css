@@ -1,0 +1,24 @@
+.stages { gap: 0.7rem; outline: none }
+.stages > header p { font-size: 0.85rem }
+
+.stage { display: grid; grid-template-columns: minmax(0, 1fr); gap: 0.4rem; padding-top: 0.6rem; border-top: 1px solid var(--border) }
+.stage > p, .figures label, .waits > span { font-size: 0.8rem }
+
+.title { display: flex; align-items: center; gap: 0.25rem }
+.title input { flex: 1; min-width: 0; padding-inline: 0.35rem; font-weight: 650 }
+.title input:not(:hover, :focus) {
+  border-color: transparent;
+  background: none;
+  box-shadow: none;
+  text-decoration: underline dotted var(--input);
+  text-underline-offset: 0.3em;
+}
+.title button { color: var(--muted-foreground) }
+
+.figures { display: grid; grid-template-columns: repeat(3, minmax(0, 1fr)); gap: 0.5rem }
+.figures label { gap: 0.1rem; color: var(--muted-foreground); font-weight: 400 }
+.figures :global(input) { width: 100%; min-width: 0; color: var(--foreground); font-size: var(--font-size) }
+
+.waits { display: grid; grid-template-columns: auto minmax(0, 1fr); align-items: center; gap: 0.6rem }
+.waits > span { color: var(--muted-foreground) }
+.waits :global(.multi-select input) { flex-basis: 2rem; min-width: 2rem }

@@ -1,0 +1,143 @@
+// The editor for a build's stages.
+import icons { Icon }
+import text_search
+import unicode
+import widgets/combobox { MultiSelect, Option }
+import widgets/toasts
+import ../plan { Name, Plan, Stage, StageChange, max_name_length, max_stages }
+import ../quantity { Quantity }
+import ../state
+import ./number_field { NumberField }
+
+pub view StageList(plan: Plan) {
+  live jobs = plan.stages.sum(stage => Int(stage.jobs))
+
+  <section class="panel stages" tabindex="-1">
+    <header>
+      <h2>"Stages"</h2>
+      <p class="muted">"{@jobs.with_commas()} {if @jobs == 1 { "job" } else { "jobs" }} in all"</p>
+    </header>
+    for stage in plan.stages { <StageCard plan={plan} stage={stage}/> }
+    <button disabled={plan.stages.size >= max_stages} on.click={add_stage()}>
+      if plan.stages.size < max_stages {
+        <Icon name={icons.plus}/>"Add a stage"
+      } else {
+        "A plan can have {max_stages} stages"
+      }
+    </button>
+  </section>
+}
+
+fn add_stage() {
+  state.change(:add_stage)
+  if state.plan.stages.last() is some(added) { Window.focus("stage-name-{added.id}") }
+}
+
+view StageCard(plan: Plan, stage: Stage) {
+  live is_too_large = stage.memory > plan.memory
+
+  fn change(part: StageChange) { state.change(:stage(stage.id, part)) }
+
+  fn rename(typed: Str) {
+    name = Name.of(unicode.trim(typed)) else return toasts.show(
+      "A stage needs a name of 1 to {max_name_length} characters.",
+      kind: :error,
+    )
+
+    if plan.is_name_taken(name, except: stage.id) {
+      return toasts.show("Another stage is already called “{name}”.", kind: :error)
+    }
+
+    change(:name(name))
+  }
+
+  <div class="stage" role="group" aria-label={stage.name} data-stage={stage.id}>
+    <div class="title">
+      <i class="swatch" data-stage={stage.id}></i>
+      <input
+        id="stage-name-{stage.id}"
+        aria-label="Name of {stage.name}"
+        autocomplete="off"
+        value={Text(stage.name)}
+        on.change={rename(value)}
+      />
+      <button
+        class="icon ghost small"
+        aria-label="Remove {stage.name}"
+        on.click={state.change(:remove_stage(stage.id))}
+      >
+        <Icon name={icons.trash_2}/>
+      </button>
+    </div>
+    <div class="figures">
+      <Figure
+        caption="Jobs"
+        stage={stage}
+        quantity={:jobs}
+        number={stage.jobs}
+        on.change={change(:jobs(value))}
+      />
+      <Figure
+        caption="Minutes each"
+        stage={stage}
+        quantity={:time}
+        number={stage.time}
+        on.change={change(:time(value))}
+      />
+      <Figure
+        caption="GB each"
+        stage={stage}
+        quantity={:memory}
+        number={stage.memory}
+        is_wrong={@is_too_large}
+        on.change={change(:memory(value))}
+      />
+    </div>
+    if @is_too_large {
+      <p class="danger">"One job needs more memory than the machine has."</p>
+    }
+    if plan.stages.size > 1 or not stage.waits_for.is_empty() {
+      <WaitsField stages={plan.stages} stage={stage} on.change={change(:waits(value))}/>
+    }
+  </div>
+}
+
+view Figure(
+  caption: Str,
+  stage: Stage,
+  quantity: Quantity,
+  number: Int,
+  is_wrong: Bool = false,
+  on.change: Int,
+) {
+  <label>
+    {caption}
+    <NumberField
+      label="{caption} for {stage.name}"
+      quantity={quantity}
+      number={number}
+      aria-invalid={is_wrong}
+      on.change={on.change(value)}
+    />
+  </label>
+}
+
+view WaitsField(stages: [Stage], stage: Stage, on.change: List<Int>) {
+  var search = ""
+  live others = stages.filter(it => it.id != stage.id and text_search.contains(it.name, @search))
+
+  <div class="waits">
+    <span>"Waits for"</span>
+    <MultiSelect
+      aria-label="What {stage.name} waits for"
+      placeholder={if stage.waits_for.is_empty() { "Nothing" } else { "" }}
+      chosen={stage.waits_for.map(at => option_for(stages[at]))}
+      options={@others.map(option_for)}
+      no_options="There's no other stage to pick."
+      on.search={@search = value}
+      on.change={on.change(value.filter_map(option => option.value.to_int()))}
+    />
+  </div>
+}
+
+fn option_for(stage: Stage) -> Option { Option { value: "{stage.id}", label: stage.name } }

@@ -1,0 +1,73 @@
+import test_tabs { BrowserTab, css, open_tab, role }
+import ../page { enter, headline }
+
+with test_tabs
+
+fn waits_of(tab: BrowserTab, stage: Str) -> List<Text> {
+  tab.texts(css(".stage[aria-label='{stage}'] .chip"))
+    .map(chip => Text(chip.replace("×", "").trim()))
+}
+
+// With one core, the rebuild takes the sum of its jobs' times, which is 23 h 39 min at first.
+fn one_core_summary(tab: BrowserTab) -> Text {
+  tab.type("Jobs at once", "1")
+  tab.texts(css("#timeline hgroup p")).join("")
+}
+
+test "each of a stage's figures reaches the results" {
+  tab = open_tab("/")
+  enter(tab, "Jobs for Link", "5")
+  enter(tab, "Minutes each for Link", "10.5")
+  enter(tab, "GB each for Link", "20,25")
+  expect one_core_summary(tab) == "It takes 24 h 5 min, and uses at most 20.25 GB of 32 GB."
+  expect tab.is_visible("684 jobs in all")
+}
+
+test "a stage is added at the end, ready to be named" {
+  tab = open_tab("/")
+  tab.click("Add a stage")
+  expect tab.is_focused("Name of Stage 7") and waits_of(tab, "Stage 7") == ["Tests"]
+  enter(tab, "Name of Stage 7", " Package ")
+  expect tab.texts(css("#timeline .legend li"))[6] == "Package"
+  expect one_core_summary(tab).starts_with("It takes 23 h 49 min")
+  for _ in 0..5 { tab.click("Add a stage") }
+  expect tab.is_disabled("A plan can have 12 stages")
+}
+
+test "a name that's blank or taken is turned down" {
+  tab = open_tab("/")
+  enter(tab, "Name of Link", "  ")
+  expect tab.is_visible("A stage needs a name of 1 to 40 characters.")
+  enter(tab, "Name of Link", "Tests")
+  expect tab.is_visible("Another stage is already called “Tests”.")
+  expect tab.value("Name of Link") == "Link"
+}
+
+test "a double click removes one stage, and its waits are handed on" {
+  tab = open_tab("/")
+  tab.double_click("Remove Bindings")
+  expect tab.count(css(".stage")) == 5 and waits_of(tab, "Compile C++") == ["Configure"]
+  expect one_core_summary(tab).starts_with("It takes 22 h 39 min")
+}
+
+test "a circle of waits is named, until one of them is removed" {
+  tab = open_tab("/")
+  tab.type("What Bindings waits for", "lin")
+  tab.click(role(:option, "Link"))
+  expect tab.texts(css(".answer p")) == [
+    "“Bindings” waits for “Link”, which waits for “Compile C++”, which waits for “Bindings”. "
+      + "Remove one of those waits.",
+  ]
+  tab.click(css(".stage[aria-label='Bindings'] .chip:nth-of-type(2) .chip-remove"))
+  expect headline(tab) == "Run 15 jobs at once"
+}
+
+test "a job that's too large is marked where it was typed" {
+  tab = open_tab("/")
+  enter(tab, "GB each for Link", "32.01")
+  expect headline(tab) == "Too large to run at all"
+  expect tab.attribute("GB each for Link", "aria-invalid") == "true"
+  enter(tab, "GB each for Link", "32")
+  expect tab.attribute("GB each for Link", "aria-invalid") == "false"
+  expect tab.count(css(".chart")) == 2
+}
