@@ -1,42 +1,65 @@
 // A calculator that shows when more cores stop making a build faster.
 import icons { Icon }
+import widgets/shortcuts
 import widgets/toasts
+import widgets/tooltips
+import ./document
 import ./forecast { Forecast }
-import ./state
+import ./results
 import ./views/curve_chart { CurveChart }
 import ./views/machine_form { MachineForm }
 import ./views/stage_list { StageList }
 import ./views/timeline_chart { TimelineChart }
+import ./views/toolbar { Toolbar }
 import ./views/verdict { Impossible, Verdict }
 
+type Shortcut = undo | redo
+
+const commands = [
+  shortcuts.Command { id: Shortcut.undo, label: "Undo", keys: "mod+z" },
+  shortcuts.Command { id: Shortcut.redo, label: "Redo", keys: "mod+shift+z" },
+]
+
 view Page() {
-  <div class="page">
+  var listener = shortcuts.Listener()
+
+  fn press(key: KeyEvent) {
+    shortcut = @listener.press(key, commands) else return
+    match shortcut {
+      :undo => document.undo_change()
+      :redo => document.redo_change()
+    }
+  }
+
+  <div class="page" on.keydown={press(event)}>
     <header class="masthead">
       <Icon name={icons.cpu} class="logo"/>
       <hgroup>
         <h1>"Cores for a Rebuild"</h1>
         <p>"See when more cores stop helping, and what holds the build back."</p>
       </hgroup>
+      <Toolbar/>
     </header>
     <main class="workspace">
       <div class="inputs">
-        <MachineForm plan={state.plan}/>
-        <StageList plan={state.plan}/>
+        <MachineForm plan={document.plan}/>
+        <StageList plan={document.plan}/>
       </div>
       <Results/>
     </main>
     <toasts.ToastList/>
+    <tooltips.Tooltips/>
   </div>
 }
 
 view Results() {
-  <div class="results" aria-busy={state.progress is not none}>
-    if state.progress is some(percent) {
+  <div class="results" aria-busy={results.progress is not none}>
+    if results.progress is some(percent) {
       <label class="working">
         "Trying each count…" <progress max="100" value={percent}></progress>
       </label>
     }
-    match state.outcome {
+    match results.outcome {
       :pending => {}
       :no_stages => <p class="panel empty">"Add a stage to see how long the rebuild takes."</p>
       :impossible(plan, obstacle) => <Impossible plan={plan} obstacle={obstacle}/>
@@ -46,7 +69,7 @@ view Results() {
 }
 
 view Report(forecast: Forecast) {
-  live shown = state.shown_trial(forecast)
+  live shown = results.shown_trial(forecast)
 
   <Verdict forecast={forecast}/>
   <CurveChart forecast={forecast} shown={@shown}/>

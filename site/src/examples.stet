@@ -13,7 +13,7 @@ pub table Example | label: Str             | remark: Str {
 pub fn Example.plan(self) -> Plan {
   match self {
     :browser => Plan(browser_stages(), 24, 32 * gigabyte, 120)
-    :compiler => Plan(compiler_stages(), 32, 128 * gigabyte, 90)
+    :compiler => Plan(compiler_stages(), 48, 64 * gigabyte, 80)
     :kernel => Plan(kernel_stages(), 16, 32 * gigabyte, 60)
     :blank => Plan([], 8, 16 * gigabyte, 60)
   }
@@ -33,9 +33,9 @@ fn browser_stages() -> List<Stage> {
 fn compiler_stages() -> List<Stage> {
   [
     Stage { id: 0, name: "Configure", jobs: 1, time: 400, memory: 50 },
-    Stage { id: 1, name: "First compile", jobs: 120, time: 100, memory: 70, waits_for: [0] },
+    Stage { id: 1, name: "First compile", jobs: 60, time: 150, memory: 70, waits_for: [0] },
     Stage { id: 2, name: "First link", jobs: 1, time: 1200, memory: 300, waits_for: [1] },
-    Stage { id: 3, name: "Second compile", jobs: 120, time: 120, memory: 90, waits_for: [2] },
+    Stage { id: 3, name: "Second compile", jobs: 60, time: 180, memory: 90, waits_for: [2] },
     Stage { id: 4, name: "Optimized link", jobs: 1, time: 2600, memory: 900, waits_for: [3] },
     Stage { id: 5, name: "Libraries", jobs: 24, time: 300, memory: 60, waits_for: [4] },
     Stage { id: 6, name: "Test suites", jobs: 4, time: 2200, memory: 100, waits_for: [4] },

@@ -3,7 +3,7 @@ import ../axis { percent }
 import ../curve
 import ../forecast { Forecast }
 import ../idle { Cause }
-import ../state
+import ../results
 import ../sweep { Trial }
 import ../units { memory_text, time_text }
 import ../wording { jobs_at_once }
@@ -38,7 +38,7 @@ pub view CurveChart(forecast: Forecast, shown: Trial) {
         min="1"
         max={@counts}
         value={shown.cores}
-        on.input={state.pick(value)}
+        on.input={results.pick(value)}
       />
     </div>
     <Shares trial={shown}/>
@@ -53,7 +53,7 @@ view Plot(forecast: Forecast, shown: Trial, top: Int, has_roomy_line: Bool) {
   fn follow(event: PointerEvent) {
     count = curve.count_at(event.x / event.width, @counts)
     @hovered = if @is_pressed { none } else { count }
-    if @is_pressed { state.pick(count) }
+    if @is_pressed { results.pick(count) }
   }
 
   <div

@@ -1,7 +1,7 @@
 // The machine's cores and memory, and the deadline.
+import ../document
 import ../plan { Plan }
 import ../quantity { Quantity }
-import ../state
 import ../units { gigabyte }
 import ./number_field { NumberField }
 
@@ -24,7 +24,7 @@ pub view MachineForm(plan: Plan) {
       quantity={:cores}
       stops={usual_cores}
       number={plan.cores}
-      on.change={state.change(:cores(value))}
+      on.change={document.change(:cores(value))}
     />
     <Dial
       label="Memory"
@@ -32,7 +32,7 @@ pub view MachineForm(plan: Plan) {
       quantity={:memory}
       stops={usual_memory}
       number={plan.memory}
-      on.change={state.change(:memory(value))}
+      on.change={document.change(:memory(value))}
     />
     <Dial
       label="Deadline"
@@ -40,7 +40,7 @@ pub view MachineForm(plan: Plan) {
       quantity={:deadline}
       stops={usual_deadlines}
       number={plan.deadline_minutes}
-      on.change={state.change(:deadline(value))}
+      on.change={document.change(:deadline(value))}
     />
   </section>
 }

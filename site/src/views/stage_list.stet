@@ -4,9 +4,9 @@ import text_search
 import unicode
 import widgets/combobox { MultiSelect, Option }
 import widgets/toasts
+import ../document
 import ../plan { Name, Plan, Stage, StageChange, max_name_length, max_stages }
 import ../quantity { Quantity }
-import ../state
 import ./number_field { NumberField }
 
 pub view StageList(plan: Plan) {
@@ -29,14 +29,14 @@ pub view StageList(plan: Plan) {
 }
 
 fn add_stage() {
-  state.change(:add_stage)
-  if state.plan.stages.last() is some(added) { Window.focus("stage-name-{added.id}") }
+  document.change(:add_stage)
+  if document.plan.stages.last() is some(added) { Window.focus("stage-name-{added.id}") }
 }
 
 view StageCard(plan: Plan, stage: Stage) {
   live is_too_large = stage.memory > plan.memory
 
-  fn change(part: StageChange) { state.change(:stage(stage.id, part)) }
+  fn change(part: StageChange) { document.change(:stage(stage.id, part)) }
 
   fn rename(typed: Str) {
     name = Name.of(unicode.trim(typed)) else return toasts.show(
@@ -64,7 +64,7 @@ view StageCard(plan: Plan, stage: Stage) {
       <button
         class="icon ghost small"
         aria-label="Remove {stage.name}"
-        on.click={state.change(:remove_stage(stage.id))}
+        on.click={document.change(:remove_stage(stage.id))}
       >
         <Icon name={icons.trash_2}/>
       </button>

@@ -3,7 +3,7 @@ import ../axis { percent }
 import ../forecast { Forecast }
 import ../idle { Cause }
 import ../plan { Stage }
-import ../state
+import ../results
 import ../timeline { Spot, Timeline }
 import ../units { memory_text, time_text }
 import ../wording { jobs_at_once }
@@ -23,7 +23,7 @@ pub view TimelineChart(forecast: Forecast, count: Int) {
         </p>
       </hgroup>
       if forecast.recommended() is some(chosen) and chosen.cores != count {
-        <button class="small" on.click={state.pick(none)}>
+        <button class="small" on.click={results.pick(none)}>
           "Back to the recommended {chosen.cores}"
         </button>
       }

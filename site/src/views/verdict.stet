@@ -1,9 +1,9 @@
 // The answer at the top of the page, or the reason why there is none.
 import icons { Icon }
 import ../build { Obstacle }
+import ../document
 import ../forecast { Forecast }
 import ../plan { Plan }
-import ../state
 import ../units { memory_text }
 import ../wording { Finding }
 
@@ -51,7 +51,7 @@ pub view Impossible(plan: Plan, obstacle: Obstacle) {
           <ul>
             for at in positions { <li>{wording.too_large(plan.stages[at], plan.memory)}</li> }
           </ul>
-          <button class="primary" on.click={state.change(:memory(needed))}>
+          <button class="primary" on.click={document.change(:memory(needed))}>
             "Give the machine {memory_text(needed)}"
           </button>
         }

@@ -1,17 +1,13 @@
-// The plan that's being edited, and what has been worked out from it.
+// What has been worked out from the plan, and which count is being looked at.
 import ./build { Build, Obstacle }
-import ./examples { Example }
+import ./document
 import ./forecast { Forecast, counts_to_try }
-import ./plan { Change, Plan }
+import ./plan { Plan }
 import ./sweep { Sweep, Trial }
 import ./units { minute }
 
 // A large build's sweep stops for a frame after about this many batches, so the page stays usable.
 const batches_per_frame = 20_000
-
-pub var plan = Example.browser.plan()
-
-pub fn change(edit_made: Change) { @plan.apply(edit_made) }
 
 // An obstacle comes with the plan that it's about, since it names stages by their positions.
 pub type Outcome = pending | no_stages | impossible(Plan, Obstacle) | ready(Forecast)
@@ -24,9 +20,9 @@ pub var progress: Int? = none
 var sweep: Sweep? = none
 
 task work_out {
-  restart on @plan
+  restart on document.plan
 
-  current = copy @plan
+  current = copy document.plan
   @outcome = await outcome_of(current)
   @progress = none
 }

@@ -1,0 +1,60 @@
+// The plan that's being edited. It's saved in the browser, and its changes can be undone.
+import storage
+import extra/undo
+import ./examples { Example }
+import ./plan { Change, Plan }
+
+// Moves of one slider that come closer together than this are undone as one.
+const drag_pause = 800ms
+
+var history = undo.History<Plan>.new(max_steps: 200)
+var last_change: (Change, Moment)? = none
+
+// Undo would erase another tab's work, so its history starts over when that arrives.
+live saved = storage.slot("plan", Example.browser.plan(), on.outside_change: forget_history())
+
+pub live plan = @saved.value
+pub live is_example = Example.all.any(example => example.plan() == @plan)
+pub live can_undo = @history.can_undo()
+pub live can_redo = @history.can_redo()
+
+pub fn change(made: Change) {
+  before = copy @plan
+  @saved.change(it => it.apply(made))
+  if @plan == before { return }
+  if not continues_drag(made) { @history.record(before) }
+  @last_change = (made, Clock.now())
+}
+
+fn continues_drag(made: Change) -> Bool {
+  (last, time) = @last_change else return false
+  is_same_slider =
+    (last, made) is (:cores(_), :cores(_)) | (:memory(_), :memory(_)) | (:deadline(_), :deadline(_))
+  is_same_slider and Clock.now() - time < drag_pause
+}
+
+pub fn open(other: Plan) {
+  if other == @plan { return }
+  @history.record(@plan)
+  save(other)
+}
+
+pub fn undo_change() {
+  var current = copy @plan
+  if @history.undo(edit current) { save(current) }
+}
+
+pub fn redo_change() {
+  var current = copy @plan
+  if @history.redo(edit current) { save(current) }
+}
+
+fn save(whole: Plan) {
+  @saved.set(whole)
+  @last_change = none
+}
+
+fn forget_history() {
+  @history.clear()
+  @last_change = none
+}

@@ -1,0 +1,44 @@
+// The buttons that act on the whole plan.
+import icons { Icon }
+import widgets/menus
+import widgets/toasts
+import ../document
+import ../examples { Example }
+import ../results
+
+pub view Toolbar() {
+  <div class="row toolbar">
+    <button
+      class="icon ghost"
+      aria-label="Undo"
+      data-tip="Undo"
+      disabled={not document.can_undo}
+      on.click={document.undo_change()}
+    >
+      <Icon name={icons.undo_2}/>
+    </button>
+    <button
+      class="icon ghost"
+      aria-label="Redo"
+      data-tip="Redo"
+      disabled={not document.can_redo}
+      on.click={document.redo_change()}
+    >
+      <Icon name={icons.redo_2}/>
+    </button>
+    <menus.Menu>
+      view label() { "Start from" <Icon name={icons.chevron_down}/> }
+      for example in Example.all {
+        <menus.MenuItem aria-label={example.label} on.click={start_from(example)}>
+          <span class="example">{example.label}<small class="muted">{example.remark}</small></span>
+        </menus.MenuItem>
+      }
+    </menus.Menu>
+  </div>
+}
+
+fn start_from(example: Example) {
+  if not document.is_example { toasts.show("Undo brings back the plan that you had.") }
+  document.open(example.plan())
+  results.pick(none)
+}
