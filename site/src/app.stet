@@ -11,6 +11,7 @@ import ./views/machine_form { MachineForm }
 import ./views/stage_list { StageList }
 import ./views/timeline_chart { TimelineChart }
 import ./views/toolbar { Toolbar }
+import ./views/upgrades { Upgrades }
 import ./views/verdict { Impossible, Verdict }
 
 type Shortcut = undo | redo
@@ -74,4 +75,5 @@ view Report(forecast: Forecast) {
   <Verdict forecast={forecast}/>
   <CurveChart forecast={forecast} shown={@shown}/>
   <TimelineChart forecast={forecast} count={@shown.cores}/>
+  <Upgrades forecast={forecast}/>
 }

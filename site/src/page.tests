@@ -1,5 +1,5 @@
 // Steps that the page's tests share.
-import test_tabs { BrowserTab, becomes_true, css }
+import test_tabs { BrowserTab, becomes_true, css, open_tab }
 
 pub fn enter(tab: BrowserTab, field: Str, text: Str) {
   tab.type(field, text)
@@ -17,4 +17,24 @@ pub fn start_from(tab: BrowserTab, example: Str) {
 // A large build takes a few frames to work out.
 pub fn settle(tab: BrowserTab) {
   expect becomes_true(30s, () => tab.attribute(css(".results"), "aria-busy") == "false")
+}
+
+// Types in a plan that's easy to work out by hand. Twelve compiles of 10 minutes and 2 GB come
+// before one link of 10 minutes and 1 GB, on 3 cores with 8 GB and a deadline of 40 minutes. Four
+// compiles fit at once, so 1, 2, 3 and 4 or more cores take 130, 70, 50 and 40 minutes.
+pub fn open_with_two_stages() -> BrowserTab {
+  tab = open_tab("/")
+  start_from(tab, "A blank plan")
+  for (name, jobs, gigabytes) in [("Compile", "12", "2"), ("Link", "1", "1")] {
+    tab.click("Add a stage")
+    enter(tab, css(".stage:last-of-type .title input"), name)
+    enter(tab, "Jobs for {name}", jobs)
+    enter(tab, "Minutes each for {name}", "10")
+    enter(tab, "GB each for {name}", gigabytes)
+  }
+
+  enter(tab, "Cores", "3")
+  enter(tab, "Memory", "8")
+  enter(tab, "Deadline", "40")
+  tab
 }

@@ -71,6 +71,7 @@ pub type StageChange = name(Name) | jobs(JobCount) | time(Time) | memory(Memory)
 pub type Change =
   | cores(CoreCount)
   | memory(Memory)
+  | machine(CoreCount, Memory)
   | deadline(Minutes)
   | add_stage
   | remove_stage(StageId)
@@ -81,6 +82,7 @@ pub fn Plan.apply(edit self, change: Change) {
   match change {
     :cores(cores) => @cores = cores
     :memory(memory) => @memory = memory
+    :machine(cores, memory) => (@cores, @memory) = (cores, memory)
     :deadline(minutes) => @deadline_minutes = minutes
     :add_stage => @add_stage()
     :remove_stage(id) => if @position_of(id) is some(at) { @remove_stage(at) }

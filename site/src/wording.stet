@@ -1,5 +1,5 @@
 // Puts a forecast into words.
-import ./forecast { Forecast, near_enough_percent }
+import ./forecast { Forecast, Upgrade, near_enough_percent }
 import ./plan { Stage }
 import ./sweep { Trial }
 import ./units { memory_text, time_text }
@@ -76,6 +76,31 @@ pub fn limit(forecast: Forecast) -> Finding {
       reason: "{names} takes {chain} on any machine.",
     }
   }
+}
+
+pub fn better_buy(forecast: Forecast) -> Finding {
+  (cores, memory) = (effect(forecast, :cores), effect(forecast, :memory))
+  compared = "Twice the cores {cores}, and twice the memory {memory}."
+  match forecast.better_buy() {
+    :cores => Finding { answer: "More cores", reason: compared }
+    :memory => Finding { answer: "More memory", reason: compared }
+    :either => Finding { answer: "Either one", reason: "Doubling cores or memory {cores}." }
+    :neither => Finding {
+      answer: "Neither",
+      reason: "Doubling cores, memory or both saves nothing.",
+    }
+    :only_both => Finding {
+      answer: "Only both together",
+      reason: "Neither helps alone, but doubling both {effect(forecast, :both)}.",
+    }
+  }
+}
+
+// More memory can cost time, by letting a job start that then gets in a more urgent one's way.
+pub fn effect(forecast: Forecast, upgrade: Upgrade) -> Text {
+  saving = forecast.saving(upgrade)
+  if saving == 0 { return "saves nothing" }
+  if saving > 0 { "saves {time_text(saving)}" } else { "costs {time_text(-saving)}" }
 }
 
 pub fn too_large(stage: Stage, memory: Int) -> Text {

@@ -53,6 +53,25 @@ test "the limit is named with its figures" {
   }
 }
 
+test "the better buy is named with what each would save" {
+  expect better_buy(two_stages(3, 64, 60)) == Finding {
+    answer: "More cores",
+    reason: "Twice the cores saves 20 min, and twice the memory saves nothing.",
+  }
+
+  expect better_buy(two_stages(4, 6, 60)) == Finding {
+    answer: "More memory",
+    reason: "Twice the cores saves nothing, and twice the memory saves 10 min.",
+  }
+
+  expect better_buy(two_stages(3, 6, 60)) == Finding {
+    answer: "Only both together",
+    reason: "Neither helps alone, but doubling both saves 20 min.",
+  }
+
+  expect better_buy(two_stages(12, 24, 60)).answer == "Neither"
+}
+
 test "a circle is followed all the way round" {
   stages = stages_of([(1, 1, 1, [2]), (1, 1, 1, [1]), (1, 1, 1, [0])])
   expect circle(stages, [0, 2]) == "“A” waits for “C”, which waits for “A”."

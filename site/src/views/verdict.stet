@@ -29,6 +29,11 @@ pub view Verdict(forecast: Forecast) {
         question="The limit is then"
         finding={wording.limit(forecast)}
       />
+      <Fact
+        icon={icons.trending_up}
+        question="The better upgrade"
+        finding={wording.better_buy(forecast)}
+      />
     </dl>
   </section>
 }

@@ -1,0 +1,55 @@
+// The machine beside three larger ones.
+import ../axis { percent }
+import ../document
+import ../forecast { Forecast, Upgrade }
+import ../plan { CoreCount, Memory }
+import ../units { memory_text, time_text }
+import ../wording
+
+pub view Upgrades(forecast: Forecast) {
+  live slowest = Upgrade.all.map(upgrade => forecast.finish_with(upgrade)).max() else 1
+
+  <section class="panel" id="upgrades">
+    <header>
+      <hgroup>
+        <h2>"More cores or more memory?"</h2>
+        <p>"Each machine's best time, with as many jobs at once as suits it."</p>
+      </hgroup>
+    </header>
+    <ul>
+      for upgrade in Upgrade.all {
+        <Offer forecast={forecast} upgrade={upgrade} slowest={@slowest}/>
+      }
+    </ul>
+  </section>
+}
+
+view Offer(forecast: Forecast, upgrade: Upgrade, slowest: Int) {
+  live cores = forecast.cores * upgrade.core_factor
+  live memory = forecast.build.memory * upgrade.memory_factor
+  live finish = forecast.finish_with(upgrade)
+  live machine = "{@cores.with_noun("core", "cores")}, {memory_text(@memory)}"
+
+  <li data-upgrade={upgrade}>
+    <div class="name"><b>{upgrade.label}</b><small class="muted">{@machine}</small></div>
+    <div class="track"><div class="bar" style.width="{percent(@finish, slowest)}%"></div></div>
+    <div class="time">
+      <b>{time_text(@finish)}</b>
+      if upgrade != :as_it_is {
+        <small class="muted">{wording.effect(forecast, upgrade)}</small>
+      }
+      if @finish > forecast.deadline { <small class="danger">"misses the deadline"</small> }
+    </div>
+    if upgrade != :as_it_is
+        and CoreCount.of(@cores) is some(new_cores)
+        and Memory.of(@memory) is some(new_memory) {
+      <button
+        class="small"
+        aria-label="Try it: {@machine}"
+        on.click={document.change(:machine(new_cores, new_memory))}
+      >
+        "Try it"
+      </button>
+    }
+  </li>
+}

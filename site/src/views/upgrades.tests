@@ -1,0 +1,36 @@
+import test_tabs { css, open_tab }
+import ../page { enter, open_with_two_stages }
+
+with test_tabs
+
+test "each machine has its best time and what it saves" {
+  tab = open_with_two_stages()
+  expect tab.texts(css("#upgrades .name > *")) == [
+    "This machine", "3 cores, 8 GB",
+    "Twice the cores", "6 cores, 8 GB",
+    "Twice the memory", "3 cores, 16 GB",
+    "Twice both", "6 cores, 16 GB",
+  ]
+  expect tab.texts(css("#upgrades .time > *")) == [
+    "50 min", "misses the deadline",
+    "40 min", "saves 10 min",
+    "50 min", "saves nothing", "misses the deadline",
+    "30 min", "saves 20 min",
+  ]
+  expect tab.attribute(css("[data-upgrade=both] .bar"), "style") == "width: 60%;"
+  expect tab.texts(css(".findings strong"))[2] == "More cores"
+}
+
+test "trying a machine is one step" {
+  tab = open_tab("/")
+  tab.click("Try it: 48 cores, 64 GB")
+  expect tab.value("Cores") == "48" and tab.value("Memory") == "64"
+  tab.click("Undo")
+  expect tab.value("Cores") == "24" and tab.value("Memory") == "32"
+}
+
+test "a machine with more cores than the page takes is compared, but can't be tried" {
+  tab = open_with_two_stages()
+  enter(tab, "Cores", "200")
+  expect tab.count(css("#upgrades li")) == 4 and tab.count(css("#upgrades button")) == 1
+}
