@@ -1,4 +1,5 @@
 import test_tabs { css, open_tab }
+import ./page { enter, open_with_two_stages }
 
 with test_tabs
 
@@ -7,9 +8,36 @@ test "the page opens on an example that runs out of memory" {
   tab = open_tab("/")
   expect tab.texts(css(".answer > *")) == [
     "Run 15 jobs at once",
-    "make -j15",
     "That's the fewest that meet the deadline of 2 h, and the rebuild takes 1 h 56 min. "
       + "This machine has 9 cores to spare.",
+    "Have the build tool hold large jobs back until they fit: a plain make -j15 would take about "
+      + "37.5 GB.",
   ]
-  expect tab.texts(css(".findings strong"))[..2] == ["At 21 cores", "Memory"]
+  expect tab.texts(css(".findings strong")) == ["At 21 cores", "Memory", "More memory"]
+}
+
+test "a plan that's typed in gets the answers that were worked out by hand" {
+  tab = open_with_two_stages()
+  expect tab.texts(css(".answer > *")) == [
+    "Run 4 jobs at once",
+    "That's the fewest that meet the deadline of 40 min, and the rebuild takes 40 min. "
+      + "This machine is 1 core short, and takes 50 min at best.",
+    "A plain make -j4 would do, and take about 8 GB.",
+  ]
+  expect tab.texts(css(".findings dd")) == [
+    "At 4 cores",
+    "That takes 40 min, which is within 5% of the best time with this memory, 40 min.",
+    "Memory and a chain",
+    "With cores to spare, 8 GB holds the rebuild to 40 min. Compile → Link takes 20 min.",
+    "More cores",
+    "Twice the cores saves 10 min, and twice the memory saves nothing.",
+  ]
+}
+
+test "the verdict's color says whether this machine meets the deadline" {
+  tab = open_with_two_stages()
+  for (deadline, standing) in [("50", "met"), ("49", "short"), ("39", "missed")] {
+    enter(tab, "Deadline", deadline)
+    expect tab.attribute(css(".verdict"), "data-standing") == standing
+  }
 }

@@ -1,5 +1,7 @@
 // Draws conclusions from a sweep: how many jobs to run, what limits the build, and what to buy.
 import ./build { Build, Chain }
+import ./idle
+import ./schedule { Schedule }
 import ./sweep { Sweep, Trial, finish_time }
 
 // Cores have stopped helping once the build is within this many percent of its best time.
@@ -53,6 +55,14 @@ pub fn Forecast.recommended(self) -> Trial? {
   claim (result is none) == every trial in @trials { trial.finish > @deadline }
 
   @trials.first_where(trial => trial.finish <= @deadline)
+}
+
+// The most memory that this many jobs at once would take if nothing held them back, as under a
+// plain `make -j`.
+pub fn Forecast.unchecked_memory(self, cores: Int) -> Int {
+  largest = @build.stages.map(stage => Int(stage.memory)).max() else 0
+  unchecked = Schedule(@build.with_memory(max(@build.memory, cores * largest)), cores)
+  idle.peak_memory(idle.periods(unchecked))
 }
 
 // The quickest way to use this many cores, which may leave some of them out.

@@ -80,3 +80,5 @@ pub fn idle_time(periods: [Period]) -> Idle {
 
   total
 }
+
+pub fn peak_memory(periods: [Period]) -> Int { periods.map(period => period.memory).max() else 0 }

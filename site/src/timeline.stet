@@ -64,7 +64,7 @@ pub fn Timeline.memory_path(self) -> Text {
   "{path}H100V100z"
 }
 
-pub fn Timeline.peak_memory(self) -> Int { @periods.map(period => period.memory).max() else 0 }
+pub fn Timeline.peak_memory(self) -> Int { idle.peak_memory(@periods) }
 
 // What's going on at one point of the drawing.
 pub data Spot { time: Int, core: Int, activity: Activity, period: Period }

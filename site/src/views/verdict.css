@@ -8,23 +8,17 @@
 .verdict[data-standing="missed"] { --tone: var(--destructive-fill) }
 
 .answer {
-  display: flex;
-  flex-wrap: wrap;
-  align-items: center;
-  gap: 0.4rem 1rem;
+  display: grid;
+  justify-items: start;
+  gap: 0.3rem;
   padding: 1.1rem 1.4rem;
   background: color-mix(in oklab, var(--tone) 11%, var(--card));
 }
 .answer h2 { font-size: clamp(1.5rem, 3vw, 2rem); line-height: 1.15; letter-spacing: -0.02em }
-.answer p, .answer ul { flex-basis: 100%; margin: 0; overflow-wrap: anywhere }
+.answer p, .answer ul { margin: 0; overflow-wrap: anywhere }
 .answer button { margin-top: 0.5rem }
-.answer code {
-  padding: 0.2rem 0.6rem;
-  border: 1px solid color-mix(in oklab, var(--tone) 45%, transparent);
-  background: var(--card);
-  font-size: 0.95rem;
-  user-select: all;
-}
+.how-to-run { color: var(--muted-foreground); font-size: 0.85rem }
+.how-to-run code { background: var(--card); color: var(--foreground); white-space: nowrap }
 
 .findings {
   display: grid;

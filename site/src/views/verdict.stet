@@ -19,8 +19,8 @@ pub view Verdict(forecast: Forecast) {
   <section class="panel verdict" data-standing={@standing} aria-label="Recommendation">
     <div class="answer" role="status">
       <h2>{@advice.answer}</h2>
-      if @chosen is some(trial) { <code>"make -j{trial.cores}"</code> }
       <p>{@advice.reason}</p>
+      if @chosen is some(trial) { <HowToRun forecast={forecast} count={trial.cores}/> }
     </div>
     <dl class="findings">
       <Fact icon={icons.cpu} question="Cores stop helping" finding={wording.knee(forecast)}/>
@@ -36,6 +36,20 @@ pub view Verdict(forecast: Forecast) {
       />
     </dl>
   </section>
+}
+
+// A count alone doesn't keep a real build within memory, so the page says when it wouldn't.
+view HowToRun(forecast: Forecast, count: Int) {
+  live needed = forecast.unchecked_memory(count)
+
+  <p class="how-to-run">
+    if @needed <= forecast.build.memory {
+      "A plain " <code>"make -j{count}"</code> " would do, and take about {memory_text(@needed)}."
+    } else {
+      "Have the build tool hold large jobs back until they fit: a plain "
+      <code>"make -j{count}"</code> " would take about {memory_text(@needed)}."
+    }
+  </p>
 }
 
 view Fact(icon: icons.Drawing, question: Str, finding: Finding) {
