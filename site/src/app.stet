@@ -11,6 +11,7 @@ import ./views/machine_form { MachineForm }
 import ./views/stage_list { StageList }
 import ./views/timeline_chart { TimelineChart }
 import ./views/toolbar { Toolbar }
+import ./views/trial_table { TrialTable }
 import ./views/upgrades { Upgrades }
 import ./views/verdict { Impossible, Verdict }
 
@@ -76,4 +77,5 @@ view Report(forecast: Forecast) {
   <CurveChart forecast={forecast} shown={@shown}/>
   <TimelineChart forecast={forecast} count={@shown.cores}/>
   <Upgrades forecast={forecast}/>
+  <TrialTable forecast={forecast}/>
 }
