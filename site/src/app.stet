@@ -1,5 +1,6 @@
 // A calculator that shows when more cores stop making a build faster.
 import icons { Icon }
+import widgets/dialog
 import widgets/shortcuts
 import widgets/toasts
 import widgets/tooltips
@@ -49,6 +50,7 @@ view Page() {
       </div>
       <Results/>
     </main>
+    <dialog.ConfirmDialog/>
     <toasts.ToastList/>
     <tooltips.Tooltips/>
   </div>

@@ -5,6 +5,7 @@ import widgets/toasts
 import ../document
 import ../examples { Example }
 import ../results
+import ../sharing
 
 pub view Toolbar() {
   <div class="row toolbar">
@@ -34,6 +35,7 @@ pub view Toolbar() {
         </menus.MenuItem>
       }
     </menus.Menu>
+    <button on.click={sharing.copy_link()}><Icon name={icons.link}/>"Copy link"</button>
   </div>
 }
 

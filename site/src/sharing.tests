@@ -1,0 +1,43 @@
+import test_tabs { open_tab }
+import ./page { enter, headline, open_with_two_stages }
+
+with test_tabs
+
+fn copied_link() -> Text {
+  tab = open_with_two_stages()
+  enter(tab, "Name of Link", "Lier & “vérifier”")
+  tab.click("Copy link")
+  expect tab.is_visible("A link to this plan is copied.")
+  link = tab.copied() else panic("nothing was copied")
+  "/#{link.cut('#').1 else ""}"
+}
+
+test "a link opens its plan in another browser, and only once" {
+  tab = open_tab(copied_link(), browser: "friend")
+  expect headline(tab) == "Run 4 jobs at once" and tab.value("Jobs for Lier & “vérifier”") == "1"
+  expect tab.address() == "/"
+  enter(tab, "Deadline", "70")
+  tab.reload()
+  expect headline(tab) == "Run 2 jobs at once"
+}
+
+test "a link asks before it replaces someone's own plan" {
+  link = copied_link()
+  tab = open_tab("/", browser: "friend")
+  enter(tab, "Cores", "20")
+  tab.visit(link)
+  tab.click("Keep mine")
+  expect tab.value("Cores") == "20"
+  tab.visit(link)
+  tab.click("Open it")
+  expect tab.value("Cores") == "3"
+  tab.click("Undo")
+  expect tab.value("Cores") == "20"
+}
+
+test "a link that was cut short changes nothing, and says so" {
+  link = copied_link()
+  tab = open_tab(link.first_bytes(link.size - 12), browser: "friend")
+  expect tab.is_visible("That link's plan couldn't be read.")
+  expect headline(tab) == "Run 15 jobs at once"
+}
