@@ -54,6 +54,9 @@ h1, h2, h3, p { margin: 0 }
 }
 @keyframes appear { from { opacity: 0 } }
 
+details.panel { display: block; padding-block: 0.6rem }
+details.panel > summary { font-size: 1.05rem; font-weight: 600 }
+
 .panel > header { display: flex; flex-wrap: wrap; align-items: start; justify-content: space-between; gap: 0.3rem 1rem }
 .panel > header h2 { font-size: 1.05rem }
 .panel > header hgroup p { margin: 0; color: var(--muted-foreground); font-size: 0.85rem }

@@ -9,6 +9,7 @@ import ./forecast { Forecast }
 import ./results
 import ./views/curve_chart { CurveChart }
 import ./views/machine_form { MachineForm }
+import ./views/method { Method }
 import ./views/stage_list { StageList }
 import ./views/timeline_chart { TimelineChart }
 import ./views/toolbar { Toolbar }
@@ -69,6 +70,7 @@ view Results() {
       :impossible(plan, obstacle) => <Impossible plan={plan} obstacle={obstacle}/>
       :ready(forecast) => <Report forecast={forecast}/>
     }
+    <Method/>
   </div>
 }
 

@@ -1,0 +1,38 @@
+// What the page assumes, for anyone who wonders how far to trust it.
+import ../forecast { near_enough_percent }
+import ../idle { Cause }
+
+table meaning(cause: Cause) -> Str {
+  :memory  => "A job is ready for this core, but doesn't fit in the memory that's left."
+  :waiting => "The jobs that could use this core wait for a stage that hasn't finished."
+  :no_jobs => "There are no more jobs to give this core, and the last ones are finishing."
+}
+
+pub view Method() {
+  <details class="panel method">
+    <summary>"How it's worked out"</summary>
+    <p>
+      "The rebuild is played through once for each count of cores. A job takes one core and all of "
+      "its memory from start to end, and only starts when every stage that it waits for is over. "
+      "A free core takes the first job that's ready and fits, from the stage with the longest chain "
+      "ahead of it. Each idle core is put down to one cause:"
+    </p>
+    <ul>
+      for cause in Cause.all {
+        <li>
+          <i class="swatch idle" data-cause={cause}></i>
+          <span><b>"{cause.label}. "</b>{meaning(cause)}</span>
+        </li>
+      }
+    </ul>
+    <p>
+      "Cores “stop helping” at the first count that comes within {near_enough_percent}% of the best "
+      "time found with this memory. Now and then one more core is slower, because it starts a job "
+      "that gets in the way of a more urgent one."
+    </p>
+    <p>
+      "Real jobs vary, and slow each other down by sharing disks and caches, so take the times as "
+      "estimates. Enter the memory that's free for the build, after the system has had its share."
+    </p>
+  </details>
+}
