@@ -88,7 +88,7 @@ details.panel > summary { font-size: 1.05rem; font-weight: 600 }
 [data-cause="no_jobs"] { --cause: light-dark(#b4bcc4, #5d6670); --stripes: 90deg }
 
 .legend { display: flex; flex-wrap: wrap; gap: 0.3rem 1.1rem; margin: 0; padding: 0; list-style: none; font-size: 0.85rem }
-.legend li { display: flex; align-items: center; gap: 0.35rem; margin: 0 }
+.legend li { overflow-wrap: anywhere; display: flex; align-items: center; gap: 0.35rem; margin: 0 }
 .swatch { flex: none; width: 0.9rem; height: 0.9rem; border-radius: 3px }
 .swatch.idle { background: var(--cause) }
 
@@ -116,6 +116,17 @@ details.panel > summary { font-size: 1.05rem; font-weight: 600 }
   .inputs { position: sticky; top: 0.75rem; max-height: calc(100dvh - 1.5rem); overflow-y: auto; scrollbar-width: thin }
 }
 
+/* In one column the long list of stages comes after the charts. */
 @media (width < 62rem) {
-  .workspace { grid-template-columns: minmax(0, 1fr) }
+  .workspace { grid-template-columns: minmax(0, 1fr); gap: 0.7rem }
+  .inputs, .results { display: contents }
+  .inputs > .stages { order: 1 }
+  .results > details { order: 2 }
+}
+
+@media (width < 40rem) {
+  .inputs > .panel, .results > .panel:not(.verdict) { padding-inline: 0.9rem }
+  .chart { padding: 0.6rem 0.3rem 0 3.5rem }
+  .y-mark span, .x-axis span { font-size: 0.68rem }
+  .y-mark span { right: calc(100% + 0.3rem) }
 }

@@ -41,3 +41,13 @@ test "the verdict's color says whether this machine meets the deadline" {
     expect tab.attribute(css(".verdict"), "data-standing") == standing
   }
 }
+
+test "the page fits a phone" {
+  tab = open_tab("/")
+  tab.resize(360, 740)
+  enter(tab, "Name of Link", "W".repeat(40))
+  tab.click("All 64 counts that were tried")
+  expect not tab.overflows_horizontally(css("html"))
+  enter(tab, "Memory", "1")
+  expect not tab.overflows_horizontally(css("html"))
+}

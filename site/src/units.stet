@@ -50,3 +50,21 @@ fn two_units(count: Int, large_unit: Str, small_unit: Str) -> Text {
   (large, small) = ("{(count / 60).with_commas()} {large_unit}", "{count % 60} {small_unit}")
   if count < 60 { small } else if count % 60 == 0 { large } else { "{large} {small}" }
 }
+
+// Puts no-break spaces inside figures such as "1 h 5 min", so that a line can't end in one.
+pub fn keep_figures_whole(sentence: Str) -> Text {
+  var text = "", previous = ""
+  for word in sentence.words() {
+    is_joined = is_unit(word) or (previous is "h" | "min" and word[0].is_digit())
+    if not text.is_empty() {
+      text.add(if is_joined { "\u{a0}" } else { " " })
+    }
+
+    text.add(word)
+    previous = word
+  }
+
+  text
+}
+
+fn is_unit(word: Str) -> Bool { word.trim_chars(ascii_set(".,")) is "h" | "min" | "s" | "GB" }

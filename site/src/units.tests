@@ -31,3 +31,8 @@ test "times are rounded up" {
 }
 
 expect memory_text(150) == "1.5 GB" and memory_text(5) == "0.05 GB"
+
+test "a line can break between figures, but not inside one" {
+  kept = keep_figures_whole("With 8 GB, 2 cores take 1 h 5 min. 3 save 2 min 30 s.")
+  expect kept.replace("\u{a0}", "_") == "With 8_GB, 2 cores take 1_h_5_min. 3 save 2_min_30_s."
+}

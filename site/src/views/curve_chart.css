@@ -46,3 +46,9 @@ polyline { fill: none; stroke: var(--foreground); stroke-linejoin: round; vector
 .marker.above span::before { content: "↑ " }
 .marker.hovered { z-index: 2; background: var(--muted-foreground) }
 .marker.hovered span { background: var(--muted-foreground) }
+
+/* On a phone the label would run into the deadline's. */
+@media (width < 40rem) {
+  .marker:not(.above) span { bottom: 2rem; left: -0.6rem }
+  .marker.flipped:not(.above) span { left: auto; right: -0.6rem }
+}

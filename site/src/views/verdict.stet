@@ -4,7 +4,7 @@ import ../build { Obstacle }
 import ../document
 import ../forecast { Forecast }
 import ../plan { Plan }
-import ../units { memory_text }
+import ../units { keep_figures_whole, memory_text }
 import ../wording { Finding }
 
 pub view Verdict(forecast: Forecast) {
@@ -19,7 +19,7 @@ pub view Verdict(forecast: Forecast) {
   <section class="panel verdict" data-standing={@standing} aria-label="Recommendation">
     <div class="answer" role="status">
       <h2>{@advice.answer}</h2>
-      <p>{@advice.reason}</p>
+      <p>{keep_figures_whole(@advice.reason)}</p>
       if @chosen is some(trial) { <HowToRun forecast={forecast} count={trial.cores}/> }
     </div>
     <dl class="findings">
@@ -56,7 +56,7 @@ view Fact(icon: icons.Drawing, question: Str, finding: Finding) {
   <div>
     <dt><Icon name={icon}/>{question}</dt>
     <dd><strong>{finding.answer}</strong></dd>
-    <dd class="muted">{finding.reason}</dd>
+    <dd class="muted">{keep_figures_whole(finding.reason)}</dd>
   </div>
 }
 
