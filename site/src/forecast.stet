@@ -105,6 +105,10 @@ pub fn Forecast.saving(self, upgrade: Upgrade) -> Int {
   @finish_with(:as_it_is) - @finish_with(upgrade)
 }
 
+pub fn Forecast.is_slight(self, upgrade: Upgrade) -> Bool {
+  is_near(@finish_with(:as_it_is), @finish_with(upgrade))
+}
+
 pub type BetterBuy = cores | memory | either | only_both | neither
 
 pub fn Forecast.better_buy(self) -> BetterBuy {

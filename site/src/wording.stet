@@ -73,7 +73,7 @@ pub fn limit(forecast: Forecast) -> Finding {
     :both => Finding { answer: "Memory and a chain", reason: "{held} {names} takes {chain}." }
     :chain => Finding {
       answer: "A chain of stages",
-      reason: "{names} takes {chain} on any machine.",
+      reason: "{names} takes at least {chain} on any machine.",
     }
   }
 }
@@ -81,10 +81,12 @@ pub fn limit(forecast: Forecast) -> Finding {
 pub fn better_buy(forecast: Forecast) -> Finding {
   (cores, memory) = (effect(forecast, :cores), effect(forecast, :memory))
   compared = "Twice the cores {cores}, and twice the memory {memory}."
+  is_slight = forecast.is_slight(:cores) and forecast.is_slight(:memory)
+  barely = if is_slight { ", but barely" } else { "" }
   match forecast.better_buy() {
-    :cores => Finding { answer: "More cores", reason: compared }
-    :memory => Finding { answer: "More memory", reason: compared }
-    :either => Finding { answer: "Either one", reason: "Doubling cores or memory {cores}." }
+    :cores => Finding { answer: "More cores{barely}", reason: compared }
+    :memory => Finding { answer: "More memory{barely}", reason: compared }
+    :either => Finding { answer: "Either one{barely}", reason: "Doubling cores or memory {cores}." }
     :neither => Finding {
       answer: "Neither",
       reason: "Doubling cores, memory or both saves nothing.",

@@ -38,8 +38,10 @@ test "a missed deadline says what's in the way" {
 }
 
 test "the limit is named with its figures" {
-  expect limit(two_stages(4, 64, 60))
-    == Finding { answer: "A chain of stages", reason: "A → B takes 15 min on any machine." }
+  expect limit(two_stages(4, 64, 60)) == Finding {
+    answer: "A chain of stages",
+    reason: "A → B takes at least 15 min on any machine.",
+  }
 
   expect limit(two_stages(4, 12, 60)) == Finding {
     answer: "Memory and a chain",
@@ -70,6 +72,8 @@ test "the better buy is named with what each would save" {
   }
 
   expect better_buy(two_stages(12, 24, 60)).answer == "Neither"
+  long_link = stages_of([(2, 100, 0, []), (1, 1900, 0, [0])])
+  expect better_buy(forecast_of(long_link, 1, 100, 100)).answer == "More cores, but barely"
 }
 
 test "a circle is followed all the way round" {

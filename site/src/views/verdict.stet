@@ -44,10 +44,11 @@ view HowToRun(forecast: Forecast, count: Int) {
 
   <p class="how-to-run">
     if @needed <= forecast.build.memory {
-      "A plain " <code>"make -j{count}"</code> " would do, and take about {memory_text(@needed)}."
+      "Memory holds no job back, and " <code>"make -j{count}"</code>
+      " would need about {memory_text(@needed)}."
     } else {
-      "Have the build tool hold large jobs back until they fit: a plain "
-      <code>"make -j{count}"</code> " would take about {memory_text(@needed)}."
+      "A plain " <code>"make -j{count}"</code> " would need about {memory_text(@needed)}, "
+      "so have the build tool hold jobs back until they fit."
     }
   </p>
 }
