@@ -2,7 +2,7 @@
 import ./build { Build, Chain }
 import ./idle
 import ./schedule { Schedule }
-import ./sweep { Sweep, Trial, finish_time }
+import ./sweep { Sweep, Trial, finish_time, roomy_finish_time }
 
 // Cores have stopped helping once the build is within this many percent of its best time.
 pub const near_enough_percent = 5
@@ -32,6 +32,7 @@ pub type Forecast {
   claim @cores >= 1 and @trials.size >= 2 * @cores
   claim every at, trial in @trials { trial.cores == at + 1 }
   claim every trial in @trials { trial.finish == finish_time(@build, trial.cores) }
+  claim every trial in @trials { trial.roomy_finish == roomy_finish_time(@build, trial.cores) }
 
 pub fn Forecast.new(sweep: Sweep, cores: Int, deadline: Int) -> Forecast {
   require cores >= 1 and sweep.trials.size >= counts_to_try(cores)
@@ -93,12 +94,17 @@ pub table Upgrade | label: Str         | core_factor: Int | memory_factor: Int {
   both            | "Twice both"       | 2                | 2
 }
 
+fn Upgrade.finish_of(self, trial: Trial) -> Int {
+  if @memory_factor == 2 { trial.roomy_finish } else { trial.finish }
+}
+
 // The best time on the upgraded machine, at whichever count suits it.
 pub fn Forecast.finish_with(self, upgrade: Upgrade) -> Int {
+  claim every at in 0..@cores * upgrade.core_factor { result <= upgrade.finish_of(@trials[at]) }
+  claim any at in 0..@cores * upgrade.core_factor { result == upgrade.finish_of(@trials[at]) }
+
   usable = @trials[..@cores * upgrade.core_factor]
-  has_more_memory = upgrade.memory_factor == 2
-  usable.map(trial => if has_more_memory { trial.roomy_finish } else { trial.finish }).min()
-    else never
+  usable.map(trial => upgrade.finish_of(trial)).min() else never
 }
 
 pub fn Forecast.saving(self, upgrade: Upgrade) -> Int {
@@ -112,6 +118,12 @@ pub fn Forecast.is_slight(self, upgrade: Upgrade) -> Bool {
 pub type BetterBuy = cores | memory | either | only_both | neither
 
 pub fn Forecast.better_buy(self) -> BetterBuy {
+  // Nobody is told to buy something that saves no time, or less than the other would.
+  claim (result == :cores)
+    == (@finish_with(:cores) < min(@finish_with(:memory), @finish_with(:as_it_is)))
+  claim (result == :memory)
+    == (@finish_with(:memory) < min(@finish_with(:cores), @finish_with(:as_it_is)))
+
   (by_cores, by_memory) = (@saving(:cores), @saving(:memory))
   if by_cores <= 0 and by_memory <= 0 {
     return if @saving(:both) > 0 { :only_both } else { :neither }

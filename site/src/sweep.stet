@@ -11,8 +11,13 @@ pub data Trial { cores: Int, finish: Int, idle: Idle, roomy_finish: Int }
 pub type Sweep { pub readonly build: Build, pub readonly trials: List<Trial> }
   claim every at, trial in @trials { trial.cores == at + 1 }
   claim every trial in @trials { trial.finish == finish_time(@build, trial.cores) }
+  claim every trial in @trials { trial.roomy_finish == roomy_finish_time(@build, trial.cores) }
 
 pub fn finish_time(build: Build, cores: Int) -> Int { Schedule(build, cores).finish }
+
+pub fn roomy_finish_time(build: Build, cores: Int) -> Int {
+  finish_time(build.with_memory(2 * build.memory), cores)
+}
 
 pub fn Sweep.new(build: Build) -> Sweep { Sweep { build, trials: [] } }
 
@@ -24,7 +29,7 @@ pub fn Sweep.try_next(edit self) -> Int {
     cores,
     finish: schedule.finish,
     idle: idle.idle_time(idle.periods(schedule)),
-    roomy_finish: finish_time(@build.with_memory(2 * @build.memory), cores),
+    roomy_finish: roomy_finish_time(@build, cores),
   })
 
   schedule.batches.size
