@@ -1,4 +1,5 @@
 import test_tabs { BrowserTab, css, open_tab }
+import ../page { enter, open_with_two_stages }
 
 with test_tabs
 
@@ -25,4 +26,40 @@ test "hovering reads a count, and dragging picks one until the button is let go"
   expect tab.texts(css(".marker")) == ["16 cores · 1 h 51 min", "17 cores · 1 h 48 min"]
   tab.hover(css("h1"))
   expect tab.texts(css(".marker")) == ["16 cores · 1 h 51 min"]
+}
+
+// The point for eight cores, which is an eighth of the way across.
+fn eighth_point(tab: BrowserTab, shape: Str) -> Text {
+  (tab.attribute(css("#curve {shape}"), "points") else "").words().list()[7]
+}
+
+// Eight cores take 40 minutes, which is 16.25 of work, 10 short of memory, 5 waiting and 8.75 with
+// no jobs left. With twice the memory they take 30. The chart is 90 minutes high.
+test "the layers and lines are at the heights that were worked out by hand" {
+  tab = open_with_two_stages()
+  expect tab.texts(css("#curve .y-mark")).last() == "1 h 30 min"
+  expect eighth_point(tab, "polygon.work") == "12.50,81.94"
+  expect eighth_point(tab, "[data-cause=memory] polygon") == "12.50,70.83"
+  expect eighth_point(tab, "[data-cause=waiting] polygon") == "12.50,65.28"
+  expect eighth_point(tab, "[data-cause=no_jobs] polygon") == "12.50,55.56"
+  expect eighth_point(tab, ".finish") == "12.50,55.56"
+  expect eighth_point(tab, ".roomy") == "12.50,66.67"
+  expect tab.texts(css("#curve .key")) == ["With 16 GB"]
+  tab.type("Jobs at once", "5")
+  expect tab.texts(css(".shares li")) == [
+    "With 5 cores:",
+    "Working 65%",
+    "Short of memory 10%",
+    "Waiting for a stage 5%",
+    "No jobs left 20%",
+  ]
+}
+
+test "the axis, the machine, the knee and the deadline are in their places" {
+  tab = open_with_two_stages()
+  enter(tab, "Deadline", "45")
+  expect tab.texts(css("#curve .x-axis span")).join(" ") == "8 16 24 32 40 48 56 64"
+  expect tab.attribute(css("#curve .machine"), "style") == "left: 4.6875%;"
+  expect tab.attribute(css("#curve .knee"), "style") == "left: 6.25%;"
+  expect tab.attribute(css("#curve .deadline"), "style") == "bottom: 50%;"
 }

@@ -1,4 +1,5 @@
-import test_tabs { css, open_tab }
+import test_tabs { BrowserTab, css, open_tab }
+import ../page { enter, open_with_two_stages }
 
 with test_tabs
 
@@ -28,4 +29,21 @@ test "pointing at a lane says what that core is doing" {
   expect tab.texts(css(".readout span"))[1] == "17 running, in 30.6 GB"
   tab.hover(css("h1"))
   expect tab.count(css(".readout")) == 0
+}
+
+fn path(tab: BrowserTab, shape: Str) -> Text {
+  tab.attribute(css("#timeline {shape}"), "d") else ""
+}
+
+test "every job is drawn once, with the idle time and the memory around it" {
+  tab = open_with_two_stages()
+  tab.type("Jobs at once", "5")
+  enter(tab, "Deadline", "30")
+  expect path(tab, "path[data-stage='0']").bytes.count(letter => letter == 'z') == 12
+  expect path(tab, "path[data-stage='1']") == "M75.00 0H100.00v1H75.00z"
+  expect path(tab, "[data-cause=memory] path") == "M0.00 4H50.00v1H0.00z"
+  expect path(tab, "[data-cause=waiting] path") == "M50.00 4H75.00v1H50.00z"
+  expect path(tab, ".memory path") == "M0 100H0.00V0.00H75.00V87.50H100V100z"
+  expect tab.attribute(css("#timeline .deadline"), "style") == "left: 75%;"
+  expect tab.texts(css("#timeline .x-axis span")).last() == "40 min"
 }
