@@ -51,3 +51,8 @@ test "the page fits a phone" {
   enter(tab, "Memory", "1")
   expect not tab.overflows_horizontally(css("html"))
 }
+
+test "no run of clicks and keys breaks the page" {
+  set_time_limit(3m)
+  open_tab("/").run_random_steps(80)
+}

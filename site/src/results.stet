@@ -16,7 +16,7 @@ pub type Outcome = pending | no_stages | impossible(Plan, Obstacle) | ready(Fore
 pub var outcome = Outcome.pending
 pub var progress: Int? = none
 
-// It's kept, since a change of cores or deadline can use the same trials.
+// It's kept even when it's half done, since a change of cores or deadline can use the same trials.
 var sweep: Sweep? = none
 
 task work_out {
@@ -38,6 +38,7 @@ fn outcome_of(current: Plan) -> Outcome {
   var effort = 0
   while tried.trials.size < wanted {
     if effort > batches_per_frame {
+      @sweep = tried
       @progress = 100 * tried.trials.size / wanted
       _ = await Window.next_frame()
       effort = 0

@@ -1,0 +1,32 @@
+import test_tabs { BrowserTab, css, wait }
+import ./page { enter, headline, open_with_two_stages, settle }
+
+with test_tabs
+
+// 20,000 compiles of 0.01 minutes, four at a time, and then the link, take an hour.
+fn open_while_working() -> BrowserTab {
+  tab = open_with_two_stages()
+  enter(tab, "Minutes each for Compile", "0.01")
+  tab.set_frame_rate(1)
+  enter(tab, "Jobs for Compile", "20000")
+  expect tab.is_visible("Trying each count…")
+  tab
+}
+
+test "a change that's made while a large build is being worked out is in the answer" {
+  set_time_limit(2m)
+  tab = open_while_working()
+  enter(tab, "Deadline", "60")
+  tab.set_frame_rate(60)
+  settle(tab)
+  expect headline(tab) == "Run 4 jobs at once" and not tab.is_visible("Trying each count…")
+  expect tab.texts(css(".marker")) == ["4 cores · 1 h"]
+}
+
+test "work that's been overtaken never shows its answer" {
+  set_time_limit(2m)
+  tab = open_while_working()
+  enter(tab, "Memory", "1")
+  wait(1m)
+  expect headline(tab) == "Too large to run at all" and not tab.is_visible("Trying each count…")
+}
