@@ -7,7 +7,7 @@
   --page: light-dark(#f1f4f6, #111417);
 }
 
-body { background: var(--page) }
+html, body { background: var(--page) }
 h1, h2, h3, p { margin: 0 }
 
 .page { max-width: 96rem; margin-inline: auto; padding: 0 clamp(0.6rem, 2vw, 1.5rem) 2rem }
@@ -35,6 +35,9 @@ h1, h2, h3, p { margin: 0 }
   border-radius: 12px;
   background: var(--card);
 }
+
+.panel.empty { justify-items: center; gap: 0.5rem; padding-block: 3.5rem }
+.panel.empty p { max-width: 30rem }
 
 .results { display: grid; grid-template-columns: minmax(0, 1fr); align-content: start; gap: 1rem }
 

@@ -66,12 +66,23 @@ view Results() {
     }
     match results.outcome {
       :pending => {}
-      :no_stages => <p class="panel empty">"Add a stage to see how long the rebuild takes."</p>
+      :no_stages => <NoStages/>
       :impossible(plan, obstacle) => <Impossible plan={plan} obstacle={obstacle}/>
       :ready(forecast) => <Report forecast={forecast}/>
     }
     <Method/>
   </div>
+}
+
+view NoStages() {
+  <section class="panel empty">
+    <Icon name={icons.layers}/>
+    <h2>"Add a stage to see how long the rebuild takes."</h2>
+    <p>
+      "A stage is a set of jobs that are much alike, such as 400 files to compile or 3 programs to "
+      "link. Rough figures from your last build log will do."
+    </p>
+  </section>
 }
 
 view Report(forecast: Forecast) {

@@ -57,8 +57,13 @@ pub fn knee(forecast: Forecast) -> Finding {
     reason: "They still help at the last count tried. A core for every job would take {floor}.",
   }
 
+  answer = "At {found.cores.with_noun("core", "cores")}"
+  if found.finish == forecast.floor {
+    return Finding { answer, reason: "That takes {floor}, the best time with this memory." }
+  }
+
   Finding {
-    answer: "At {found.cores.with_noun("core", "cores")}",
+    answer,
     reason: "That takes {time_text(found.finish)}, which is within {near_enough_percent}% of the "
       + "best time with this memory, {floor}.",
   }
@@ -71,6 +76,10 @@ pub fn limit(forecast: Forecast) -> Finding {
   match forecast.limit() {
     :memory => Finding { answer: "Memory", reason: "{held} Its longest chain takes only {chain}." }
     :both => Finding { answer: "Memory and a chain", reason: "{held} {names} takes {chain}." }
+    :chain if forecast.chain.positions.size == 1 => Finding {
+      answer: "The length of a job",
+      reason: "One job of “{names}” takes {chain} on any machine.",
+    }
     :chain => Finding {
       answer: "A chain of stages",
       reason: "{names} takes at least {chain} on any machine.",

@@ -55,6 +55,13 @@ test "the limit is named with its figures" {
   }
 }
 
+test "one stage by itself isn't called a chain" {
+  expect limit(forecast_of(stages_of([(3, 1000, 0, [])]), 4, 100, 100)) == Finding {
+    answer: "The length of a job",
+    reason: "One job of “A” takes 10 min on any machine.",
+  }
+}
+
 test "the better buy is named with what each would save" {
   expect better_buy(two_stages(3, 64, 60)) == Finding {
     answer: "More cores",

@@ -1,6 +1,8 @@
 .plot { height: 17rem; cursor: crosshair; touch-action: pan-y }
 .plot > * { pointer-events: none }
-.chart input { display: block; width: -webkit-fill-available; width: stretch; margin: 0 -8px 0 0 }
+
+/* The slider overhangs by half its thumb at each end, so the thumb is under the count it picks. */
+.chart input { display: block; max-width: none; margin: 0 }
 
 .work { fill: var(--work); background: var(--work) }
 polygon.work { opacity: 0.85 }

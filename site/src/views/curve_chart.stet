@@ -35,6 +35,7 @@ pub view CurveChart(forecast: Forecast, shown: Trial) {
         aria-label="Jobs at once"
         aria-valuetext="{jobs_at_once(shown.cores)}, {time_text(shown.finish)}"
         style.margin-left="calc({percent(1, @counts)}% - 8px)"
+        style.width="calc({percent(@counts - 1, @counts)}% + 16px)"
         min="1"
         max={@counts}
         value={shown.cores}

@@ -11,7 +11,7 @@
   background: none;
   box-shadow: none;
   text-decoration: underline dotted var(--input);
-  text-underline-offset: 0.3em;
+  text-underline-offset: 0.2em;
 }
 .title button { color: var(--muted-foreground) }
 
