@@ -51,10 +51,17 @@ view Plot(forecast: Forecast, shown: Trial, top: Int, has_roomy_line: Bool) {
   var is_pressed = false
   live counts = forecast.trials.size
 
+  fn count_under(event: PointerEvent) -> Int { curve.count_at(event.x / event.width, @counts) }
+
+  // A finger may turn out to be scrolling the page, so it only picks a count when it's lifted.
   fn follow(event: PointerEvent) {
-    count = curve.count_at(event.x / event.width, @counts)
-    @hovered = if @is_pressed { none } else { count }
-    if @is_pressed { results.pick(count) }
+    @hovered = count_under(event)
+    if @is_pressed and not event.touch { results.pick(@hovered) }
+  }
+
+  fn release(event: PointerEvent) {
+    if @is_pressed { results.pick(count_under(event)) }
+    @is_pressed = false
   }
 
   <div
@@ -66,7 +73,7 @@ view Plot(forecast: Forecast, shown: Trial, top: Int, has_roomy_line: Bool) {
       follow(event)
     }
     on.pointermove={follow(event)}
-    on.pointerup={@is_pressed = false}
+    on.pointerup={release(event)}
     on.pointercancel={@is_pressed = false}
     on.pointerleave={@hovered = none}
   >

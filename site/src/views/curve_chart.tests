@@ -1,4 +1,4 @@
-import test_tabs { BrowserTab, css, open_tab }
+import test_tabs { BrowserTab, css, open_blank_tab, open_tab }
 import ../page { enter, open_with_two_stages }
 
 with test_tabs
@@ -62,4 +62,22 @@ test "the axis, the machine, the knee and the deadline are in their places" {
   expect tab.attribute(css("#curve .machine"), "style") == "left: 4.6875%;"
   expect tab.attribute(css("#curve .knee"), "style") == "left: 6.25%;"
   expect tab.attribute(css("#curve .deadline"), "style") == "bottom: 50%;"
+  enter(tab, "Minutes each for Link", "15")
+  tab.type("Jobs at once", "8")
+  expect tab.attribute(css(".marker"), "style") == "bottom: 50%; left: 12.5%;"
+}
+
+test "a tap picks a count, but scrolling over the chart doesn't" {
+  tab = open_blank_tab()
+  tab.add_touch_screen()
+  tab.visit("/")
+  plot = css("#curve .plot")
+  tab.finger_down(plot, 20.0, 150.0)
+  tab.finger_move(plot, 20.0, 50.0)
+  tab.finger_up()
+  point_at_count(tab, 40)
+  expect tab.value("Jobs at once") == "15"
+  tab.finger_down(plot, tab.bounding_box(plot).width / 2.0, 150.0)
+  tab.finger_up()
+  expect tab.value("Jobs at once") == "32"
 }

@@ -52,6 +52,8 @@ test "a double click removes one stage, and its waits are handed on" {
 
 test "a circle of waits is named, until one of them is removed" {
   tab = open_tab("/")
+  tab.click("What Bindings waits for")
+  expect tab.texts(role(:option)) == ["Rust crates", "Compile C++", "Link", "Tests"]
   tab.type("What Bindings waits for", "lin")
   tab.click(role(:option, "Link"))
   expect tab.texts(css(".answer p")) == [

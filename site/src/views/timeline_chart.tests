@@ -1,5 +1,5 @@
 import test_tabs { BrowserTab, css, open_tab }
-import ../page { enter, open_with_two_stages }
+import ../page { enter, open_with_two_stages, start_from }
 
 with test_tabs
 
@@ -46,4 +46,25 @@ test "every job is drawn once, with the idle time and the memory around it" {
   expect path(tab, ".memory path") == "M0 100H0.00V0.00H75.00V87.50H100V100z"
   expect tab.attribute(css("#timeline .deadline"), "style") == "left: 75%;"
   expect tab.texts(css("#timeline .x-axis span")).last() == "40 min"
+}
+
+test "with no recommendation, the timeline shows the best that the machine can do" {
+  tab = open_with_two_stages()
+  enter(tab, "Deadline", "5")
+  expect tab.texts(css("#timeline h2")) == ["The rebuild with 3 jobs at once"]
+  expect tab.texts(css("#timeline .memory .y-mark")) == ["8 GB", "Memory"]
+}
+
+test "a stage keeps its color when another is removed" {
+  tab = open_with_two_stages()
+  tab.click("Remove Compile")
+  expect path(tab, "path[data-stage='1']") == "M0.00 0H100.00v1H0.00z"
+  expect tab.attribute(css("#timeline .legend li:first-child i"), "data-stage") == "1"
+}
+
+test "another example starts at its own recommendation" {
+  tab = open_tab("/")
+  tab.type("Jobs at once", "40")
+  start_from(tab, "A compiler bootstrap")
+  expect tab.texts(css("#timeline h2")) == ["The rebuild with 15 jobs at once"]
 }
