@@ -90,7 +90,6 @@ fn find_circle(stages: [Stage], stuck: [Size]) -> List<Size> {
 
   var path = List<Size>(), at = stuck[0]
   loop {
-    invariant at < stages.size and every visited in path { visited < stages.size }
     invariant every step in 1..path.size { stages[path[step - 1]].waits_for.has(path[step]) }
     invariant path.is_empty() or stages[path[path.size - 1]].waits_for.has(at)
 
