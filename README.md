@@ -27,7 +27,7 @@ These are proved for every plan:
 - **Running jobs never exceed the machine's memory,** or the count of cores, at any moment.
 - **The recommended count is the smallest tried that meets the deadline,** and there's none only if no count that was tried meets it. Every count is tried, from 1 to at least twice the machine's cores, and each one's time is when the last job of its schedule ends.
 - **A job that's too large to run at all is named.** Every such stage is, and no other. The only other reason to refuse a build is stages that really do wait for each other in a circle.
-- **Cores are the better upgrade just when doubling them saves some time, and more than doubling the memory does,** and likewise for memory.
+- **Cores are the better upgrade just when doubling them saves some time, and more than doubling the memory does,** and likewise for memory. What's proved is the comparison of the machines' best times. That the larger machines have exactly twice as much is only tested.
 
 The first three are stated in `site/src/rules.stet` and proved in `schedule.stet`. The others are in `forecast.stet` and `build.stet`. The proofs are about what those files compute, for calls that return: they don't rule out a panic.
 
