@@ -94,20 +94,53 @@ pub table Upgrade | label: Str         | core_factor: Int | memory_factor: Int {
   both            | "Twice both"       | 2                | 2
 }
 
+pub data Machine { cores: Int, memory: Int }
+
+pub fn Forecast.machine(self, upgrade: Upgrade) -> Machine {
+  claim result.cores == if upgrade is :cores | :both { 2 * @cores } else { @cores }
+  claim result.memory == if upgrade is :memory | :both { 2 * @build.memory } else { @build.memory }
+
+  Machine { cores: @cores * upgrade.core_factor, memory: @build.memory * upgrade.memory_factor }
+}
+
+// Some count of jobs at once takes this long on the machine, and none takes less.
+pub spec fn is_best_time(build: Build, machine: Machine, time: Int) -> Bool {
+  machine.memory >= build.memory
+    and (every count in 1..=machine.cores {
+      time <= finish_time(build.with_memory(machine.memory), count)
+    })
+    and any count in 1..=machine.cores {
+      time == finish_time(build.with_memory(machine.memory), count)
+    }
+}
+
 fn Upgrade.finish_of(self, trial: Trial) -> Int {
   if @memory_factor == 2 { trial.roomy_finish } else { trial.finish }
 }
 
 // The best time on the upgraded machine, at whichever count suits it.
 pub fn Forecast.finish_with(self, upgrade: Upgrade) -> Int {
+  claim is_best_time(@build, @machine(upgrade), result)
   claim every at in 0..@cores * upgrade.core_factor { result <= upgrade.finish_of(@trials[at]) }
   claim any at in 0..@cores * upgrade.core_factor { result == upgrade.finish_of(@trials[at]) }
 
-  usable = @trials[..@cores * upgrade.core_factor]
-  usable.map(trial => upgrade.finish_of(trial)).min() else never
+  machine = @machine(upgrade)
+  prove if upgrade.memory_factor == 1 { @build.with_memory(machine.memory) == @build }
+  prove every count in 1..=machine.cores {
+    upgrade.finish_of(@trials[count - 1]) == finish_time(@build.with_memory(machine.memory), count)
+  }
+
+  best = @trials[..machine.cores].min_by(trial => upgrade.finish_of(trial)) else never
+  prove upgrade.finish_of(best) == finish_time(@build.with_memory(machine.memory), best.cores)
+  upgrade.finish_of(best)
 }
 
 pub fn Forecast.saving(self, upgrade: Upgrade) -> Int {
+  claim @finish_with(upgrade) + result == @finish_with(:as_it_is)
+
+  // A machine can always leave its extra cores out, so they never cost time.
+  claim if upgrade == :cores { result >= 0 }
+
   @finish_with(:as_it_is) - @finish_with(upgrade)
 }
 
@@ -123,6 +156,16 @@ pub fn Forecast.better_buy(self) -> BetterBuy {
     == (@finish_with(:cores) < min(@finish_with(:memory), @finish_with(:as_it_is)))
   claim (result == :memory)
     == (@finish_with(:memory) < min(@finish_with(:cores), @finish_with(:as_it_is)))
+  claim (result == :either)
+    == (@finish_with(:cores) == @finish_with(:memory) < @finish_with(:as_it_is))
+
+  // Nobody is told to buy both if one would help, or to buy nothing if anything would.
+  claim (result == :only_both) == every upgrade: Upgrade {
+    (@finish_with(upgrade) < @finish_with(:as_it_is)) == (upgrade == :both)
+  }
+
+  claim (result == :neither)
+    == every upgrade: Upgrade { @finish_with(upgrade) >= @finish_with(:as_it_is) }
 
   (by_cores, by_memory) = (@saving(:cores), @saving(:memory))
   if by_cores <= 0 and by_memory <= 0 {

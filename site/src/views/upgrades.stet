@@ -25,8 +25,8 @@ pub view Upgrades(forecast: Forecast) {
 }
 
 view Offer(forecast: Forecast, upgrade: Upgrade, slowest: Int) {
-  live cores = forecast.cores * upgrade.core_factor
-  live memory = forecast.build.memory * upgrade.memory_factor
+  live cores = forecast.machine(upgrade).cores
+  live memory = forecast.machine(upgrade).memory
   live finish = forecast.finish_with(upgrade)
   live machine = "{@cores.with_noun("core", "cores")}, {memory_text(@memory)}"
 
