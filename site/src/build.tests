@@ -1,3 +1,4 @@
+import ./model
 import ./samples { Sketch, sketched, stages_of }
 
 test "every stage that's too large is named, and one that just fits isn't" {
@@ -25,4 +26,17 @@ test "a build with no stages has an empty chain" {
 test "stages that fit and have no circle are accepted" (sketches: List<Sketch>) {
   stages = sketched(sketches)
   expect Build(stages, 5).order.size == stages.size
+}
+
+test "the order and the longest chain agree with the model" (sketches: List<Sketch>) {
+  stages = sketched(sketches)
+  build = Build(stages, 5)
+  expect build.order == model.by_urgency(stages)
+  first = build.order.first() else return
+  expect build.longest_chain().time == model.time_ahead(stages, first)
+}
+
+test "a tie goes to the stage that's listed first, even if it waits for a later one" {
+  stages = stages_of([(1, 3, 1, [3]), (9, 3, 2, []), (1, 3, 1, []), (1, 1, 1, [])])
+  expect Build(stages, 8).order == [3, 0, 1, 2]
 }

@@ -1,6 +1,6 @@
 import ./model
 import ./plan { Stage }
-import ./samples { Sketch, sketched, stages_of }
+import ./samples { Sketch, Small, sketched, stages_of }
 
 pub fn forecast_of(stages: [Stage], cores: Int, memory: Int, deadline: Int) -> Forecast {
   var sweep = Sweep(Build(stages, memory))
@@ -22,7 +22,7 @@ test "the recommendation agrees with the model" (sketches: List<Sketch>, deadlin
   forecast = forecast_of(sketched(sketches), 4, 9, deadline)
   chosen = forecast.recommended()?.cores else return
   for cores in 1..=chosen {
-    moments = model.play(forecast.build.stages, forecast.build.order, cores, 9)
+    moments = model.play(forecast.build.stages, cores, 9)
     expect (moments.size <= deadline) == (cores == chosen)
   }
 }
@@ -59,6 +59,20 @@ test "the better buy is the one that saves more" {
 
   // Cores halve the time of A, and memory halves that of B.
   expect forecast_of(stages_of([(4, 10, 0, []), (2, 10, 4, [0])]), 2, 4, 1).better_buy() == :either
+}
+
+test "each machine's best time agrees with the model" (sketches: List<Sketch>, cores: Small) {
+  stages = sketched(sketches)
+  forecast = forecast_of(stages, cores, 5, 1)
+  for (upgrade, most, memory) in [
+    (Upgrade.as_it_is, Int(cores), 5),
+    (Upgrade.cores, 2 * cores, 5),
+    (Upgrade.memory, Int(cores), 10),
+    (Upgrade.both, 2 * cores, 10),
+  ] {
+    times = List.filled_by(most, at => Int(model.play(stages, at + 1, memory).size))
+    expect times.min() == forecast.finish_with(upgrade)
+  }
 }
 
 test "a count that's too slow can lie beyond one that's quick enough" {

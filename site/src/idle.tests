@@ -16,7 +16,7 @@ test "each idle core is blamed on one cause" {
 test "the periods agree with the model" (sketches: List<Sketch>, cores: Small, spare: Small) {
   build = Build(sketched(sketches), 3 + 2 * spare)
   found = periods(Schedule(build, cores))
-  moments = model.play(build.stages, build.order, cores, build.memory)
+  moments = model.play(build.stages, cores, build.memory)
   expect found.sum(period => period.end - period.start) == moments.size
   for now, moment in moments {
     period = found.first_where(it => it.start <= now < it.end) else panic("a moment is missing")

@@ -21,7 +21,7 @@ test "the cores run just the model's jobs, each whole on one core" (
   build = Build(sketched(sketches), 3 + 2 * spare)
   schedule = Schedule(build, cores)
   lanes = lay_out(schedule, periods(schedule))
-  for now, moment in model.play(build.stages, build.order, cores, build.memory) {
+  for now, moment in model.play(build.stages, cores, build.memory) {
     var running = List<Size>(), short_of_memory = 0
     for lane in lanes {
       strip = lane.strip_at(now) else panic("a lane has a gap")

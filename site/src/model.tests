@@ -1,4 +1,5 @@
-// A slow, plain model of the scheduler, which looks at one job and one moment at a time.
+// A slow, plain model of the scheduler, which looks at one job and one moment at a time. It's
+// given only what a person types, and takes nothing from the code that it checks.
 import ./plan { Stage }
 
 // What is going on during one unit of time. `running` has a stage's position for each job. Of the
@@ -7,8 +8,23 @@ pub data Moment { running: List<Size>, held_back: Int, blocked: Int }
 
 data Job { stage: Size, start: Int? = none }
 
-pub fn play(stages: [Stage], order: [Size], cores: Int, memory: Int) -> List<Moment> {
-  var jobs = order.flat_map(stage => List.filled(stages[stage].jobs, Job { stage }))
+// The time of the longest chain that starts at this stage, found by following every one.
+pub fn time_ahead(stages: [Stage], at: Size) -> Int {
+  var longest = 0
+  for next, stage in stages {
+    if stage.waits_for.has(at) { longest = max(longest, time_ahead(stages, next)) }
+  }
+
+  stages[at].time + longest
+}
+
+// The longest chain comes first, and on a tie the stage that's listed first.
+pub fn by_urgency(stages: [Stage]) -> List<Size> {
+  List.filled_by(stages.size, at => Size(at)).sorted_by(at => (-time_ahead(stages, at), at))
+}
+
+pub fn play(stages: [Stage], cores: Int, memory: Int) -> List<Moment> {
+  var jobs = by_urgency(stages).flat_map(stage => List.filled(stages[stage].jobs, Job { stage }))
   var moments = List<Moment>()
   while not jobs.all(job => has_ended(stages, job, moments.size)) {
     now = moments.size

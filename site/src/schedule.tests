@@ -31,7 +31,7 @@ test "the same jobs run at each moment as in the model" (
 ) {
   build = Build(sketched(sketches), 3 + 2 * spare)
   schedule = Schedule(build, cores)
-  moments = model.play(build.stages, build.order, cores, build.memory)
+  moments = model.play(build.stages, cores, build.memory)
   expect schedule.finish == moments.size
   for now, moment in moments {
     running = schedule.batches.filter(batch => batch.start <= now < batch.end)
