@@ -1,16 +1,20 @@
 // Decides whether some stages can be built at all, and which of them are the most urgent.
+import ./chains { Chain, are_times_ahead }
 import ./plan { Stage, has_known_waits }
 
-// Stages that can all be run in this much memory. `order` has their positions, with the most urgent
-// first.
+// Stages that can all be run in this much memory. `times_ahead` has the time of the longest chain
+// that starts at each, and `order` has their positions, with the most urgent first.
 pub type Build {
   pub readonly stages: List<Stage>,
   pub readonly memory: Int,
+  pub readonly times_ahead: List<Int>,
   pub readonly order: List<Size>,
 }
   claim @memory >= 0 and has_known_waits(@stages)
   claim every stage in @stages { stage.memory <= @memory }
   claim is_complete_order(@stages, @order)
+  claim are_times_ahead(@stages, @times_ahead)
+  claim is_by_urgency(@times_ahead, @order)
 
 // Why a build can never finish. Each case has the positions of the stages that are at fault. In a
 // circle each one waits for the next, and the last for the first.
@@ -26,6 +30,25 @@ pub spec fn is_in_order(stages: [Stage], order: [Size]) -> Bool {
 
 pub spec fn is_complete_order(stages: [Stage], order: [Size]) -> Bool {
   is_in_order(stages, order) and every position in 0..stages.size { order.has(position) }
+}
+
+// The stage with the longer chain ahead of it goes first, or on a tie the one that's listed first.
+pub spec fn is_more_urgent(ahead: [Int], first: Size, second: Size) -> Bool {
+  first < ahead.size
+    and second < ahead.size
+    and (ahead[first] > ahead[second] or (ahead[first] == ahead[second] and first < second))
+}
+
+pub spec fn is_by_urgency(ahead: [Int], order: [Size]) -> Bool {
+  every later in 0..order.size {
+    every earlier in 0..later { is_more_urgent(ahead, order[earlier], order[later]) }
+  }
+}
+
+spec fn has_no_repeats(order: [Size]) -> Bool {
+  every later in 0..order.size {
+    every earlier in 0..later { order[earlier] != order[later] }
+  }
 }
 
 spec fn are_the_too_large(stages: [Stage], memory: Int, named: [Size]) -> Bool {
@@ -51,8 +74,8 @@ pub fn Build.new(stages: [Stage], memory: Int) -> Build fails Obstacle {
 
   oversized = too_large(stages, memory)
   if not oversized.is_empty() { fail Obstacle.too_large(oversized) }
-  any_order = put_in_order(stages, List.filled(stages.size, 0))
-  Build { stages, memory, order: put_in_order(stages, chain_times(stages, any_order)) }
+  times_ahead = chain_times(stages, put_in_order(stages))
+  Build { stages, memory, times_ahead, order: by_urgency(stages, times_ahead) }
 }
 
 // The positions of the stages whose jobs don't fit in memory even one at a time.
@@ -67,10 +90,10 @@ fn too_large(stages: [Stage], memory: Int) -> List<Size> {
   found
 }
 
-// Lists every stage after those that it waits for, and otherwise by urgency.
-fn put_in_order(stages: [Stage], urgency: [Int]) -> List<Size> fails Obstacle {
-  require has_known_waits(stages) and urgency.size == stages.size
-  claim if succeeds { is_complete_order(stages, result) }
+// Lists every stage after those that it waits for.
+fn put_in_order(stages: [Stage]) -> List<Size> fails Obstacle {
+  require has_known_waits(stages)
+  claim if succeeds { is_complete_order(stages, result) and has_no_repeats(result) }
   claim if fails obstacle { obstacle is :circle(named) and is_circle(stages, named) }
 
   var order = List<Size>()
@@ -78,7 +101,7 @@ fn put_in_order(stages: [Stage], urgency: [Int]) -> List<Size> fails Obstacle {
     left = List.filled_by(stages.size, at => Size(at)).filter(at => not order.has(at))
     if left.is_empty() { return order }
     ready = left.filter(at => stages[at].waits_for.all(other => order.has(other)))
-    next = ready.min_by(at => -urgency[at]) else fail Obstacle.circle(find_circle(stages, left))
+    next = ready.first() else fail Obstacle.circle(find_circle(stages, left))
     order.push(next)
   }
 }
@@ -101,33 +124,100 @@ fn find_circle(stages: [Stage], stuck: [Size]) -> List<Size> {
 
 // For each stage, how long the build still takes from its start if cores and memory are unlimited.
 fn chain_times(stages: [Stage], order: [Size]) -> List<Int> {
-  claim result.size == stages.size
+  proved require is_complete_order(stages, order) and has_no_repeats(order)
+  claim are_times_ahead(stages, result)
 
-  var times = stages.map(stage => Int(stage.time))
-  for at in reverse order {
-    for other in stages[at].waits_for {
-      times[other] = max(times[other], stages[other].time + times[at])
+  var times = List.filled(stages.size, 0)
+  for rank, at in reverse order {
+    invariant times.size == stages.size
+    invariant every done in rank..order.size { chains.is_time_ahead(stages, times, order[done]) }
+
+    var after = 0
+    for next, stage in stages {
+      invariant after >= 0 and every seen in 0..next {
+        if stages[seen].waits_for.has(at) { after >= times[seen] }
+      }
+
+      invariant after == 0
+        or any seen in 0..next { stages[seen].waits_for.has(at) and after == times[seen] }
+
+      if stage.waits_for.has(at) { after = max(after, times[next]) }
     }
+
+    times[at] = stages[at].time + after
   }
 
   times
 }
 
-// Stages that each wait for the one before, and the time that one job of each takes in a row.
-pub data Chain { positions: List<Size>, time: Int }
+fn by_urgency(stages: [Stage], ahead: [Int]) -> List<Size> {
+  proved require has_known_waits(stages) and are_times_ahead(stages, ahead)
+  claim is_by_urgency(ahead, result) and is_complete_order(stages, result)
 
-// No machine can finish the build in less time than this chain takes.
-pub fn Build.longest_chain(self) -> Chain {
-  times = chain_times(@stages, @order)
-  var chain = Chain { positions: [], time: 0 }, candidates = @order
-  while candidates.min_by(at => -times[at]) is some(found) {
-    next = copy found
-    chain.positions.push(next)
-    chain.time += @stages[next].time
-    candidates = @order.filter(at => @stages[at].waits_for.has(next))
+  order = List.filled_by(stages.size, at => Size(at)).sorted_by(at => (-ahead[at], at))
+  proof urgency_keeps_the_waits(stages, ahead, order)
+  order
+}
+
+// A stage has more time ahead than any that waits for it, so it comes before those.
+proof fn urgency_keeps_the_waits(stages: [Stage], ahead: [Int], order: [Size]) {
+  require has_known_waits(stages) and are_times_ahead(stages, ahead) and is_by_urgency(ahead, order)
+  require every at in order { at < stages.size }
+  require every at in 0..stages.size { order.has(at) }
+  claim is_in_order(stages, order)
+
+  prove every rank in 0..order.size {
+    every other in stages[order[rank]].waits_for {
+      ahead[other] > ahead[order[rank]] and order.has(other)
+    }
   }
 
-  chain
+  prove every rank in 0..order.size {
+    every later in rank..order.size { ahead[order[later]] <= ahead[order[rank]] }
+  }
+}
+
+// The longest chain that starts at this stage.
+fn Build.chain_from(self, first: Size) -> Chain {
+  proved require first < @stages.size
+  claim chains.is_real(@stages, result) and result.positions.first() == first
+  claim result.time == @times_ahead[first]
+
+  var positions: List<Size> = [first], last = first
+  while @order.first_where(at => @stages[at].waits_for.has(last)) is some(next) {
+    invariant last < @stages.size and positions.first() == first and positions.last() == last
+    invariant chains.is_chain(@stages, positions)
+    invariant chains.time_of(@stages, positions) + @times_ahead[last] - @stages[last].time
+      == @times_ahead[first]
+
+    prove chains.is_time_ahead(@stages, @times_ahead, last)
+    prove every other in 0..@stages.size {
+      if @stages[other].waits_for.has(last) { @times_ahead[other] <= @times_ahead[next] }
+    }
+
+    prove @times_ahead[last] == @stages[last].time + @times_ahead[next]
+    positions.push(next)
+    last = next
+  }
+
+  prove chains.is_time_ahead(@stages, @times_ahead, last)
+  prove every other in 0..@stages.size { not @stages[other].waits_for.has(last) }
+  Chain { positions, time: @times_ahead[first] }
+}
+
+pub fn Build.longest_chain(self) -> Chain {
+  claim chains.is_real(@stages, result) and chains.is_longest(@stages, result)
+
+  first = @order.first() else return Chain { positions: [], time: 0 }
+  prove every other: List<Size> {
+    if chains.is_chain(@stages, other) and other.size > 0 {
+      chains.time_of(@stages, other) <= @times_ahead[first]
+    }
+  } by {
+    chains.is_within_time_ahead(@stages, @times_ahead, other)
+  }
+
+  @chain_from(first)
 }
 
 pub fn Build.with_memory(self, memory: Int) -> Build {

@@ -1,5 +1,6 @@
 // Draws conclusions from a sweep: how many jobs to run, what limits the build, and what to buy.
-import ./build { Build, Chain }
+import ./build { Build }
+import ./chains { Chain }
 import ./idle
 import ./schedule { Schedule }
 import ./sweep { Sweep, Trial, finish_time, roomy_finish_time }
