@@ -1,5 +1,6 @@
 // What a chain of waiting stages is, written without any of the code that finds one.
 import ./plan { Stage }
+import ./rules { Batch }
 
 // Stages that each wait for the one before, and the time that one job of each takes in a row.
 pub data Chain { positions: List<Size>, time: Int }
@@ -47,4 +48,47 @@ pub proof fn is_within_time_ahead(stages: [Stage], ahead: [Int], positions: [Siz
   claim time_of(stages, positions) <= ahead[positions[0]]
 
   if positions.size > 1 { is_within_time_ahead(stages, ahead, positions[1..]) }
+}
+
+// No schedule that runs every job and keeps the waits ends sooner than this. That's on any machine
+// and by any scheduler, since nothing here limits the cores or the memory, or says how to choose.
+pub spec fn is_unbeatable(stages: [Stage], time: Int) -> Bool {
+  every batches: List<Batch> {
+    every finish: Int {
+      if runs_the_stages(stages, batches) and rules.is_finish(batches, finish) { finish >= time }
+    }
+  }
+}
+
+spec fn runs_the_stages(stages: [Stage], batches: [Batch]) -> Bool {
+  rules.are_true_to_stages(stages, batches)
+    and rules.runs_every_job_once(stages, batches)
+    and rules.keeps_the_waits(stages, batches)
+}
+
+pub proof fn no_schedule_beats(stages: [Stage], chain: Chain) {
+  require is_real(stages, chain)
+  claim is_unbeatable(stages, chain.time)
+
+  prove every batches: List<Batch> {
+    if runs_the_stages(stages, batches) and chain.positions.size > 0 {
+      any batch in batches { batch.end >= chain.time }
+    }
+  } by {
+    ends_after_the_chain(stages, batches, chain.positions)
+  }
+}
+
+proof fn ends_after_the_chain(stages: [Stage], batches: [Batch], positions: [Size]) {
+  require runs_the_stages(stages, batches) and is_chain(stages, positions) and positions.size > 0
+  claim any batch in batches {
+    batch.stage == positions[positions.size - 1] and batch.end >= time_of(stages, positions)
+  }
+
+  last = positions.size - 1
+  prove rules.jobs_started(batches, positions[last]) > 0
+  prove any batch in batches { batch.stage == positions[last] }
+  prove time_of(stages, positions)
+    == time_of(stages, positions[..last]) + stages[positions[last]].time
+  if last > 0 { ends_after_the_chain(stages, batches, positions[..last]) }
 }

@@ -34,6 +34,10 @@ pub type Forecast {
   claim every at, trial in @trials { trial.cores == at + 1 }
   claim every trial in @trials { trial.finish == finish_time(@build, trial.cores) }
   claim every trial in @trials { trial.roomy_finish == roomy_finish_time(@build, trial.cores) }
+  claim chains.is_real(@build.stages, @chain) and chains.is_longest(@build.stages, @chain)
+  claim chains.is_unbeatable(@build.stages, @chain.time)
+  claim @floor <= unlimited_time(@build) and every trial in @trials { @floor <= trial.finish }
+  claim @floor == unlimited_time(@build) or any trial in @trials { @floor == trial.finish }
 
 pub fn Forecast.new(sweep: Sweep, cores: Int, deadline: Int) -> Forecast {
   require cores >= 1 and sweep.trials.size >= counts_to_try(cores)
@@ -41,9 +45,19 @@ pub fn Forecast.new(sweep: Sweep, cores: Int, deadline: Int) -> Forecast {
 
   build = sweep.build
   trials = sweep.trials[..counts_to_try(cores)]
-  unlimited = finish_time(build, max(1, build.stages.sum(stage => Int(stage.jobs))))
+  unlimited = unlimited_time(build)
   floor = min(unlimited, trials.map(trial => trial.finish).min() else unlimited)
-  Forecast { build, cores, deadline, trials, chain: build.longest_chain(), floor }
+  chain = build.longest_chain()
+  proof chains.no_schedule_beats(build.stages, chain)
+  Forecast { build, cores, deadline, trials, chain, floor }
+}
+
+// How long the build takes with a core for every job.
+fn unlimited_time(build: Build) -> Int {
+  spec jobs = build.stages.sum(stage => Int(stage.jobs))
+  claim if jobs >= 1 { result == finish_time(build, jobs) }
+
+  finish_time(build, max(1, build.stages.sum(stage => Int(stage.jobs))))
 }
 
 // The smallest count that was tried and meets the deadline.
@@ -57,6 +71,23 @@ pub fn Forecast.recommended(self) -> Trial? {
   claim (result is none) == every trial in @trials { trial.finish > @deadline }
 
   @trials.first_where(trial => trial.finish <= @deadline)
+}
+
+// What stands in the way if no count that was tried meets the deadline.
+pub type Lateness = chain | memory | too_few_cores
+
+pub fn Forecast.why_late(self) -> Lateness {
+  claim (result == :chain) == (@chain.time > @deadline)
+
+  // Nobody is told to give up on a deadline that some machine could meet, or to buy cores in vain.
+  claim if result == :chain { chains.is_unbeatable(@build.stages, @deadline + 1) }
+  claim if result == :memory { unlimited_time(@build) > @deadline }
+  claim if result == :too_few_cores and @recommended() is none {
+    unlimited_time(@build) <= @deadline
+  }
+
+  if @chain.time > @deadline { return :chain }
+  if @floor > @deadline { :memory } else { :too_few_cores }
 }
 
 // The most memory that this many jobs at once would take if nothing held them back, as under a
@@ -77,7 +108,14 @@ pub fn Forecast.fastest_within(self, cores: Int) -> Trial {
 }
 
 // The count at which more cores stop helping, or none if they still help at the last one tried.
-pub fn Forecast.knee(self) -> Trial? { @trials.first_where(trial => is_near(trial.finish, @floor)) }
+pub fn Forecast.knee(self) -> Trial? {
+  claim if result is some(found) { @trials.has(found) and found.finish * 100 <= @floor * 105 }
+  claim every trial in @trials {
+    trial.finish * 100 > @floor * 105 or (result is some(found) and found.cores <= trial.cores)
+  }
+
+  @trials.first_where(trial => is_near(trial.finish, @floor))
+}
 
 // With a core for every job, only memory can keep a build from the time of its longest chain. It
 // gets all the blame if it more than doubles that time.

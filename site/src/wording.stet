@@ -41,12 +41,11 @@ fn fit_to_machine(forecast: Forecast, chosen: Trial) -> Text {
 }
 
 fn why_late(forecast: Forecast) -> Text {
-  if forecast.chain.time > forecast.deadline {
-    "No machine can make it, since the longest chain alone takes {time_text(forecast.chain.time)}."
-  } else if forecast.floor > forecast.deadline {
-    "With {memory_text(forecast.build.memory)} of memory, even a core for every job is too slow."
-  } else {
-    "A machine with more cores than that could make it."
+  (chain, memory) = (time_text(forecast.chain.time), memory_text(forecast.build.memory))
+  match forecast.why_late() {
+    :chain => "No machine can make it, since the longest chain alone takes {chain}."
+    :memory => "With {memory} of memory, even a core for every job is too slow."
+    :too_few_cores => "A machine with more cores than that could make it."
   }
 }
 
