@@ -1,4 +1,5 @@
 // The rules that every schedule has to keep, written without any of the scheduler's code.
+import ./build { Build, is_more_urgent }
 import ./plan { Stage }
 
 // Jobs of one stage that start together, on a core each. `stage` is its position.
@@ -50,4 +51,48 @@ pub spec fn is_finish(batches: [Batch], finish: Int) -> Bool {
     } else {
       any batch in batches { batch.end == finish }
     }
+}
+
+// Every job of the stages that this one waits for has ended.
+pub spec fn is_ready(stages: [Stage], batches: [Batch], at: Size, time: Int) -> Bool {
+  at < stages.size and every batch in batches {
+    if stages[at].waits_for.has(batch.stage) { batch.end <= time }
+  }
+}
+
+// These batches leave no core, or too little memory, for one more of the stage's jobs.
+pub spec fn leave_no_room(build: Build, cores: Int, batches: [Batch], at: Size, time: Int) -> Bool {
+  at < build.stages.size
+    and (cores_in_use(batches, time) >= cores
+      or memory_in_use(batches, time) + build.stages[at].memory > build.memory)
+}
+
+// A core is never idle while a job that's ready would fit.
+pub spec fn wastes_no_core(build: Build, cores: Int, batches: [Batch]) -> Bool {
+  every later in batches {
+    every time in 0..later.start {
+      if is_ready(build.stages, batches, later.stage, time) {
+        leave_no_room(build, cores, batches, later.stage, time)
+      }
+    }
+  }
+}
+
+// The batches that a stage has to give way to: all but the less urgent ones that hadn't yet
+// started.
+pub spec fn ahead_of(build: Build, batches: [Batch], at: Size, time: Int) -> [Batch] {
+  batches.filter(
+    batch => batch.start < time or not is_more_urgent(build.times_ahead, at, batch.stage)
+  )
+}
+
+// A job never starts in the place of a more urgent one that's ready and would fit.
+pub spec fn goes_by_urgency(build: Build, cores: Int, batches: [Batch]) -> Bool {
+  every later in batches {
+    every time in 0..later.start {
+      if is_ready(build.stages, batches, later.stage, time) {
+        leave_no_room(build, cores, ahead_of(build, batches, later.stage, time), later.stage, time)
+      }
+    }
+  }
 }

@@ -1,7 +1,9 @@
 // Plays a build through. Whenever a core is free, it starts the most urgent job that is ready and
 // fits in the memory that's left.
-import ./build { Build }
+import ./build { Build, is_more_urgent }
 import ./rules { Batch }
+
+part proofs/schedule
 
 // When each job of a build runs, if no more than `cores` may run at once.
 pub type Schedule {
@@ -16,6 +18,8 @@ pub type Schedule {
   claim every time: Int { rules.memory_in_use(@batches, time) <= @build.memory }
   claim every time: Int { rules.cores_in_use(@batches, time) <= @cores }
   claim rules.is_finish(@batches, @finish)
+  claim rules.wastes_no_core(@build, @cores, @batches)
+  claim rules.goes_by_urgency(@build, @cores, @batches)
 
 pub fn Schedule.new(build: Build, cores: Int) -> Schedule {
   require cores >= 1
@@ -24,6 +28,8 @@ pub fn Schedule.new(build: Build, cores: Int) -> Schedule {
 
   var run = Run(build, cores)
   loop {
+    invariant run.build == build and run.cores == cores
+    invariant run.is_fair_before(run.now) and every batch in run.batches { batch.start < run.now }
     decreases run.steps_left()
 
     run.start_all_that_fit()
@@ -31,6 +37,7 @@ pub fn Schedule.new(build: Build, cores: Int) -> Schedule {
     run.wait_for_next_end()
   }
 
+  proof was_fair_throughout(run)
   Schedule { build, cores, batches: take run.batches, finish: run.now }
 }
 
@@ -68,8 +75,8 @@ type Run {
   claim every time: Int { rules.cores_in_use(@batches, time) <= @cores }
   // The clock and the stages' ends only ever show times at which jobs end.
   claim @now == 0 or any batch in @batches { batch.end == @now }
-  claim every end in @last_ends {
-    end == 0 or any batch in @batches { batch.end == end }
+  claim every at, end in @last_ends {
+    end == 0 or any batch in @batches { batch.stage == at and batch.end == end }
   }
 
 fn Run.new(build: Build, cores: Int) -> Run {
@@ -101,6 +108,8 @@ fn Run.room_for(self, at: Size) -> Int {
 }
 
 fn Run.start_all_that_fit(edit self) {
+  proved require @is_fair_before(@now) and every batch in @batches { batch.start < @now }
+  claim @is_fair_before(@now + 1)
   claim @build == old @build and @cores == old @cores
   claim @steps_left() <= old @steps_left()
 
@@ -116,9 +125,28 @@ fn Run.start_all_that_fit(edit self) {
       every at in @build.order[..rank] { @unstarted[at] == 0 }
     }
 
+    invariant @has_offered_room_to(rank)
+
+    spec before = self
     at = @build.order[rank]
     jobs = @room_for(at)
+
+    prove every other in @build.stages[at].waits_for { @build.order[..rank].has(other) }
+    prove if @running.is_empty() {
+      every end in @last_ends { end <= @now }
+    }
+
+    // With nothing running, the stages that this one waits for are over, and its job fits.
+    prove if @running.is_empty() {
+      (every other in @build.stages[at].waits_for {
+        @unstarted[other] == 0 and @last_ends[other] <= @now
+      })
+        and @free_cores == @cores
+        and @free_memory == @build.memory
+    }
+
     if jobs > 0 { @start(at, jobs) }
+    proof offers_room(before, self, rank, jobs)
   }
 }
 
@@ -128,6 +156,7 @@ fn Run.start(edit self, at: Size, jobs: Int) {
   proved require jobs * @build.stages[at].memory <= @free_memory
   claim @build == old @build and @cores == old @cores and not @running.is_empty()
   claim @steps_left() <= old @steps_left()
+  claim has_started(old self, self, at, jobs)
 
   (time, memory) = (@build.stages[at].time, @build.stages[at].memory)
   batch = Batch { stage: at, jobs, start: @now, end: @now + time, memory: jobs * memory }
@@ -140,20 +169,16 @@ fn Run.start(edit self, at: Size, jobs: Int) {
 }
 
 fn Run.wait_for_next_end(edit self) {
-  proved require not @running.is_empty()
+  proved require not @running.is_empty() and @is_fair_before(@now + 1)
+  claim @is_fair_before(@now) and every batch in @batches { batch.start < @now }
   claim @build == old @build and @cores == old @cores
   claim @steps_left() < old @steps_left()
 
   now = @running.min_by(batch => batch.end)?.end else never
   proof filters_again(@batches, @now, now)
+  proof stays_fair_until(self, now)
   @now = now
   @running.retain(batch => batch.end > now)
   @free_cores = @cores - @running.sum(batch => batch.jobs)
   @free_memory = @build.memory - @running.sum(batch => batch.memory)
-}
-
-proof fn filters_again(batches: [Batch], before: Int, now: Int) {
-  require before <= now
-  claim batches.filter(batch => batch.end > before).filter(batch => batch.end > now)
-    == batches.filter(batch => batch.end > now)
 }
