@@ -53,6 +53,16 @@ pub spec fn is_finish(batches: [Batch], finish: Int) -> Bool {
     }
 }
 
+// The batches are listed as they start, and each starts at the outset or just as another ends.
+pub spec fn follow_on(batches: [Batch]) -> Bool {
+  (every later in 0..batches.size {
+    every earlier in 0..later { batches[earlier].start <= batches[later].start }
+  })
+    and every batch in batches {
+      batch.start == 0 or any other in batches { other.end == batch.start }
+    }
+}
+
 // Every job of the stages that this one waits for has ended.
 pub spec fn is_ready(stages: [Stage], batches: [Batch], at: Size, time: Int) -> Bool {
   at < stages.size and every batch in batches {
@@ -95,4 +105,18 @@ pub spec fn goes_by_urgency(build: Build, cores: Int, batches: [Batch]) -> Bool 
       }
     }
   }
+}
+
+// The jobs that could have started by this time, and haven't.
+pub spec fn jobs_held_back(stages: [Stage], batches: [Batch], time: Int) -> Int {
+  batches.sum(batch => if batch.start > time and is_ready(stages, batches, batch.stage, time) {
+    batch.jobs
+  } else {
+    0
+  })
+}
+
+// The jobs that still wait for another stage.
+pub spec fn jobs_blocked(stages: [Stage], batches: [Batch], time: Int) -> Int {
+  batches.sum(batch => if is_ready(stages, batches, batch.stage, time) { 0 } else { batch.jobs })
 }

@@ -18,6 +18,7 @@ pub type Schedule {
   claim every time: Int { rules.memory_in_use(@batches, time) <= @build.memory }
   claim every time: Int { rules.cores_in_use(@batches, time) <= @cores }
   claim rules.is_finish(@batches, @finish)
+  claim rules.follow_on(@batches)
   claim rules.wastes_no_core(@build, @cores, @batches)
   claim rules.goes_by_urgency(@build, @cores, @batches)
 
@@ -73,6 +74,7 @@ type Run {
   claim @free_memory >= 0 and @free_memory == @build.memory - @running.sum(batch => batch.memory)
   claim every time: Int { rules.memory_in_use(@batches, time) <= @build.memory }
   claim every time: Int { rules.cores_in_use(@batches, time) <= @cores }
+  claim rules.follow_on(@batches)
   // The clock and the stages' ends only ever show times at which jobs end.
   claim @now == 0 or any batch in @batches { batch.end == @now }
   claim every at, end in @last_ends {
@@ -179,6 +181,7 @@ fn Run.wait_for_next_end(edit self) {
   proof stays_fair_until(self, now)
   @now = now
   @running.retain(batch => batch.end > now)
+  prove @running.sum(batch => batch.jobs) <= (old @running).sum(batch => batch.jobs)
   @free_cores = @cores - @running.sum(batch => batch.jobs)
   @free_memory = @build.memory - @running.sum(batch => batch.memory)
 }

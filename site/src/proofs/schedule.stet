@@ -178,7 +178,7 @@ proof fn was_fair_throughout(run: Run) {
   }
 }
 
-proof fn filters_again(batches: [Batch], before: Int, now: Int) {
+pub proof fn filters_again(batches: [Batch], before: Int, now: Int) {
   require before <= now
   claim batches.filter(batch => batch.end > before).filter(batch => batch.end > now)
     == batches.filter(batch => batch.end > now)

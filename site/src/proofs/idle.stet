@@ -1,0 +1,181 @@
+// Why the periods are true to their schedule. Nothing here is compiled.
+part of idle
+
+spec fn are_last_ends(batches: [Batch], ends: [Int]) -> Bool {
+  (every batch in batches { batch.stage < ends.size and batch.end <= ends[batch.stage] })
+    and every at, end in ends {
+      end == 0 or any batch in batches { batch.stage == at and batch.end == end }
+    }
+}
+
+spec fn is_release(schedule: Schedule, at: Size, time: Int) -> Bool {
+  rules.is_ready(schedule.build.stages, schedule.batches, at, time)
+    and (time == 0 or any batch in schedule.batches {
+      schedule.build.stages[at].waits_for.has(batch.stage) and batch.end == time
+    })
+}
+
+spec fn are_the_releases(schedule: Schedule, releases: [Release]) -> Bool {
+  releases.size == schedule.build.stages.size and every at, release in releases {
+    release.jobs == schedule.build.stages[at].jobs and is_release(schedule, at, release.time)
+  }
+}
+
+// The first `next` batches have been taken in, and `running` has those of them that haven't ended.
+spec fn has_reached(
+  schedule: Schedule,
+  now: Int,
+  next: Int,
+  running: [Batch],
+  started: Int,
+) -> Bool {
+  0 <= next <= schedule.batches.size
+    and (every at in 0..next { schedule.batches[at].start <= now })
+    and (every at in next..schedule.batches.size { schedule.batches[at].start >= now })
+    and running == schedule.batches[..next].filter(batch => batch.end > now)
+    and started == schedule.batches[..next].sum(batch => batch.jobs)
+}
+
+// The first `next` batches have started by `start`, and no batch starts or ends before `end`.
+spec fn is_quiet(batches: [Batch], next: Int, start: Int, end: Int) -> Bool {
+  0 <= next <= batches.size
+    and (every at in 0..next { batches[at].start <= start })
+    and (every at in next..batches.size { batches[at].start >= end })
+    and every batch in batches { batch.end <= start or batch.end >= end }
+}
+
+// The next batch starts just as an earlier one ends, and that one must be running.
+proof fn nothing_happens_until(
+  schedule: Schedule,
+  now: Int,
+  next: Int,
+  running: [Batch],
+  started: Int,
+  end: Int,
+) {
+  spec batches = schedule.batches
+
+  require now >= 0 and has_reached(schedule, now, next, running, started)
+  require next == batches.size or batches[next].start != now
+  require every batch in running { batch.end >= end }
+
+  claim is_quiet(batches, next, now, end)
+
+  prove every at in 0..next { batches[at].end <= now or running.has(batches[at]) }
+  if next < batches.size {
+    prove every at in next..batches.size { batches[at].end > batches[next].start }
+    prove any at in 0..batches.size { batches[at].end == batches[next].start }
+    prove batches[next].start >= end
+  }
+}
+
+proof fn counts_what_runs(batches: [Batch], next: Int, start: Int, end: Int, time: Int) {
+  require is_quiet(batches, next, start, end) and start <= time < end
+
+  spec running = batches[..next].filter(batch => batch.end > start)
+  claim rules.cores_in_use(batches, time) == running.sum(batch => batch.jobs)
+  claim rules.memory_in_use(batches, time) == running.sum(batch => batch.memory)
+  claim batches.sum(batch => if batch.start <= time { batch.jobs } else { 0 })
+    == batches[..next].sum(batch => batch.jobs)
+
+  prove batches == batches[..next] + batches[next..]
+  prove every batch in batches[next..] { batch.start > time }
+  prove every batch in batches[..next] {
+    batch.start <= time and (batch.end > start) == (batch.end > time)
+  }
+
+  prove rules.cores_in_use(batches[next..], time) == 0
+  prove rules.memory_in_use(batches[next..], time) == 0
+  prove batches[next..].sum(batch => if batch.start <= time { batch.jobs } else { 0 }) == 0
+}
+
+// Jobs can be counted by the stage or by the batch.
+proof fn counts_by_stage(batches: [Batch], releases: [Release], time: Int) {
+  require every at, release in releases { release.jobs == rules.jobs_started(batches, at) }
+  claim releases.sum(release => if release.time <= time { release.jobs } else { 0 })
+    == batches.sum(batch => if batch.stage < releases.size and releases[batch.stage].time <= time {
+      batch.jobs
+    } else {
+      0
+    })
+
+  claim releases.sum(release => release.jobs)
+    == batches.sum(batch => if batch.stage < releases.size { batch.jobs } else { 0 })
+
+  if releases.size > 0 {
+    counts_by_stage(batches, releases[..releases.size - 1], time)
+  }
+}
+
+proof fn counts_what_waits(schedule: Schedule, releases: [Release], now: Int, time: Int) {
+  spec batches = schedule.batches
+  spec stages = schedule.build.stages
+
+  require are_the_releases(schedule, releases) and 0 <= now <= time
+  require every batch in batches { batch.end <= now or batch.end > time }
+
+  spec released = releases.sum(release => if release.time <= now { release.jobs } else { 0 })
+  claim rules.jobs_held_back(stages, batches, time)
+    == released - batches.sum(batch => if batch.start <= time { batch.jobs } else { 0 })
+  claim rules.jobs_blocked(stages, batches, time)
+    == releases.sum(release => release.jobs) - released
+
+  counts_by_stage(batches, releases, now)
+  prove every at, release in releases {
+    (release.time <= now) == rules.is_ready(stages, batches, at, time)
+  }
+
+  prove every batch in batches {
+    if batch.start <= time { rules.is_ready(stages, batches, batch.stage, time) }
+  }
+}
+
+proof fn is_read_truly(
+  schedule: Schedule,
+  releases: [Release],
+  next: Int,
+  running: [Batch],
+  started: Int,
+  period: Period,
+) {
+  require are_the_releases(schedule, releases) and period.start >= 0
+  require has_reached(schedule, period.start, next, running, started)
+  require is_quiet(schedule.batches, next, period.start, period.end)
+  require period.busy == running.sum(batch => batch.jobs)
+    and period.memory == running.sum(batch => batch.memory)
+
+  spec released =
+    releases.sum(release => if release.time <= period.start { release.jobs } else { 0 })
+  spec idle_cores = schedule.cores - period.busy
+
+  require period.idle.memory == min(idle_cores, released - started)
+  require period.idle.waiting
+    == if releases.sum(release => release.jobs) > released {
+      idle_cores - period.idle.memory
+    } else {
+      0
+    }
+
+  require period.idle.memory + period.idle.waiting + period.idle.no_jobs == idle_cores
+
+  claim is_true_throughout(schedule, period)
+
+  prove every time in period.start..period.end { is_true_at(schedule, period, time) } by {
+    counts_what_runs(schedule.batches, next, period.start, period.end, time)
+    counts_what_waits(schedule, releases, period.start, time)
+  }
+}
+
+// This is where the blame depends on the scheduler's never wasting a core.
+proof fn memory_is_blamed_fairly(schedule: Schedule, periods: [Period]) {
+  require every period in periods { period.start >= 0 and is_true_throughout(schedule, period) }
+  claim every period in periods {
+    every time in period.start..period.end {
+      if period.idle.memory > 0 { is_short_of_memory(schedule, time) }
+    }
+  }
+
+  prove every period in periods {
+    every time in period.start..period.end { is_true_at(schedule, period, time) }
+  }
+}
