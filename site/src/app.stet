@@ -64,11 +64,12 @@ view Results() {
         "Trying each count…" <progress max="100" value={percent}></progress>
       </label>
     }
-    match results.outcome {
-      :pending => {}
-      :no_stages => <NoStages/>
-      :impossible(plan, obstacle) => <Impossible plan={plan} obstacle={obstacle}/>
-      :ready(forecast) => <Report forecast={forecast}/>
+    if results.outcome is some(outcome) {
+      match outcome.answer {
+        :no_stages => <NoStages/>
+        :impossible(obstacle) => <Impossible plan={outcome.plan} obstacle={obstacle}/>
+        :ready(forecast) => <Report forecast={forecast}/>
+      }
     }
     <Method/>
   </div>

@@ -51,12 +51,12 @@ spec fn has_no_repeats(order: [Size]) -> Bool {
   }
 }
 
-spec fn are_the_too_large(stages: [Stage], memory: Int, named: [Size]) -> Bool {
+pub spec fn are_the_too_large(stages: [Stage], memory: Int, named: [Size]) -> Bool {
   (every at in named { at < stages.size and stages[at].memory > memory })
     and every at, stage in stages { stage.memory <= memory or named.has(at) }
 }
 
-spec fn is_circle(stages: [Stage], named: [Size]) -> Bool {
+pub spec fn is_circle(stages: [Stage], named: [Size]) -> Bool {
   named.size > 0
     and (every at in named { at < stages.size })
     and (every at in 1..named.size { stages[named[at - 1]].waits_for.has(named[at]) })

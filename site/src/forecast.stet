@@ -3,7 +3,7 @@ import ./build { Build }
 import ./chains { Chain }
 import ./idle
 import ./schedule { Schedule }
-import ./sweep { Sweep, Trial, finish_time, roomy_finish_time }
+import ./sweep { Sweep, Trial, finish_time, idle_time_with, roomy_finish_time }
 
 // Cores have stopped helping once the build is within this many percent of its best time.
 pub const near_enough_percent = 5
@@ -30,9 +30,10 @@ pub type Forecast {
   pub readonly chain: Chain,
   pub readonly floor: Int,
 }
-  claim @cores >= 1 and @trials.size >= 2 * @cores
+  claim @cores >= 1 and @trials.size >= 2 * @cores and @trials.size == counts_to_try(@cores)
   claim every at, trial in @trials { trial.cores == at + 1 }
   claim every trial in @trials { trial.finish == finish_time(@build, trial.cores) }
+  claim every trial in @trials { trial.idle == idle_time_with(@build, trial.cores) }
   claim every trial in @trials { trial.roomy_finish == roomy_finish_time(@build, trial.cores) }
   claim chains.is_real(@build.stages, @chain) and chains.is_longest(@build.stages, @chain)
   claim chains.is_unbeatable(@build.stages, @chain.time)

@@ -1,20 +1,18 @@
 // What has been worked out from the plan, and which count is being looked at.
-import ./build { Build, Obstacle }
 import ./document
-import ./forecast { Forecast, counts_to_try }
+import ./forecast { Forecast }
+import ./outcome { Outcome, start }
 import ./plan { Plan }
 import ./sweep { Sweep, Trial }
-import ./units { minute }
 
 // A large build's sweep stops for a frame after about this many batches, so the page stays usable.
 const batches_per_frame = 20_000
 
-// An obstacle comes with the plan that it's about, since it names stages by their positions.
-pub type Outcome = pending | no_stages | impossible(Plan, Obstacle) | ready(Forecast)
-
 // While `progress` has a percentage, `outcome` is still that of an earlier plan.
-pub var outcome = Outcome.pending
+pub var outcome: Outcome? = none
 pub var progress: Int? = none
+
+tested claim @progress is not none or (@outcome?.plan else document.plan) == document.plan
 
 // It's kept even when it's half done, since a change of cores or deadline can use the same trials.
 var sweep: Sweep? = none
@@ -28,27 +26,27 @@ task work_out {
 }
 
 fn outcome_of(current: Plan) -> Outcome {
-  if current.stages.is_empty() { return :no_stages }
-  build = Build(current.stages, current.memory) catch obstacle {
-    return :impossible(current, obstacle)
+  claim result.plan == current
+
+  var attempt = match start(current, @sweep) {
+    :settled(settled) => return settled
+    :under_way(started) => started
   }
 
-  var tried = if @sweep is some(sweep) and sweep.build == build { sweep } else { Sweep(build) }
-  wanted = counts_to_try(current.cores)
   var effort = 0
-  while tried.trials.size < wanted {
+  while not attempt.is_done() {
     if effort > batches_per_frame {
-      @sweep = tried
-      @progress = 100 * tried.trials.size / wanted
+      @sweep = attempt.sweep
+      @progress = attempt.percent_done()
       _ = await Window.next_frame()
       effort = 0
     }
 
-    effort += tried.try_next()
+    effort += attempt.try_next()
   }
 
-  @sweep = tried
-  :ready(Forecast(tried, current.cores, current.deadline_minutes * minute))
+  @sweep = attempt.sweep
+  attempt.outcome()
 }
 
 // The count that the person has chosen to look at, if any.

@@ -1,6 +1,7 @@
 // Tries a build with one core, then two, and so on.
 import ./build { Build }
 import ./idle { Idle }
+import ./rules
 import ./schedule { Schedule }
 
 // How a build goes with this many jobs at once. `roomy_finish` is with twice the memory.
@@ -11,18 +12,33 @@ pub data Trial { cores: Int, finish: Int, idle: Idle, roomy_finish: Int }
 pub type Sweep { pub readonly build: Build, pub readonly trials: List<Trial> }
   claim every at, trial in @trials { trial.cores == at + 1 }
   claim every trial in @trials { trial.finish == finish_time(@build, trial.cores) }
+  claim every trial in @trials { trial.idle == idle_time_with(@build, trial.cores) }
   claim every trial in @trials { trial.roomy_finish == roomy_finish_time(@build, trial.cores) }
 
-pub fn finish_time(build: Build, cores: Int) -> Int { Schedule(build, cores).finish }
+pub fn finish_time(build: Build, cores: Int) -> Int {
+  claim rules.is_finish(Schedule(build, cores).batches, result)
+
+  Schedule(build, cores).finish
+}
+
+pub fn idle_time_with(build: Build, cores: Int) -> Idle {
+  idle.idle_time(idle.periods(Schedule(build, cores)))
+}
 
 pub fn roomy_finish_time(build: Build, cores: Int) -> Int {
   finish_time(build.with_memory(2 * build.memory), cores)
 }
 
-pub fn Sweep.new(build: Build) -> Sweep { Sweep { build, trials: [] } }
+pub fn Sweep.new(build: Build) -> Sweep {
+  claim result.build == build and result.trials.is_empty()
+
+  Sweep { build, trials: [] }
+}
 
 // Tries one more core. It returns how many batches that laid out, as a measure of the effort.
 pub fn Sweep.try_next(edit self) -> Int {
+  claim @build == old @build and @trials.size == old @trials.size + 1
+
   cores = @trials.size + 1
   schedule = Schedule(@build, cores)
   @trials.push(Trial {

@@ -16,6 +16,9 @@ pub type Timeline {
 }
 
 pub fn Timeline.new(build: Build, cores: Int) -> Timeline {
+  claim result.schedule == Schedule(build, cores)
+  claim result.periods == idle.periods(result.schedule)
+
   schedule = Schedule(build, cores)
   periods = idle.periods(schedule)
   Timeline { lanes: lanes.lay_out(schedule, periods), schedule, periods }

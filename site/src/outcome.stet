@@ -1,0 +1,68 @@
+// Takes a plan to its answer, a count at a time, so that the page can pause in between.
+import ./build { Build, Obstacle, are_the_too_large, is_circle }
+import ./forecast { Forecast, counts_to_try }
+import ./plan { Plan }
+import ./sweep { Sweep }
+import ./units { minute }
+
+pub type Answer = no_stages | impossible(Obstacle) | ready(Forecast)
+
+// An answer, with the plan that it's about. An obstacle names that plan's stages by their
+// positions.
+pub type Outcome { pub readonly plan: Plan, pub readonly answer: Answer }
+  claim (@answer is :no_stages) == @plan.stages.is_empty()
+  claim (@answer is :impossible(:too_large(_))) == @plan.stages.any(it => it.memory > @plan.memory)
+  claim if @answer is :impossible(:too_large(named)) {
+    are_the_too_large(@plan.stages, @plan.memory, named)
+  }
+  claim if @answer is :impossible(:circle(named)) { is_circle(@plan.stages, named) }
+  claim if @answer is :ready(forecast) {
+    is_build_of(@plan, forecast.build)
+      and forecast.cores == @plan.cores
+      and forecast.deadline == @plan.deadline_minutes * minute
+  }
+
+spec fn is_build_of(plan: Plan, build: Build) -> Bool {
+  build.stages == plan.stages and build.memory == plan.memory
+}
+
+// A plan whose counts are being tried.
+pub type Attempt { pub readonly plan: Plan, pub readonly sweep: Sweep }
+  claim not @plan.stages.is_empty() and is_build_of(@plan, @sweep.build)
+
+pub type Start = settled(Outcome) | under_way(Attempt)
+
+// An earlier sweep is carried on if it's of the same build, as after a change of cores or deadline.
+pub fn start(plan: Plan, earlier: Sweep?) -> Start {
+  claim match result {
+    :settled(outcome) => outcome.plan == plan
+    :under_way(attempt) => attempt.plan == plan
+  }
+
+  if plan.stages.is_empty() { return :settled(Outcome { plan, answer: :no_stages }) }
+  build = Build(plan.stages, plan.memory) catch obstacle {
+    return :settled(Outcome { plan, answer: :impossible(obstacle) })
+  }
+
+  sweep = if earlier is some(kept) and kept.build == build { kept } else { Sweep(build) }
+  :under_way(Attempt { plan, sweep })
+}
+
+pub fn Attempt.is_done(self) -> Bool { @sweep.trials.size >= counts_to_try(@plan.cores) }
+
+pub fn Attempt.percent_done(self) -> Int { 100 * @sweep.trials.size / counts_to_try(@plan.cores) }
+
+// Tries one more count, and returns the effort that took.
+pub fn Attempt.try_next(edit self) -> Int {
+  claim @plan == old @plan and @sweep.trials.size == old @sweep.trials.size + 1
+
+  @sweep.try_next()
+}
+
+pub fn Attempt.outcome(self) -> Outcome {
+  require @is_done()
+  claim result.plan == @plan
+
+  forecast = Forecast(@sweep, @plan.cores, @plan.deadline_minutes * minute)
+  Outcome { plan: @plan, answer: :ready(forecast) }
+}
