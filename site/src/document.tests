@@ -61,6 +61,18 @@ test "a damaged save gives way to the example" {
   expect headline(tab) == "Run 15 jobs at once"
 }
 
+test "a save with two stages of one name is kept" {
+  tab = open_blank_tab()
+  stages = [0, 1].map(id => "\{\"id\":{id}," + `"name":"A","jobs":3,"time":100,"memory":100}`)
+  tab.store(
+    :local,
+    "plan",
+    `{"cores":2,"memory":800,"deadline_minutes":3,"stages":[` + stages.join(",") + "]}",
+  )
+  tab.visit("/")
+  expect headline(tab) == "Run 2 jobs at once" and tab.value("Jobs for A 2") == "3"
+}
+
 test "each example shows the limit that the menu says it does" {
   tab = open_tab("/")
   start_from(tab, "A compiler bootstrap")

@@ -1,5 +1,6 @@
 // What a person describes: the stages of a build, a machine and a deadline.
 import json { Json }
+import unicode
 import ./units { gigabyte, minute }
 
 // These limits keep the page quick, and the stages' colors distinct.
@@ -42,7 +43,44 @@ fn has_distinct_ids(stages: [Stage]) -> Bool {
   }
 }
 
-// A plan that's read from storage or from a link is refused unless it keeps these claims too.
+// What a reader sees of a name. A page shows a run of spaces as one, some characters don't show at
+// all, and an accented letter looks the same whether it's one character or two. It's
+// never none, but the prover can only compare text that's built like this if it's optional.
+fn look_of(name: Name) -> Text? {
+  var look = "", is_after_space = false
+  for char in name.chars {
+    if char.is_space() {
+      is_after_space = true
+    } else if not unicode.is_default_ignorable(char) {
+      if is_after_space and not look.is_empty() { look.push(' ') }
+      look.push_char(char)
+      is_after_space = false
+    }
+  }
+
+  unicode.nfc(look)
+}
+
+fn has_name(stages: [Stage], name: Name, except: Int? = none) -> Bool {
+  claim result
+    == any stage in stages { stage.id != except and look_of(stage.name) == look_of(name) }
+
+  look = look_of(name)
+  for stage in stages {
+    if stage.id != except and look_of(stage.name) == look { return true }
+  }
+
+  false
+}
+
+// A message that names a stage can only mean that one.
+spec fn has_distinct_names(stages: [Stage]) -> Bool {
+  every later in 0..stages.size {
+    every earlier in 0..later { look_of(stages[earlier].name) != look_of(stages[later].name) }
+  }
+}
+
+// A plan that's read from storage or from a link keeps these claims too.
 pub type Plan {
   pub readonly stages: List<Stage>,
   pub readonly cores: CoreCount,
@@ -51,8 +89,64 @@ pub type Plan {
 }
   claim has_known_waits(@stages)
   claim has_distinct_ids(@stages)
+  claim has_distinct_names(@stages)
 
 pub Plan is Json
+
+// A plan as it's written in a link or a save, before it's been checked.
+data Written { stages: List<Stage>, cores: CoreCount, memory: Memory, deadline_minutes: Minutes }
+pub Written is Json
+
+// Damaged waits or ids are refused. A repeated name is mended, since earlier versions of the page
+// could save one, and refusing it would lose that person's plan.
+pub Plan is StandIn {
+  fn stand_in(self) -> Written {
+    Written { stages: @stages, cores: @cores, memory: @memory, deadline_minutes: @deadline_minutes }
+  }
+
+  fn from_stand_in(take written: Written) -> Plan? {
+    Written { stages, cores, memory, deadline_minutes } = take written
+    if not has_known_waits(stages) or not has_distinct_ids(stages) { return none }
+    Plan { stages: with_distinct_names(stages), cores, memory, deadline_minutes }
+  }
+}
+
+// The first stage of each name keeps it, and the others are numbered.
+fn with_distinct_names(stages: [Stage]) -> List<Stage> {
+  claim has_distinct_names(result) and result.size == stages.size
+  claim every at, stage in stages { result[at] == Stage { ..stage, name: result[at].name } }
+  claim if has_distinct_names(stages) { result == stages }
+
+  var renamed = stages.list()
+  for at, stage in stages {
+    invariant renamed.size == stages.size and has_distinct_names(renamed[..at])
+    invariant every other in 0..stages.size {
+      renamed[other] == Stage { ..stages[other], name: renamed[other].name }
+    }
+
+    invariant every other in at..stages.size { renamed[other] == stages[other] }
+    invariant if has_distinct_names(stages) { renamed == stages }
+
+    if has_name(renamed[..at], stage.name) {
+      renamed[at].name = unused_name(renamed, stage.name, 2)
+    }
+  }
+
+  renamed
+}
+
+// The stem and the lowest number, from `first` up, that makes a name which no stage has.
+fn unused_name(stages: [Stage], stem: Str, first: Int) -> Name {
+  claim every stage in stages { look_of(stage.name) != look_of(result) }
+
+  var number = first
+  loop {
+    ending = " {number}"
+    made = Name.of(stem.first_chars(max(0, max_name_length - ending.size)) + ending)
+    if made is some(name) and not has_name(stages, name) { return name }
+    number += 1
+  }
+}
 
 pub fn Plan.new(
   stages: [Stage],
@@ -62,7 +156,7 @@ pub fn Plan.new(
 ) -> Plan {
   require has_known_waits(stages) and has_distinct_ids(stages)
 
-  Plan { stages, cores, memory, deadline_minutes }
+  Plan { stages: with_distinct_names(stages), cores, memory, deadline_minutes }
 }
 
 pub type StageChange = name(Name) | jobs(JobCount) | time(Time) | memory(Memory) | waits(List<Int>)
@@ -77,7 +171,8 @@ pub type Change =
   | remove_stage(StageId)
   | stage(StageId, StageChange)
 
-// A change to a stage that has gone, as it may have in another tab, does nothing.
+// A change to a stage that has gone, or to a name that's been taken, does nothing. Another tab may
+// have done either.
 pub fn Plan.apply(edit self, change: Change) {
   match change {
     :cores(cores) => @cores = cores
@@ -93,18 +188,17 @@ pub fn Plan.apply(edit self, change: Change) {
 fn Plan.position_of(self, id: Int) -> Size? { @stages.find_where(stage => stage.id == id) }
 
 // Whether another stage has this name, which would make a message about either one unclear.
-pub fn Plan.is_name_taken(self, name: Str, except: Int? = none) -> Bool {
-  @stages.any(stage => stage.id != except and stage.name == name)
+pub fn Plan.is_name_taken(self, name: Name, except: Int) -> Bool {
+  has_name(@stages, name, except: except)
 }
 
 // The new stage waits for the last one, since most builds go step by step.
 fn Plan.add_stage(edit self) {
-  var id = 0, number = @stages.size + 1
+  var id = 0
   while id < max_stages and @position_of(id) is not none { id += 1 }
   if id == max_stages { return }
-  while @is_name_taken("Stage {number}") { number += 1 }
   waits_for: List<Size> = if @stages.is_empty() { [] } else { [@stages.size - 1] }
-  name = "Stage {number}"
+  name = unused_name(@stages, "Stage", @stages.size + 1)
   @stages.push(Stage { id, name, jobs: 10, time: minute, memory: gigabyte, waits_for })
 }
 
@@ -138,7 +232,7 @@ fn waits_without(stages: [Stage], at: Size, removed: Size) -> List<Size> {
 
 fn Plan.change_stage(edit self, at: Size, change: StageChange) {
   match change {
-    :name(name) => @stages[at].name = name
+    :name(name) => if not @is_name_taken(name, except: @stages[at].id) { @stages[at].name = name }
     :jobs(jobs) => @stages[at].jobs = jobs
     :time(time) => @stages[at].time = time
     :memory(memory) => @stages[at].memory = memory

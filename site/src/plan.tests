@@ -59,3 +59,49 @@ test "a damaged plan isn't read" {
   (good, bad) = each(("[0,2]", "[0,4]"), (`"id":3`, `"id":2`), (`"cores":4`, `"cores":0`))
   expect json.try_decode<Plan>(json.encode(four_stages()).replace(good, bad)) is none
 }
+
+// This is what the page wrote before names had to differ.
+const earlier_save =
+  `{"stages":[{"id":3,"name":"A","jobs":2,"time":50,"memory":70,"waits_for":[1]},`
+    + `{"id":0,"name":"B","jobs":1,"time":5,"memory":900,"waits_for":[]}],`
+    + `"cores":4,"memory":800,"deadline_minutes":10}`
+
+test "an earlier save is read as it was, and written back the same" {
+  plan = json.decode<Plan>(earlier_save)
+  expect plan.cores == 4 and plan.memory == 800 and plan.deadline_minutes == 10
+  expect plan.stages[0] == Stage { id: 3, name: "A", jobs: 2, time: 50, memory: 70, waits_for: [1] }
+  expect json.encode(plan) == earlier_save
+}
+
+test "an earlier save with a repeated name loses nothing else" {
+  plan = json.decode<Plan>(earlier_save.replace(`"B"`, `"A"`))
+  expect json.encode(plan) == earlier_save.replace(`"B"`, `"A 2"`)
+}
+
+fn mended(names: [Str]) -> List<Text> {
+  stages =
+    List.filled_by(names.size, at => Stage { id: at, name: names[at], jobs: 1, time: 1, memory: 1 })
+  with_distinct_names(stages).map(stage => Text(stage.name))
+}
+
+test "a repeated name gets the first number that no other stage has" {
+  expect mended(["A", "A", "A 2", "A"]) == ["A", "A 3", "A 2", "A 4"]
+  expect mended(["é".repeat(40), "é".repeat(40)])[1] == "é".repeat(38) + " 2"
+  expect mended(["Link", "link", "Línk", "Li nk"]) == ["Link", "link", "Línk", "Li nk"]
+}
+
+test "a stage can't take a name that looks like another's" {
+  var plan = four_stages()
+  plan.apply(:stage(0, :name("Café au lait")))
+  alike = each(
+    "Café au lait",
+    "Café  au lait",
+    "Café\u{a0}au lait ",
+    "Cafe\u{301} au lait",
+    "Ca\u{200b}fé au lait",
+  )
+  plan.apply(:stage(1, :name(alike)))
+  expect plan.stages[1].name == "B"
+  plan.apply(:stage(0, :name(alike)))
+  expect plan.stages[0].name == alike
+}

@@ -1,4 +1,4 @@
-import test_tabs { open_tab }
+import test_tabs { css, open_tab }
 import ./page { enter, headline, open_with_two_stages }
 
 with test_tabs
@@ -40,4 +40,13 @@ test "a link that was cut short changes nothing, and says so" {
   tab = open_tab(link.first_bytes(link.size - 12), browser: "friend")
   expect tab.is_visible("That link's plan couldn't be read.")
   expect headline(tab) == "Run 15 jobs at once"
+}
+
+test "two stages of one name in a link are told apart" {
+  plan = `{"cores":2,"memory":800,"deadline_minutes":9,"stages":[`
+    + `{"id":0,"name":"A","jobs":1,"time":100,"memory":100},`
+    + `{"id":1,"name":"A","jobs":1,"time":100,"memory":900}]}`
+  tab = open_tab("/#plan={codec.base64_url(plan)}")
+  expect tab.texts(css(".answer li")) == ["One job of “A 2” needs 9 GB, and the machine has 8 GB."]
+  expect tab.value("GB each for A") == "1" and tab.value("GB each for A 2") == "9"
 }
