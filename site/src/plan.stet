@@ -44,8 +44,8 @@ fn has_distinct_ids(stages: [Stage]) -> Bool {
 }
 
 // What a reader sees of a name. A page shows a run of spaces as one, some characters don't show at
-// all, and an accented letter looks the same whether it's one character or two. It's
-// never none, but the prover can only compare text that's built like this if it's optional.
+// all, and an accented letter looks the same whether it's one character or two. It's never
+// none, but claims can only compare text that's built like this if it's optional.
 fn look_of(name: Name) -> Text? {
   var look = "", is_after_space = false
   for char in name.chars {
@@ -174,6 +174,36 @@ pub type Change =
 // A change to a stage that has gone, or to a name that's been taken, does nothing. Another tab may
 // have done either.
 pub fn Plan.apply(edit self, change: Change) {
+  // Each change sets what it names, and nothing else.
+  claim match change {
+    :cores(cores) => identical(self, Plan { ..old self, cores })
+    :memory(memory) => identical(self, Plan { ..old self, memory })
+    :machine(cores, memory) => identical(self, Plan { ..old self, cores, memory })
+    :deadline(minutes) => identical(self, Plan { ..old self, deadline_minutes: minutes })
+    else =>
+      @cores == old @cores and @memory == old @memory and @deadline_minutes == old @deadline_minutes
+  }
+
+  claim if change is :add_stage {
+    @stages.starts_with(old @stages) and @stages.size <= old @stages.size + 1
+  }
+
+  claim if change is :stage(id, part) {
+    @stages.size == old @stages.size and every at, was in old @stages {
+      if was.id == id {
+        is_changed(old @stages, was, @stages[at], part)
+      } else {
+        @stages[at] == was
+      }
+    }
+  }
+
+  claim if change is :remove_stage(id) {
+    (every at, was in old @stages {
+      if was.id == id { is_without(old @stages, @stages, at) }
+    }) and ((old @stages).any(was => was.id == id) or @stages == old @stages)
+  }
+
   match change {
     :cores(cores) => @cores = cores
     :memory(memory) => @memory = memory
@@ -183,6 +213,47 @@ pub fn Plan.apply(edit self, change: Change) {
     :remove_stage(id) => if @position_of(id) is some(at) { @remove_stage(at) }
     :stage(id, part) => if @position_of(id) is some(at) { @change_stage(at, part) }
   }
+}
+
+spec fn is_changed(stages: [Stage], was: Stage, now: Stage, change: StageChange) -> Bool {
+  match change {
+    :name(name) => {
+      is_taken = any other in stages { other.id != was.id and look_of(other.name) == look_of(name) }
+      now == Stage { ..was, name: if is_taken { was.name } else { name } }
+    }
+    :jobs(jobs) => now == Stage { ..was, jobs }
+    :time(time) => now == Stage { ..was, time }
+    :memory(memory) => now == Stage { ..was, memory }
+    :waits(ids) => now == Stage { ..was, waits_for: now.waits_for }
+      and every at, other in stages { now.waits_for.has(at) == ids.has(other.id) }
+  }
+}
+
+// The other stages keep their figures, and each still waits for whatever it did. It gains only what
+// the removed stage waited for, and only if it waited for that stage.
+spec fn is_without(before: [Stage], after: [Stage], removed: Size) -> Bool {
+  removed < before.size and after.size == before.size - 1 and every at, now in after {
+    was_at = if at < removed { at } else { at + 1 }
+    now == Stage { ..before[was_at], waits_for: now.waits_for }
+      and keeps_its_waits(before, was_at, removed, now.waits_for)
+  }
+}
+
+spec fn keeps_its_waits(before: [Stage], at: Size, removed: Size, waits: [Size]) -> Bool {
+  every other in 0..before.size - 1 {
+    waits.has(other)
+      == still_waits(before, at, removed, if other < removed { other } else { other + 1 })
+  }
+}
+
+spec fn still_waits(before: [Stage], at: Size, removed: Size, other: Int) -> Bool {
+  at < before.size
+    and removed < before.size
+    and 0 <= other < before.size
+    and (before[at].waits_for.has(other)
+      or (before[at].waits_for.has(removed)
+        and before[removed].waits_for.has(other)
+        and other != at))
 }
 
 fn Plan.position_of(self, id: Int) -> Size? { @stages.find_where(stage => stage.id == id) }
@@ -205,6 +276,7 @@ fn Plan.add_stage(edit self) {
 // Whatever waited for the stage goes on waiting for what that waited for, so the order holds.
 fn Plan.remove_stage(edit self, removed: Size) {
   require removed < @stages.size
+  claim is_without(old @stages, @stages, removed)
 
   var stages = @stages
   for at in 0..stages.size { stages[at].waits_for = waits_without(@stages, at, removed) }
@@ -217,10 +289,16 @@ fn Plan.remove_stage(edit self, removed: Size) {
 fn waits_without(stages: [Stage], at: Size, removed: Size) -> List<Size> {
   require at < stages.size and removed < stages.size
   claim every other in result { other < stages.size - 1 }
+  claim keeps_its_waits(stages, at, removed, result)
 
   own = stages[at].waits_for
   var kept = List<Size>()
   for other in 0..stages.size {
+    invariant every moved in 0..stages.size - 1 {
+      was_at = if moved < removed { moved } else { moved + 1 }
+      kept.has(moved) == (was_at < other and still_waits(stages, at, removed, was_at))
+    }
+
     is_inherited = own.has(removed) and stages[removed].waits_for.has(other) and other != at
     if other != removed and (own.has(other) or is_inherited) {
       kept.push(if other > removed { other - 1 } else { other })
@@ -231,6 +309,10 @@ fn waits_without(stages: [Stage], at: Size, removed: Size) -> List<Size> {
 }
 
 fn Plan.change_stage(edit self, at: Size, change: StageChange) {
+  proved require at < @stages.size
+  claim @stages == (old @stages).with_item_at(at, @stages[at])
+  claim is_changed(old @stages, (old @stages)[at], @stages[at], change)
+
   match change {
     :name(name) => if not @is_name_taken(name, except: @stages[at].id) { @stages[at].name = name }
     :jobs(jobs) => @stages[at].jobs = jobs
