@@ -66,6 +66,7 @@ pub spec fn is_circle(stages: [Stage], named: [Size]) -> Bool {
 pub fn Build.new(stages: [Stage], memory: Int) -> Build fails Obstacle {
   require memory >= 0 and has_known_waits(stages)
   claim if succeeds { result.stages == stages and result.memory == memory }
+  claim terminates
 
   // A job that's too large is always named, and stages are only refused for a true reason.
   claim if stages.any(stage => stage.memory > memory) { fails :too_large(_) }
@@ -98,23 +99,40 @@ fn put_in_order(stages: [Stage]) -> List<Size> fails Obstacle {
 
   var order = List<Size>()
   loop {
+    invariant order.size <= stages.size
+    decreases stages.size - order.size
+
     left = List.filled_by(stages.size, at => Size(at)).filter(at => not order.has(at))
     if left.is_empty() { return order }
     ready = left.filter(at => stages[at].waits_for.all(other => order.has(other)))
+    prove every at in 0..stages.size { order.has(at) or left.has(at) }
+    prove if ready.is_empty() {
+      every at in left {
+        any other in stages[at].waits_for { not order.has(other) }
+      }
+    }
+
     next = ready.first() else fail Obstacle.circle(find_circle(stages, left))
     order.push(next)
+    proof pigeonhole_in_range(order, at => Int(at), 0, stages.size)
   }
 }
 
 // Every stuck stage waits for another, so following those waits has to come round.
 fn find_circle(stages: [Stage], stuck: [Size]) -> List<Size> {
-  proved require stuck.size > 0 and every at in stuck { at < stages.size }
+  proved require stuck.size > 0 and every at in stuck {
+    at < stages.size and any other in stages[at].waits_for { stuck.has(other) }
+  }
+
   claim is_circle(stages, result)
+  claim never panics
 
   var path = List<Size>(), at = stuck[0]
   loop {
     invariant every step in 1..path.size { stages[path[step - 1]].waits_for.has(path[step]) }
     invariant path.is_empty() or stages[path[path.size - 1]].waits_for.has(at)
+    invariant stuck.has(at)
+    decreases stuck.count(other => not path.has(other))
 
     if path.find(at) is some(first_visit) { return path[first_visit..] }
     path.push(at)
@@ -183,12 +201,22 @@ fn Build.chain_from(self, first: Size) -> Chain {
   claim chains.is_real(@stages, result) and result.positions.first() == first
   claim result.time == @times_ahead[first]
 
+  // So a stage's time ahead, which sets its urgency, is that of the longest chain from it.
+  claim every other: List<Size> {
+    if chains.is_chain(@stages, other) and other.first() == first {
+      chains.time_of(@stages, other) <= result.time
+    }
+  } by {
+    chains.is_within_time_ahead(@stages, @times_ahead, other)
+  }
+
   var positions: List<Size> = [first], last = first
   while @order.first_where(at => @stages[at].waits_for.has(last)) is some(next) {
     invariant last < @stages.size and positions.first() == first and positions.last() == last
     invariant chains.is_chain(@stages, positions)
     invariant chains.time_of(@stages, positions) + @times_ahead[last] - @stages[last].time
       == @times_ahead[first]
+    decreases @times_ahead[last]
 
     prove chains.is_time_ahead(@stages, @times_ahead, last)
     prove every other in 0..@stages.size {
@@ -207,6 +235,7 @@ fn Build.chain_from(self, first: Size) -> Chain {
 
 pub fn Build.longest_chain(self) -> Chain {
   claim chains.is_real(@stages, result) and chains.is_longest(@stages, result)
+  claim terminates
 
   first = @order.first() else return Chain { positions: [], time: 0 }
   prove every other: List<Size> {

@@ -80,6 +80,7 @@ fn blame(idle_cores: Int, ready_jobs: Int, blocked_jobs: Int) -> Idle {
 
 // Cuts a schedule into periods, from its start to its finish.
 pub fn periods(schedule: Schedule) -> List<Period> {
+  claim terminates
   claim cover(result, schedule.finish)
   claim every period in result { is_true_throughout(schedule, period) }
   claim every period in result {
@@ -95,6 +96,7 @@ pub fn periods(schedule: Schedule) -> List<Period> {
     invariant cover(found, now) and 0 <= now <= schedule.finish
     invariant every period in found { is_true_throughout(schedule, period) }
     invariant has_reached(schedule, now, next, running, started)
+    decreases schedule.finish - now
 
     while schedule.batches.get(next) is some(batch) and batch.start == now {
       invariant has_reached(schedule, now, next, running, started)
@@ -104,7 +106,9 @@ pub fn periods(schedule: Schedule) -> List<Period> {
       next += 1
     }
 
-    end = running.min_by(batch => batch.end)?.end else panic("the schedule has a gap")
+    // The schedule has no gap, so something is always running.
+    proof something_runs(schedule, now, next, running, started)
+    end = running.min_by(batch => batch.end)?.end else never
     (busy, memory) = (running.sum(batch => batch.jobs), running.sum(batch => batch.memory))
     released = releases.sum(release => if release.time <= now { release.jobs } else { 0 })
     idle = blame(schedule.cores - busy, released - started, all_jobs - released)

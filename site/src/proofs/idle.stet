@@ -69,6 +69,16 @@ proof fn nothing_happens_until(
   }
 }
 
+proof fn something_runs(schedule: Schedule, now: Int, next: Int, running: [Batch], started: Int) {
+  require 0 <= now < schedule.finish and has_reached(schedule, now, next, running, started)
+  require next == schedule.batches.size or schedule.batches[next].start != now
+  claim not running.is_empty()
+
+  if running.is_empty() {
+    nothing_happens_until(schedule, now, next, running, started, schedule.finish)
+  }
+}
+
 proof fn counts_what_runs(batches: [Batch], next: Int, start: Int, end: Int, time: Int) {
   require is_quiet(batches, next, start, end) and start <= time < end
 
