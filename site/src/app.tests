@@ -1,5 +1,5 @@
 import test_tabs { css, open_tab }
-import ./page { enter, open_with_two_stages }
+import ./page { enter, open_with_two_stages, settle }
 
 with test_tabs
 
@@ -57,4 +57,26 @@ test "the page fits a phone" {
 test "no run of clicks and keys breaks the page" {
   set_time_limit(3m)
   open_tab("/").run_random_steps(80)
+}
+
+// 200 compiles fit at once, so they take 250 rounds. With twice the memory, 256 cores take 196
+// rounds, and 512 take 125.
+test "the largest figures that can be typed give exact answers" {
+  set_time_limit(2m)
+  tab = open_with_two_stages()
+  enter(tab, "Cores", "256")
+  enter(tab, "Deadline", "100,000")
+  enter(tab, "Memory", "100,000")
+  enter(tab, "GB each for Compile", "500")
+  enter(tab, "GB each for Link", "100,000")
+  enter(tab, "Minutes each for Compile", "100,000")
+  enter(tab, "Jobs for Compile", "50,000")
+  settle(tab)
+  expect tab.texts(css(".answer > *")) == [
+    "No count meets the deadline",
+    "The fastest from 1 to 512 is 200 jobs at once, which takes 416,666 h 50 min and not 1,666 h 40 min. "
+      + "No machine can make it, since the longest chain alone takes 1,666 h 50 min.",
+  ]
+  expect tab.texts(css("#upgrades .time > b"))
+    == ["416,666 h 50 min", "416,666 h 50 min", "326,666 h 50 min", "208,333 h 30 min"]
 }

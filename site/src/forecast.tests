@@ -86,3 +86,29 @@ test "a count that's too slow can lie beyond one that's quick enough" {
   // The machine can get that time by leaving a core out, so no upgrade takes the credit for it.
   expect forecast.finish_with(:as_it_is) == 6 and forecast.better_buy() == :neither
 }
+
+test "what a plain make would need agrees with the model" (
+  sketches: List<Sketch>,
+  cores: Small,
+  spare: Small,
+) {
+  (stages, memory) = (sketched(sketches), 3 + 2 * spare)
+  needed = forecast_of(stages, 1, memory, 1).unchecked_memory(cores)
+  unchecked = model.play(stages, cores, 1000)
+  in_use = unchecked.map(moment => moment.running.sum(at => Int(stages[at].memory)))
+  expect needed == (in_use.max() else 0)
+
+  // The page says "Memory holds no job back" just when the limit makes no difference.
+  expect (needed <= memory) == (model.play(stages, cores, memory) == unchecked)
+}
+
+test "the limit is only put on memory if more of it would help" (
+  sketches: List<Sketch>,
+  spare: Small,
+) {
+  stages = sketched(sketches)
+  tight = forecast_of(stages, 1, 3 + 2 * spare, 1)
+  ample = forecast_of(stages, 1, 1000, 1)
+  expect ample.limit() == :chain and ample.floor == tight.chain.time
+  expect (tight.limit() == :chain) == (tight.floor * 100 <= ample.floor * 105)
+}

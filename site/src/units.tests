@@ -36,3 +36,20 @@ test "a line can break between figures, but not inside one" {
   kept = keep_figures_whole("With 8 GB, 2 cores take 1 h 5 min. 3 save 2 min 30 s.")
   expect kept.replace("\u{a0}", "_") == "With 8_GB, 2 cores take 1_h_5_min. 3 save 2_min_30_s."
 }
+
+fn seconds_shown(text: Str) -> Int {
+  text.words().list().chunks(2).list().sum(pair => {
+    count = read_whole(pair[0]) else panic("it isn't a number")
+    count * match pair[1] {
+      "h" => 3600
+      "min" => 60
+      else => 1
+    }
+  })
+}
+
+test "a build looks late just when it is" (minutes: u16, difference: i8) {
+  finish = max(0, Int(minutes) * minute + difference)
+  expect (seconds_shown(time_text(finish)) > Int(minutes) * 60) == (difference > 0)
+  expect seconds_shown(time_text(Int(minutes) * minute)) == Int(minutes) * 60
+}

@@ -83,6 +83,20 @@ test "the better buy is named with what each would save" {
   expect better_buy(forecast_of(long_link, 1, 100, 100)).answer == "More cores, but barely"
 }
 
+test "two upgrades that save the same are both offered" {
+  stages = stages_of([(4, 1000, 0, []), (2, 1000, 400, [0])])
+  expect better_buy(forecast_of(stages, 2, 400, 100))
+    == Finding { answer: "Either one", reason: "Doubling cores or memory saves 10 min." }
+}
+
+test "memory that makes a build slower is said to cost time" {
+  // With room for both of A's jobs, they take both cores, and B and C are left to the end.
+  stages = stages_of([(2, 200, 200, []), (3, 100, 100, []), (1, 100, 100, [1])])
+  forecast = forecast_of(stages, 2, 300, 100)
+  expect effect(forecast, :memory) == "costs 1 min"
+  expect better_buy(forecast).answer == "Only both together"
+}
+
 test "a circle is followed all the way round" {
   stages = stages_of([(1, 1, 1, [2]), (1, 1, 1, [1]), (1, 1, 1, [0])])
   expect circle(stages, [0, 2]) == "“A” waits for “C”, which waits for “A”."
