@@ -106,12 +106,6 @@ fn put_in_order(stages: [Stage]) -> List<Size> fails Obstacle {
     if left.is_empty() { return order }
     ready = left.filter(at => stages[at].waits_for.all(other => order.has(other)))
     prove every at in 0..stages.size { order.has(at) or left.has(at) }
-    prove if ready.is_empty() {
-      every at in left {
-        any other in stages[at].waits_for { not order.has(other) }
-      }
-    }
-
     next = ready.first() else fail Obstacle.circle(find_circle(stages, left))
     order.push(next)
     proof pigeonhole_in_range(order, at => Int(at), 0, stages.size)
@@ -147,7 +141,6 @@ fn chain_times(stages: [Stage], order: [Size]) -> List<Int> {
 
   var times = List.filled(stages.size, 0)
   for rank, at in reverse order {
-    invariant times.size == stages.size
     invariant every done in rank..order.size { chains.is_time_ahead(stages, times, order[done]) }
 
     var after = 0
@@ -189,10 +182,6 @@ proof fn urgency_keeps_the_waits(stages: [Stage], ahead: [Int], order: [Size]) {
       ahead[other] > ahead[order[rank]] and order.has(other)
     }
   }
-
-  prove every rank in 0..order.size {
-    every later in rank..order.size { ahead[order[later]] <= ahead[order[rank]] }
-  }
 }
 
 // The longest chain that starts at this stage.
@@ -213,7 +202,6 @@ fn Build.chain_from(self, first: Size) -> Chain {
   var positions: List<Size> = [first], last = first
   while @order.first_where(at => @stages[at].waits_for.has(last)) is some(next) {
     invariant last < @stages.size and positions.first() == first and positions.last() == last
-    invariant chains.is_chain(@stages, positions)
     invariant chains.time_of(@stages, positions) + @times_ahead[last] - @stages[last].time
       == @times_ahead[first]
     decreases @times_ahead[last]
@@ -223,6 +211,7 @@ fn Build.chain_from(self, first: Size) -> Chain {
       if @stages[other].waits_for.has(last) { @times_ahead[other] <= @times_ahead[next] }
     }
 
+    // The most urgent stage that waits for the last one has all the rest of its time ahead.
     prove @times_ahead[last] == @stages[last].time + @times_ahead[next]
     positions.push(next)
     last = next

@@ -87,8 +87,5 @@ proof fn ends_after_the_chain(stages: [Stage], batches: [Batch], positions: [Siz
 
   last = positions.size - 1
   prove rules.jobs_started(batches, positions[last]) > 0
-  prove any batch in batches { batch.stage == positions[last] }
-  prove time_of(stages, positions)
-    == time_of(stages, positions[..last]) + stages[positions[last]].time
   if last > 0 { ends_after_the_chain(stages, batches, positions[..last]) }
 }

@@ -165,13 +165,11 @@ pub fn Forecast.finish_with(self, upgrade: Upgrade) -> Int {
   claim any at in 0..@cores * upgrade.core_factor { result == upgrade.finish_of(@trials[at]) }
 
   machine = @machine(upgrade)
-  prove if upgrade.memory_factor == 1 { @build.with_memory(machine.memory) == @build }
   prove every count in 1..=machine.cores {
     upgrade.finish_of(@trials[count - 1]) == finish_time(@build.with_memory(machine.memory), count)
   }
 
   best = @trials[..machine.cores].min_by(trial => upgrade.finish_of(trial)) else never
-  prove upgrade.finish_of(best) == finish_time(@build.with_memory(machine.memory), best.cores)
   upgrade.finish_of(best)
 }
 

@@ -119,13 +119,7 @@ fn with_distinct_names(stages: [Stage]) -> List<Stage> {
 
   var renamed = stages.list()
   for at, stage in stages {
-    invariant renamed.size == stages.size and has_distinct_names(renamed[..at])
-    invariant every other in 0..stages.size {
-      renamed[other] == Stage { ..stages[other], name: renamed[other].name }
-    }
-
     invariant every other in at..stages.size { renamed[other] == stages[other] }
-    invariant if has_distinct_names(stages) { renamed == stages }
 
     if has_name(renamed[..at], stage.name) {
       renamed[at].name = unused_name(renamed, stage.name, 2)

@@ -29,7 +29,7 @@ pub fn Schedule.new(build: Build, cores: Int) -> Schedule {
 
   var run = Run(build, cores)
   loop {
-    invariant run.build == build and run.cores == cores
+    // Until now no job has waited without a reason, and nothing has yet started at this moment.
     invariant run.is_fair_before(run.now) and every batch in run.batches { batch.start < run.now }
     decreases run.steps_left()
 
@@ -181,7 +181,10 @@ fn Run.wait_for_next_end(edit self) {
   proof stays_fair_until(self, now)
   @now = now
   @running.retain(batch => batch.end > now)
+
+  // Jobs that end only ever free cores and memory.
   prove @running.sum(batch => batch.jobs) <= (old @running).sum(batch => batch.jobs)
+    and @running.sum(batch => batch.memory) <= (old @running).sum(batch => batch.memory)
   @free_cores = @cores - @running.sum(batch => batch.jobs)
   @free_memory = @build.memory - @running.sum(batch => batch.memory)
 }

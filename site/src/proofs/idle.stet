@@ -60,23 +60,12 @@ proof fn nothing_happens_until(
   require every batch in running { batch.end >= end }
 
   claim is_quiet(batches, next, now, end)
-
-  prove every at in 0..next { batches[at].end <= now or running.has(batches[at]) }
-  if next < batches.size {
-    prove every at in next..batches.size { batches[at].end > batches[next].start }
-    prove any at in 0..batches.size { batches[at].end == batches[next].start }
-    prove batches[next].start >= end
-  }
 }
 
 proof fn something_runs(schedule: Schedule, now: Int, next: Int, running: [Batch], started: Int) {
   require 0 <= now < schedule.finish and has_reached(schedule, now, next, running, started)
   require next == schedule.batches.size or schedule.batches[next].start != now
   claim not running.is_empty()
-
-  if running.is_empty() {
-    nothing_happens_until(schedule, now, next, running, started, schedule.finish)
-  }
 }
 
 proof fn counts_what_runs(batches: [Batch], next: Int, start: Int, end: Int, time: Int) {
@@ -89,14 +78,8 @@ proof fn counts_what_runs(batches: [Batch], next: Int, start: Int, end: Int, tim
     == batches[..next].sum(batch => batch.jobs)
 
   prove batches == batches[..next] + batches[next..]
-  prove every batch in batches[next..] { batch.start > time }
-  prove every batch in batches[..next] {
-    batch.start <= time and (batch.end > start) == (batch.end > time)
-  }
-
   prove rules.cores_in_use(batches[next..], time) == 0
   prove rules.memory_in_use(batches[next..], time) == 0
-  prove batches[next..].sum(batch => if batch.start <= time { batch.jobs } else { 0 }) == 0
 }
 
 // Jobs can be counted by the stage or by the batch.
@@ -133,10 +116,6 @@ proof fn counts_what_waits(schedule: Schedule, releases: [Release], now: Int, ti
   counts_by_stage(batches, releases, now)
   prove every at, release in releases {
     (release.time <= now) == rules.is_ready(stages, batches, at, time)
-  }
-
-  prove every batch in batches {
-    if batch.start <= time { rules.is_ready(stages, batches, batch.stage, time) }
   }
 }
 
@@ -183,9 +162,5 @@ proof fn memory_is_blamed_fairly(schedule: Schedule, periods: [Period]) {
     every time in period.start..period.end {
       if period.idle.memory > 0 { is_short_of_memory(schedule, time) }
     }
-  }
-
-  prove every period in periods {
-    every time in period.start..period.end { is_true_at(schedule, period, time) }
   }
 }

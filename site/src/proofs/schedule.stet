@@ -78,7 +78,6 @@ proof fn is_crowded_out_by_all(run: Run, at: Size, time: Int) {
   claim is_crowded_out(run.build, run.cores, run.batches, at, time)
 
   counts_what_is_in_use(run, time)
-  prove rules.ahead_of(run.build, run.batches, at, time) == run.batches
 }
 
 proof fn fewer_leave_more_room(build: Build, cores: Int, batches: [Batch], at: Size, time: Int) {
@@ -93,7 +92,6 @@ proof fn stays_fair_to(before: Run, after: Run, started: Size, jobs: Int, at: Si
   claim after.is_fair_to(at, time)
 
   if after.was_passed_over(at, time) {
-    prove before.was_passed_over(at, time)
     stays_crowded_out(
       before.build,
       before.cores,
@@ -152,9 +150,7 @@ proof fn stays_fair_until(run: Run, end: Int) {
     }
   } by {
     prove run.was_passed_over(at, run.now)
-    prove run.is_fair_to(at, run.now)
     fewer_leave_more_room(run.build, run.cores, run.batches, at, run.now)
-    counts_what_is_in_use(run, run.now)
     is_crowded_out_by_all(run, at, time)
   }
 }
