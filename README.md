@@ -20,22 +20,45 @@ The plan is saved in the browser, changes can be undone, and **Copy link** puts 
 
 ## The rules
 
-These are proved for every plan:
+These are proved for every plan.
+
+**The schedule** (stated in `site/src/rules.stet`, and proved in `schedule`, `build` and `idle`):
 
 - **Every job runs exactly once,** for its stage's full time, and scheduling always ends.
 - **No job starts before the stages that it waits for have finished.**
 - **Running jobs never exceed the machine's memory,** or the count of cores, at any moment.
+- **A core is never idle while a ready job would fit.**
+- **The longest chain goes first, and on a tie the stage that's listed first.** A job never starts in the place of a more urgent one that's ready and would fit.
+- **Each idle core has its cause,** by the rule below, at every moment, and each count's totals add those up. Memory is only blamed while a job is ready and none that's ready fits.
+
+**The answers** (`forecast`, `sweep`, `chains` and `build`):
+
 - **The recommended count is the smallest tried that meets the deadline,** and there's none only if no count that was tried meets it. Every count is tried, from 1 to at least twice the machine's cores, and each one's time is when the last job of its schedule ends.
 - **A job that's too large to run at all is named.** Every such stage is, and no other. The only other reason to refuse a build is stages that really do wait for each other in a circle.
-- **Cores are the better upgrade just when doubling them saves some time, and more than doubling the memory does,** and likewise for memory. What's proved is the comparison of the machines' best times. That the larger machines have exactly twice as much is only tested.
+- **The chain that's shown is a real one, and the longest.** No schedule that runs every job and keeps the waits ends sooner, on any machine and by any scheduler.
+- **The reason for a missed deadline is true.** It's the chain only if no machine could make it. Otherwise it's memory only if a core for every job is too slow, and too few cores only if that would be in time.
+- **Cores stop helping at the first count that's within 5% of the best time found,** among the counts that were tried and a core for every job.
+- **Each of the five answers on upgrades is given just when it's true.** It's cores or memory if doubling that one saves some time, and more than the other does. It's "Either one" if they save the same, "Only both together" if nothing else saves any, and "Neither" if nothing does. The larger machines have exactly twice as much, and each machine's time is its best at any count up to its cores.
 
-The first three are stated in `site/src/rules.stet` and proved in `schedule.stet`. The others are in `forecast.stet` and `build.stet`. The proofs are about what those files compute, for calls that return: they don't rule out a panic.
+**From the plan to its answer** (`plan` and `outcome`):
+
+- **An answer is worked out from its own plan's stages, memory, cores and deadline,** even when it reuses an earlier plan's trials or is spread over several frames.
+- **An edit sets what it names, and nothing else.** Removing a stage hands on its waits, and adding one leaves the others alone.
+- **No two stages have the same name,** whether the plan was typed, saved or came in a link.
+
+Where the proofs stop:
+
+- They're about calls that return. They don't rule out a panic such as an overflow, which is checked at run time. A page test tries the largest figures that a field takes.
+- "Too slow" and "best" are about this scheduler's times. Only the chain is a limit for every scheduler.
+- None says what a view draws. The one claim about the task that works a plan out assumes Stet's experimental model of a page.
 
 These are only tested:
 
-- **That the schedule is a sensible one,** and never leaves a core idle while a ready job would fit. The schedules, the causes of idle time and the placing of jobs on particular cores are compared with a slow model, on generated builds.
-- The longest chain, where cores stop helping, what the limit is, and the memory that a plain `make -j` would need.
-- Everything between those answers and the screen: reading what's typed, passing the plan to the rules, the sentences, the charts, saving, undo and links. Page tests read the figures and drawings back, and compare them with answers that were worked out separately.
+- **That the answer on the screen is for the plan in the editor,** unless the progress bar is showing. That's a `tested claim` in `results`, which is checked after every event of every page test.
+- The placing of jobs on particular cores, and the memory that a plain `make -j` would need. These are compared on generated builds with a slow model, as are the schedules, the idle causes and the upgrades. The model is given only the stages and the machine.
+- Whether the limit is called memory, a chain or both, and when an upgrade helps "barely".
+- Which names look alike, the number that a repeated one gets, and what a new stage starts with.
+- Everything between the person and those rules: reading what's typed, the sentences, rounding, the charts, saving, undo and links. Page tests read the figures and drawings back, and compare them with answers that were worked out separately.
 
 ## What the brief left open
 
@@ -45,6 +68,7 @@ These are only tested:
 - Memory is blamed for one idle core for each ready job that doesn't fit. Other idle cores are "waiting for a stage" while any job is, and otherwise have "no jobs left".
 - Cores "stop helping" at the first count that's within 5% of the best time found with that memory.
 - Removing a stage hands its waits on to the stages that waited for it.
+- Names count as the same if they differ only in how much space is around their words, in invisible characters, or in how an accent is encoded. Case matters. The editor refuses a name that's taken. In a link or an earlier save, the first stage keeps the name and the others are numbered, so a second "A" becomes "A 2".
 - Times are shown rounded up, so a late build never looks on time.
 - A plan has up to 12 stages of up to 50,000 jobs, and a machine up to 256 cores. Large plans are worked out over several frames, with a progress bar. One of 70,000 jobs took under a second. One of 600,000 jobs that only fit one at a time took half a minute, and the page was sluggish meanwhile.
 
@@ -54,7 +78,8 @@ All of it is in `site/src`.
 
 | | |
 |-|-|
-| The rules, with no vars or views | `plan`, `build`, `rules`, `schedule`, `idle`, `lanes`, `sweep`, `forecast` |
+| The rules, with no vars or views | `plan`, `chains`, `build`, `rules`, `schedule`, `idle`, `lanes`, `sweep`, `forecast`, `outcome` |
+| The longer proofs, which aren't compiled | `proofs/` |
 | Words and shapes, as plain functions | `units`, `quantity`, `wording`, `axis`, `curve`, `timeline`, `examples` |
 | State | `document`, `results`, `sharing` |
 | Views | `app`, `views/` |
