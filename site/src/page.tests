@@ -1,5 +1,7 @@
 // Steps that the page's tests share.
-import test_tabs { BrowserTab, becomes_true, css, open_tab }
+import json
+import test_tabs { BrowserTab, becomes_true, css, open_blank_tab, open_tab }
+import ./plan { Plan }
 
 pub fn enter(tab: BrowserTab, field: Str, text: Str) {
   tab.type(field, text)
@@ -17,6 +19,15 @@ pub fn start_from(tab: BrowserTab, example: Str) {
 // A large build takes a few frames to work out.
 pub fn settle(tab: BrowserTab) {
   expect becomes_true(30s, () => tab.attribute(css(".results"), "aria-busy") == "false")
+}
+
+// Opens the page in a browser that has this plan saved.
+pub fn open_with(plan: Plan) -> BrowserTab {
+  tab = open_blank_tab()
+  tab.store(:local, "plan", json.encode(plan))
+  tab.visit("/")
+  settle(tab)
+  tab
 }
 
 // Types in a plan that's easy to work out by hand. Twelve compiles of 10 minutes and 2 GB come
