@@ -60,7 +60,7 @@ pub spec fn is_unbeatable(stages: [Stage], time: Int) -> Bool {
   }
 }
 
-spec fn runs_the_stages(stages: [Stage], batches: [Batch]) -> Bool {
+pub spec fn runs_the_stages(stages: [Stage], batches: [Batch]) -> Bool {
   rules.are_true_to_stages(stages, batches)
     and rules.runs_every_job_once(stages, batches)
     and rules.keeps_the_waits(stages, batches)

@@ -1,6 +1,7 @@
 // Draws conclusions from a sweep: how many jobs to run, what limits the build, and what to buy.
 import ./build { Build }
 import ./chains { Chain }
+import ./demand
 import ./idle
 import ./schedule { Schedule }
 import ./sweep { Sweep, Trial, finish_time, idle_time_with, roomy_finish_time }
@@ -94,6 +95,8 @@ pub fn Forecast.why_late(self) -> Lateness {
 // The most memory that this many jobs at once would take if nothing held them back, as under a
 // plain `make -j`.
 pub fn Forecast.unchecked_memory(self, cores: Int) -> Int {
+  claim demand.is_enough(@build.stages, cores, result)
+
   largest = @build.stages.map(stage => Int(stage.memory)).max() else 0
   unchecked = Schedule(@build.with_memory(max(@build.memory, cores * largest)), cores)
   idle.peak_memory(idle.periods(unchecked))

@@ -94,12 +94,12 @@ test "what a plain make would need agrees with the model" (
 ) {
   (stages, memory) = (sketched(sketches), 3 + 2 * spare)
   needed = forecast_of(stages, 1, memory, 1).unchecked_memory(cores)
-  unchecked = model.play(stages, cores, 1000)
-  in_use = unchecked.map(moment => moment.running.sum(at => Int(stages[at].memory)))
-  expect needed == (in_use.max() else 0)
+  expect needed == model.worst_memory(stages, cores)
 
-  // The page says "Memory holds no job back" just when the limit makes no difference.
-  expect (needed <= memory) == (model.play(stages, cores, memory) == unchecked)
+  // The page only says "Memory holds no job back" if the limit makes no difference.
+  if needed <= memory {
+    expect model.play(stages, cores, memory) == model.play(stages, cores, 1000)
+  }
 }
 
 test "the limit is only put on memory if more of it would help" (

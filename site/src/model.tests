@@ -59,3 +59,20 @@ pub fn play(stages: [Stage], cores: Int, memory: Int) -> List<Moment> {
 fn has_ended(stages: [Stage], job: Job, now: Int) -> Bool {
   job.start is some(start) and start + stages[job.stage].time <= now
 }
+
+// Tries every group of stages in which none has to follow another, and takes its largest jobs.
+pub fn worst_memory(stages: [Stage], cores: Int) -> Int {
+  var worst = 0
+  for bits in 0..1 << stages.size {
+    group = List.filled_by(stages.size, at => Size(at)).filter(at => (bits >> at) & 1 == 1)
+    if group.any(later => group.any(earlier => follows(stages, later, earlier))) { continue }
+    jobs = group.flat_map(at => List.filled(stages[at].jobs, Int(stages[at].memory)))
+    worst = max(worst, jobs.sorted().reversed()[..min(cores, jobs.size)].sum())
+  }
+
+  worst
+}
+
+fn follows(stages: [Stage], later: Size, earlier: Size) -> Bool {
+  stages[later].waits_for.any(at => at == earlier or follows(stages, at, earlier))
+}
