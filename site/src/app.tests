@@ -10,7 +10,7 @@ test "the page opens on an example that runs out of memory" {
     "Run 15 jobs at once",
     "That's the fewest that meet the deadline of 2 h, and the rebuild takes 1 h 56 min. "
       + "This machine has 9 cores to spare.",
-    "A plain make -j15 would need about 37.5 GB, so have the build tool hold jobs back until they "
+    "A plain make -j15 could need up to 37.5 GB, so have the build tool hold jobs back until they "
       + "fit.",
   ]
   expect tab.texts(css(".findings strong")) == ["At 21 cores", "Memory", "More memory"]
@@ -24,7 +24,7 @@ test "a plan that's typed in gets the answers that were worked out by hand" {
     "Run 4 jobs at once",
     "That's the fewest that meet the deadline of 40 min, and the rebuild takes 40 min. "
       + "This machine is 1 core short, and takes 50 min at best.",
-    "Memory holds no job back, and make -j4 would need about 8 GB.",
+    "Memory holds no job back, and make -j4 needs 8 GB at most.",
   ]
   expect tab.texts(css(".findings dd")) == [
     "At 4 cores",

@@ -2,8 +2,6 @@
 import ./build { Build }
 import ./chains { Chain }
 import ./demand
-import ./idle
-import ./schedule { Schedule }
 import ./sweep { Sweep, Trial, finish_time, idle_time_with, roomy_finish_time }
 
 // Cores have stopped helping once the build is within this many percent of its best time.
@@ -92,14 +90,12 @@ pub fn Forecast.why_late(self) -> Lateness {
   if @floor > @deadline { :memory } else { :too_few_cores }
 }
 
-// The most memory that this many jobs at once would take if nothing held them back, as under a
+// The most memory that this many jobs at once could take if nothing held them back, as under a
 // plain `make -j`.
 pub fn Forecast.unchecked_memory(self, cores: Int) -> Int {
   claim demand.is_enough(@build.stages, cores, result)
 
-  largest = @build.stages.map(stage => Int(stage.memory)).max() else 0
-  unchecked = Schedule(@build.with_memory(max(@build.memory, cores * largest)), cores)
-  idle.peak_memory(idle.periods(unchecked))
+  demand.most_memory(@build, cores)
 }
 
 // The quickest way to use this many cores, which may leave some of them out.

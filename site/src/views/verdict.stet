@@ -45,9 +45,9 @@ view HowToRun(forecast: Forecast, count: Int) {
   <p class="how-to-run">
     if @needed <= forecast.build.memory {
       "Memory holds no job back, and " <code>"make -j{count}"</code>
-      " would need about {memory_text(@needed)}."
+      " needs {memory_text(@needed)} at most."
     } else {
-      "A plain " <code>"make -j{count}"</code> " would need about {memory_text(@needed)}, "
+      "A plain " <code>"make -j{count}"</code> " could need up to {memory_text(@needed)}, "
       "so have the build tool hold jobs back until they fit."
     }
   </p>
