@@ -37,6 +37,20 @@ test "a missed deadline says what's in the way" {
   }
 }
 
+// With 76 cores the rebuild takes 4 min. With a core for every job, C takes the memory that B is
+// about to need, and it takes 5.
+test "memory isn't blamed for a deadline that an untried count would meet" {
+  stages = stages_of([(1, 100, 0, []), (1, 300, 2000, [0]), (150, 200, 100, [])])
+  expect recommendation(forecast_of(stages, 64, 10_000, 400)).answer == "Run 76 jobs at once"
+  forecast = forecast_of(stages, 32, 10_000, 400)
+  expect recommendation(forecast) == Finding {
+    answer: "No count up to 64 meets the deadline",
+    reason: "The fastest from 1 to 64 is 51 jobs at once, which takes 6 min and not 4 min. "
+      + "With 100 GB of memory, a core for every job is too slow as well. "
+      + "The counts in between weren't tried.",
+  }
+}
+
 test "the limit is named with its figures" {
   expect limit(two_stages(4, 64, 60)) == Finding {
     answer: "A chain of stages",
