@@ -26,3 +26,14 @@ pub fn sketched(all_sketches: [Sketch]) -> List<Stage> {
     (sketch.jobs * 2 - sketch.time % 2, Int(sketch.time), sketch.memory - 1, waits_for)
   }))
 }
+
+// A crowd of small jobs, which can use more cores than are tried, runs beside a chain of large ones
+// of up to 60 units. The more of the crowd starts at once, the more it can get in their way.
+pub fn crowded(crowd: Sketch, chain: [Sketch]) -> List<Stage> {
+  var rows: List<(Int, Int, Int, List<Size>)> = [(60 + 25 * crowd.jobs, crowd.time, 1, [])]
+  for at, link in chain[..min(3, chain.size)] {
+    rows.push((1, link.time, 10 * link.memory, if at == 0 { [] } else { [at] }))
+  }
+
+  stages_of(rows)
+}

@@ -1,5 +1,6 @@
+import ./build { Build }
 import ./forecast { forecast_of }
-import ./samples { stages_of }
+import ./samples { Sketch, Small, crowded, stages_of }
 
 // A has twelve jobs of 10 minutes and 2 GB, and then B has one of 5 minutes.
 fn two_stages(cores: Int, gigabytes: Int, minutes: Int) -> Forecast {
@@ -49,6 +50,22 @@ test "memory isn't blamed for a deadline that an untried count would meet" {
       + "With 100 GB of memory, a core for every job is too slow as well. "
       + "The counts in between weren't tried.",
   }
+}
+
+// The deadline is the best time at any count at all, so giving up on it is always wrong.
+test "nothing is ruled out for counts that weren't tried" (
+  crowd: Sketch,
+  chain: List<Sketch>,
+  spare: Small,
+) {
+  (stages, memory) = (crowded(crowd, chain), 80 + 20 * spare)
+  build = Build(stages, memory)
+  jobs = stages.sum(stage => Int(stage.jobs))
+  best = List.filled_by(jobs, at => sweep.finish_time(build, at + 1)).min() else never
+  forecast = forecast_of(stages, 1, memory, best)
+  if forecast.recommended() is none { expect forecast.why_late() is not :memory | :chain }
+  expect recommendation(forecast).answer != "No count meets the deadline"
+  if knee(forecast).reason.contains("the best time with") { expect forecast.floor == best }
 }
 
 test "the limit is named with its figures" {
