@@ -36,7 +36,7 @@ These are proved for every plan.
 - **The recommended count is the smallest tried that meets the deadline,** and there's none only if no count that was tried meets it. Every count is tried, from 1 to at least twice the machine's cores, and each one's time is when the last job of its schedule ends.
 - **A job that's too large to run at all is named.** Every such stage is, and no other. The only other reason to refuse a build is stages that really do wait for each other in a circle.
 - **The chain that's shown is a real one, and the longest.** No schedule that runs every job and keeps the waits ends sooner, on any machine and by any scheduler.
-- **The reason for a missed deadline is true.** It's the chain only if no machine could make it. Otherwise it's memory only if a core for every job is too slow, and too few cores only if that would be in time.
+- **A missed deadline is put down to the chain only if no machine could make it.** Otherwise it's memory only if a core for every job is too slow, and too few cores only if that would be in time.
 - **The memory that's given for a plain `make -j` is enough,** in whatever order the jobs start, so long as they keep their waits.
 - **Cores stop helping at the first count that's within 5% of the best time found,** among the counts that were tried and a core for every job.
 - **Each of the five answers on upgrades is given just when it's true.** It's cores or memory if doubling that one saves some time, and more than the other does. It's "Either one" if they save the same, "Only both together" if nothing else saves any, and "Neither" if nothing does. The larger machines have exactly twice as much, and each machine's time is its best at any count up to its cores.
@@ -57,6 +57,7 @@ These are only tested:
 
 - **That the answer on the screen is for the plan in the editor,** unless the progress bar is showing. That's a `tested claim` in `results`, which is checked after every event of every page test.
 - The placing of jobs on particular cores, and that the memory for a plain `make -j` is no more than the worst case. These are compared on generated builds with a slow model, as are the schedules, the idle causes and the upgrades. The model is given only the stages and the machine.
+- That the page only says "No count meets the deadline" if the counts that weren't tried would miss it too.
 - Whether the limit is called memory, a chain or both, and when an upgrade helps "barely".
 - Which names look alike, the number that a repeated one gets, and what a new stage starts with.
 - Everything between the person and those rules: reading what's typed, the sentences, rounding, the charts, saving, undo and links. Page tests read the figures and drawings back, and compare them with answers that were worked out separately.
@@ -65,7 +66,7 @@ These are only tested:
 
 - A job takes one core and all of its memory from start to end. A stage's jobs are all alike, and never slow each other down.
 - A free core takes the first job that's ready and fits, from the stage with the longest chain ahead of it, or on a tie the one listed first. That's a good schedule but not always the best possible, and now and then more cores or memory make it slower. So machines are compared at whichever count suits each.
-- Counts are tried up to 64, 128, 256 or 512, so the recommendation can need more cores than the machine has. The page then says how many. Ending exactly at the deadline meets it.
+- Counts are tried up to 64, 128, 256 or 512, so the recommendation can need more cores than the machine has. The page then says how many. If none meets the deadline and a higher one might, it says "No count up to 64". Ending exactly at the deadline meets it.
 - Make starts jobs in an order of its own, so its memory is the worst case: the largest jobs of any stages that don't wait for each other. The page's times are for its own order.
 - Memory is blamed for one idle core for each ready job that doesn't fit. Other idle cores are "waiting for a stage" while any job is, and otherwise have "no jobs left".
 - Cores "stop helping" at the first count that's within 5% of the best time found with that memory.

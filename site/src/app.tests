@@ -15,7 +15,7 @@ test "the page opens on an example that runs out of memory" {
   ]
   expect tab.texts(css(".findings strong")) == ["At 21 cores", "Memory", "More memory"]
   expect tab.texts(css(".findings dd"))[1]
-    == "That takes 1 h 46 min, which is within 5% of the best time with this memory, 1 h 41 min."
+    == "That takes 1 h 46 min, which is within 5% of the best time found with this memory, 1 h 41 min."
 }
 
 test "a plan that's typed in gets the answers that were worked out by hand" {
@@ -28,7 +28,7 @@ test "a plan that's typed in gets the answers that were worked out by hand" {
   ]
   expect tab.texts(css(".findings dd")) == [
     "At 4 cores",
-    "That takes 40 min, the best time with this memory.",
+    "That takes 40 min, the best time found with this memory.",
     "Memory and a chain",
     "With cores to spare, 8 GB holds the rebuild to 40 min. Compile → Link takes 20 min.",
     "More cores",

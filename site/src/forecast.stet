@@ -2,6 +2,8 @@
 import ./build { Build }
 import ./chains { Chain }
 import ./demand
+import ./idle
+import ./schedule { Schedule }
 import ./sweep { Sweep, Trial, finish_time, idle_time_with, roomy_finish_time }
 
 // Cores have stopped helping once the build is within this many percent of its best time.
@@ -57,7 +59,15 @@ fn unlimited_time(build: Build) -> Int {
   spec jobs = build.stages.sum(stage => Int(stage.jobs))
   claim if jobs >= 1 { result == finish_time(build, jobs) }
 
-  finish_time(build, max(1, build.stages.sum(stage => Int(stage.jobs))))
+  finish_time(build, unlimited_cores(build))
+}
+
+fn unlimited_cores(build: Build) -> Int { max(1, build.stages.sum(stage => Int(stage.jobs))) }
+
+// If the build has no use for more cores than were tried, every higher count goes as the last did.
+fn Forecast.has_tried_enough(self) -> Bool {
+  unlimited = Schedule(@build, unlimited_cores(@build))
+  idle.periods(unlimited).all(period => period.busy <= @trials.size)
 }
 
 // The smallest count that was tried and meets the deadline.
@@ -73,21 +83,23 @@ pub fn Forecast.recommended(self) -> Trial? {
   @trials.first_where(trial => trial.finish <= @deadline)
 }
 
-// What stands in the way if no count that was tried meets the deadline.
-pub type Lateness = chain | memory | too_few_cores
+// What stands in the way if no count that was tried meets the deadline. It's `likely_memory` if a
+// core for every job is too slow, but a count that wasn't tried could be quicker.
+pub type Lateness = chain | memory | likely_memory | too_few_cores
 
 pub fn Forecast.why_late(self) -> Lateness {
   claim (result == :chain) == (@chain.time > @deadline)
 
   // Nobody is told to give up on a deadline that some machine could meet, or to buy cores in vain.
   claim if result == :chain { chains.is_unbeatable(@build.stages, @deadline + 1) }
-  claim if result == :memory { unlimited_time(@build) > @deadline }
+  claim if result is :memory | :likely_memory { unlimited_time(@build) > @deadline }
   claim if result == :too_few_cores and @recommended() is none {
     unlimited_time(@build) <= @deadline
   }
 
   if @chain.time > @deadline { return :chain }
-  if @floor > @deadline { :memory } else { :too_few_cores }
+  if @floor <= @deadline { return :too_few_cores }
+  if @has_tried_enough() { :memory } else { :likely_memory }
 }
 
 // The most memory that this many jobs at once could take if nothing held them back, as under a

@@ -1,5 +1,5 @@
 // Puts a forecast into words.
-import ./forecast { Forecast, Upgrade, near_enough_percent }
+import ./forecast { Forecast, Lateness, Upgrade, near_enough_percent }
 import ./plan { Stage }
 import ./sweep { Trial }
 import ./units { memory_text, time_text }
@@ -22,10 +22,12 @@ pub fn recommendation(forecast: Forecast) -> Finding {
   }
 
   fastest = forecast.fastest_within(forecast.trials.size)
+  lateness = forecast.why_late()
+  counts = if lateness is :chain | :memory { "count" } else { "count up to {forecast.trials.size}" }
   Finding {
-    answer: "No count meets the deadline",
+    answer: "No {counts} meets the deadline",
     reason: "The fastest from 1 to {forecast.trials.size} is {jobs_at_once(fastest.cores)}, which "
-      + "takes {time_text(fastest.finish)} and not {deadline}. {why_late(forecast)}",
+      + "takes {time_text(fastest.finish)} and not {deadline}. {why_late(forecast, lateness)}",
   }
 }
 
@@ -40,11 +42,13 @@ fn fit_to_machine(forecast: Forecast, chosen: Trial) -> Text {
   "This machine is {(-spare).with_noun("core", "cores")} short, and takes {best} at best."
 }
 
-fn why_late(forecast: Forecast) -> Text {
+fn why_late(forecast: Forecast, lateness: Lateness) -> Text {
   (chain, memory) = (time_text(forecast.chain.time), memory_text(forecast.build.memory))
-  match forecast.why_late() {
+  match lateness {
     :chain => "No machine can make it, since the longest chain alone takes {chain}."
     :memory => "With {memory} of memory, even a core for every job is too slow."
+    :likely_memory => "With {memory} of memory, a core for every job is too slow as well. "
+      + "The counts in between weren't tried."
     :too_few_cores => "A machine with more cores than that could make it."
   }
 }
@@ -58,13 +62,13 @@ pub fn knee(forecast: Forecast) -> Finding {
 
   answer = "At {found.cores.with_noun("core", "cores")}"
   if found.finish == forecast.floor {
-    return Finding { answer, reason: "That takes {floor}, the best time with this memory." }
+    return Finding { answer, reason: "That takes {floor}, the best time found with this memory." }
   }
 
   Finding {
     answer,
     reason: "That takes {time_text(found.finish)}, which is within {near_enough_percent}% of the "
-      + "best time with this memory, {floor}.",
+      + "best time found with this memory, {floor}.",
   }
 }
 

@@ -10,7 +10,7 @@ test "the recommendation follows the deadline, typed or slid" {
   enter(tab, "Deadline", "110")
   expect headline(tab) == "Run 17 jobs at once"
   tab.type("Deadline slider", "6")
-  expect tab.value("Deadline") == "60" and headline(tab) == "No count meets the deadline"
+  expect tab.value("Deadline") == "60" and headline(tab) == "No count up to 64 meets the deadline"
 }
 
 test "a count that's no longer tried gives way to the recommended one" {
