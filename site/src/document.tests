@@ -91,3 +91,11 @@ test "starting from an example can be undone" {
   tab.click("Undo")
   expect tab.value("Jobs for Link") == "4"
 }
+
+test "a slip in the menu of examples doesn't cost someone their plan" {
+  tab = open_tab("/")
+  enter(tab, "Jobs for Link", "4")
+  start_from(tab, "A kernel")
+  tab.reload()
+  expect tab.is_visible("683 jobs in all")
+}
