@@ -17,6 +17,11 @@ import ./views/trial_table { TrialTable }
 import ./views/upgrades { Upgrades }
 import ./views/verdict { Impossible, Verdict }
 
+// Undo doesn't outlast a reload, so a plan of the person's own is only replaced if they say so.
+claim before document.open(_) {
+  document.has_example() returned true or dialog.confirm returned true
+}
+
 type Shortcut = undo | redo
 
 const commands = [

@@ -14,9 +14,10 @@ var last_change: (Change, Moment)? = none
 live saved = storage.slot("plan", Example.browser.plan(), on.outside_change: forget_history())
 
 pub live plan = @saved.value
-pub live is_example = Example.all.any(example => example.plan() == @plan)
 pub live can_undo = @history.can_undo()
 pub live can_redo = @history.can_redo()
+
+pub fn has_example() -> Bool { Example.all.any(example => example.plan() == @plan) }
 
 pub fn change(made: Change) {
   before = copy @plan

@@ -46,7 +46,7 @@ action open_shared(found: Plan?) {
 
   shared = found else return toasts.show("That link's plan couldn't be read.", kind: :error)
   if shared == document.plan { return }
-  is_wanted = document.is_example
+  is_wanted = document.has_example()
     or await dialog.confirm(
       "Open the plan in this link?",
       detail: "It replaces the one that's saved in this browser.",

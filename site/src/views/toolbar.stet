@@ -40,7 +40,7 @@ pub view Toolbar() {
 }
 
 fn start_from(example: Example) {
-  if not document.is_example { toasts.show("Undo brings back the plan that you had.") }
+  if not document.has_example() { toasts.show("Undo brings back the plan that you had.") }
   document.open(example.plan())
   results.pick(none)
 }
