@@ -16,7 +16,7 @@ Describe a machine, a deadline and the stages of a build: how many jobs each has
 - the jobs on their cores, for any count that you pick on that chart or its slider
 - what twice the cores, twice the memory or both would save
 
-The plan is saved in the browser, changes can be undone, and **Copy link** puts the whole plan in a link.
+The plan is saved in the browser, changes can be undone, and **Copy link** puts the whole plan in a link. An example or a link asks before it replaces a plan of your own, since Undo doesn't outlast a reload.
 
 ## The rules
 
@@ -46,12 +46,13 @@ These are proved for every plan.
 - **An answer is worked out from its own plan's stages, memory, cores and deadline,** even when it reuses an earlier plan's trials or is spread over several frames.
 - **An edit sets what it names, and nothing else.** Removing a stage hands on its waits, and adding one leaves the others alone.
 - **No two stages have the same name,** whether the plan was typed, saved or came in a link.
+- **An example or a link only replaces the plan after a yes,** or if that plan was found to be an untouched example. Telling whether it is one is only tested. This claim is in `app`.
 
 Where the proofs stop:
 
 - They're about calls that return. They don't rule out a panic such as an overflow, which is checked at run time. A page test tries the largest figures that a field takes.
 - "Too slow" and "best" are about this scheduler's times. Only the chain is a limit for every scheduler.
-- None says what a view draws. The one claim about the task that works a plan out assumes Stet's experimental model of a page.
+- None says what a view draws. The claims about replacing a plan, and about the task that works one out, assume Stet's experimental model of a page.
 
 These are only tested:
 

@@ -1,6 +1,7 @@
 // The plan that's being edited. It's saved in the browser, and its changes can be undone.
 import storage
 import extra/undo
+import widgets/dialog
 import ./examples { Example }
 import ./plan { Change, Plan }
 
@@ -32,6 +33,17 @@ fn continues_drag(made: Change) -> Bool {
   is_same_slider =
     (last, made) is (:cores(_), :cores(_)) | (:memory(_), :memory(_)) | (:deadline(_), :deadline(_))
   is_same_slider and Clock.now() - time < drag_pause
+}
+
+// Asks first if the plan is the person's own.
+pub fn may_replace(question: Str) -> Bool {
+  has_example()
+    or await dialog.confirm(
+      question,
+      detail: "It replaces the one that's saved in this browser.",
+      accept: "Open it",
+      decline: "Keep mine",
+    )
 }
 
 pub fn open(other: Plan) {

@@ -83,11 +83,16 @@ test "each example shows the limit that the menu says it does" {
   expect tab.is_visible("Add a stage to see how long the rebuild takes.")
 }
 
-test "starting from an example can be undone" {
+test "starting from an example asks first, and can be undone" {
   tab = open_tab("/")
   enter(tab, "Jobs for Link", "4")
   start_from(tab, "A kernel")
-  expect tab.is_visible("Undo brings back the plan that you had.")
+  tab.click("Keep mine")
+  expect tab.value("Jobs for Link") == "4"
+  start_from(tab, "A kernel")
+  tab.click("Open it")
+  expect tab.value("Jobs for Core") == "2,800"
+    and tab.is_visible("Undo brings back the plan that you had.")
   tab.click("Undo")
   expect tab.value("Jobs for Link") == "4"
 }

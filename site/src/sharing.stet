@@ -3,7 +3,6 @@ import browser
 import codec
 import json
 import router
-import widgets/dialog
 import widgets/toasts
 import ./document
 import ./plan { Plan }
@@ -46,14 +45,7 @@ action open_shared(found: Plan?) {
 
   shared = found else return toasts.show("That link's plan couldn't be read.", kind: :error)
   if shared == document.plan { return }
-  is_wanted = document.has_example()
-    or await dialog.confirm(
-      "Open the plan in this link?",
-      detail: "It replaces the one that's saved in this browser.",
-      accept: "Open it",
-      decline: "Keep mine",
-    )
-  if not is_wanted { return }
+  if not await document.may_replace("Open the plan in this link?") { return }
   document.open(shared)
   results.pick(none)
 }

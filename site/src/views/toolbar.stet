@@ -39,7 +39,10 @@ pub view Toolbar() {
   </div>
 }
 
-fn start_from(example: Example) {
+action start_from(example: Example) {
+  skip if running
+
+  if not await document.may_replace("Start from “{example.label}”?") { return }
   if not document.has_example() { toasts.show("Undo brings back the plan that you had.") }
   document.open(example.plan())
   results.pick(none)
