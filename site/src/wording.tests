@@ -65,7 +65,7 @@ test "nothing is ruled out for counts that weren't tried" (
   forecast = forecast_of(stages, 1, memory, best)
   if forecast.recommended() is none { expect forecast.why_late() is not :memory | :chain }
   expect recommendation(forecast).answer != "No count meets the deadline"
-  if knee(forecast).reason.contains("the best time with") { expect forecast.floor == best }
+  expect forecast.floor == best or not knee(forecast).reason.contains("the best time with")
 }
 
 test "the limit is named with its figures" {
