@@ -50,3 +50,13 @@ test "two stages of one name in a link are told apart" {
   expect tab.texts(css(".answer li")) == ["One job of “A 2” needs 9 GB, and the machine has 8 GB."]
   expect tab.value("GB each for A") == "1" and tab.value("GB each for A 2") == "9"
 }
+
+test "a wait that a link lists twice is shown once, and one press removes it" {
+  plan = `{"cores":2,"memory":800,"deadline_minutes":9,"stages":[`
+    + `{"id":0,"name":"A","jobs":1,"time":100,"memory":100},`
+    + `{"id":1,"name":"B","jobs":1,"time":100,"memory":100,"waits_for":[0,0]}]}`
+  tab = open_tab("/#plan={codec.base64_url(plan)}")
+  expect tab.count(css(".chip")) == 1
+  tab.click(css(".chip-remove"))
+  expect tab.count(css(".chip")) == 0
+}
