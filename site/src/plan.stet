@@ -32,6 +32,14 @@ pub data Stage is Json {
   waits_for: List<Size> = [],
 }
 
+// The waits to show and edit. A link or a save may list one twice.
+pub fn Stage.distinct_waits(self) -> List<Size> {
+  claim result.all_distinct(other => other)
+  claim every other: Size { result.has(other) == @waits_for.has(other) }
+
+  @waits_for
+}
+
 // Every wait is for a stage that exists.
 pub fn has_known_waits(stages: [Stage]) -> Bool {
   stages.all(stage => stage.waits_for.all(other => other < stages.size))

@@ -131,7 +131,7 @@ view WaitsField(stages: [Stage], stage: Stage, on.change: List<Int>) {
     <MultiSelect
       aria-label="What {stage.name} waits for"
       placeholder={if stage.waits_for.is_empty() { "Nothing" } else { "" }}
-      chosen={stage.waits_for.map(at => option_for(stages[at]))}
+      chosen={stage.distinct_waits().map(at => option_for(stages[at]))}
       options={@others.map(option_for)}
       no_options="There's no other stage to pick."
       on.search={@search = value}
