@@ -37,7 +37,12 @@ pub fn Stage.distinct_waits(self) -> List<Size> {
   claim result.all_distinct(other => other)
   claim every other: Size { result.has(other) == @waits_for.has(other) }
 
-  @waits_for
+  var kept = List<Size>()
+  for other in @waits_for {
+    if not kept.has(other) { kept.push(other) }
+  }
+
+  kept
 }
 
 // Every wait is for a stage that exists.
