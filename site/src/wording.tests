@@ -133,3 +133,16 @@ test "a circle is followed all the way round" {
   expect circle(stages, [0, 2]) == "“A” waits for “C”, which waits for “A”."
   expect circle(stages, [1]) == "“B” waits for itself."
 }
+
+fn named(name: Str) -> Stage { Stage { id: 0, name, jobs: 1, time: 1, memory: 1200 } }
+
+test "a job that's too large is named, even if its name shows nothing" {
+  expect too_large(named("\u{ad}"), 400)
+    == "One job of “(no name)” needs 12 GB, and the machine has 4 GB."
+}
+
+// A browser would draw the rest of the sentence backwards, with 12 as 21.
+test "a name can't reverse the figures that follow it" {
+  expect too_large(named("Link\u{202e}"), 400)
+    == "One job of “Link” needs 12 GB, and the machine has 4 GB."
+}

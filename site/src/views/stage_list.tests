@@ -36,7 +36,7 @@ test "a stage is added at the end, ready to be named" {
 
 test "a name that's blank or taken is turned down" {
   tab = open_tab("/")
-  enter(tab, "Name of Link", "  ")
+  enter(tab, "Name of Link", each("  ", "\u{ad}"))
   expect tab.is_visible("A stage needs a name of 1 to 40 characters.")
   enter(tab, "Name of Link", "Tests")
   expect tab.is_visible("Another stage is already called “Tests”.")
