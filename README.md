@@ -72,7 +72,7 @@ These are only tested:
 - Memory is blamed for one idle core for each ready job that doesn't fit. Other idle cores are "waiting for a stage" while any job is, and otherwise have "no jobs left".
 - Cores "stop helping" at the first count that's within 5% of the best time found with that memory.
 - Removing a stage hands its waits on to the stages that waited for it.
-- Names count as the same if they differ only in how much space is around their words, in invisible characters, or in how an accent is encoded. Case matters. The editor refuses a name that's taken. In a link or an earlier save, the first stage keeps the name and the others are numbered, so a second "A" becomes "A 2".
+- Names count as the same if they differ only in how much space is around their words, in invisible characters, or in how an accent is encoded. Case matters. The editor refuses a name that's taken. In a link or an earlier save, the first stage keeps the name and the others are numbered, so a second "A" becomes "A 2". The editor also refuses a name that shows nothing, and one from a link or a save is called "(no name)".
 - Times are shown rounded up, so a late build never looks on time.
 - A plan has up to 12 stages of up to 50,000 jobs, and a machine up to 256 cores. Large plans are worked out over several frames, with a progress bar. One of 70,000 jobs took under a second. One of 600,000 jobs that only fit one at a time took half a minute, and the page was sluggish meanwhile.
 

@@ -74,6 +74,14 @@ fn look_of(name: Name) -> Text? {
   unicode.nfc(look)
 }
 
+// The editor refuses a name that shows nothing, but a link or an earlier save may have one.
+pub fn shows_nothing(name: Str) -> Bool {
+  name.chars.all(char => {
+    is_control = char is '\u{0}'..='\u{1f}' | '\u{7f}'..='\u{9f}'
+    is_control or char.is_space() or unicode.is_default_ignorable(char)
+  })
+}
+
 fn has_name(stages: [Stage], name: Name, except: Int? = none) -> Bool {
   claim result
     == any stage in stages { stage.id != except and look_of(stage.name) == look_of(name) }

@@ -1,6 +1,6 @@
 // Puts a forecast into words.
 import ./forecast { Forecast, Lateness, Upgrade, near_enough_percent }
-import ./plan { Stage }
+import ./plan { Stage, shows_nothing }
 import ./sweep { Trial }
 import ./units { memory_text, time_text }
 
@@ -9,6 +9,19 @@ pub data Finding { answer: Text, reason: Text }
 
 pub fn jobs_at_once(count: Int) -> Text {
   if count == 1 { "1 job at a time" } else { "{count} jobs at once" }
+}
+
+// A stage's name, in a form that can't turn the words around it right to left.
+fn name_of(stage: Stage) -> Text {
+  if shows_nothing(stage.name) { return "(no name)" }
+  var name = ""
+  for char in stage.name.chars {
+    is_direction_control = char is '\u{202a}'..='\u{202e}' | '\u{2066}'..='\u{2069}'
+    if not is_direction_control { name.push_char(char) }
+  }
+
+  // These two marks keep a name's own direction to itself.
+  if name.is_ascii() { name } else { "\u{2068}{name}\u{2069}" }
 }
 
 pub fn recommendation(forecast: Forecast) -> Finding {
@@ -73,7 +86,7 @@ pub fn knee(forecast: Forecast) -> Finding {
 }
 
 pub fn limit(forecast: Forecast) -> Finding {
-  names = forecast.chain.positions.map(at => forecast.build.stages[at].name).join(" → ")
+  names = forecast.chain.positions.map(at => name_of(forecast.build.stages[at])).join(" → ")
   (floor, chain) = (time_text(forecast.floor), time_text(forecast.chain.time))
   held = "With cores to spare, {memory_text(forecast.build.memory)} holds the rebuild to {floor}."
   match forecast.limit() {
@@ -118,12 +131,12 @@ pub fn effect(forecast: Forecast, upgrade: Upgrade) -> Text {
 }
 
 pub fn too_large(stage: Stage, memory: Int) -> Text {
-  "One job of “{stage.name}” needs {memory_text(stage.memory)}, and the machine has "
+  "One job of “{name_of(stage)}” needs {memory_text(stage.memory)}, and the machine has "
     + "{memory_text(memory)}."
 }
 
 pub fn circle(stages: [Stage], positions: [Size]) -> Text {
-  names = positions.map(at => "“{stages[at].name}”")
+  names = positions.map(at => "“{name_of(stages[at])}”")
   if names.size == 1 { return "{names[0]} waits for itself." }
   "{names[0]} waits for {(names[1..] + [names[0]]).join(", which waits for ")}."
 }

@@ -5,7 +5,7 @@ import unicode
 import widgets/combobox { MultiSelect, Option }
 import widgets/toasts
 import ../document
-import ../plan { Name, Plan, Stage, StageChange, max_name_length, max_stages }
+import ../plan { Name, Plan, Stage, StageChange, max_name_length, max_stages, shows_nothing }
 import ../quantity { Quantity }
 import ./number_field { NumberField }
 
@@ -39,7 +39,8 @@ view StageCard(plan: Plan, stage: Stage) {
   fn change(part: StageChange) { document.change(:stage(stage.id, part)) }
 
   fn rename(typed: Str) {
-    name = Name.of(unicode.trim(typed)) else return toasts.show(
+    given = if shows_nothing(typed) { none } else { Name.of(unicode.trim(typed)) }
+    name = given else return toasts.show(
       "A stage needs a name of 1 to {max_name_length} characters.",
       kind: :error,
     )
