@@ -68,3 +68,24 @@ test "another example starts at its own recommendation" {
   start_from(tab, "A compiler bootstrap")
   expect tab.texts(css("#timeline h2")) == ["The rebuild with 15 jobs at once"]
 }
+
+// Tab goes from the slider, past the button back to the recommended count, to the lanes.
+fn tab_to_five_lanes() -> BrowserTab {
+  tab = open_with_two_stages()
+  tab.type("Jobs at once", "5")
+  for _ in 0..2 { tab.press("tab") }
+  tab
+}
+
+test "the keyboard can read the timeline" {
+  tab = tab_to_five_lanes()
+  expect tab.texts(css(".readout :is(b, span)"))
+    == ["Core 1: Compile", "At 0 min", "4 running, in 8 GB"]
+  for key in ["down", "down", "right", "right", "right", "right", "up"] { tab.press(key) }
+  expect tab.texts(css(".readout :is(b, span)"))
+    == ["Core 2: No jobs left", "At 30 min", "1 running, in 1 GB"]
+  tab.press("left")
+  expect tab.texts(css(".readout span"))[0] == "At 20 min"
+  tab.press("tab")
+  expect tab.count(css(".readout")) == 0
+}
