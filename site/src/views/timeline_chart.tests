@@ -89,3 +89,31 @@ test "the keyboard can read the timeline" {
   tab.press("tab")
   expect tab.count(css(".readout")) == 0
 }
+
+// The time is left out, since the pointer is in the middle of a stretch and the keys at its start.
+fn readout(tab: BrowserTab) -> List<Text> { tab.texts(css(".readout :is(b, span:last-of-type)")) }
+
+test "the keys find out all that the pointer does" {
+  set_time_limit(2m)
+  tab = tab_to_five_lanes()
+  var by_keys = List<List<Text>>(), by_pointer = List<List<Text>>()
+  for _ in 0..5 {
+    for _ in 0..4 {
+      by_keys.push(readout(tab))
+      tab.press("right")
+    }
+
+    tab.press("home")
+    tab.press("down")
+  }
+
+  box = tab.bounding_box(css(".lanes"))
+  for down in [0.1, 0.3, 0.5, 0.7, 0.9] {
+    for across in [0.125, 0.375, 0.625, 0.875] {
+      tab.point_at(css(".lanes"), box.width * across, box.height * down)
+      by_pointer.push(readout(tab))
+    }
+  }
+
+  expect by_keys == by_pointer and by_pointer.all(lines => lines.size == 2)
+}
