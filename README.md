@@ -13,7 +13,7 @@ Describe a machine, a deadline and the stages of a build: how many jobs each has
 
 - how many jobs to run at once, where cores stop helping, and what the limit is from there on
 - finishing time against cores, with idle time shaded by its cause
-- the jobs on their cores, for any count that you pick on that chart or its slider
+- the jobs on their cores, for any count that you pick on that chart or its slider. Point at a core to see what it's doing, or tab there and use the arrows, Page Up, Page Down, Home and End
 - what twice the cores, twice the memory or both would save
 
 The plan is saved in the browser, changes can be undone, and **Copy link** puts the whole plan in a link. An example or a link asks before it replaces a plan of your own, since Undo doesn't outlast a reload.

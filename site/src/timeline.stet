@@ -79,3 +79,32 @@ pub fn Timeline.spot(self, across: F64, down: F64) -> Spot? {
   period = try @periods.first_where(it => time < it.end)
   Spot { time, core: row + 1, activity: (try @lanes[row].strip_at(time)).activity, period }
 }
+
+// A step through the drawing. `earlier` and `later` go by the moments when a job starts or ends.
+pub type Step = up | down | earlier | later | much_earlier | much_later | first | last
+
+// A long build has too many moments to take one by one, so it can be crossed in this many leaps.
+const leaps_across = 20
+
+// The point that a step leads to, in fractions of the drawing's width and height.
+pub fn Timeline.point_after(self, spot: Spot, step: Step) -> (F64, F64) {
+  (finish, leap) = (@schedule.finish, @schedule.finish.ceil_div(leaps_across))
+  time = match step {
+    :up | :down => spot.time
+    :earlier => @periods.last_where(period => period.start < spot.time)?.start else 0
+    :later => if spot.period.end < finish { spot.period.end } else { spot.time }
+    :much_earlier => max(0, spot.time - leap)
+    :much_later => min(finish - 1, spot.time + leap)
+    :first => 0
+    :last => finish - 1
+  }
+
+  core = match step {
+    :up => max(1, spot.core - 1)
+    :down => min(@lanes.size, spot.core + 1)
+    else => spot.core
+  }
+
+  // It's the middle of that moment and that lane, so that rounding can't land it in another.
+  ((F64(time) + 0.5) / F64(finish), (F64(core) - 0.5) / F64(@lanes.size))
+}

@@ -28,3 +28,31 @@ test "a point is traced to its core and its time, even on the far edges" {
   expect (spot.time, spot.core, spot.activity, spot.period.memory) == (12, 2, :idle(:waiting), 4)
   expect three_cores().spot(1.0, 1.0)?.activity == :idle(:no_jobs)
 }
+
+test "steps go by the moments when something changes, and stop at the edges" {
+  timeline = three_cores()
+  var spot = timeline.spot(0.5, 0.5) else panic("there's no spot")
+  for (step, time, core) in [
+    (Step.earlier, 10, 2),
+    (Step.earlier, 0, 2),
+    (Step.earlier, 0, 2),
+    (Step.much_earlier, 0, 2),
+    (Step.much_later, 2, 2),
+    (Step.later, 10, 2),
+    (Step.later, 20, 2),
+    (Step.later, 20, 2),
+    (Step.down, 20, 3),
+    (Step.down, 20, 3),
+    (Step.last, 24, 3),
+    (Step.much_later, 24, 3),
+    (Step.much_earlier, 22, 3),
+    (Step.up, 22, 2),
+    (Step.up, 22, 1),
+    (Step.up, 22, 1),
+    (Step.first, 0, 1),
+  ] {
+    (across, down) = timeline.point_after(spot, step)
+    spot = timeline.spot(across, down) else panic("there's no spot")
+    expect (spot.time, spot.core) == (time, core)
+  }
+}

@@ -38,3 +38,4 @@
   translate: 0 -50%;
 }
 .readout.flipped > div { left: auto; right: 0.7rem }
+.lanes:not(:focus-visible) .readout small { display: none }

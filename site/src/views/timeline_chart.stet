@@ -4,7 +4,7 @@ import ../forecast { Forecast }
 import ../idle { Cause }
 import ../plan { Stage }
 import ../results
-import ../timeline { Spot, Timeline }
+import ../timeline { Spot, Step, Timeline }
 import ../units { memory_text, time_text }
 import ../wording { jobs_at_once }
 
@@ -47,23 +47,47 @@ pub view TimelineChart(forecast: Forecast, count: Int) {
   </section>
 }
 
+table step_for(key: Str) -> Step? {
+  "ArrowUp"    => :up
+  "ArrowDown"  => :down
+  "ArrowLeft"  => :earlier
+  "ArrowRight" => :later
+  "PageUp"     => :much_earlier
+  "PageDown"   => :much_later
+  "Home"       => :first
+  "End"        => :last
+  else         => none
+}
+
 view Lanes(timeline: Timeline, deadline: Int) {
-  // Where the pointer is, in fractions of the width and the height.
+  // Where the pointer or the keys have got to, in fractions of the width and the height.
   var pointer: (F64, F64)? = none
   live cores = timeline.lanes.size
   live finish = timeline.schedule.finish
 
   fn follow(event: PointerEvent) { @pointer = (event.x / event.width, event.y / event.height) }
 
+  fn press(event: KeyEvent) {
+    if event.alt or event.ctrl or event.meta { return }
+    step = step_for(event.key) else return
+    (across, down) = @pointer else (0.0, 0.0)
+    @pointer = timeline.point_after(timeline.spot(across, down) else return, step)
+    event.prevent_default()
+  }
+
   <div
     class="plot lanes"
-    role="img"
+    role="application"
+    tabindex="0"
     aria-label="The jobs on each core over time"
     style.height="{(@cores * 22).clamp(88, 264)}px"
     on.pointerup={follow(event)}
     on.pointermove={follow(event)}
     on.pointerleave={if not event.touch { @pointer = none }}
     on.pointercancel={@pointer = none}
+    on.focus={@pointer = @pointer else (0.0, 0.0)}
+    on.keydown={press(event)}
+    on.blur={@pointer = none}
   >
     for core in axis.core_marks(@cores) {
       <div class="y-mark caption" style.top="{percent(2 * core - 1, 2 * @cores)}%">
@@ -111,10 +135,11 @@ view Readout(timeline: Timeline, spot: Spot) {
     class.flipped={2 * spot.time > @finish}
     style.left="{percent(spot.time, @finish)}%"
   >
-    <div style.top="{percent(2 * spot.core - 1, 2 * timeline.lanes.size)}%">
+    <div role="status" style.top="{percent(2 * spot.core - 1, 2 * timeline.lanes.size)}%">
       <b>"Core {spot.core}: {@doing}"</b>
       <span>"At {time_text(spot.time)}"</span>
       <span>"{spot.period.busy} running, in {memory_text(spot.period.memory)}"</span>
+      <small>"The arrow keys move this."</small>
     </div>
   </div>
 }
