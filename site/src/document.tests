@@ -61,6 +61,22 @@ test "a damaged save gives way to the example" {
   expect headline(tab) == "Run 15 jobs at once"
 }
 
+test "the person is told if their save can't be read, and only then" {
+  notice = "The plan that was saved in this browser couldn't be read, so this is an example."
+  tab = open_tab("/")
+  enter(tab, "Cores", "8")
+  tab.reload()
+  expect not tab.is_visible(notice)
+  text = tab.stored(:local, "plan") else panic("nothing was saved")
+  damaged = text.replace(`"cores":8`, `"cores":0`)
+  tab.store(:local, "plan", damaged)
+  tab.reload()
+  wait(1m)
+  expect tab.is_visible(notice)
+  enter(tab, "Cores", "9")
+  expect tab.stored(:local, "plan.unread") == damaged
+}
+
 test "a save with two stages of one name is kept" {
   tab = open_blank_tab()
   stages = [0, 1].map(id => "\{\"id\":{id}," + `"name":"A","jobs":3,"time":100,"memory":100}`)
