@@ -2,6 +2,7 @@
 import storage
 import extra/undo
 import widgets/dialog
+import widgets/toasts
 import ./examples { Example }
 import ./plan { Change, Plan }
 
@@ -17,6 +18,16 @@ live saved = storage.slot("plan", Example.browser.plan(), on.outside_change: for
 pub live plan = @saved.value
 pub live can_undo = @history.can_undo()
 pub live can_redo = @history.can_redo()
+
+task report_unreadable_save {
+  run while @saved.is_unreadable
+
+  toasts.show(
+    "The plan that was saved in this browser couldn't be read, so this is an example.",
+    kind: :error,
+    duration: 0s,
+  )
+}
 
 pub fn has_example() -> Bool { Example.all.any(example => example.plan() == @plan) }
 
