@@ -206,7 +206,6 @@ fn Build.chain_from(self, first: Size) -> Chain {
       == @times_ahead[first]
     decreases @times_ahead[last]
 
-    prove chains.is_time_ahead(@stages, @times_ahead, last)
     prove every other in 0..@stages.size {
       if @stages[other].waits_for.has(last) { @times_ahead[other] <= @times_ahead[next] }
     }

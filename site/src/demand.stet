@@ -24,9 +24,7 @@ pub fn most_memory(build: Build, count: Int) -> Int {
 
   var most = 0
   sets = finished_sets(build)
-  for done, finished in sets {
-    invariant every other in sets[..done] { is_enough_after(build.stages, other, count, most) }
-
+  for finished in sets {
     most = max(most, largest_jobs(build.stages, finished, count))
   }
 
@@ -40,6 +38,7 @@ fn finished_sets(build: Build) -> List<List<Size>> {
 
   var sets: List<List<Size>> = [[]]
   for rank, at in build.order {
+    // At any moment of any schedule, one set has just those of the stages so far that are over.
     invariant has_every_moment(build.stages, build.order[..rank], sets)
 
     later = sets.filter(set => can_run(build.stages, set, at)).map(set => set + [at])

@@ -25,8 +25,6 @@ spec fn has_every_moment(stages: [Stage], among: [Size], sets: [List<Size>]) -> 
 proof fn ends_after_its_waits(stages: [Stage], batches: [Batch], time: Int, at: Size) {
   require runs_the_stages(stages, batches) and at < stages.size and is_over(batches, at, time)
   claim every other in stages[at].waits_for { is_over(batches, other, time) }
-
-  prove rules.jobs_started(batches, at) > 0
 }
 
 // The jobs that are running are few enough, and all could be once just these stages have finished.
@@ -151,7 +149,6 @@ proof fn keeps_the_lead(
 
   claim leads(stages, finished, count, order, rank + 1, taken + jobs, memory + jobs * size)
 
-  prove order[..rank + 1] == order[..rank] + [order[rank]]
   prove every batches: List<Batch> {
     every time: Int {
       if is_possible(stages, finished, count, batches, time) {
@@ -174,21 +171,6 @@ proof fn leads_at_the_end(
   require leads(stages, finished, count, order, order.size, jobs, memory)
   require every at in 0..stages.size { order.has(at) }
   claim is_enough_after(stages, finished, count, memory)
-
-  prove every batches: List<Batch> {
-    every time: Int {
-      if is_possible(stages, finished, count, batches, time) {
-        rules.memory_in_use(batches, time) <= memory
-      }
-    }
-  } by {
-    counts_every_stage(batches, time, order)
-  }
-}
-
-proof fn counts_every_stage(batches: [Batch], time: Int, order: [Size]) {
-  require every batch in batches { order.has(batch.stage) }
-  claim memory_running(batches, time, order) == rules.memory_in_use(batches, time)
 }
 
 proof fn adds_the_later_moments(build: Build, rank: Size, sets: [List<Size>], later: [List<Size>]) {
@@ -240,12 +222,7 @@ proof fn adds_one_moment(
   prove not build.order[..rank].has(at)
   if is_over(batches, at, time) {
     ends_after_its_waits(build.stages, batches, time, at)
-    prove can_run(build.stages, earlier, at)
     prove are_finished(batches, time, build.order[..rank + 1], earlier + [at])
-    prove (sets + later).has(earlier + [at])
-  } else {
-    prove are_finished(batches, time, build.order[..rank + 1], earlier)
-    prove (sets + later).has(earlier)
   }
 }
 
