@@ -7,6 +7,13 @@ A build time calculator that shows when more processor cores stop helping, becau
     stet prove          # proves the claims
     stet release        # writes the site to site/dist
 
+## Questions for the owner
+
+1. **Should the page try more counts when none meets the deadline?** It stops at 64, 128, 256 or 512, by the machine's cores. A higher count can beat both those and a core for every job, so the page says when it hasn't ruled that out, and its best time is only the best found. Going on would find that count, but can take as many trials as there are jobs.
+2. **Should more memory ever be said to cost time?** It can let a job start that gets in a more urgent one's way, and the page reports that slower time. A build tool could be told to leave the extra memory unused, and then it would "save nothing".
+3. **Is a minute or two acceptable for the largest plans?** In a test browser, 600,000 jobs took about 40 seconds with 64 counts, and 2 minutes with 512. The alternatives are a lower limit on jobs, or stopping once more cores change nothing.
+4. **Should an entry be kept before it's finished?** A field takes effect at Enter or when the focus leaves, so a reload in the middle of one loses it. Saving each key would also save the "5" of "500". A browser that's killed can lose its last minute of saves too.
+
 ## Using it
 
 Describe a machine, a deadline and the stages of a build: how many jobs each has, the minutes and memory that one job takes, and which stages it waits for. **Start from** has three made-up examples and a blank plan. The page then shows:
@@ -60,7 +67,7 @@ These are only tested:
 - The placing of jobs on particular cores, and that the memory for a plain `make -j` is no more than the worst case. These are compared on generated builds with a slow model, as are the schedules, the idle causes and the upgrades. The model is given only the stages and the machine.
 - That the page only says "No count meets the deadline" if the counts that weren't tried would miss it too.
 - Whether the limit is called memory, a chain or both, and when an upgrade helps "barely".
-- Which names look alike, the number that a repeated one gets, and what a new stage starts with.
+- Which names look alike or show nothing, the number that a repeated one gets, and what a new stage starts with.
 - Everything between the person and those rules: reading what's typed, the sentences, rounding, the charts, saving, undo and links. Page tests read the figures and drawings back, and compare them with answers that were worked out separately.
 
 ## What the brief left open
@@ -74,7 +81,7 @@ These are only tested:
 - Removing a stage hands its waits on to the stages that waited for it.
 - Names count as the same if they differ only in how much space is around their words, in invisible characters, or in how an accent is encoded. Case matters. The editor refuses a name that's taken. In a link or an earlier save, the first stage keeps the name and the others are numbered, so a second "A" becomes "A 2". The editor also refuses a name that shows nothing, and one from a link or a save is called "(no name)".
 - Times are shown rounded up, so a late build never looks on time.
-- A plan has up to 12 stages of up to 50,000 jobs, and a machine up to 256 cores. Large plans are worked out over several frames, with a progress bar. One of 70,000 jobs took under a second. One of 600,000 jobs that only fit one at a time took half a minute, and the page was sluggish meanwhile.
+- A plan has up to 12 stages of up to 50,000 jobs, and a machine up to 256 cores. Large plans are worked out over several frames, with a progress bar. One of 70,000 jobs took under a second. The largest take far longer, and the page is sluggish meanwhile.
 
 ## The code
 
@@ -92,6 +99,6 @@ It uses Stet's look, icons, data table, undo, MultiSelect, menus, dialog, toasts
 
 - The data table's grid, for editing stages. A stage's fields and chips don't fit in one row beside the charts.
 - Sortable, since the order of the stages only settles ties.
-- Zoomable, which would enlarge both axes and the labels where only time needs it. Pointing at the timeline reads it out instead.
+- Zoomable, which would enlarge both axes and the labels where only time needs it. The timeline has a readout instead.
 - Panes and tabs, since the inputs need one width and should be seen beside the results.
 - Tooltips on the charts, since they belong to an element, and these readouts follow the pointer.
