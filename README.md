@@ -7,13 +7,6 @@ A build time calculator that shows when more processor cores stop helping, becau
     stet prove          # proves the claims
     stet release        # writes the site to site/dist
 
-## Questions for the owner
-
-1. **Should the page try more counts when none meets the deadline?** It stops at 64, 128, 256 or 512, by the machine's cores. A higher count can beat both those and a core for every job, so the page says when it hasn't ruled that out, and its best time is only the best found. Going on would find that count, but can take as many trials as there are jobs.
-2. **Should more memory ever be said to cost time?** It can let a job start that gets in a more urgent one's way, and the page reports that slower time. A build tool could be told to leave the extra memory unused, and then it would "save nothing".
-3. **Is a minute or two acceptable for the largest plans?** In a test browser, 600,000 jobs took about 40 seconds with 64 counts, and 2 minutes with 512. The alternatives are a lower limit on jobs, or stopping once more cores change nothing.
-4. **Should an entry be kept before it's finished?** A field takes effect at Enter or when the focus leaves, so a reload in the middle of one loses it. Saving each key would also save the "5" of "500". A browser that's killed can lose its last minute of saves too.
-
 ## Using it
 
 Describe a machine, a deadline and the stages of a build: how many jobs each has, the minutes and memory that one job takes, and which stages it waits for. **Start from** has three made-up examples and a blank plan. The page then shows:
@@ -24,6 +17,25 @@ Describe a machine, a deadline and the stages of a build: how many jobs each has
 - what twice the cores, twice the memory or both would save
 
 The plan is saved in the browser, changes can be undone, and **Copy link** puts the whole plan in a link. An example or a link asks before it replaces a plan of your own, since Undo doesn't outlast a reload.
+
+## Caps
+
+A stage may have a cap, the most of its jobs that run at once: a whole number from 1 to 50,000, or empty for none. Links and saves from before there were caps open with none.
+
+- Every schedule keeps the caps. They don't change which stage is the most urgent, and a stage at its cap lets others go ahead. The memory for a plain `make -j` ignores them, as make does.
+- A capped stage runs in rounds: its jobs divided by its cap, rounded up. The limit and a missed deadline count those rounds in the chain, and name the caps that lengthen it. Memory is only blamed for time beyond that chain, and a deadline is only called impossible if the chain misses it without caps too.
+
+## Safe settings
+
+The page's other times assume a tool that holds jobs back for memory. Safe settings are for one that only takes a count and caps: no order of jobs that keeps them and the waits can exceed the machine's memory.
+
+**The rule that chooses the caps for a count:** start every stage at one job. Then keep giving one more to the stage that would take longest, as its rounds times its minutes, or on a tie to the one listed first. A stage drops out when one more would be unsafe, or when it reaches the count, its number of jobs or your own cap. Only those that dropped out as unsafe get a new cap. So your own caps are never raised, and no suggested cap could be one higher.
+
+- Every count up to the machine's cores is tried. The page gives the smallest whose settings meet the deadline, or else the quickest, marked late, with the smaller count on a tie. A build that's refused has none.
+- If they're late, and the machine has cores for a count that no caps make safe, the page names the fewest stages that don't fit side by side at one job each.
+- Caps can make a build quicker. Where safe settings beat one of the page's other answers, that answer says "without more caps".
+- One press puts the suggested caps in the plan, and one Undo takes them out.
+- Each of the four machines also shows its quickest safe time, with your own caps kept. The better upgrade goes by their other times.
 
 ## The rules
 
@@ -74,14 +86,21 @@ These are only tested:
 
 - A job takes one core and all of its memory from start to end. A stage's jobs are all alike, and never slow each other down.
 - A free core takes the first job that's ready and fits, from the stage with the longest chain ahead of it, or on a tie the one listed first. That's a good schedule but not always the best possible, and now and then more cores or memory make it slower. So machines are compared at whichever count suits each.
-- Counts are tried up to 64, 128, 256 or 512, so the recommendation can need more cores than the machine has. The page then says how many. If none meets the deadline and a higher one might, it says "No count up to 64". Ending exactly at the deadline meets it.
+- The recommendation can need more cores than the machine has, and the page then says how many. Ending exactly at the deadline meets it.
 - Make starts jobs in an order of its own, so its memory is the worst case: the largest jobs of any stages that don't wait for each other. The page's times are for its own order.
-- Memory is blamed for one idle core for each ready job that doesn't fit. Other idle cores are "waiting for a stage" while any job is, and otherwise have "no jobs left".
+- Memory is blamed first, for one idle core for each ready job that its cap would let start. Caps are then blamed for one for each other ready job. Other idle cores are "waiting for a stage" while any job is, and otherwise have "no jobs left".
 - Cores "stop helping" at the first count that's within 5% of the best time found with that memory.
 - Removing a stage hands its waits on to the stages that waited for it.
 - Names count as the same if they differ only in how much space is around their words, in invisible characters, or in how an accent is encoded. Case matters. The editor refuses a name that's taken. In a link or an earlier save, the first stage keeps the name and the others are numbered, so a second "A" becomes "A 2". The editor also refuses a name that shows nothing, and one from a link or a save is called "(no name)".
 - Times are shown rounded up, so a late build never looks on time.
-- A plan has up to 12 stages of up to 50,000 jobs, and a machine up to 256 cores. Large plans are worked out over several frames, with a progress bar. One of 70,000 jobs took under a second. The largest take far longer, and the page is sluggish meanwhile.
+
+## Limits
+
+- A plan has up to 12 stages of up to 50,000 jobs, and a machine up to 256 cores.
+- **Counts are tried up to 64, 128, 256 or 512,** by the machine's cores, and no further. A higher one can be quicker, so the best time is only the best found. If none meets the deadline and a higher one might, the page says "No count up to 64".
+- **More memory may cost time.** It can let a job start that gets in a more urgent one's way, and the page reports that slower time.
+- **The largest plans may take minutes,** with a progress bar. In a test browser, 600,000 jobs took about 40 seconds with 64 counts, and 2 minutes with 512.
+- **An unfinished entry isn't saved.** A field takes effect at Enter or when the focus leaves, so a reload in the middle of one loses it. A browser that's killed can lose its last minute of saves too.
 
 ## The code
 
