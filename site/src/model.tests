@@ -39,9 +39,10 @@ pub fn play(stages: [Stage], cores: Int, memory: Int) -> List<Moment> {
       if jobs[at].start is not none { continue }
       stage = stages[jobs[at].stage]
       needed = moment.running.sum(other => Int(stages[other].memory)) + stage.memory
+      is_at_cap = moment.running.count(other => other == jobs[at].stage) == stage.cap
       if jobs.any(job => stage.waits_for.has(job.stage) and not has_ended(stages, job, now)) {
         moment.blocked += 1
-      } else if moment.running.size == cores or needed > memory {
+      } else if moment.running.size == cores or needed > memory or is_at_cap {
         moment.held_back += 1
       } else {
         jobs[at].start = now

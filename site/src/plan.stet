@@ -22,7 +22,8 @@ pub type Name = Text where not it.is_blank() and it.char_count() <= max_name_len
 pub type StageId = Int where 0 <= it < max_stages
 
 // A stage's jobs are all alike, and `time` and `memory` are for one of them. `waits_for` has the
-// positions of the stages that must finish before any of them starts.
+// positions of the stages that must finish before any of them starts, and `cap` is the most of them
+// that may run at once.
 pub data Stage is Json {
   key id: StageId,
   name: Name,
@@ -30,6 +31,7 @@ pub data Stage is Json {
   time: Time,
   memory: Memory,
   waits_for: List<Size> = [],
+  cap: JobCount? = none,
 }
 
 // The waits to show and edit. A link or a save may list one twice.

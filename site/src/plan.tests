@@ -73,6 +73,14 @@ test "an earlier save is read as it was, and written back the same" {
   expect json.encode(plan) == earlier_save
 }
 
+test "an earlier save has no caps, and one with a cap out of range isn't read" {
+  expect json.decode<Plan>(earlier_save).stages.all(stage => stage.cap is none)
+  (written, cap) =
+    each(("1", some(1)), ("50000", some(50_000)), ("0", none), ("50001", none), ("2.5", none))
+  text = earlier_save.replace("[1]", "[1],\"cap\":{written}")
+  expect json.try_decode<Plan>(text).map(plan => Int(plan.stages[0].cap else 0)) == cap
+}
+
 test "an earlier save with a repeated name loses nothing else" {
   plan = json.decode<Plan>(earlier_save.replace(`"B"`, `"A"`))
   expect json.encode(plan) == earlier_save.replace(`"B"`, `"A 2"`)

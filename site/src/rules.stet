@@ -43,6 +43,23 @@ pub spec fn cores_in_use(batches: [Batch], time: Int) -> Int {
   batches.sum(batch => if batch.start <= time < batch.end { batch.jobs } else { 0 })
 }
 
+pub spec fn jobs_running(batches: [Batch], at: Int, time: Int) -> Int {
+  batches.sum(batch => if batch.stage == at and batch.start <= time < batch.end { batch.jobs } else { 0 })
+}
+
+// No stage ever runs more jobs at once than its cap.
+pub spec fn keeps_the_caps(stages: [Stage], batches: [Batch]) -> Bool {
+  every at, stage in stages {
+    every time: Int {
+      if stage.cap is some(cap) { jobs_running(batches, at, time) <= cap }
+    }
+  }
+}
+
+pub spec fn is_at_cap(stages: [Stage], batches: [Batch], at: Size, time: Int) -> Bool {
+  at < stages.size and stages[at].cap is some(cap) and jobs_running(batches, at, time) >= cap
+}
+
 // `finish` is when the last job ends, or 0 if there are none.
 pub spec fn is_finish(batches: [Batch], finish: Int) -> Bool {
   (every batch in batches { batch.end <= finish })
@@ -70,11 +87,13 @@ pub spec fn is_ready(stages: [Stage], batches: [Batch], at: Size, time: Int) -> 
   }
 }
 
-// These batches leave no core, or too little memory, for one more of the stage's jobs.
+// These batches leave no core, too little memory or no room under its cap for one more of the
+// stage's jobs.
 pub spec fn leave_no_room(build: Build, cores: Int, batches: [Batch], at: Size, time: Int) -> Bool {
   at < build.stages.size
     and (cores_in_use(batches, time) >= cores
-      or memory_in_use(batches, time) + build.stages[at].memory > build.memory)
+      or memory_in_use(batches, time) + build.stages[at].memory > build.memory
+      or is_at_cap(build.stages, batches, at, time))
 }
 
 // A core is never idle while a job that's ready would fit.

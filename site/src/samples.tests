@@ -11,7 +11,7 @@ pub fn stages_of(rows: [(Int, Int, Int, List<Size>)]) -> List<Stage> {
 
 // Small numbers make ties, and jobs that only just fit, common.
 pub type Small = Int where 1 <= it <= 6
-pub data Sketch { jobs: Small, time: Small, memory: Small, waits: u8, rank: u8 }
+pub data Sketch { jobs: Small, time: Small, memory: Small, waits: u8, rank: u8, cap: Small? }
 
 // Up to six stages whose jobs need from 0 to 5 units of memory. Each waits only for stages of a
 // lower rank, which may be listed after it, so there's never a circle.
@@ -25,6 +25,21 @@ pub fn sketched(all_sketches: [Sketch]) -> List<Stage> {
 
     (sketch.jobs * 2 - sketch.time % 2, Int(sketch.time), sketch.memory - 1, waits_for)
   }))
+}
+
+// The same stages, some of them with caps.
+pub fn sketched_with_caps(sketches: [Sketch]) -> List<Stage> {
+  var stages = sketched(sketches)
+  for at in 0..stages.size {
+    if sketches[at].cap is some(cap) { stages[at].cap = cap }
+  }
+
+  stages
+}
+
+pub fn capped(take stages: List<Stage>, at: Size, cap: Int) -> List<Stage> {
+  stages[at].cap = cap
+  stages
 }
 
 // A crowd of small jobs, which can use more cores than are tried, runs beside a chain of large ones

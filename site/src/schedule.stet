@@ -1,5 +1,5 @@
 // Plays a build through. Whenever a core is free, it starts the most urgent job that is ready and
-// fits in the memory that's left.
+// fits, both in the memory that's left and under its stage's cap.
 import ./build { Build, is_more_urgent }
 import ./rules { Batch }
 
@@ -17,6 +17,7 @@ pub type Schedule {
   claim rules.keeps_the_waits(@build.stages, @batches)
   claim every time: Int { rules.memory_in_use(@batches, time) <= @build.memory }
   claim every time: Int { rules.cores_in_use(@batches, time) <= @cores }
+  claim rules.keeps_the_caps(@build.stages, @batches)
   claim rules.is_finish(@batches, @finish)
   claim rules.follow_on(@batches)
   claim rules.wastes_no_core(@build, @cores, @batches)
@@ -74,6 +75,7 @@ type Run {
   claim @free_memory >= 0 and @free_memory == @build.memory - @running.sum(batch => batch.memory)
   claim every time: Int { rules.memory_in_use(@batches, time) <= @build.memory }
   claim every time: Int { rules.cores_in_use(@batches, time) <= @cores }
+  claim rules.keeps_the_caps(@build.stages, @batches)
   claim rules.follow_on(@batches)
   // The clock and the stages' ends only ever show times at which jobs end.
   claim @now == 0 or any batch in @batches { batch.end == @now }
@@ -101,10 +103,16 @@ fn Run.is_ready(self, at: Size) -> Bool {
   @build.stages[at].waits_for.all(other => @unstarted[other] == 0 and @last_ends[other] <= @now)
 }
 
+// How many of these batches' jobs are of one stage.
+pub fn jobs_of(batches: [Batch], at: Size) -> Int {
+  batches.sum(batch => if batch.stage == at { batch.jobs } else { 0 })
+}
+
 // How many of a stage's jobs could start now.
 fn Run.room_for(self, at: Size) -> Int {
-  wanted = min(@unstarted[at], @free_cores)
+  var wanted = min(@unstarted[at], @free_cores)
   if wanted == 0 or not @is_ready(at) { return 0 }
+  if @build.stages[at].cap is some(cap) { wanted = min(wanted, cap - jobs_of(@running, at)) }
   memory = @build.stages[at].memory
   if memory == 0 { wanted } else { min(wanted, @free_memory / memory) }
 }
@@ -156,6 +164,7 @@ fn Run.start(edit self, at: Size, jobs: Int) {
   proved require at < @build.stages.size and @is_ready(at)
   proved require 1 <= jobs <= min(@unstarted[at], @free_cores)
   proved require jobs * @build.stages[at].memory <= @free_memory
+  proved require if @build.stages[at].cap is some(cap) { jobs_of(@running, at) + jobs <= cap }
   claim @build == old @build and @cores == old @cores and not @running.is_empty()
   claim @steps_left() <= old @steps_left()
   claim has_started(old self, self, at, jobs)

@@ -1,5 +1,5 @@
 import ./model
-import ./samples { Sketch, Small, sketched, stages_of }
+import ./samples { Sketch, Small, capped, sketched, sketched_with_caps, stages_of }
 
 fn starts(schedule: Schedule) -> List<(Int, Int, Int)> {
   schedule.batches.map(batch => (Int(batch.stage), batch.jobs, batch.start))
@@ -17,6 +17,16 @@ test "memory holds large jobs back, and small ones fill the gap" {
   expect schedule.finish == 20
 }
 
+test "a stage at its cap lets a less urgent one go ahead" {
+  schedule = Schedule(Build(capped(stages_of([(5, 10, 1, []), (3, 6, 1, [])]), 0, 2), 99), 4)
+  expect starts(schedule) == [(0, 2, 0), (1, 2, 0), (1, 1, 6), (0, 2, 10), (0, 1, 20)]
+}
+
+test "a cap doesn't make its stage more urgent" {
+  schedule = Schedule(Build(capped(stages_of([(2, 5, 1, []), (1, 6, 1, [])]), 0, 1), 99), 1)
+  expect starts(schedule) == [(1, 1, 0), (0, 1, 6), (0, 1, 11)]
+}
+
 test "a job may take all the memory, or none" {
   expect Schedule(Build(stages_of([(3, 10, 8, [])]), 8), 4).finish == 30
   expect Schedule(Build(stages_of([(3, 10, 0, [])]), 0), 4).finish == 10
@@ -29,7 +39,7 @@ test "the same jobs run at each moment as in the model" (
   cores: Small,
   spare: Small,
 ) {
-  build = Build(sketched(sketches), 3 + 2 * spare)
+  build = Build(sketched_with_caps(sketches), 3 + 2 * spare)
   schedule = Schedule(build, cores)
   moments = model.play(build.stages, cores, build.memory)
   expect schedule.finish == moments.size
