@@ -87,6 +87,7 @@ details.panel > summary { font-size: 1.05rem; font-weight: 600 }
   mask-image: repeating-linear-gradient(var(--stripes), #000 0 1.5px, #0005 2.5px 5px, #000 6px);
 }
 [data-cause="memory"] { --cause: light-dark(#ee6c2b, #f58a4b); --stripes: 135deg }
+[data-cause="cap"] { --cause: light-dark(#d6409f, #e45cb4); --stripes: 0deg }
 [data-cause="waiting"] { --cause: light-dark(#a68ae0, #8d72cf); --stripes: 45deg }
 [data-cause="no_jobs"] { --cause: light-dark(#b4bcc4, #5d6670); --stripes: 90deg }
 
@@ -95,7 +96,7 @@ details.panel > summary { font-size: 1.05rem; font-weight: 600 }
 .swatch { flex: none; width: 0.9rem; height: 0.9rem; border-radius: 3px }
 .swatch.idle { background: var(--cause) }
 
-/* Stages keep clear of the orange and the violet that mean idle time. */
+/* Stages keep clear of the orange, the magenta and the violet that mean idle time. */
 [data-stage="0"] { --stage: light-dark(#33485e, #b9c8d8) }
 [data-stage="1"] { --stage: #3fb8af }
 [data-stage="2"] { --stage: #e0b030 }

@@ -21,10 +21,16 @@ test "the layers stack up to the curve" {
   expect roomy_line(trials, 100) == "50.00,20.00 100.00,50.00"
 }
 
+test "time that's held by a cap lies between memory and waiting" {
+  held = [trials[0], Trial { ..trials[1], idle: Idle { memory: 30, cap: 20, waiting: 10 } }]
+  expect idle_layer(held, 100, :cap) == "50.00,20.00 100.00,35.00 100.00,45.00 50.00,20.00"
+  expect idle_layer(held, 100, :waiting) == "50.00,20.00 100.00,30.00 100.00,35.00 50.00,20.00"
+}
+
 test "shares add up to 100, and a tiny one isn't shown as nothing" {
-  expect shares(trials[1]) == ["57%", "22%", "14%", "7%"]
+  expect shares(trials[1]) == ["57%", "22%", "0%", "14%", "7%"]
   nearly_full = Trial { cores: 1, finish: 1000, idle: Idle { waiting: 1 }, roomy_finish: 1000 }
-  expect shares(nearly_full) == ["100%", "0%", "<1%", "0%"]
+  expect shares(nearly_full) == ["100%", "0%", "0%", "<1%", "0%"]
 }
 
 test "the chart has room for the machine and the deadline, unless that's far off" {

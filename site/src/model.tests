@@ -3,8 +3,9 @@
 import ./plan { Stage }
 
 // What is going on during one unit of time. `running` has a stage's position for each job. Of the
-// jobs that haven't started, `held_back` are ready and `blocked` wait for another stage.
-pub data Moment { running: List<Size>, held_back: Int, blocked: Int }
+// jobs that haven't started, `held_back` are ready and their caps would let them start, `capped`
+// are the others that are ready, and `blocked` wait for another stage.
+pub data Moment { running: List<Size>, held_back: Int, capped: Int, blocked: Int }
 
 data Job { stage: Size, start: Int? = none }
 
@@ -28,7 +29,8 @@ pub fn play(stages: [Stage], cores: Int, memory: Int) -> List<Moment> {
   var moments = List<Moment>()
   while not jobs.all(job => has_ended(stages, job, moments.size)) {
     now = moments.size
-    var moment = Moment { running: [], held_back: 0, blocked: 0 }
+    var moment = Moment { running: [], held_back: 0, capped: 0, blocked: 0 }
+    var held_back = List<Size>()
     for job in jobs {
       if job.start is not none and not has_ended(stages, job, now) {
         moment.running.push(job.stage)
@@ -39,17 +41,20 @@ pub fn play(stages: [Stage], cores: Int, memory: Int) -> List<Moment> {
       if jobs[at].start is not none { continue }
       stage = stages[jobs[at].stage]
       needed = moment.running.sum(other => Int(stages[other].memory)) + stage.memory
-      is_at_cap = moment.running.count(other => other == jobs[at].stage) == stage.cap
+      is_at_cap = (moment.running + held_back).count(other => other == jobs[at].stage) == stage.cap
       if jobs.any(job => stage.waits_for.has(job.stage) and not has_ended(stages, job, now)) {
         moment.blocked += 1
-      } else if moment.running.size == cores or needed > memory or is_at_cap {
-        moment.held_back += 1
+      } else if is_at_cap {
+        moment.capped += 1
+      } else if moment.running.size == cores or needed > memory {
+        held_back.push(jobs[at].stage)
       } else {
         jobs[at].start = now
         moment.running.push(jobs[at].stage)
       }
     }
 
+    moment.held_back = held_back.size
     moment.running.sort()
     moments.push(moment)
   }

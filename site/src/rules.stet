@@ -44,7 +44,11 @@ pub spec fn cores_in_use(batches: [Batch], time: Int) -> Int {
 }
 
 pub spec fn jobs_running(batches: [Batch], at: Int, time: Int) -> Int {
-  batches.sum(batch => if batch.stage == at and batch.start <= time < batch.end { batch.jobs } else { 0 })
+  batches.sum(batch => if batch.stage == at and batch.start <= time < batch.end {
+    batch.jobs
+  } else {
+    0
+  })
 }
 
 // No stage ever runs more jobs at once than its cap.
@@ -133,6 +137,23 @@ pub spec fn jobs_held_back(stages: [Stage], batches: [Batch], time: Int) -> Int 
   } else {
     0
   })
+}
+
+pub spec fn jobs_unstarted(batches: [Batch], at: Int, time: Int) -> Int {
+  batches.sum(batch => if batch.stage == at and batch.start > time { batch.jobs } else { 0 })
+}
+
+// A stage's jobs that are held back, and that its cap wouldn't let start.
+pub spec fn jobs_over_cap(stages: [Stage], batches: [Batch], at: Int, time: Int) -> Int {
+  if 0 <= at < stages.size and stages[at].cap is some(cap) and is_ready(stages, batches, at, time) {
+    max(0, jobs_unstarted(batches, at, time) - (cap - jobs_running(batches, at, time)))
+  } else {
+    0
+  }
+}
+
+pub spec fn jobs_over_caps(stages: [Stage], batches: [Batch], time: Int) -> Int {
+  range_list(0, stages.size).sum(at => jobs_over_cap(stages, batches, at, time))
 }
 
 // The jobs that still wait for another stage.

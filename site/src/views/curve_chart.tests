@@ -50,6 +50,7 @@ test "the layers and lines are at the heights that were worked out by hand" {
     "With 5 cores:",
     "Working 65%",
     "Short of memory 10%",
+    "Held by a cap 0%",
     "Waiting for a stage 5%",
     "No jobs left 20%",
   ]

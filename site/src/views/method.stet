@@ -4,6 +4,7 @@ import ../idle { Cause }
 
 table meaning(cause: Cause) -> Str {
   :memory  => "A job is ready for this core, but doesn't fit in the memory that's left."
+  :cap     => "A job is ready for this core, but its stage's cap wouldn't let it start."
   :waiting => "The jobs that could use this core wait for a stage that hasn't finished."
   :no_jobs => "There are no more jobs to give this core, and the last ones are finishing."
 }
@@ -15,7 +16,7 @@ pub view Method() {
       "The rebuild is played through once for each count of cores. A job takes one core and all of "
       "its memory from start to end, and only starts when every stage that it waits for is over. "
       "A free core takes the first job that's ready and fits, from the stage with the longest chain "
-      "ahead of it. Each idle core is put down to one cause:"
+      "ahead of it. A stage that's at its cap lets the others go ahead. Each idle core is put down to one cause:"
     </p>
     <ul>
       for cause in Cause.all {
