@@ -1,7 +1,8 @@
 // Steps that the page's tests share.
 import json
 import test_tabs { BrowserTab, becomes_true, css, open_blank_tab, open_tab }
-import ./plan { Plan }
+import ./plan { Plan, Stage }
+import ./units { gigabyte, minute }
 
 pub fn enter(tab: BrowserTab, field: Str, text: Str) {
   tab.type(field, text)
@@ -28,6 +29,12 @@ pub fn open_with(plan: Plan) -> BrowserTab {
   tab.visit("/")
   settle(tab)
   tab
+}
+
+// Six links of 10 minutes each, on 8 cores with a deadline of 30 minutes.
+pub fn open_with_links(gigabytes_each: Int, gigabytes: Int) -> BrowserTab {
+  link = Stage { id: 0, name: "Link", jobs: 6, time: 10 * minute, memory: gigabytes_each * gigabyte }
+  open_with(Plan([link], 8, gigabytes * gigabyte, 30))
 }
 
 // Types in a plan that's easy to work out by hand. Twelve compiles of 10 minutes and 2 GB come

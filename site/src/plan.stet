@@ -176,7 +176,13 @@ pub fn Plan.new(
   Plan { stages: with_distinct_names(stages), cores, memory, deadline_minutes }
 }
 
-pub type StageChange = name(Name) | jobs(JobCount) | time(Time) | memory(Memory) | waits(List<Int>)
+pub type StageChange =
+  | name(Name)
+  | jobs(JobCount)
+  | time(Time)
+  | memory(Memory)
+  | cap(JobCount?)
+  | waits(List<Int>)
 
 // Stages are named by their ids here, even in `waits`, since positions shift.
 pub type Change =
@@ -241,6 +247,7 @@ spec fn is_changed(stages: [Stage], was: Stage, now: Stage, change: StageChange)
     :jobs(jobs) => now == Stage { ..was, jobs }
     :time(time) => now == Stage { ..was, time }
     :memory(memory) => now == Stage { ..was, memory }
+    :cap(cap) => now == Stage { ..was, cap }
     :waits(ids) => now == Stage { ..was, waits_for: now.waits_for }
       and every at, other in stages { now.waits_for.has(at) == ids.has(other.id) }
   }
@@ -335,6 +342,7 @@ fn Plan.change_stage(edit self, at: Size, change: StageChange) {
     :jobs(jobs) => @stages[at].jobs = jobs
     :time(time) => @stages[at].time = time
     :memory(memory) => @stages[at].memory = memory
+    :cap(cap) => @stages[at].cap = cap
     :waits(ids) => @stages[at].waits_for = ids.filter_map(id => @position_of(id))
   }
 }

@@ -1,5 +1,5 @@
 import test_tabs { BrowserTab, css, open_blank_tab, open_tab }
-import ../page { enter, open_with_two_stages }
+import ../page { enter, open_with_links, open_with_two_stages }
 
 with test_tabs
 
@@ -54,6 +54,25 @@ test "the layers and lines are at the heights that were worked out by hand" {
     "Waiting for a stage 5%",
     "No jobs left 20%",
   ]
+}
+
+test "time that's held by a cap is in the legend, the table and the timeline" {
+  tab = open_with_links(1, 64)
+  enter(tab, "Cap for Link", "2")
+  tab.type("Jobs at once", "8")
+  expect tab.texts(css(".shares li")) == [
+    "With 8 cores:",
+    "Working 25%",
+    "Short of memory 0%",
+    "Held by a cap 25%",
+    "Waiting for a stage 0%",
+    "No jobs left 50%",
+  ]
+  tab.focus(css("#timeline .lanes"))
+  for _ in 0..2 { tab.press("down") }
+  expect tab.texts(css(".readout b")) == ["Core 3: Held by a cap"]
+  tab.click("All 64 counts that were tried")
+  expect tab.texts(css("#trials tbody tr"))[7] == "8 30 min 25% 0% 25% 0% 50% 30 min"
 }
 
 test "the axis, the machine, the knee and the deadline are in their places" {

@@ -20,3 +20,27 @@ pub view NumberField(label: Str, quantity: Quantity, number: Int, on.change: Int
     ...
   />
 }
+
+// The same for a number that can be left out, by emptying the field.
+pub view OptionalNumberField(label: Str, quantity: Quantity, number: Int?, on.change: Int?, ...input) {
+  live written = number.map(it => quantity.write(it))
+
+  fn enter(typed: Str) {
+    if typed.is_blank() { return on.change(none) }
+    if quantity.read(typed) is some(entered) { return on.change(entered) }
+    toasts.show(
+      "{label} is still {@written else "empty"}. It has to be {quantity.requirement()}, or empty for none.",
+      kind: :error,
+    )
+  }
+
+  <input
+    class="number"
+    aria-label={label}
+    inputmode={if quantity.is_whole { "numeric" } else { "decimal" }}
+    autocomplete="off"
+    value={@written else ""}
+    on.change={enter(value)}
+    ...
+  />
+}

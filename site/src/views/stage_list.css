@@ -15,8 +15,8 @@
 }
 .title button { color: var(--muted-foreground) }
 
-.figures { display: grid; grid-template-columns: repeat(3, minmax(0, 1fr)); gap: 0.5rem }
-.figures label { gap: 0.1rem; color: var(--muted-foreground); font-weight: 400 }
+.figures { display: grid; grid-template-columns: repeat(4, minmax(0, 1fr)); gap: 0.5rem }
+.figures label { gap: 0.1rem; color: var(--muted-foreground); font-weight: 400; white-space: nowrap }
 .figures :global(input) { width: 100%; min-width: 0; color: var(--foreground); font-size: var(--font-size) }
 
 .waits { display: grid; grid-template-columns: auto minmax(0, 1fr); align-items: center; gap: 0.6rem }

@@ -5,9 +5,11 @@ import unicode
 import widgets/combobox { MultiSelect, Option }
 import widgets/toasts
 import ../document
-import ../plan { Name, Plan, Stage, StageChange, max_name_length, max_stages, shows_nothing }
+import ../plan {
+  JobCount, Name, Plan, Stage, StageChange, max_name_length, max_stages, shows_nothing,
+}
 import ../quantity { Quantity }
-import ./number_field { NumberField }
+import ./number_field { NumberField, OptionalNumberField }
 
 pub view StageList(plan: Plan) {
   live jobs = plan.stages.sum(stage => Int(stage.jobs))
@@ -93,6 +95,17 @@ view StageCard(plan: Plan, stage: Stage) {
         is_wrong={@is_too_large}
         on.change={change(:memory(value))}
       />
+      <label>
+        "Cap"
+        <OptionalNumberField
+          label="Cap for {stage.name}"
+          quantity={:jobs}
+          number={stage.cap.map(cap => Int(cap))}
+          placeholder="None"
+          data-tip="The most of its jobs that run at once"
+          on.change={change(:cap(value.map(cap => JobCount(cap))))}
+        />
+      </label>
     </div>
     if @is_too_large {
       <p class="danger">"One job needs more memory than the machine has."</p>

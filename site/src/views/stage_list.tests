@@ -1,5 +1,5 @@
 import test_tabs { BrowserTab, css, open_tab, role }
-import ../page { enter, headline }
+import ../page { enter, headline, open_with_links }
 
 with test_tabs
 
@@ -72,4 +72,31 @@ test "a job that's too large is marked where it was typed" {
   enter(tab, "GB each for Link", "32")
   expect tab.attribute("GB each for Link", "aria-invalid") == "false"
   expect tab.count(css(".chart")) == 2
+}
+
+test "a cap reaches the results, and an empty field removes it" {
+  tab = open_with_links(1, 64)
+  expect tab.value("Cap for Link") == ""
+  enter(tab, "Cap for Link", "2")
+  expect headline(tab) == "Run 2 jobs at once" and tab.texts(css(".marker")) == ["2 cores · 30 min"]
+  enter(tab, "Deadline", "29")
+  expect headline(tab) == "No count meets the deadline"
+  enter(tab, "Cap for Link", "")
+  expect headline(tab) == "Run 3 jobs at once" and tab.texts(css(".marker")) == ["3 cores · 20 min"]
+  tab.click("Undo")
+  tab.reload()
+  expect tab.value("Cap for Link") == "2"
+}
+
+test "a cap that isn't a whole number from 1 to 50,000 is turned down" {
+  tab = open_with_links(1, 64)
+  requirement = "It has to be a whole number from 1 to 50,000, or empty for none."
+  wrong = each("0", "2.5", "50,001")
+  enter(tab, "Cap for Link", wrong)
+  expect tab.is_visible("Cap for Link is still empty. {requirement}")
+  expect tab.value("Cap for Link") == ""
+  enter(tab, "Cap for Link", "50000")
+  enter(tab, "Cap for Link", wrong)
+  expect tab.is_visible("Cap for Link is still 50,000. {requirement}")
+  expect tab.value("Cap for Link") == "50,000"
 }
