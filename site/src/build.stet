@@ -1,9 +1,9 @@
 // Decides whether some stages can be built at all, and which of them are the most urgent.
-import ./chains { Chain, are_times_ahead }
+import ./chains { Chain, Pace, are_times_ahead, span }
 import ./plan { Stage, has_known_waits }
 
 // Stages that can all be run in this much memory. `times_ahead` has the time of the longest chain
-// that starts at each, and `order` has their positions, with the most urgent first.
+// that starts at each, without caps, and `order` has their positions, with the most urgent first.
 pub type Build {
   pub readonly stages: List<Stage>,
   pub readonly memory: Int,
@@ -13,7 +13,7 @@ pub type Build {
   claim @memory >= 0 and has_known_waits(@stages)
   claim every stage in @stages { stage.memory <= @memory }
   claim is_complete_order(@stages, @order)
-  claim are_times_ahead(@stages, @times_ahead)
+  claim are_times_ahead(@stages, :uncapped, @times_ahead)
   claim is_by_urgency(@times_ahead, @order)
 
 // Why a build can never finish. Each case has the positions of the stages that are at fault. In a
@@ -75,8 +75,8 @@ pub fn Build.new(stages: [Stage], memory: Int) -> Build fails Obstacle {
 
   oversized = too_large(stages, memory)
   if not oversized.is_empty() { fail Obstacle.too_large(oversized) }
-  times_ahead = chain_times(stages, put_in_order(stages))
-  Build { stages, memory, times_ahead, order: by_urgency(stages, times_ahead) }
+  times_ahead = chain_times(stages, :uncapped, put_in_order(stages))
+  Build { stages, memory, times_ahead, order: by_urgency(stages, :uncapped, times_ahead) }
 }
 
 // The positions of the stages whose jobs don't fit in memory even one at a time.
@@ -135,13 +135,15 @@ fn find_circle(stages: [Stage], stuck: [Size]) -> List<Size> {
 }
 
 // For each stage, how long the build still takes from its start if cores and memory are unlimited.
-fn chain_times(stages: [Stage], order: [Size]) -> List<Int> {
+fn chain_times(stages: [Stage], pace: Pace, order: [Size]) -> List<Int> {
   proved require is_complete_order(stages, order) and has_no_repeats(order)
-  claim are_times_ahead(stages, result)
+  claim are_times_ahead(stages, pace, result)
 
   var times = List.filled(stages.size, 0)
   for rank, at in reverse order {
-    invariant every done in rank..order.size { chains.is_time_ahead(stages, times, order[done]) }
+    invariant every done in rank..order.size {
+      chains.is_time_ahead(stages, pace, times, order[done])
+    }
 
     var after = 0
     for next, stage in stages {
@@ -155,24 +157,26 @@ fn chain_times(stages: [Stage], order: [Size]) -> List<Int> {
       if stage.waits_for.has(at) { after = max(after, times[next]) }
     }
 
-    times[at] = stages[at].time + after
+    times[at] = span(stages[at], pace) + after
   }
 
   times
 }
 
-fn by_urgency(stages: [Stage], ahead: [Int]) -> List<Size> {
-  proved require has_known_waits(stages) and are_times_ahead(stages, ahead)
+fn by_urgency(stages: [Stage], pace: Pace, ahead: [Int]) -> List<Size> {
+  proved require has_known_waits(stages) and are_times_ahead(stages, pace, ahead)
   claim is_by_urgency(ahead, result) and is_complete_order(stages, result)
 
   order = List.filled_by(stages.size, at => Size(at)).sorted_by(at => (-ahead[at], at))
-  proof urgency_keeps_the_waits(stages, ahead, order)
+  proof urgency_keeps_the_waits(stages, pace, ahead, order)
   order
 }
 
 // A stage has more time ahead than any that waits for it, so it comes before those.
-proof fn urgency_keeps_the_waits(stages: [Stage], ahead: [Int], order: [Size]) {
-  require has_known_waits(stages) and are_times_ahead(stages, ahead) and is_by_urgency(ahead, order)
+proof fn urgency_keeps_the_waits(stages: [Stage], pace: Pace, ahead: [Int], order: [Size]) {
+  require has_known_waits(stages)
+    and are_times_ahead(stages, pace, ahead)
+    and is_by_urgency(ahead, order)
   require every at in order { at < stages.size }
   require every at in 0..stages.size { order.has(at) }
   claim is_in_order(stages, order)
@@ -185,56 +189,59 @@ proof fn urgency_keeps_the_waits(stages: [Stage], ahead: [Int], order: [Size]) {
 }
 
 // The longest chain that starts at this stage.
-fn Build.chain_from(self, first: Size) -> Chain {
-  proved require first < @stages.size
-  claim chains.is_real(@stages, result) and result.positions.first() == first
-  claim result.time == @times_ahead[first]
+fn chain_from(stages: [Stage], pace: Pace, ahead: [Int], order: [Size], first: Size) -> Chain {
+  proved require are_times_ahead(stages, pace, ahead) and first < stages.size
+  proved require is_by_urgency(ahead, order) and is_complete_order(stages, order)
+  claim chains.is_real(stages, pace, result) and result.positions.first() == first
+  claim result.time == ahead[first]
 
   // So a stage's time ahead, which sets its urgency, is that of the longest chain from it.
   claim every other: List<Size> {
-    if chains.is_chain(@stages, other) and other.first() == first {
-      chains.time_of(@stages, other) <= result.time
+    if chains.is_chain(stages, other) and other.first() == first {
+      chains.time_of(stages, pace, other) <= result.time
     }
   } by {
-    chains.is_within_time_ahead(@stages, @times_ahead, other)
+    chains.is_within_time_ahead(stages, pace, ahead, other)
   }
 
   var positions: List<Size> = [first], last = first
-  while @order.first_where(at => @stages[at].waits_for.has(last)) is some(next) {
-    invariant last < @stages.size and positions.first() == first and positions.last() == last
-    invariant chains.time_of(@stages, positions) + @times_ahead[last] - @stages[last].time
-      == @times_ahead[first]
-    decreases @times_ahead[last]
+  while order.first_where(at => stages[at].waits_for.has(last)) is some(next) {
+    invariant last < stages.size and positions.first() == first and positions.last() == last
+    invariant chains.time_of(stages, pace, positions) + ahead[last] - span(stages[last], pace)
+      == ahead[first]
+    decreases ahead[last]
 
-    prove every other in 0..@stages.size {
-      if @stages[other].waits_for.has(last) { @times_ahead[other] <= @times_ahead[next] }
+    prove every other in 0..stages.size {
+      if stages[other].waits_for.has(last) { ahead[other] <= ahead[next] }
     }
 
     // The most urgent stage that waits for the last one has all the rest of its time ahead.
-    prove @times_ahead[last] == @stages[last].time + @times_ahead[next]
+    prove ahead[last] == span(stages[last], pace) + ahead[next]
     positions.push(next)
     last = next
   }
 
-  prove chains.is_time_ahead(@stages, @times_ahead, last)
-  prove every other in 0..@stages.size { not @stages[other].waits_for.has(last) }
-  Chain { positions, time: @times_ahead[first] }
+  prove chains.is_time_ahead(stages, pace, ahead, last)
+  prove every other in 0..stages.size { not stages[other].waits_for.has(last) }
+  Chain { positions, time: ahead[first] }
 }
 
-pub fn Build.longest_chain(self) -> Chain {
-  claim chains.is_real(@stages, result) and chains.is_longest(@stages, result)
+pub fn Build.longest_chain(self, pace: Pace) -> Chain {
+  claim chains.is_real(@stages, pace, result) and chains.is_longest(@stages, pace, result)
   claim terminates
 
-  first = @order.first() else return Chain { positions: [], time: 0 }
+  ahead = chain_times(@stages, pace, @order)
+  order = by_urgency(@stages, pace, ahead)
+  first = order.first() else return Chain { positions: [], time: 0 }
   prove every other: List<Size> {
     if chains.is_chain(@stages, other) and other.size > 0 {
-      chains.time_of(@stages, other) <= @times_ahead[first]
+      chains.time_of(@stages, pace, other) <= ahead[first]
     }
   } by {
-    chains.is_within_time_ahead(@stages, @times_ahead, other)
+    chains.is_within_time_ahead(@stages, pace, ahead, other)
   }
 
-  @chain_from(first)
+  chain_from(@stages, pace, ahead, order, first)
 }
 
 pub fn Build.with_memory(self, memory: Int) -> Build {

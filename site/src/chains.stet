@@ -1,8 +1,18 @@
 // What a chain of waiting stages is, written without any of the code that finds one.
-import ./plan { Stage }
+import ./plan { Stage, rounds }
 import ./rules { Batch }
 
-// Stages that each wait for the one before, and the time that one job of each takes in a row.
+// Whether a stage takes the time of one job, or of all the rounds that its cap makes it run in.
+pub type Pace = uncapped | capped
+
+// The least time that a stage can take.
+pub fn span(stage: Stage, pace: Pace) -> Int {
+  claim result >= stage.time
+
+  if pace == :capped { rounds(stage.jobs, stage.cap) * stage.time } else { stage.time }
+}
+
+// Stages that each wait for the one before, and the time that they take in a row.
 pub data Chain { positions: List<Size>, time: Int }
 
 pub spec fn is_chain(stages: [Stage], positions: [Size]) -> Bool {
@@ -11,51 +21,52 @@ pub spec fn is_chain(stages: [Stage], positions: [Size]) -> Bool {
   }
 }
 
-pub spec fn time_of(stages: [Stage], positions: [Size]) -> Int {
-  positions.sum(at => if at < stages.size { Int(stages[at].time) } else { 0 })
+pub spec fn time_of(stages: [Stage], pace: Pace, positions: [Size]) -> Int {
+  positions.sum(at => if at < stages.size { span(stages[at], pace) } else { 0 })
 }
 
-pub spec fn is_real(stages: [Stage], chain: Chain) -> Bool {
-  is_chain(stages, chain.positions) and chain.time == time_of(stages, chain.positions)
+pub spec fn is_real(stages: [Stage], pace: Pace, chain: Chain) -> Bool {
+  is_chain(stages, chain.positions) and chain.time == time_of(stages, pace, chain.positions)
 }
 
-pub spec fn is_longest(stages: [Stage], chain: Chain) -> Bool {
+pub spec fn is_longest(stages: [Stage], pace: Pace, chain: Chain) -> Bool {
   every other: List<Size> {
-    if is_chain(stages, other) { time_of(stages, other) <= chain.time }
+    if is_chain(stages, other) { time_of(stages, pace, other) <= chain.time }
   }
 }
 
 // A stage's time ahead is its own, plus the longest of those of the stages that wait for it.
-pub spec fn is_time_ahead(stages: [Stage], ahead: [Int], at: Size) -> Bool {
+pub spec fn is_time_ahead(stages: [Stage], pace: Pace, ahead: [Int], at: Size) -> Bool {
   at < stages.size
     and ahead.size == stages.size
-    and ahead[at] >= stages[at].time
+    and ahead[at] >= span(stages[at], pace)
     and (every next in 0..stages.size {
-      if stages[next].waits_for.has(at) { ahead[at] >= stages[at].time + ahead[next] }
+      if stages[next].waits_for.has(at) { ahead[at] >= span(stages[at], pace) + ahead[next] }
     })
-    and (ahead[at] == stages[at].time or any next in 0..stages.size {
-      stages[next].waits_for.has(at) and ahead[at] == stages[at].time + ahead[next]
+    and (ahead[at] == span(stages[at], pace) or any next in 0..stages.size {
+      stages[next].waits_for.has(at) and ahead[at] == span(stages[at], pace) + ahead[next]
     })
 }
 
-pub spec fn are_times_ahead(stages: [Stage], ahead: [Int]) -> Bool {
-  ahead.size == stages.size and every at in 0..stages.size { is_time_ahead(stages, ahead, at) }
+pub spec fn are_times_ahead(stages: [Stage], pace: Pace, ahead: [Int]) -> Bool {
+  ahead.size == stages.size and every at in 0..stages.size { is_time_ahead(stages, pace, ahead, at) }
 }
 
 // No chain takes longer than the time ahead of its first stage.
-pub proof fn is_within_time_ahead(stages: [Stage], ahead: [Int], positions: [Size]) {
-  require are_times_ahead(stages, ahead) and is_chain(stages, positions) and positions.size > 0
-  claim time_of(stages, positions) <= ahead[positions[0]]
+pub proof fn is_within_time_ahead(stages: [Stage], pace: Pace, ahead: [Int], positions: [Size]) {
+  require are_times_ahead(stages, pace, ahead) and is_chain(stages, positions) and positions.size > 0
+  claim time_of(stages, pace, positions) <= ahead[positions[0]]
 
-  if positions.size > 1 { is_within_time_ahead(stages, ahead, positions[1..]) }
+  if positions.size > 1 { is_within_time_ahead(stages, pace, ahead, positions[1..]) }
 }
 
-// No schedule that runs every job and keeps the waits ends sooner than this. That's on any machine
-// and by any scheduler, since nothing here limits the cores or the memory, or says how to choose.
-pub spec fn is_unbeatable(stages: [Stage], time: Int) -> Bool {
+// No schedule that runs every job and keeps the waits, and at a capped pace the caps too, ends
+// sooner than this. That's on any machine and by any scheduler, since nothing here limits the cores
+// or the memory, or says how to choose.
+pub spec fn is_unbeatable(stages: [Stage], pace: Pace, time: Int) -> Bool {
   every batches: List<Batch> {
     every finish: Int {
-      if runs_the_stages(stages, batches) and rules.is_finish(batches, finish) { finish >= time }
+      if runs_at_pace(stages, pace, batches) and rules.is_finish(batches, finish) { finish >= time }
     }
   }
 }
@@ -66,26 +77,30 @@ pub spec fn runs_the_stages(stages: [Stage], batches: [Batch]) -> Bool {
     and rules.keeps_the_waits(stages, batches)
 }
 
-pub proof fn no_schedule_beats(stages: [Stage], chain: Chain) {
-  require is_real(stages, chain)
-  claim is_unbeatable(stages, chain.time)
+pub spec fn runs_at_pace(stages: [Stage], pace: Pace, batches: [Batch]) -> Bool {
+  runs_the_stages(stages, batches) and (pace == :uncapped or rules.keeps_the_caps(stages, batches))
+}
+
+pub proof fn no_schedule_beats(stages: [Stage], pace: Pace, chain: Chain) {
+  require is_real(stages, pace, chain)
+  claim is_unbeatable(stages, pace, chain.time)
 
   prove every batches: List<Batch> {
-    if runs_the_stages(stages, batches) and chain.positions.size > 0 {
+    if runs_at_pace(stages, pace, batches) and chain.positions.size > 0 {
       any batch in batches { batch.end >= chain.time }
     }
   } by {
-    ends_after_the_chain(stages, batches, chain.positions)
+    ends_after_the_chain(stages, pace, batches, chain.positions)
   }
 }
 
-proof fn ends_after_the_chain(stages: [Stage], batches: [Batch], positions: [Size]) {
-  require runs_the_stages(stages, batches) and is_chain(stages, positions) and positions.size > 0
+proof fn ends_after_the_chain(stages: [Stage], pace: Pace, batches: [Batch], positions: [Size]) {
+  require runs_at_pace(stages, pace, batches) and is_chain(stages, positions) and positions.size > 0
   claim any batch in batches {
-    batch.stage == positions[positions.size - 1] and batch.end >= time_of(stages, positions)
+    batch.stage == positions[positions.size - 1] and batch.end >= time_of(stages, pace, positions)
   }
 
   last = positions.size - 1
   prove rules.jobs_started(batches, positions[last]) > 0
-  if last > 0 { ends_after_the_chain(stages, batches, positions[..last]) }
+  if last > 0 { ends_after_the_chain(stages, pace, batches, positions[..last]) }
 }

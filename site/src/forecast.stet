@@ -1,8 +1,9 @@
 // Draws conclusions from a sweep: how many jobs to run, what limits the build, and what to buy.
 import ./build { Build }
-import ./chains { Chain }
+import ./chains { Chain, Pace }
 import ./demand
 import ./idle
+import ./plan { Stage, rounds }
 import ./schedule { Schedule }
 import ./sweep { Sweep, Trial, finish_time, idle_time_with, roomy_finish_time }
 
@@ -23,12 +24,14 @@ pub fn counts_to_try(cores: Int) -> Int {
 pub type Limit = memory | chain | both
 
 // `floor` is the best time that was found with any number of cores, including one for every job.
+// `chain` is the longest without caps, and `capped_chain` the longest with their rounds counted.
 pub type Forecast {
   pub readonly build: Build,
   pub readonly cores: Int,
   pub readonly deadline: Int,
   pub readonly trials: List<Trial>,
   pub readonly chain: Chain,
+  pub readonly capped_chain: Chain,
   pub readonly floor: Int,
 }
   claim @cores >= 1 and @trials.size >= 2 * @cores and @trials.size == counts_to_try(@cores)
@@ -36,10 +39,16 @@ pub type Forecast {
   claim every trial in @trials { trial.finish == finish_time(@build, trial.cores) }
   claim every trial in @trials { trial.idle == idle_time_with(@build, trial.cores) }
   claim every trial in @trials { trial.roomy_finish == roomy_finish_time(@build, trial.cores) }
-  claim chains.is_real(@build.stages, @chain) and chains.is_longest(@build.stages, @chain)
-  claim chains.is_unbeatable(@build.stages, @chain.time)
+  claim is_binding(@build, :uncapped, @chain) and is_binding(@build, :capped, @capped_chain)
   claim @floor <= unlimited_time(@build) and every trial in @trials { @floor <= trial.finish }
   claim @floor == unlimited_time(@build) or any trial in @trials { @floor == trial.finish }
+
+// The chain is a real one and the longest, and no schedule at that pace ends sooner.
+spec fn is_binding(build: Build, pace: Pace, chain: Chain) -> Bool {
+  chains.is_real(build.stages, pace, chain)
+    and chains.is_longest(build.stages, pace, chain)
+    and chains.is_unbeatable(build.stages, pace, chain.time)
+}
 
 pub fn Forecast.new(sweep: Sweep, cores: Int, deadline: Int) -> Forecast {
   require cores >= 1 and sweep.trials.size >= counts_to_try(cores)
@@ -49,9 +58,10 @@ pub fn Forecast.new(sweep: Sweep, cores: Int, deadline: Int) -> Forecast {
   trials = sweep.trials[..counts_to_try(cores)]
   unlimited = unlimited_time(build)
   floor = min(unlimited, trials.map(trial => trial.finish).min() else unlimited)
-  chain = build.longest_chain()
-  proof chains.no_schedule_beats(build.stages, chain)
-  Forecast { build, cores, deadline, trials, chain, floor }
+  (chain, capped_chain) = (build.longest_chain(:uncapped), build.longest_chain(:capped))
+  proof chains.no_schedule_beats(build.stages, :uncapped, chain)
+  proof chains.no_schedule_beats(build.stages, :capped, capped_chain)
+  Forecast { build, cores, deadline, trials, chain, capped_chain, floor }
 }
 
 // How long the build takes with a core for every job.
@@ -85,19 +95,28 @@ pub fn Forecast.recommended(self) -> Trial? {
 
 // What stands in the way if no count that was tried meets the deadline. It's `likely_memory` if a
 // core for every job is too slow, but a count that wasn't tried could be quicker.
-pub type Lateness = chain | memory | likely_memory | too_few_cores
+pub type Lateness = chain | caps | memory | likely_memory | too_few_cores
 
 pub fn Forecast.why_late(self) -> Lateness {
   claim (result == :chain) == (@chain.time > @deadline)
+  claim (result == :caps) == (@chain.time <= @deadline < @capped_chain.time)
 
   // Nobody is told to give up on a deadline that some machine could meet, or to buy cores in vain.
-  claim if result == :chain { chains.is_unbeatable(@build.stages, @deadline + 1) }
-  claim if result is :memory | :likely_memory { unlimited_time(@build) > @deadline }
+  claim if result == :chain {
+    chains.is_unbeatable(@build.stages, :uncapped, @deadline + 1)
+  }
+
+  claim if result == :caps { chains.is_unbeatable(@build.stages, :capped, @deadline + 1) }
+  claim if result is :memory | :likely_memory {
+    @capped_chain.time <= @deadline < unlimited_time(@build)
+  }
+
   claim if result == :too_few_cores and @recommended() is none {
     unlimited_time(@build) <= @deadline
   }
 
   if @chain.time > @deadline { return :chain }
+  if @capped_chain.time > @deadline { return :caps }
   if @floor <= @deadline { return :too_few_cores }
   if @has_tried_enough() { :memory } else { :likely_memory }
 }
@@ -129,12 +148,23 @@ pub fn Forecast.knee(self) -> Trial? {
   @trials.first_where(trial => is_near(trial.finish, @floor))
 }
 
-// With a core for every job, only memory can keep a build from the time of its longest chain. It
-// gets all the blame if it more than doubles that time.
+// With a core for every job, only memory can keep a build from the time of its longest chain,
+// rounds included. It gets all the blame if it more than doubles that time.
 pub fn Forecast.limit(self) -> Limit {
-  if is_near(@floor, @chain.time) { return :chain }
-  if @floor > 2 * @chain.time { :memory } else { :both }
+  if is_near(@floor, @capped_chain.time) { return :chain }
+  if @floor > 2 * @capped_chain.time { :memory } else { :both }
 }
+
+// The stages whose caps make the longest chain longer than it would be without any.
+pub fn Forecast.lengthened_by(self) -> List<Stage> {
+  if @capped_chain.time == @chain.time { return [] }
+  @capped_chain.positions
+    .map(at => @build.stages[at])
+    .filter(stage => rounds(stage.jobs, stage.cap) > 1)
+}
+
+// Whether caps add enough to the longest chain to be called the limit in its place.
+pub fn Forecast.is_held_by_caps(self) -> Bool { not is_near(@capped_chain.time, @chain.time) }
 
 fn is_near(time: Int, best: Int) -> Bool { time * 100 <= best * (100 + near_enough_percent) }
 

@@ -1,6 +1,6 @@
 import ./model
 import ./plan { Stage }
-import ./samples { Sketch, Small, sketched, stages_of }
+import ./samples { Sketch, Small, sketched, sketched_with_caps, stages_of }
 
 pub fn forecast_of(stages: [Stage], cores: Int, memory: Int, deadline: Int) -> Forecast {
   var sweep = Sweep(Build(stages, memory))
@@ -19,7 +19,7 @@ test "a build that ends exactly at the deadline meets it" {
 }
 
 test "the recommendation agrees with the model" (sketches: List<Sketch>, deadline: u8) {
-  forecast = forecast_of(sketched(sketches), 4, 9, deadline)
+  forecast = forecast_of(sketched_with_caps(sketches), 4, 9, deadline)
   chosen = forecast.recommended()?.cores else return
   for cores in 1..=chosen {
     moments = model.play(forecast.build.stages, cores, 9)
@@ -62,7 +62,7 @@ test "the better buy is the one that saves more" {
 }
 
 test "each machine's best time agrees with the model" (sketches: List<Sketch>, cores: Small) {
-  stages = sketched(sketches)
+  stages = sketched_with_caps(sketches)
   forecast = forecast_of(stages, cores, 5, 1)
   for (upgrade, most, memory) in [
     (Upgrade.as_it_is, Int(cores), 5),
@@ -92,9 +92,9 @@ test "what a plain make would need agrees with the model" (
   cores: Small,
   spare: Small,
 ) {
-  (stages, memory) = (sketched(sketches), 3 + 2 * spare)
+  (stages, memory) = (sketched_with_caps(sketches), 3 + 2 * spare)
   needed = forecast_of(stages, 1, memory, 1).unchecked_memory(cores)
-  expect needed == model.worst_memory(stages, cores)
+  expect needed == model.worst_memory(sketched(sketches), cores)
 
   // The page only says "Memory holds no job back" if the limit makes no difference.
   if needed <= memory {
@@ -106,9 +106,26 @@ test "the limit is only put on memory if more of it would help" (
   sketches: List<Sketch>,
   spare: Small,
 ) {
-  stages = sketched(sketches)
+  stages = sketched_with_caps(sketches)
   tight = forecast_of(stages, 1, 3 + 2 * spare, 1)
   ample = forecast_of(stages, 1, 1000, 1)
-  expect ample.limit() == :chain and ample.floor == tight.chain.time
+  expect ample.limit() == :chain and ample.floor == tight.capped_chain.time
   expect (tight.limit() == :chain) == (tight.floor * 100 <= ample.floor * 105)
+}
+
+test "a missed deadline is put down to what the model says would have to change" (
+  sketches: List<Sketch>,
+  spare: Small,
+  early_by: Small,
+) {
+  (stages, memory) = (sketched_with_caps(sketches), 3 + 2 * spare)
+  deadline = forecast_of(stages, 1, memory, 0).floor - early_by
+  cause = forecast_of(stages, 1, memory, deadline).why_late()
+  if model.play(sketched(sketches), 100, 1000).size > deadline {
+    expect cause == :chain
+  } else if model.play(stages, 100, 1000).size > deadline {
+    expect cause == :caps
+  } else {
+    expect cause is :memory | :likely_memory
+  }
 }

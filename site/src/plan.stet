@@ -34,6 +34,13 @@ pub data Stage is Json {
   cap: JobCount? = none,
 }
 
+// How many times over a stage's jobs have to run, however many cores there are.
+pub fn rounds(jobs: JobCount, cap: JobCount?) -> Int {
+  claim if cap is some(most) { (result - 1) * most < jobs <= result * most } else { result == 1 }
+
+  if cap is some(most) { jobs.ceil_div(most) } else { 1 }
+}
+
 // The waits to show and edit. A link or a save may list one twice.
 pub fn Stage.distinct_waits(self) -> List<Size> {
   claim result.all_distinct(other => other)

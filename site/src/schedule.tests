@@ -54,5 +54,7 @@ test "with room for everything, a build takes as long as its longest chain" (
   sketches: List<Sketch>,
 ) {
   build = Build(sketched(sketches), 1000)
-  expect Schedule(build, 1000).finish == build.longest_chain().time
+  expect Schedule(build, 1000).finish == build.longest_chain(:uncapped).time
+  with_caps = Build(sketched_with_caps(sketches), 1000)
+  expect Schedule(with_caps, 1000).finish == with_caps.longest_chain(:capped).time
 }

@@ -36,7 +36,12 @@ pub fn recommendation(forecast: Forecast) -> Finding {
 
   fastest = forecast.fastest_within(forecast.trials.size)
   lateness = forecast.why_late()
-  counts = if lateness is :chain | :memory { "count" } else { "count up to {forecast.trials.size}" }
+  counts = if lateness is :chain | :caps | :memory {
+    "count"
+  } else {
+    "count up to {forecast.trials.size}"
+  }
+
   Finding {
     answer: "No {counts} meets the deadline",
     reason: "The fastest from 1 to {forecast.trials.size} is {jobs_at_once(fastest.cores)}, which "
@@ -57,13 +62,32 @@ fn fit_to_machine(forecast: Forecast, chosen: Trial) -> Text {
 
 fn why_late(forecast: Forecast, lateness: Lateness) -> Text {
   (chain, memory) = (time_text(forecast.chain.time), memory_text(forecast.build.memory))
+  caps = what_caps_add(forecast)
   match lateness {
-    :chain => "No machine can make it, since the longest chain alone takes {chain}."
-    :memory => "With {memory} of memory, even a core for every job is too slow."
+    :chain => "No machine can make it, since the longest chain alone takes {chain}.{caps}"
+    :caps => "{caps.trim()} Without caps it takes {chain}."
+    :memory => "With {memory} of memory, even a core for every job is too slow.{caps}"
     :likely_memory => "With {memory} of memory, a core for every job is too slow as well. "
-      + "The counts in between weren't tried."
+      + "The counts in between weren't tried.{caps}"
     :too_few_cores => "A machine with more cores than that could make it."
   }
+}
+
+// A sentence to follow another, or nothing if no cap lengthens the longest chain.
+fn what_caps_add(forecast: Forecast) -> Text {
+  stages = forecast.lengthened_by()
+  if stages.is_empty() { return "" }
+  " With the {caps_on(stages)}, the longest chain takes {time_text(forecast.capped_chain.time)}."
+}
+
+fn caps_on(stages: [Stage]) -> Text {
+  "{if stages.size == 1 { "cap" } else { "caps" }} on {listed(stages)}"
+}
+
+fn listed(stages: [Stage]) -> Text {
+  names = stages.map(stage => "“{name_of(stage)}”")
+  if names.size < 2 { return names.join("") }
+  "{names[..names.size - 1].join(", ")} and {names[names.size - 1]}"
 }
 
 pub fn knee(forecast: Forecast) -> Finding {
@@ -86,19 +110,37 @@ pub fn knee(forecast: Forecast) -> Finding {
 }
 
 pub fn limit(forecast: Forecast) -> Finding {
-  names = forecast.chain.positions.map(at => name_of(forecast.build.stages[at])).join(" → ")
-  (floor, chain) = (time_text(forecast.floor), time_text(forecast.chain.time))
+  capped = forecast.lengthened_by()
+  longest = if capped.is_empty() { forecast.chain } else { forecast.capped_chain }
+  names = longest.positions.map(at => name_of(forecast.build.stages[at])).join(" → ")
+  (floor, chain) = (time_text(forecast.floor), time_text(longest.time))
   held = "With cores to spare, {memory_text(forecast.build.memory)} holds the rebuild to {floor}."
+  with_caps = if capped.is_empty() { "" } else { ", with the {caps_on(capped)}" }
   match forecast.limit() {
-    :memory => Finding { answer: "Memory", reason: "{held} Its longest chain takes only {chain}." }
-    :both => Finding { answer: "Memory and a chain", reason: "{held} {names} takes {chain}." }
-    :chain if forecast.chain.positions.size == 1 => Finding {
+    :memory => Finding {
+      answer: "Memory",
+      reason: "{held} Its longest chain takes only {chain}{with_caps}.",
+    }
+    :both => Finding {
+      answer: if forecast.is_held_by_caps() {
+        "Memory and the {caps_on(capped)}"
+      } else {
+        "Memory and a chain"
+      },
+      reason: "{held} {names} takes {chain}{with_caps}.",
+    }
+    :chain if forecast.is_held_by_caps() => Finding {
+      answer: "The {caps_on(capped)}",
+      reason: "{names} takes at least {chain}{with_caps}. Without caps the longest chain takes "
+        + "{time_text(forecast.chain.time)}.",
+    }
+    :chain if longest.positions.size == 1 and capped.is_empty() => Finding {
       answer: "The length of a job",
       reason: "One job of “{names}” takes {chain} on any machine.",
     }
     :chain => Finding {
       answer: "A chain of stages",
-      reason: "{names} takes at least {chain} on any machine.",
+      reason: "{names} takes at least {chain} on any machine{with_caps}.",
     }
   }
 }

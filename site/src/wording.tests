@@ -1,6 +1,6 @@
 import ./build { Build }
 import ./forecast { forecast_of }
-import ./samples { Sketch, Small, crowded, stages_of }
+import ./samples { Sketch, Small, capped, crowded, stages_of }
 
 // A has twelve jobs of 10 minutes and 2 GB, and then B has one of 5 minutes.
 fn two_stages(cores: Int, gigabytes: Int, minutes: Int) -> Forecast {
@@ -93,6 +93,56 @@ test "one stage by itself isn't called a chain" {
   }
 }
 
+// Six jobs of 10 minutes and 10 GB.
+fn capped_links(cap: Int, gigabytes: Int, minutes: Int) -> Forecast {
+  forecast_of(capped(stages_of([(6, 1000, 1000, [])]), 0, cap), 8, gigabytes * 100, minutes * 100)
+}
+
+test "a cap is named as the limit, by itself or with memory" {
+  expect limit(capped_links(2, 64, 30)) == Finding {
+    answer: "The cap on “A”",
+    reason: "A takes at least 30 min, with the cap on “A”. Without caps the longest chain takes 10 min.",
+  }
+
+  expect limit(capped_links(3, 20, 30)) == Finding {
+    answer: "Memory and the cap on “A”",
+    reason: "With cores to spare, 20 GB holds the rebuild to 30 min. A takes 20 min, with the cap on “A”.",
+  }
+
+  expect limit(capped_links(3, 10, 30)).answer == "Memory"
+  expect limit(capped_links(3, 10, 30)).reason.ends_with("takes only 20 min, with the cap on “A”.")
+}
+
+test "only the caps that lengthen the longest chain are named" {
+  var stages = stages_of([(4, 100, 0, []), (2, 100, 0, [0]), (5, 100, 0, [1]), (3, 100, 0, [])])
+  for at in 0..4 { stages[at].cap = 2 }
+  expect limit(forecast_of(stages, 8, 1, 1)).answer == "The caps on “A” and “C”"
+  tied = capped(stages_of([(3, 100, 0, []), (1, 300, 0, [])]), 0, 1)
+  expect limit(forecast_of(tied, 8, 1, 1)).reason == "One job of “B” takes 3 min on any machine."
+  slight = capped(stages_of([(2, 100, 0, []), (1, 1900, 0, [0])]), 0, 1)
+  expect limit(forecast_of(slight, 8, 1, 1)) == Finding {
+    answer: "A chain of stages",
+    reason: "A → B takes at least 21 min on any machine, with the cap on “A”.",
+  }
+}
+
+test "a deadline that a cap misses isn't blamed on memory, or called impossible" {
+  expect recommendation(capped_links(2, 64, 29)) == Finding {
+    answer: "No count meets the deadline",
+    reason: "The fastest from 1 to 64 is 2 jobs at once, which takes 30 min and not 29 min. "
+      + "With the cap on “A”, the longest chain takes 30 min. Without caps it takes 10 min.",
+  }
+
+  expect recommendation(capped_links(2, 64, 9)).reason.ends_with(
+    "No machine can make it, since the longest chain alone takes 10 min. "
+      + "With the cap on “A”, the longest chain takes 30 min."
+  )
+  expect recommendation(capped_links(3, 20, 29)).reason.ends_with(
+    "With 20 GB of memory, even a core for every job is too slow. "
+      + "With the cap on “A”, the longest chain takes 20 min."
+  )
+}
+
 test "the better buy is named with what each would save" {
   expect better_buy(two_stages(3, 64, 60)) == Finding {
     answer: "More cores",
@@ -181,6 +231,7 @@ test "any name can be seen in a sentence, and leaves the rest in order" (pieces:
     circle(stages, [0, 1]),
     limit(forecast_of(stages[..1], 1, 1200, 1)).reason,
     limit(forecast_of(stages, 1, 1200, 1)).reason,
+    limit(forecast_of([Stage { ..stages[0], jobs: 2, cap: 1 }], 1, 1200, 1)).answer,
   ] {
     expect reads_left_to_right(sentence)
     expect sentence.contains("(no name)") == not has_letter
