@@ -1,5 +1,5 @@
-// The most memory that a build can need if nothing holds its jobs back, as under a plain `make -j`.
-// Such a tool starts jobs in an order of its own, so this allows for every order.
+// The most memory that a build can need if its tool doesn't hold jobs back for memory. Such a tool
+// starts jobs in an order of its own, so this allows for every order.
 import ./build { Build }
 import ./chains { runs_the_stages }
 import ./plan { Stage }
@@ -18,18 +18,43 @@ pub spec fn is_enough(stages: [Stage], count: Int, memory: Int) -> Bool {
   }
 }
 
-pub fn most_memory(build: Build, count: Int) -> Int {
-  require count >= 0
-  claim is_enough(build.stages, count, result)
-
-  var most = 0
-  sets = finished_sets(build)
-  for finished in sets {
-    most = max(most, largest_jobs(build.stages, finished, count))
+// The same, for schedules that also run no more of each stage's jobs than its limit.
+pub spec fn is_enough_within(stages: [Stage], limits: [Int], count: Int, memory: Int) -> Bool {
+  every batches: List<Batch> {
+    every time: Int {
+      if stays_within(stages, limits, count, batches, time) {
+        rules.memory_in_use(batches, time) <= memory
+      }
+    }
   }
+}
 
-  proof covers_every_moment(build, sets, count, most)
-  most
+pub spec fn stays_within(
+  stages: [Stage],
+  limits: [Int],
+  count: Int,
+  batches: [Batch],
+  time: Int,
+) -> Bool {
+  runs_the_stages(stages, batches)
+    and rules.cores_in_use(batches, time) <= count
+    and every at, limit in limits { rules.jobs_running(batches, at, time) <= limit }
+}
+
+// The groups of stages that can run side by side, each with its largest jobs first. A group that's
+// part of another is left out, so twelve stages give 81 at most.
+pub type Demand { pub readonly stages: List<Stage>, groups: List<List<Size>> }
+  claim every group in @groups { is_largest_first(@stages, group) }
+  claim has_every_group(@stages, @groups)
+
+pub fn Demand.new(build: Build) -> Demand {
+  claim result.stages == build.stages
+
+  stages = build.stages
+  order = List.filled_by(stages.size, at => Size(at)).sorted_by(at => -stages[at].memory)
+  sets = finished_sets(build)
+  groups = widest(sets.map(finished => order.filter(at => can_run(stages, finished, at))))
+  Demand { stages, groups }
 }
 
 // Every set of stages that could be the ones that have finished. Twelve stages give 4,096 at most.
@@ -49,28 +74,67 @@ fn finished_sets(build: Build) -> List<List<Size>> {
   sets
 }
 
-// The memory of the `count` largest jobs that can run once just these stages have finished.
-fn largest_jobs(stages: [Stage], finished: [Size], count: Int) -> Int {
-  proved require count >= 0
-  claim is_enough_after(stages, finished, count, result)
-
-  order = List.filled_by(stages.size, at => Size(at)).sorted_by(at => -stages[at].memory)
-  var memory = 0, taken = 0
-  for rank, at in order {
-    invariant 0 <= taken <= count and leads(stages, finished, count, order, rank, taken, memory)
-
-    jobs = if can_run(stages, finished, at) { min(count - taken, stages[at].jobs) } else { 0 }
-    proof keeps_the_lead(stages, finished, count, order, rank, taken, memory, jobs)
-    memory += jobs * stages[at].memory
-    taken += jobs
-  }
-
-  proof leads_at_the_end(stages, finished, count, order, taken, memory)
-  memory
-}
-
 fn can_run(stages: [Stage], finished: [Size], at: Size) -> Bool {
   at < stages.size
     and not finished.has(at)
     and stages[at].waits_for.all(other => finished.has(other))
+}
+
+fn widest(groups: [List<Size>]) -> List<List<Size>> {
+  claim every group in result { groups.has(group) }
+  claim every group in groups {
+    any wider in result { is_part_of(group, wider) }
+  }
+
+  var kept = List<List<Size>>()
+  for group in groups {
+    if kept.any(wider => is_part_of(group, wider)) { continue }
+    kept.retain(narrower => not is_part_of(narrower, group))
+    kept.push(group)
+  }
+
+  kept
+}
+
+fn is_part_of(group: [Size], wider: [Size]) -> Bool { group.all(at => wider.has(at)) }
+
+// The worst case under a plain `make -j`, which knows nothing of caps.
+pub fn Demand.unchecked(self, count: Int) -> Int {
+  require count >= 0
+  claim is_enough(@stages, count, result)
+
+  @within(@stages.map(stage => Int(stage.jobs)), count)
+}
+
+// The worst case if no more than `count` jobs run at once, nor more of a stage's than its limit.
+pub fn Demand.within(self, limits: [Int], count: Int) -> Int {
+  proved require count >= 0 and limits.size == @stages.size and every limit in limits { limit >= 0 }
+  claim is_enough_within(@stages, limits, count, result)
+
+  var most = 0
+  for group in @groups {
+    most = max(most, largest_jobs(@stages, group, limits, count))
+  }
+
+  most
+}
+
+// The memory of the `count` largest jobs that a group's limits allow.
+fn largest_jobs(stages: [Stage], group: [Size], limits: [Int], count: Int) -> Int {
+  proved require is_largest_first(stages, group) and count >= 0
+  proved require limits.size == stages.size and every limit in limits { limit >= 0 }
+  claim is_enough_for_group(stages, group, limits, count, result)
+
+  var memory = 0, taken = 0
+  for rank, at in group {
+    invariant 0 <= taken <= count and leads(stages, group, limits, count, rank, taken, memory)
+
+    jobs = min(count - taken, limits[at])
+    proof keeps_the_lead(stages, group, limits, count, rank, taken, memory, jobs)
+    memory += jobs * stages[at].memory
+    taken += jobs
+  }
+
+  proof leads_at_the_end(stages, group, limits, count, taken, memory)
+  memory
 }

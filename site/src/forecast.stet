@@ -1,7 +1,7 @@
 // Draws conclusions from a sweep: how many jobs to run, what limits the build, and what to buy.
 import ./build { Build }
 import ./chains { Chain, Pace }
-import ./demand
+import ./demand { Demand }
 import ./idle
 import ./plan { Stage, rounds }
 import ./schedule { Schedule }
@@ -126,7 +126,7 @@ pub fn Forecast.why_late(self) -> Lateness {
 pub fn Forecast.unchecked_memory(self, cores: Int) -> Int {
   claim demand.is_enough(@build.stages, cores, result)
 
-  demand.most_memory(@build, cores)
+  Demand(@build).unchecked(cores)
 }
 
 // The quickest way to use this many cores, which may leave some of them out.

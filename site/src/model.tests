@@ -66,13 +66,16 @@ fn has_ended(stages: [Stage], job: Job, now: Int) -> Bool {
   job.start is some(start) and start + stages[job.stage].time <= now
 }
 
-// Tries every group of stages in which none has to follow another, and takes its largest jobs.
+// Tries every group of stages in which none has to follow another, and takes the largest jobs
+// that its caps allow.
 pub fn worst_memory(stages: [Stage], cores: Int) -> Int {
   var worst = 0
   for bits in 0..1 << stages.size {
     group = List.filled_by(stages.size, at => Size(at)).filter(at => (bits >> at) & 1 == 1)
     if group.any(later => group.any(earlier => follows(stages, later, earlier))) { continue }
-    jobs = group.flat_map(at => List.filled(stages[at].jobs, Int(stages[at].memory)))
+    jobs = group.flat_map(at => {
+      List.filled(min(stages[at].jobs, stages[at].cap else stages[at].jobs), Int(stages[at].memory))
+    })
     worst = max(worst, jobs.sorted().reversed()[..min(cores, jobs.size)].sum())
   }
 
