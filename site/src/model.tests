@@ -85,3 +85,34 @@ pub fn worst_memory(stages: [Stage], cores: Int) -> Int {
 fn follows(stages: [Stage], later: Size, earlier: Size) -> Bool {
   stages[later].waits_for.any(at => at == earlier or follows(stages, at, earlier))
 }
+
+fn with_cap(stages: [Stage], at: Size, cap: Int) -> List<Stage> {
+  var changed = stages.list()
+  changed[at].cap = cap
+  changed
+}
+
+// The stages with the caps that README.md's rule gives them, or none if no caps are safe.
+pub fn safely_capped(stages: [Stage], cores: Int, memory: Int) -> List<Stage>? {
+  var capped = stages.map(stage => Stage { ..stage, cap: 1 })
+  if worst_memory(capped, cores) > memory { return none }
+  highest = stages.map(stage => min(cores, Int(min(stage.jobs, stage.cap else stage.jobs))))
+  loop {
+    var best: (Int, List<Stage>)? = none
+    for at, stage in capped {
+      cap = stage.cap else 0
+      raised = with_cap(capped, at, cap + 1)
+      if cap == highest[at] or worst_memory(raised, cores) > memory { continue }
+      time = (stage.jobs + cap - 1) / cap * stage.time
+      if time > (best?.0 else 0) { best = (time, raised) }
+    }
+
+    capped = best?.1 else break
+  }
+
+  for at, stage in stages {
+    if capped[at].cap == highest[at] { capped[at].cap = stage.cap }
+  }
+
+  capped
+}
