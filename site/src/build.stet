@@ -1,6 +1,6 @@
 // Decides whether some stages can be built at all, and which of them are the most urgent.
 import ./chains { Chain, Pace, are_times_ahead, span }
-import ./plan { Stage, has_known_waits }
+import ./plan { JobCount, Stage, has_known_waits }
 
 // Stages that can all be run in this much memory. `times_ahead` has the time of the longest chain
 // that starts at each, without caps, and `order` has their positions, with the most urgent first.
@@ -249,4 +249,12 @@ pub fn Build.with_memory(self, memory: Int) -> Build {
   claim result.stages == @stages and result.memory == memory
 
   Build { ..self, memory }
+}
+
+pub fn Build.with_caps(self, caps: [JobCount?]) -> Build {
+  require caps.size == @stages.size
+  claim result.memory == @memory and result.stages.size == @stages.size
+  claim every at, stage in @stages { result.stages[at] == Stage { ..stage, cap: caps[at] } }
+
+  Build { ..self, stages: List.filled_by(caps.size, at => Stage { ..@stages[at], cap: caps[at] }) }
 }

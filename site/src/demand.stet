@@ -119,6 +119,21 @@ pub fn Demand.within(self, limits: [Int], count: Int) -> Int {
   most
 }
 
+// The fewest stages that could run side by side, and don't fit in memory at one job each.
+pub fn Demand.clash(self, memory: Int) -> List<Size>? {
+  clashes = @groups.filter_map(group => {
+    var needed = 0
+    for rank, at in group {
+      needed += @stages[at].memory
+      if needed > memory { return some(group[..rank + 1].sorted()) }
+    }
+
+    none
+  })
+
+  clashes.min_by(clash => clash.size)
+}
+
 // The memory of the `count` largest jobs that a group's limits allow.
 fn largest_jobs(stages: [Stage], group: [Size], limits: [Int], count: Int) -> Int {
   proved require is_largest_first(stages, group) and count >= 0

@@ -1,10 +1,11 @@
 // Draws conclusions from a sweep: how many jobs to run, what limits the build, and what to buy.
 import ./build { Build }
 import ./chains { Chain, Pace }
-import ./demand { Demand }
+import ./demand
 import ./idle
 import ./plan { Stage, rounds }
 import ./schedule { Schedule }
+import ./survey { Settings, Survey, are_safe, are_timed_truly }
 import ./sweep { Sweep, Trial, finish_time, idle_time_with, roomy_finish_time }
 
 // Cores have stopped helping once the build is within this many percent of its best time.
@@ -33,7 +34,11 @@ pub type Forecast {
   pub readonly chain: Chain,
   pub readonly capped_chain: Chain,
   pub readonly floor: Int,
+  pub readonly survey: Survey,
+  pub readonly roomy_survey: Survey,
 }
+  claim @survey.build == @build and @roomy_survey.build == @build.with_memory(2 * @build.memory)
+  claim @survey.found.size == 2 * @cores and @roomy_survey.found.size == 2 * @cores
   claim @cores >= 1 and @trials.size >= 2 * @cores and @trials.size == counts_to_try(@cores)
   claim every at, trial in @trials { trial.cores == at + 1 }
   claim every trial in @trials { trial.finish == finish_time(@build, trial.cores) }
@@ -51,7 +56,7 @@ spec fn is_binding(build: Build, pace: Pace, chain: Chain) -> Bool {
 }
 
 pub fn Forecast.new(sweep: Sweep, cores: Int, deadline: Int) -> Forecast {
-  require cores >= 1 and sweep.trials.size >= counts_to_try(cores)
+  require cores >= 1 and sweep.trials.size >= counts_to_try(cores) and sweep.surveyed() >= 2 * cores
   claim result.build == sweep.build and result.cores == cores and result.deadline == deadline
 
   build = sweep.build
@@ -61,7 +66,8 @@ pub fn Forecast.new(sweep: Sweep, cores: Int, deadline: Int) -> Forecast {
   (chain, capped_chain) = (build.longest_chain(:uncapped), build.longest_chain(:capped))
   proof chains.no_schedule_beats(build.stages, :uncapped, chain)
   proof chains.no_schedule_beats(build.stages, :capped, capped_chain)
-  Forecast { build, cores, deadline, trials, chain, capped_chain, floor }
+  (survey, roomy_survey) = (sweep.survey.up_to(2 * cores), sweep.roomy_survey.up_to(2 * cores))
+  Forecast { build, cores, deadline, trials, chain, capped_chain, floor, survey, roomy_survey }
 }
 
 // How long the build takes with a core for every job.
@@ -126,7 +132,22 @@ pub fn Forecast.why_late(self) -> Lateness {
 pub fn Forecast.unchecked_memory(self, cores: Int) -> Int {
   claim demand.is_enough(@build.stages, cores, result)
 
-  Demand(@build).unchecked(cores)
+  @survey.demand.unchecked(cores)
+}
+
+// What to tell a build tool that doesn't hold jobs back for memory.
+pub fn Forecast.safe_settings(self) -> Settings {
+  claim are_safe(@build, result) and are_timed_truly(@build, result) and result.count <= @cores
+  claim result == @survey.best_for(@cores, @deadline)
+
+  @survey.best_for(@cores, @deadline)
+}
+
+// If the safe settings are late, the stages that keep them from using all of the machine's cores.
+pub fn Forecast.clash(self) -> List<Stage> {
+  if @safe_settings().finish <= @deadline { return [] }
+  positions = @survey.demand.clash(@build.memory) else return []
+  if positions.size > @cores { [] } else { positions.map(at => @build.stages[at]) }
 }
 
 // The quickest way to use this many cores, which may leave some of them out.
@@ -212,6 +233,16 @@ pub fn Forecast.finish_with(self, upgrade: Upgrade) -> Int {
 
   best = @trials[..machine.cores].min_by(trial => upgrade.finish_of(trial)) else never
   upgrade.finish_of(best)
+}
+
+// The quickest safe settings on the upgraded machine.
+pub fn Forecast.quickest_safe(self, upgrade: Upgrade) -> Settings {
+  spec upgraded = @build.with_memory(@machine(upgrade).memory)
+  claim are_safe(upgraded, result) and are_timed_truly(upgraded, result)
+  claim result.count <= @machine(upgrade).cores
+
+  cores = @machine(upgrade).cores
+  if upgrade.memory_factor == 2 { @roomy_survey.quickest(cores) } else { @survey.quickest(cores) }
 }
 
 pub fn Forecast.saving(self, upgrade: Upgrade) -> Int {

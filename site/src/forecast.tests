@@ -5,6 +5,7 @@ import ./samples { Sketch, Small, sketched, sketched_with_caps, stages_of }
 pub fn forecast_of(stages: [Stage], cores: Int, memory: Int, deadline: Int) -> Forecast {
   var sweep = Sweep(Build(stages, memory))
   while sweep.trials.size < counts_to_try(cores) { _ = sweep.try_next() }
+  while sweep.surveyed() < 2 * cores { _ = sweep.survey_next() }
   Forecast(sweep, cores, deadline)
 }
 

@@ -82,7 +82,7 @@ pub fn worst_memory(stages: [Stage], cores: Int) -> Int {
   worst
 }
 
-fn follows(stages: [Stage], later: Size, earlier: Size) -> Bool {
+pub fn follows(stages: [Stage], later: Size, earlier: Size) -> Bool {
   stages[later].waits_for.any(at => at == earlier or follows(stages, at, earlier))
 }
 

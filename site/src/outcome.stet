@@ -48,15 +48,22 @@ pub fn start(plan: Plan, earlier: Sweep?) -> Start {
   :under_way(Attempt { plan, sweep })
 }
 
-pub fn Attempt.is_done(self) -> Bool { @sweep.trials.size >= counts_to_try(@plan.cores) }
+fn Attempt.has_all_trials(self) -> Bool { @sweep.trials.size >= counts_to_try(@plan.cores) }
 
-pub fn Attempt.percent_done(self) -> Int { 100 * @sweep.trials.size / counts_to_try(@plan.cores) }
+// Safe settings are only needed for the machine and for one with twice its cores.
+pub fn Attempt.is_done(self) -> Bool { @has_all_trials() and @sweep.surveyed() >= 2 * @plan.cores }
 
-// Tries one more count, and returns the effort that took.
+pub fn Attempt.percent_done(self) -> Int {
+  (trials, surveyed) = (counts_to_try(@plan.cores), 2 * @plan.cores)
+  100 * (min(@sweep.trials.size, trials) + min(@sweep.surveyed(), surveyed)) / (trials + surveyed)
+}
+
+// Tries one more count, or its safe settings, and returns the effort that took.
 pub fn Attempt.try_next(edit self) -> Int {
-  claim @plan == old @plan and @sweep.trials.size == old @sweep.trials.size + 1
+  require not @is_done()
+  claim @plan == old @plan and @sweep.steps() == old @sweep.steps() + 1
 
-  @sweep.try_next()
+  if @has_all_trials() { @sweep.survey_next() } else { @sweep.try_next() }
 }
 
 pub fn Attempt.outcome(self) -> Outcome {

@@ -1,5 +1,5 @@
 import ./plan { Change }
-import ./samples { Sketch, Small, sketched }
+import ./samples { Sketch, Small, sketched_with_caps }
 
 fn work_out(plan: Plan, edit kept: Sweep?) -> Outcome {
   match start(plan, kept) {
@@ -14,7 +14,15 @@ fn work_out(plan: Plan, edit kept: Sweep?) -> Outcome {
 }
 
 // 40 cores need twice as many counts as the others do, and 4 units of memory are often too few.
-type Edit = few_cores(Small) | many_cores | memory(Small) | deadline(Small) | jobs(Small) | remove
+type Edit =
+  | few_cores(Small)
+  | many_cores
+  | memory(Small)
+  | deadline(Small)
+  | jobs(Small)
+  | cap(Small)
+  | remove
+
 type Edits = List<Edit> where it.size <= 6
 
 fn Edit.change(self) -> Change {
@@ -24,6 +32,7 @@ fn Edit.change(self) -> Change {
     :memory(memory) => :memory(3 + memory)
     :deadline(minutes) => :deadline(minutes)
     :jobs(jobs) => :stage(0, :jobs(jobs))
+    :cap(cap) => :stage(0, :cap(cap))
     :remove => :remove_stage(1)
   }
 }
@@ -32,7 +41,7 @@ test "the answer doesn't depend on the plans that came before" (
   sketches: List<Sketch>,
   edits: Edits,
 ) {
-  var plan = Plan(sketched(sketches), 2, 7, 1), kept: Sweep? = none
+  var plan = Plan(sketched_with_caps(sketches), 2, 7, 1), kept: Sweep? = none
   for made in edits {
     plan.apply(made.change())
     var nothing: Sweep? = none
@@ -46,6 +55,7 @@ test "trials are kept through a change of cores or deadline, and no other" {
     (Change.deadline(9), 64),
     (Change.memory(8), 0),
     (Change.stage(0, :time(2)), 0),
+    (Change.stage(0, :cap(2)), 0),
   )
   var plan = Plan(samples.stages_of([(3, 1, 1, [])]), 2, 7, 1), kept: Sweep? = none
   _ = work_out(plan, edit kept)

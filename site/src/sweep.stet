@@ -1,15 +1,24 @@
 // Tries a build with one core, then two, and so on.
 import ./build { Build }
+import ./demand { Demand }
 import ./idle { Idle }
 import ./rules
 import ./schedule { Schedule }
+import ./survey { Survey }
 
 // How a build goes with this many jobs at once. `roomy_finish` is with twice the memory.
 pub data Trial { cores: Int, finish: Int, idle: Idle, roomy_finish: Int }
 
 // The counts that have been tried so far. None is skipped, since one more core can make a build
 // slower, by starting a job that then gets in the way of a more urgent one.
-pub type Sweep { pub readonly build: Build, pub readonly trials: List<Trial> }
+// The surveys have the safe settings, with this memory and with twice as much.
+pub type Sweep {
+  pub readonly build: Build,
+  pub readonly trials: List<Trial>,
+  pub readonly survey: Survey,
+  pub readonly roomy_survey: Survey,
+}
+  claim @survey.build == @build and @roomy_survey.build == @build.with_memory(2 * @build.memory)
   claim every at, trial in @trials { trial.cores == at + 1 }
   claim every trial in @trials { trial.finish == finish_time(@build, trial.cores) }
   claim every trial in @trials { trial.idle == idle_time_with(@build, trial.cores) }
@@ -32,7 +41,9 @@ pub fn roomy_finish_time(build: Build, cores: Int) -> Int {
 pub fn Sweep.new(build: Build) -> Sweep {
   claim result.build == build and result.trials.is_empty()
 
-  Sweep { build, trials: [] }
+  demand = Demand(build)
+  roomy_survey = Survey(build.with_memory(2 * build.memory), demand)
+  Sweep { build, trials: [], survey: Survey(build, demand), roomy_survey }
 }
 
 // Tries one more core. It returns how many batches that laid out, as a measure of the effort.
@@ -49,4 +60,19 @@ pub fn Sweep.try_next(edit self) -> Int {
   })
 
   schedule.batches.size
+}
+
+pub spec fn Sweep.steps(self) -> Int { @trials.size + @survey.found.size + @roomy_survey.found.size }
+
+// How many counts have their safe settings for both sizes of memory.
+pub fn Sweep.surveyed(self) -> Int { min(@survey.found.size, @roomy_survey.found.size) }
+
+// Takes the survey that's behind one count further, and returns the effort.
+pub fn Sweep.survey_next(edit self) -> Int {
+  require @surveyed() < @trials.size
+  claim @build == old @build and @trials == old @trials
+
+  trial = @trials[@surveyed()]
+  if @survey.found.size < trial.cores { return @survey.try_next(trial.finish) }
+  @roomy_survey.try_next(trial.roomy_finish)
 }

@@ -1,0 +1,76 @@
+import ./forecast { Upgrade, forecast_of }
+import ./model
+import ./samples { Sketch, Small, capped, sketched_with_caps, stages_of }
+
+fn compile_then_link() -> List<Stage> { stages_of([(160, 1, 1, []), (6, 10, 12, [0])]) }
+
+fn settings(count: Int, link_cap: Int, memory: Int, finish: Int) -> Settings {
+  Settings { count, caps: Caps { of_stages: [none, link_cap], memory }, finish }
+}
+
+test "the smallest count that meets the deadline is given, or else the quickest" {
+  expect forecast_of(compile_then_link(), 16, 32, 50).safe_settings() == settings(8, 2, 24, 50)
+  expect forecast_of(compile_then_link(), 16, 32, 30).safe_settings() == settings(16, 2, 24, 40)
+
+  // 17 jobs at once take ten rounds of compiles too.
+  expect forecast_of(compile_then_link(), 17, 32, 30).safe_settings().count == 16
+}
+
+test "a person's own cap is kept or lowered" {
+  expect forecast_of(capped(compile_then_link(), 1, 1), 16, 32, 80).safe_settings()
+    == settings(8, 1, 12, 80)
+  expect forecast_of(capped(compile_then_link(), 1, 4), 16, 32, 50).safe_settings()
+    == settings(8, 2, 24, 50)
+}
+
+test "stages that overlap get settings that are quick as well as safe" {
+  stages = stages_of([(4800, 35, 110, []), (40, 400, 500, []), (90, 600, 1100, [0, 1])])
+  forecast = forecast_of(stages, 32, 6400, 24_000)
+  expect forecast.safe_settings()
+    == Settings { count: 14, caps: Caps { of_stages: [none, 12, 5], memory: 6220 }, finish: 23_960 }
+  expect forecast.quickest_safe(:as_it_is).finish == 16_575
+}
+
+fn modeled(stages: [Stage], cores: Int, memory: Int) -> List<Settings> {
+  List.filled_by(cores, at => at + 1).filter_map(count => {
+    safe = try model.safely_capped(stages, count, memory)
+    caps = Caps { of_stages: safe.map(stage => stage.cap), memory: model.worst_memory(safe, count) }
+    Settings { count, caps, finish: model.play(safe, count, 1000).size }
+  })
+}
+
+test "the safe settings and each machine's safe time agree with the model" (
+  sketches: List<Sketch>,
+  cores: Small,
+  spare: Small,
+  deadline: u8,
+) {
+  (stages, memory) = (sketched_with_caps(sketches), 3 + 2 * spare)
+  forecast = forecast_of(stages, cores, memory, deadline / 3)
+  all = modeled(stages, cores, memory)
+  in_time = all.filter(it => it.finish <= deadline / 3)
+  expect forecast.safe_settings() == (in_time.first() else all.sorted_by(it => it.finish)[0])
+  for (upgrade, most, room) in [
+    (Upgrade.as_it_is, Int(cores), memory),
+    (Upgrade.cores, 2 * cores, memory),
+    (Upgrade.memory, Int(cores), 2 * memory),
+    (Upgrade.both, 2 * cores, 2 * memory),
+  ] {
+    expect forecast.quickest_safe(upgrade).finish
+      == modeled(stages, most, room).map(it => it.finish).min()
+  }
+}
+
+test "stages are named just when they're late and rule out a count" (
+  sketches: List<Sketch>,
+  cores: Small,
+  spare: Small,
+) {
+  (stages, memory) = (sketched_with_caps(sketches), 4 + spare)
+  named = forecast_of(stages, cores, memory, 0).clash()
+  safe_counts = modeled(stages, cores, memory).size
+  expect named.size == if safe_counts < cores { safe_counts + 1 } else { 0 }
+  expect named.is_empty() or named.sum(stage => Int(stage.memory)) > memory
+  expect not named.any(later => named.any(earlier => model.follows(stages, later.id, earlier.id)))
+  expect forecast_of(stages, cores, memory, 1000).clash().is_empty()
+}
