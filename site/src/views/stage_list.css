@@ -2,7 +2,7 @@
 .stages > header p { font-size: 0.85rem }
 
 .stage { display: grid; grid-template-columns: minmax(0, 1fr); gap: 0.4rem; padding-top: 0.6rem; border-top: 1px solid var(--border) }
-.stage > p, .figures label, .waits > span { font-size: 0.8rem }
+.figures label, .waits > span { font-size: 0.8rem }
 
 .title { display: flex; align-items: center; gap: 0.25rem }
 .title input { flex: 1; min-width: 0; padding-inline: 0.35rem; font-weight: 650 }
@@ -15,7 +15,7 @@
 }
 .title button { color: var(--muted-foreground) }
 
-.figures { display: grid; grid-template-columns: repeat(4, minmax(0, 1fr)); gap: 0.5rem }
+.figures { display: grid; grid-template-columns: minmax(0, 1fr) minmax(0, 1.2fr) repeat(2, minmax(0, 1fr)); gap: 0.5rem }
 .figures label { gap: 0.1rem; color: var(--muted-foreground); font-weight: 400; white-space: nowrap }
 .figures :global(input) { width: 100%; min-width: 0; color: var(--foreground); font-size: var(--font-size) }
 

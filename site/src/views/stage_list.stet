@@ -64,6 +64,12 @@ view StageCard(plan: Plan, stage: Stage) {
         value={Text(stage.name)}
         on.change={rename(value)}
       />
+      // On a line of its own, this would move the controls below it in the middle of a press.
+      if @is_too_large {
+        <span class="badge danger" data-tip="One job needs more memory than the machine has.">
+          "Too large"
+        </span>
+      }
       <button
         class="icon ghost small"
         aria-label="Remove {stage.name}"
@@ -107,9 +113,6 @@ view StageCard(plan: Plan, stage: Stage) {
         />
       </label>
     </div>
-    if @is_too_large {
-      <p class="danger">"One job needs more memory than the machine has."</p>
-    }
     if plan.stages.size > 1 or not stage.waits_for.is_empty() {
       <WaitsField stages={plan.stages} stage={stage} on.change={change(:waits(value))}/>
     }

@@ -74,6 +74,14 @@ test "a job that's too large is marked where it was typed" {
   expect tab.count(css(".chart")) == 2
 }
 
+test "a press on Add a stage isn't lost to the warning that leaving a field brings up" {
+  tab = open_with_links(1, 64)
+  tab.resize(1280, 900)
+  tab.type("Memory", "0")
+  tab.click("Add a stage")
+  expect tab.count(css(".stage")) == 2 and tab.count(css(".stage .danger")) == 2
+}
+
 test "a cap reaches the results, and an empty field removes it" {
   tab = open_with_links(1, 64)
   expect tab.value("Cap for Link") == ""
