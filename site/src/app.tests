@@ -10,12 +10,12 @@ test "the page opens on an example that runs out of memory" {
     "Run 15 jobs at once",
     "That's the fewest that meet the deadline of 2 h, and the rebuild takes 1 h 56 min. "
       + "This machine has 9 cores to spare.",
-    "A plain make -j15 could need up to 37.5 GB, so have the build tool hold jobs back until they "
-      + "fit.",
+    "A plain make -j15 could need up to 37.5 GB.",
   ]
   expect tab.texts(css(".findings strong")) == ["At 21 cores", "Memory", "More memory"]
   expect tab.texts(css(".findings dd"))[1]
-    == "That takes 1 h 46 min, which is within 5% of the best time found with this memory, 1 h 41 min."
+    == "That takes 1 h 46 min, which is within 5% of the best time found with this memory, 1 h 41 min "
+      + "without more caps."
 }
 
 test "a plan that's typed in gets the answers that were worked out by hand" {

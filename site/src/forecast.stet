@@ -3,7 +3,7 @@ import ./build { Build }
 import ./chains { Chain, Pace }
 import ./demand
 import ./idle
-import ./plan { Stage, rounds }
+import ./plan { JobCount, Stage, rounds }
 import ./schedule { Schedule }
 import ./survey { Settings, Survey, are_safe, are_timed_truly }
 import ./sweep { Sweep, Trial, finish_time, idle_time_with, roomy_finish_time }
@@ -143,9 +143,31 @@ pub fn Forecast.safe_settings(self) -> Settings {
   @survey.best_for(@cores, @deadline)
 }
 
+pub fn Forecast.has_caps(self) -> Bool { @build.stages.any(stage => stage.cap is not none) }
+
+pub fn Forecast.is_safely_in_time(self) -> Bool { @safe_settings().finish <= @deadline }
+
+// The stages whose caps the safe settings add or lower, each with its new cap.
+pub fn Forecast.suggestions(self) -> List<(Stage, JobCount)> {
+  caps = @safe_settings().caps.of_stages
+  var found = List<(Stage, JobCount)>()
+  for at, stage in @build.stages {
+    if caps[at] is some(cap) and cap != stage.cap { found.push((stage, cap)) }
+  }
+
+  found
+}
+
+// Caps can make a build quicker, so safe settings on this machine or one with twice the cores can
+// meet the deadline with a count that's smaller than the recommended one, or where there's none.
+pub fn Forecast.is_outdone_by_caps(self) -> Bool {
+  safe = @survey.best_for(2 * @cores, @deadline)
+  safe.finish <= @deadline and not (@recommended() is some(chosen) and chosen.cores <= safe.count)
+}
+
 // If the safe settings are late, the stages that keep them from using all of the machine's cores.
 pub fn Forecast.clash(self) -> List<Stage> {
-  if @safe_settings().finish <= @deadline { return [] }
+  if @is_safely_in_time() { return [] }
   positions = @survey.demand.clash(@build.memory) else return []
   if positions.size > @cores { [] } else { positions.map(at => @build.stages[at]) }
 }

@@ -37,6 +37,14 @@ pub fn open_with_links(gigabytes_each: Int, gigabytes: Int) -> BrowserTab {
   open_with(Plan([link], 8, gigabytes * gigabyte, 30))
 }
 
+// 160 compiles of 1 minute and 1 GB, and then six links of 10 minutes and 12 GB. The machine has 16
+// cores and 32 GB, and the deadline is 50 minutes.
+pub fn compile_then_link() -> Plan {
+  compile = Stage { id: 0, name: "Compile", jobs: 160, time: minute, memory: gigabyte }
+  link = Stage { id: 1, name: "Link", jobs: 6, time: 10 * minute, memory: 12 * gigabyte, waits_for: [0] }
+  Plan([compile, link], 16, 32 * gigabyte, 50)
+}
+
 // Types in a plan that's easy to work out by hand. Twelve compiles of 10 minutes and 2 GB come
 // before one link of 10 minutes and 1 GB, on 3 cores with 8 GB and a deadline of 40 minutes. Four
 // compiles fit at once, so 1, 2, 3 and 4 or more cores take 130, 70, 50 and 40 minutes.

@@ -24,12 +24,25 @@ fn name_of(stage: Stage) -> Text {
   if name.is_ascii() { name } else { "\u{2068}{name}\u{2069}" }
 }
 
+const settings_meet_it =
+  "The safe settings do meet it on this machine, since caps can make a build quicker."
+
+// The page's other answers are for the person's own caps, and say so where safe settings do better.
+fn unless_capped(is_outdone: Bool) -> Str {
+  if is_outdone { " without more caps" } else { "" }
+}
+
+// This is for a time that's called the best with this memory, whatever the cores.
+fn unless_outrun(forecast: Forecast, time: Int) -> Str {
+  unless_capped(forecast.quickest_safe(:cores).finish < time)
+}
+
 pub fn recommendation(forecast: Forecast) -> Finding {
-  deadline = time_text(forecast.deadline)
+  (deadline, proviso) = (time_text(forecast.deadline), unless_capped(forecast.is_outdone_by_caps()))
   if forecast.recommended() is some(chosen) {
     return Finding {
       answer: "Run {jobs_at_once(chosen.cores)}",
-      reason: "That's the fewest that meet the deadline of {deadline}, and the rebuild takes "
+      reason: "That's the fewest that meet the deadline of {deadline}{proviso}, and the rebuild takes "
         + "{time_text(chosen.finish)}. {fit_to_machine(forecast, chosen)}",
     }
   }
@@ -42,10 +55,12 @@ pub fn recommendation(forecast: Forecast) -> Finding {
     "count up to {forecast.trials.size}"
   }
 
+  cause = if forecast.is_safely_in_time() { settings_meet_it } else { why_late(forecast, lateness) }
   Finding {
-    answer: "No {counts} meets the deadline",
-    reason: "The fastest from 1 to {forecast.trials.size} is {jobs_at_once(fastest.cores)}, which "
-      + "takes {time_text(fastest.finish)} and not {deadline}. {why_late(forecast, lateness)}",
+    answer: "No {counts} meets the deadline{proviso}",
+    reason: "The fastest from 1 to {forecast.trials.size}{unless_outrun(forecast, fastest.finish)} is "
+      + "{jobs_at_once(fastest.cores)}, which takes {time_text(fastest.finish)} and not "
+      + "{deadline}. {cause}",
   }
 }
 
@@ -56,8 +71,49 @@ fn fit_to_machine(forecast: Forecast, chosen: Trial) -> Text {
     return "This machine has {spare.with_noun("core", "cores")} to spare."
   }
 
-  best = time_text(forecast.finish_with(:as_it_is))
-  "This machine is {(-spare).with_noun("core", "cores")} short, and takes {best} at best."
+  (missing, best) = ((-spare).with_noun("core", "cores"), forecast.finish_with(:as_it_is))
+  if forecast.is_safely_in_time() {
+    return "That's {missing} more than you have. {settings_meet_it}"
+  }
+
+  proviso = unless_capped(forecast.quickest_safe(:as_it_is).finish < best)
+  "This machine is {missing} short, and takes {time_text(best)} at best{proviso}."
+}
+
+// What to do about a stage's cap, given the one that it has.
+fn cap_advice(stage: Stage, cap: Int) -> Text {
+  match stage.cap {
+    some(own) => "Lower the cap on “{name_of(stage)}” from {own.with_commas()} to {cap}."
+    none => "Cap “{name_of(stage)}” at {cap}."
+  }
+}
+
+pub fn suggested_caps(forecast: Forecast) -> List<Text> {
+  suggestions = forecast.suggestions()
+  var lines = suggestions.map(((stage, cap)) => cap_advice(stage, cap))
+  if lines.is_empty() { lines.push("There's no cap to add.") }
+
+  // The settings are only safe with these too.
+  kept = forecast.build.stages.filter(stage => {
+    stage.cap is not none and not suggestions.any(((changed, _)) => changed.id == stage.id)
+  })
+
+  if not kept.is_empty() { lines.push("Keep your {caps_on(kept)}.") }
+  lines
+}
+
+pub fn safe_outcome(forecast: Forecast) -> Text {
+  settings = forecast.safe_settings()
+  outcome =
+    "The rebuild takes {time_text(settings.finish)}, and needs {memory_text(settings.caps.memory)} "
+      + "at worst, in whatever order its jobs start."
+  if forecast.is_safely_in_time() { return outcome }
+  "{outcome} No safe settings that were found are quicker."
+}
+
+pub fn clash(stages: [Stage]) -> Text {
+  "{listed(stages)} don't fit side by side, even at one job each, so no caps make "
+    + "{jobs_at_once(stages.size)} safe."
 }
 
 fn why_late(forecast: Forecast, lateness: Lateness) -> Text {
@@ -91,21 +147,24 @@ fn listed(stages: [Stage]) -> Text {
 }
 
 pub fn knee(forecast: Forecast) -> Finding {
-  floor = time_text(forecast.floor)
+  (floor, proviso) = (time_text(forecast.floor), unless_outrun(forecast, forecast.floor))
   found = forecast.knee() else return Finding {
     answer: "Beyond {forecast.trials.size} cores",
-    reason: "They still help at the last count tried. A core for every job would take {floor}.",
+    reason: "They still help at the last count tried. A core for every job would take {floor}{proviso}.",
   }
 
   answer = "At {found.cores.with_noun("core", "cores")}"
   if found.finish == forecast.floor {
-    return Finding { answer, reason: "That takes {floor}, the best time found with this memory." }
+    return Finding {
+      answer,
+      reason: "That takes {floor}{proviso}, the best time found with this memory.",
+    }
   }
 
   Finding {
     answer,
     reason: "That takes {time_text(found.finish)}, which is within {near_enough_percent}% of the "
-      + "best time found with this memory, {floor}.",
+      + "best time found with this memory, {floor}{proviso}.",
   }
 }
 
@@ -114,7 +173,8 @@ pub fn limit(forecast: Forecast) -> Finding {
   longest = if capped.is_empty() { forecast.chain } else { forecast.capped_chain }
   names = longest.positions.map(at => name_of(forecast.build.stages[at])).join(" → ")
   (floor, chain) = (time_text(forecast.floor), time_text(longest.time))
-  held = "With cores to spare, {memory_text(forecast.build.memory)} holds the rebuild to {floor}."
+  held = "With cores to spare, {memory_text(forecast.build.memory)} holds the rebuild to {floor}"
+    + "{unless_outrun(forecast, forecast.floor)}."
   with_caps = if capped.is_empty() { "" } else { ", with the {caps_on(capped)}" }
   match forecast.limit() {
     :memory => Finding {

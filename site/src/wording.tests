@@ -1,6 +1,6 @@
 import ./build { Build }
 import ./forecast { forecast_of }
-import ./samples { Sketch, Small, capped, crowded, stages_of }
+import ./samples { Sketch, Small, capped, crowded, sketched_with_caps, stages_of }
 
 // A has twelve jobs of 10 minutes and 2 GB, and then B has one of 5 minutes.
 fn two_stages(cores: Int, gigabytes: Int, minutes: Int) -> Forecast {
@@ -141,6 +141,31 @@ test "a deadline that a cap misses isn't blamed on memory, or called impossible"
     "With 20 GB of memory, even a core for every job is too slow. "
       + "With the cap on “A”, the longest chain takes 20 min."
   )
+}
+
+test "a machine isn't called short of cores if safe settings are in time on it" {
+  stages = stages_of([(4, 100, 100, []), (2, 100, 200, []), (2, 100, 400, [])])
+  expect recommendation(forecast_of(stages, 3, 700, 300)) == Finding {
+    answer: "Run 5 jobs at once",
+    reason: "That's the fewest that meet the deadline of 3 min without more caps, and the rebuild takes 3 min. "
+      + "That's 2 cores more than you have. "
+      + "The safe settings do meet it on this machine, since caps can make a build quicker.",
+  }
+}
+
+// The deadline is the quickest safe time, so the safe settings always meet it.
+test "the recommendation never contradicts the safe settings" (
+  sketches: List<Sketch>,
+  cores: Small,
+  spare: Small,
+) {
+  (stages, memory) = (sketched_with_caps(sketches), 4 + spare)
+  deadline = forecast_of(stages, cores, memory, 0).quickest_safe(:as_it_is).finish
+  forecast = forecast_of(stages, cores, memory, deadline)
+  (advice, recommended) = (recommendation(forecast), forecast.recommended()?.cores else 65)
+  expect "{advice.answer} {advice.reason}".contains("without more caps")
+    == (recommended > forecast.safe_settings().count)
+  expect advice.reason.ends_with(settings_meet_it) == (recommended > cores)
 }
 
 test "the better buy is named with what each would save" {

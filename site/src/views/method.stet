@@ -32,6 +32,12 @@ pub view Method() {
       "that gets in the way of a more urgent one."
     </p>
     <p>
+      "Those times assume a tool that holds jobs back for memory. The safe settings are for one that "
+      "only takes a count and caps, and stay within memory in whatever order jobs start. For each "
+      "count, every stage starts at one job, and the one that would take longest gets another, until "
+      "no more would be safe. Your own caps are never raised."
+    </p>
+    <p>
       "Real jobs vary, and slow each other down by sharing disks and caches, so take the times as "
       "estimates. Enter the memory that's free for the build, after the system has had its share."
     </p>

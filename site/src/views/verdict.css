@@ -1,5 +1,7 @@
 .verdict {
   --tone: var(--success-mark);
+  display: flex;
+  flex-wrap: wrap;
   padding: 0;
   gap: 0;
   overflow: hidden;
@@ -7,8 +9,12 @@
 .verdict[data-standing="short"] { --tone: var(--warning-mark) }
 .verdict[data-standing="missed"] { --tone: var(--destructive-fill) }
 
+/* The safe settings are beside the answer, or beneath it where there's no room. */
+.verdict > :global(*) { flex: 1 1 20rem; min-width: 0 }
+
 .answer {
   display: grid;
+  align-content: start;
   justify-items: start;
   gap: 0.3rem;
   padding: 1.1rem 1.4rem;
@@ -20,7 +26,8 @@
 .how-to-run { color: var(--muted-foreground); font-size: 0.85rem }
 .how-to-run code { background: var(--card); color: var(--foreground); white-space: nowrap }
 
-.findings {
+.verdict > .findings {
+  flex-basis: 100%;
   display: grid;
   grid-template-columns: repeat(auto-fit, minmax(13rem, 1fr));
   gap: 1rem 1.75rem;

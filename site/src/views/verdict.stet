@@ -6,6 +6,7 @@ import ../forecast { Forecast }
 import ../plan { Plan }
 import ../units { keep_figures_whole, memory_text }
 import ../wording { Finding }
+import ./safe_settings { SafeSettings }
 
 pub view Verdict(forecast: Forecast) {
   live advice = wording.recommendation(forecast)
@@ -13,6 +14,7 @@ pub view Verdict(forecast: Forecast) {
   live standing: Literal = match @chosen {
     some(trial) if trial.cores <= forecast.cores => "met"
     some(_) => "short"
+    none if forecast.is_safely_in_time() => "short"
     none => "missed"
   }
 
@@ -22,6 +24,7 @@ pub view Verdict(forecast: Forecast) {
       <p>{keep_figures_whole(@advice.reason)}</p>
       if @chosen is some(trial) { <HowToRun forecast={forecast} count={trial.cores}/> }
     </div>
+    <SafeSettings forecast={forecast}/>
     <dl class="findings">
       <Fact icon={icons.cpu} question="Cores stop helping" finding={wording.knee(forecast)}/>
       <Fact
@@ -41,14 +44,16 @@ pub view Verdict(forecast: Forecast) {
 // A count alone doesn't keep a real build within memory, so the page says when it wouldn't.
 view HowToRun(forecast: Forecast, count: Int) {
   live needed = forecast.unchecked_memory(count)
+  live ignoring = if forecast.has_caps() { " ignores caps, and" } else { "" }
 
   <p class="how-to-run">
     if @needed <= forecast.build.memory {
       "Memory holds no job back, and " <code>"make -j{count}"</code>
       " needs {memory_text(@needed)} at most."
     } else {
-      "A plain " <code>"make -j{count}"</code> " could need up to {memory_text(@needed)}, "
-      "so have the build tool hold jobs back until they fit."
+      "A plain "
+      <code>"make -j{count}"</code>
+      "{@ignoring} could need up to {memory_text(@needed)}."
     }
   </p>
 }

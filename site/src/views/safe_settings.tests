@@ -1,0 +1,76 @@
+import test_tabs { BrowserTab, css, open_tab }
+import ../page { compile_then_link, enter, headline, open_with }
+import ../plan { Plan }
+import ../samples { stages_of }
+
+with test_tabs
+
+fn settings(tab: BrowserTab) -> List<Text> { tab.texts(css(".safe :is(p, li)")) }
+
+fn outcome(time: Str, memory: Str) -> Text {
+  "The rebuild takes {time}, and needs {memory} at worst, in whatever order its jobs start."
+}
+
+const none_quicker = " No safe settings that were found are quicker."
+
+test "the web browser example has safe settings beside its recommendation" {
+  tab = open_tab("/")
+  expect settings(tab) == [
+    "15 jobs at once",
+    "Cap “Rust crates” at 7.",
+    "Cap “Link” at 2.",
+    outcome("1 h 55 min", "31.9 GB"),
+  ]
+}
+
+test "the settings follow the deadline and the person's own cap" {
+  tab = open_with(compile_then_link())
+  expect settings(tab) == ["8 jobs at once", "Cap “Link” at 2.", outcome("50 min", "24 GB")]
+  enter(tab, "Deadline", "30")
+  expect settings(tab)
+    == ["16 jobs at once Late", "Cap “Link” at 2.", outcome("40 min", "24 GB") + none_quicker]
+  enter(tab, "Cap for Link", "1")
+  enter(tab, "Deadline", "80")
+  expect settings(tab) == [
+    "8 jobs at once",
+    "There's no cap to add.",
+    "Keep your cap on “Link”.",
+    outcome("1 h 20 min", "12 GB"),
+  ]
+  enter(tab, "Cap for Link", "4")
+  enter(tab, "Deadline", "50")
+  expect settings(tab)
+    == ["8 jobs at once", "Lower the cap on “Link” from 4 to 2.", outcome("50 min", "24 GB")]
+}
+
+test "stages that no cap helps are named, and a build that's refused has no settings" {
+  stages = stages_of([(1, 1000, 2000, []), (1, 1000, 2000, []), (4, 1000, 100, [])])
+  tab = open_with(Plan(stages, 4, 3200, 30))
+  expect settings(tab) == [
+    "1 job at a time Late",
+    "There's no cap to add.",
+    outcome("1 h", "20 GB") + none_quicker,
+    "“A” and “B” don't fit side by side, even at one job each, so no caps make 2 jobs at once safe.",
+  ]
+  enter(tab, "Memory", "16")
+  expect headline(tab) == "Too large to run at all" and tab.count(css(".answer li")) == 2
+  expect tab.count(css(".safe")) == 0
+}
+
+// Both of B's jobs leave no room for C's. Capped at one each, they run side by side.
+test "settings that meet a deadline which no count does aren't contradicted" {
+  stages = stages_of([(1, 100, 0, []), (2, 200, 300, []), (3, 100, 500, [])])
+  tab = open_with(Plan(stages, 4, 800, 4))
+  expect settings(tab)
+    == ["3 jobs at once", "Cap “B” at 1.", "Cap “C” at 1.", outcome("4 min", "8 GB")]
+  expect tab.texts(css(".answer > *")) == [
+    "No count meets the deadline without more caps",
+    "The fastest from 1 to 64 without more caps is 2 jobs at once, which takes 5 min and not 4 min. "
+      + "The safe settings do meet it on this machine, since caps can make a build quicker.",
+  ]
+  expect tab.attribute(css(".verdict"), "data-standing") == "short"
+  expect tab.texts(css(".findings dd.muted"))[..2] == [
+    "That takes 5 min without more caps, the best time found with this memory.",
+    "With cores to spare, 8 GB holds the rebuild to 5 min without more caps. Its longest chain takes only 2 min.",
+  ]
+}
