@@ -191,6 +191,8 @@ pub type StageChange =
   | cap(JobCount?)
   | waits(List<Int>)
 
+pub data NewCap { id: StageId, cap: JobCount }
+
 // Stages are named by their ids here, even in `waits`, since positions shift.
 pub type Change =
   | cores(CoreCount)
@@ -200,6 +202,7 @@ pub type Change =
   | add_stage
   | remove_stage(StageId)
   | stage(StageId, StageChange)
+  | lower_caps(List<NewCap>)
 
 // A change to a stage that has gone, or to a name that's been taken, does nothing. Another tab may
 // have done either.
@@ -228,6 +231,11 @@ pub fn Plan.apply(edit self, change: Change) {
     }
   }
 
+  claim if change is :lower_caps(caps) {
+    @stages.size == old @stages.size
+      and every at, was in old @stages { is_lowered(was, @stages[at], caps) }
+  }
+
   claim if change is :remove_stage(id) {
     (every at, was in old @stages {
       if was.id == id { is_without(old @stages, @stages, at) }
@@ -242,7 +250,29 @@ pub fn Plan.apply(edit self, change: Change) {
     :add_stage => @add_stage()
     :remove_stage(id) => if @position_of(id) is some(at) { @remove_stage(at) }
     :stage(id, part) => if @position_of(id) is some(at) { @change_stage(at, part) }
+    :lower_caps(caps) => @stages = @stages.map(stage => lowered(stage, caps))
   }
+}
+
+// The stage ends up with the lowest of its own cap and those that name it.
+spec fn is_lowered(was: Stage, now: Stage, caps: [NewCap]) -> Bool {
+  now == Stage { ..was, cap: now.cap }
+    and (now.cap == was.cap or any new in caps { new.id == was.id and now.cap == new.cap })
+    and (if was.cap is some(own) { now.cap is some(cap) and cap <= own })
+    and every new in caps {
+      if new.id == was.id { now.cap is some(cap) and cap <= new.cap }
+    }
+}
+
+fn lowered(stage: Stage, caps: [NewCap]) -> Stage {
+  claim is_lowered(stage, result, caps)
+
+  var cap = stage.cap
+  for new in caps {
+    if new.id == stage.id { cap = min(new.cap, cap else new.cap) }
+  }
+
+  Stage { ..stage, cap }
 }
 
 spec fn is_changed(stages: [Stage], was: Stage, now: Stage, change: StageChange) -> Bool {

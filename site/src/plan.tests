@@ -49,6 +49,13 @@ test "a new stage gets a free id and a name of its own, up to the limit" {
   expect plan.stages.size == 12
 }
 
+test "new caps are added or lowered together, and never raise one" {
+  var plan = four_stages()
+  for id in [1, 2] { plan.apply(:stage(id, :cap(3))) }
+  plan.apply(:lower_caps([(0, 5), (1, 2), (2, 4), (9, 1)].map(((id, cap)) => NewCap { id, cap })))
+  expect plan.stages.map(stage => stage.cap) == [5, 2, 3, none]
+}
+
 test "a plan reads back after any changes" (changes: List<Change>) {
   var plan = four_stages()
   for change in changes { plan.apply(change) }

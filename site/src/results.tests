@@ -1,5 +1,5 @@
 import test_tabs { BrowserTab, css, wait }
-import ./page { enter, headline, open_with_two_stages, settle }
+import ./page { compile_then_link, enter, headline, open_with, open_with_two_stages, settle }
 
 with test_tabs
 
@@ -29,4 +29,13 @@ test "work that's been overtaken never shows its answer" {
   enter(tab, "Memory", "1")
   wait(1m)
   expect headline(tab) == "Too large to run at all" and not tab.is_visible("Trying each count…")
+}
+
+test "caps for an earlier plan can't be put in while the new one is worked out" {
+  set_time_limit(2m)
+  tab = open_with(compile_then_link())
+  expect not tab.is_disabled("Put this cap in the plan")
+  tab.set_frame_rate(1)
+  enter(tab, "Jobs for Compile", "20000")
+  expect tab.is_disabled("Put this cap in the plan")
 }

@@ -1,11 +1,15 @@
 // The count and the caps for a build tool that doesn't hold jobs back for memory.
 import icons { Icon }
+import ../document
 import ../forecast { Forecast }
+import ../plan { NewCap }
+import ../results
 import ../units { keep_figures_whole }
 import ../wording { jobs_at_once }
 
 pub view SafeSettings(forecast: Forecast) {
   live clash = forecast.clash()
+  live new_caps = forecast.suggestions().map(((stage, cap)) => NewCap { id: stage.id, cap })
 
   <section class="safe" role="status" aria-label="Safe settings">
     <h3><Icon name={icons.shield_check}/>"Safe settings"</h3>
@@ -18,5 +22,15 @@ pub view SafeSettings(forecast: Forecast) {
     </ul>
     <p class="muted">{keep_figures_whole(wording.safe_outcome(forecast))}</p>
     if not @clash.is_empty() { <p class="clash">{wording.clash(@clash)}</p> }
+    if not @new_caps.is_empty() {
+      // While a change is being worked out, these caps are for the plan as it was before.
+      <button
+        class="primary small"
+        disabled={results.progress is not none}
+        on.click={document.change(:lower_caps(@new_caps))}
+      >
+        if @new_caps.size == 1 { "Put this cap in the plan" } else { "Put these caps in the plan" }
+      </button>
+    }
   </section>
 }

@@ -74,3 +74,31 @@ test "settings that meet a deadline which no count does aren't contradicted" {
     "With cores to spare, 8 GB holds the rebuild to 5 min without more caps. Its longest chain takes only 2 min.",
   ]
 }
+
+test "one press puts the caps in the plan, and one Undo takes them out" {
+  tab = open_tab("/")
+  tab.click("Put these caps in the plan")
+  expect tab.value("Cap for Rust crates") == "7" and tab.value("Cap for Link") == "2"
+  expect settings(tab) == [
+    "15 jobs at once",
+    "There's no cap to add.",
+    "Keep your caps on “Rust crates” and “Link”.",
+    outcome("1 h 55 min", "31.9 GB"),
+  ]
+  tab.click("Undo")
+  expect tab.value("Cap for Rust crates") == "" and tab.value("Cap for Link") == ""
+  expect tab.is_disabled("Undo")
+}
+
+test "a cap that was put in is saved and linked, and a plain make still ignores it" {
+  tab = open_with(compile_then_link())
+  tab.click("Put this cap in the plan")
+  expect tab.count(css(".safe button")) == 0
+  expect tab.texts(css(".how-to-run"))
+    == ["A plain make -j8 ignores caps, and could need up to 72 GB."]
+  tab.reload()
+  expect tab.value("Cap for Link") == "2"
+  tab.click("Copy link")
+  other = open_tab("/#{(tab.copied() else "").cut('#').1 else ""}", browser: "friend")
+  expect other.value("Cap for Link") == "2" and other.value("Cap for Compile") == ""
+}
