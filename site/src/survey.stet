@@ -62,7 +62,7 @@ pub fn Survey.try_next(edit self, own_finish: Int) -> Int {
 
   schedule = Schedule(capped, count)
   @found.push(Settings { count, caps: chosen, finish: schedule.finish })
-  schedule.batches.size + count * capped.stages.size
+  schedule.batches.size + capped.stages.sum(stage => min(count, Int(stage.jobs)))
 }
 
 pub fn Survey.up_to(self, cores: Int) -> Survey {

@@ -28,7 +28,7 @@ const settings_meet_it =
   "The safe settings do meet it on this machine, since caps can make a build quicker."
 
 // The page's other answers are for the person's own caps, and say so where safe settings do better.
-fn unless_capped(is_outdone: Bool) -> Str {
+pub fn unless_capped(is_outdone: Bool) -> Str {
   if is_outdone { " without more caps" } else { "" }
 }
 

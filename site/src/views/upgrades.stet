@@ -13,7 +13,12 @@ pub view Upgrades(forecast: Forecast) {
     <header>
       <hgroup>
         <h2>"More cores or more memory?"</h2>
-        <p>"Each machine's best time, with as many jobs at once as suits it."</p>
+        <p>
+          "Each machine's best time if jobs are held back for memory, and its quickest with safe settings."
+        </p>
+        if forecast.has_caps() {
+          <p class="kept">"Your caps are kept on all four machines."</p>
+        }
       </hgroup>
     </header>
     <ul>
@@ -28,6 +33,7 @@ view Offer(forecast: Forecast, upgrade: Upgrade, slowest: Int) {
   live cores = forecast.machine(upgrade).cores
   live memory = forecast.machine(upgrade).memory
   live finish = forecast.finish_with(upgrade)
+  live safe_finish = forecast.quickest_safe(upgrade).finish
   live machine = "{@cores.with_noun("core", "cores")}, {memory_text(@memory)}"
 
   <li data-upgrade={upgrade}>
@@ -38,7 +44,16 @@ view Offer(forecast: Forecast, upgrade: Upgrade, slowest: Int) {
       if upgrade != :as_it_is {
         <small class="muted">{wording.effect(forecast, upgrade)}</small>
       }
-      if @finish > forecast.deadline { <small class="danger">"misses the deadline"</small> }
+      if @finish > forecast.deadline {
+        <small class="danger">
+          "misses the deadline{wording.unless_capped(@safe_finish <= forecast.deadline)}"
+        </small>
+      }
+    </div>
+    <div class="safe-time">
+      <b>{time_text(@safe_finish)}</b>
+      <small class="muted">"with safe settings"</small>
+      if @safe_finish > forecast.deadline { <small class="danger">"misses the deadline"</small> }
     </div>
     if upgrade != :as_it_is
         and CoreCount.of(@cores) is some(new_cores)

@@ -1,5 +1,7 @@
 import test_tabs { css, open_tab }
-import ../page { enter, open_with_two_stages }
+import ../page { compile_then_link, enter, open_with, open_with_two_stages }
+import ../plan { Plan }
+import ../samples { stages_of }
 
 with test_tabs
 
@@ -19,6 +21,25 @@ test "each machine has its best time and what it saves" {
   ]
   expect tab.attribute(css("[data-upgrade=both] .bar"), "style") == "width: 60%;"
   expect tab.texts(css(".findings strong"))[2] == "More cores"
+}
+
+test "each machine has its quickest safe time, and keeps the person's caps" {
+  tab = open_with(compile_then_link())
+  notice = "Your caps are kept on all four machines."
+  expect tab.texts(css("#upgrades .safe-time > b")) == ["40 min", "35 min", "30 min", "25 min"]
+  expect not tab.is_visible(notice)
+  enter(tab, "Cap for Link", "2")
+  enter(tab, "Deadline", "35")
+  expect tab.texts(css("#upgrades .safe-time > :not(.muted)"))
+    == ["40 min", "misses the deadline", "35 min", "40 min", "misses the deadline", "35 min"]
+  expect tab.is_visible(notice)
+}
+
+test "a machine isn't simply said to miss a deadline that its safe settings meet" {
+  stages = stages_of([(1, 100, 0, []), (2, 200, 300, []), (3, 100, 500, [])])
+  tab = open_with(Plan(stages, 4, 800, 4))
+  expect tab.texts(css("[data-upgrade=as_it_is] :is(.time, .safe-time) > *"))
+    == ["5 min", "misses the deadline without more caps", "4 min", "with safe settings"]
 }
 
 test "trying a machine is one step" {
