@@ -117,7 +117,15 @@ details.panel > summary { font-size: 1.05rem; font-weight: 600 }
 .inputs > .panel { padding-inline: 1.1rem }
 
 @media screen and (width >= 62rem) {
-  .inputs { position: sticky; top: 0.75rem; max-height: calc(100dvh - 1.5rem); overflow-y: auto; scrollbar-width: thin }
+  .inputs {
+    position: sticky;
+    top: 0.75rem;
+    max-height: calc(100dvh - 5.75rem); /* Its bottom edge is in sight even beneath the masthead. */
+    overflow-y: auto;
+    scroll-padding-bottom: 2.5rem;
+    scrollbar-color: var(--muted-foreground) var(--secondary);
+    scrollbar-width: thin;
+  }
 }
 
 /* In one column the long list of stages comes after the charts. */

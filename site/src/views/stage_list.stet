@@ -20,13 +20,16 @@ pub view StageList(plan: Plan) {
       <p class="muted">"{@jobs.with_commas()} {if @jobs == 1 { "job" } else { "jobs" }} in all"</p>
     </header>
     for stage in plan.stages { <StageCard plan={plan} stage={stage}/> }
-    <button disabled={plan.stages.size >= max_stages} on.click={add_stage()}>
-      if plan.stages.size < max_stages {
-        <Icon name={icons.plus}/>"Add a stage"
-      } else {
-        "A plan can have {max_stages} stages"
-      }
-    </button>
+    <p class="more" aria-hidden="true"><Icon name={icons.chevrons_down}/>"Scroll for more"</p>
+    <footer>
+      <button disabled={plan.stages.size >= max_stages} on.click={add_stage()}>
+        if plan.stages.size < max_stages {
+          <Icon name={icons.plus}/>"Add a stage"
+        } else {
+          "A plan can have {max_stages} stages"
+        }
+      </button>
+    </footer>
   </section>
 }
 

@@ -1,5 +1,5 @@
 import test_tabs { BrowserTab, css, open_tab, role }
-import ../page { enter, headline, open_with_links }
+import ../page { enter, headline, open_with_links, start_from }
 
 with test_tabs
 
@@ -107,4 +107,21 @@ test "a cap that isn't a whole number from 1 to 50,000 is turned down" {
   enter(tab, "Cap for Link", wrong)
   expect tab.is_visible("Cap for Link is still 50,000. {requirement}")
   expect tab.value("Cap for Link") == "50,000"
+}
+
+// The hint is covered while it's level with the last button.
+fn shows_hint(tab: BrowserTab) -> Bool {
+  (hint, last) = (tab.bounding_box(css(".stages .more")), tab.bounding_box(css(".stages footer")))
+  hint.y < last.y and hint.y + hint.height <= 768.0
+}
+
+test "a wide window says that the stages scroll, until their end is in sight" {
+  set_time_limit(2m)
+  tab = open_tab("/")
+  tab.resize(1366, 768)
+  expect shows_hint(tab)
+  tab.scroll_by(css(".inputs"), 0, 2000)
+  expect not shows_hint(tab)
+  start_from(tab, "A blank plan")
+  expect not shows_hint(tab)
 }
