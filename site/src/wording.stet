@@ -121,7 +121,7 @@ fn why_late(forecast: Forecast, lateness: Lateness) -> Text {
   caps = what_caps_add(forecast)
   match lateness {
     :chain => "No machine can make it, since the longest chain alone takes {chain}.{caps}"
-    :caps => "{caps.trim()} Without caps it takes {chain}."
+    :caps => "{caps.trim()} Without caps the longest takes {chain}."
     :memory => "With {memory} of memory, even a core for every job is too slow.{caps}"
     :likely_memory => "With {memory} of memory, a core for every job is too slow as well. "
       + "The counts in between weren't tried.{caps}"

@@ -130,7 +130,7 @@ test "a deadline that a cap misses isn't blamed on memory, or called impossible"
   expect recommendation(capped_links(2, 64, 29)) == Finding {
     answer: "No count meets the deadline",
     reason: "The fastest from 1 to 64 is 2 jobs at once, which takes 30 min and not 29 min. "
-      + "With the cap on “A”, the longest chain takes 30 min. Without caps it takes 10 min.",
+      + "With the cap on “A”, the longest chain takes 30 min. Without caps the longest takes 10 min.",
   }
 
   expect recommendation(capped_links(2, 64, 9)).reason.ends_with(
