@@ -66,6 +66,15 @@ pub fn Attempt.try_next(edit self) -> Int {
   if @has_all_trials() { @sweep.survey_next() } else { @sweep.try_next() }
 }
 
+// The attempt once it has had about this much more effort, or is done.
+pub fn Attempt.after(take self, most_effort: Int) -> Attempt {
+  claim result.plan == old @plan
+
+  var attempt = self, effort = 0
+  while not attempt.is_done() and effort <= most_effort { effort += attempt.try_next() }
+  attempt
+}
+
 pub fn Attempt.outcome(self) -> Outcome {
   require @is_done()
   claim result.plan == @plan

@@ -6,7 +6,7 @@ fn work_out(plan: Plan, edit kept: Sweep?) -> Outcome {
     :settled(outcome) => outcome
     :under_way(started) => {
       var attempt = started
-      while not attempt.is_done() { _ = attempt.try_next() }
+      while not attempt.is_done() { attempt = attempt.after(50) }
       kept = copy attempt.sweep
       attempt.outcome()
     }

@@ -1,12 +1,15 @@
 // What has been worked out from the plan, and which count is being looked at.
+import worker
 import ./document
 import ./forecast { Forecast }
-import ./outcome { Outcome, start }
+import ./outcome { Attempt, Outcome, start }
 import ./plan { Plan }
 import ./sweep { Sweep, Trial }
 
-// A large build's sweep stops for a frame after about this many batches, so the page stays usable.
+// The page lays out about this many batches at a time itself, so a small build's answer comes at
+// once. The rest is left to a worker, so that editing stays quick.
 const batches_per_frame = 20_000
+const batches_per_report = 200_000
 
 // While `progress` has a percentage, `outcome` is still that of an earlier plan.
 pub var outcome: Outcome? = none
@@ -33,20 +36,28 @@ fn outcome_of(current: Plan) -> Outcome {
     :under_way(started) => started
   }
 
-  var effort = 0
-  while not attempt.is_done() {
-    if effort > batches_per_frame {
-      @sweep = attempt.sweep
-      @progress = attempt.percent_done()
-      _ = await Window.next_frame()
-      effort = 0
-    }
+  // The first count has a batch for every job.
+  if current.stages.sum(stage => Int(stage.jobs)) <= batches_per_frame {
+    attempt = attempt.after(batches_per_frame)
+  }
 
-    effort += attempt.try_next()
+  while not attempt.is_done() {
+    @sweep = attempt.sweep
+    @progress = attempt.percent_done()
+    attempt = await carried_on(attempt)
   }
 
   @sweep = attempt.sweep
   attempt.outcome()
+}
+
+// If the worker's script can't be loaded, the page does the work between its frames.
+fn carried_on(attempt: Attempt) -> Attempt {
+  claim result.plan == attempt.plan
+
+  if await worker.run(() => attempt.after(batches_per_report)) is some(further) { return further }
+  _ = await Window.next_frame()
+  attempt.after(batches_per_frame)
 }
 
 // The count that the person has chosen to look at, if any.

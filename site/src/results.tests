@@ -7,7 +7,6 @@ with test_tabs
 fn open_while_working() -> BrowserTab {
   tab = open_with_two_stages()
   enter(tab, "Minutes each for Compile", "0.01")
-  tab.set_frame_rate(1)
   enter(tab, "Jobs for Compile", "20000")
   expect tab.is_visible("Trying each count…")
   tab
@@ -17,10 +16,11 @@ test "a change that's made while a large build is being worked out is in the ans
   set_time_limit(2m)
   tab = open_while_working()
   enter(tab, "Deadline", "60")
-  tab.set_frame_rate(60)
+  expect tab.value("Deadline") == "60" and tab.is_visible("Trying each count…")
   settle(tab)
   expect headline(tab) == "Run 4 jobs at once" and not tab.is_visible("Trying each count…")
   expect tab.texts(css(".marker")) == ["4 cores · 1 h"]
+  expect tab.texts(css(".safe .count")) == ["3 jobs at once Late"]
 }
 
 test "work that's been overtaken never shows its answer" {
@@ -35,7 +35,6 @@ test "caps for an earlier plan can't be put in while the new one is worked out" 
   set_time_limit(2m)
   tab = open_with(compile_then_link())
   expect not tab.is_disabled("Put this cap in the plan")
-  tab.set_frame_rate(1)
   enter(tab, "Jobs for Compile", "20000")
   expect tab.is_disabled("Put this cap in the plan")
 }
