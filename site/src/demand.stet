@@ -53,8 +53,27 @@ pub fn Demand.new(build: Build) -> Demand {
   stages = build.stages
   order = List.filled_by(stages.size, at => Size(at)).sorted_by(at => -stages[at].memory)
   sets = finished_sets(build)
-  groups = widest(sets.map(finished => order.filter(at => can_run(stages, finished, at))))
+  groups = widest(sets.map(finished => group_after(stages, order, finished)))
+  proof covers_every_moment(build, sets, groups)
   Demand { stages, groups }
+}
+
+// The stages that can run once just these have finished.
+fn group_after(stages: [Stage], order: [Size], finished: [Size]) -> List<Size> {
+  proved require is_largest_first(stages, order) and every at in 0..stages.size { order.has(at) }
+  claim is_largest_first(stages, result) and has_all_that_can_run(stages, finished, result)
+
+  var group = List<Size>()
+  for rank, at in order {
+    invariant is_largest_first(stages, group) and every kept in group { order[..rank].has(kept) }
+    invariant every seen in order[..rank] {
+      if can_run(stages, finished, seen) { group.has(seen) }
+    }
+
+    if can_run(stages, finished, at) { group.push(at) }
+  }
+
+  group
 }
 
 // Every set of stages that could be the ones that have finished. Twelve stages give 4,096 at most.
@@ -112,10 +131,15 @@ pub fn Demand.within(self, limits: [Int], count: Int) -> Int {
   claim is_enough_within(@stages, limits, count, result)
 
   var most = 0
-  for group in @groups {
+  for done, group in @groups {
+    invariant every earlier in @groups[..done] {
+      is_enough_for_group(@stages, earlier, limits, count, most)
+    }
+
     most = max(most, largest_jobs(@stages, group, limits, count))
   }
 
+  proof covers_every_group(@stages, @groups, limits, count, most)
   most
 }
 

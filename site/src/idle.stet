@@ -1,4 +1,5 @@
 // Works out why cores stand idle in a schedule.
+import ./plan { Stage }
 import ./rules { Batch }
 import ./schedule { Schedule, filters_again, jobs_of }
 
@@ -110,10 +111,12 @@ pub fn periods(schedule: Schedule) -> List<Period> {
     invariant cover(found, now) and 0 <= now <= schedule.finish
     invariant every period in found { is_true_throughout(schedule, period) }
     invariant has_reached(schedule, now, next, running, started)
+    invariant are_left(schedule, next, unstarted)
     decreases schedule.finish - now
 
     while schedule.batches.get(next) is some(batch) and batch.start == now {
       invariant has_reached(schedule, now, next, running, started)
+      invariant are_left(schedule, next, unstarted)
 
       running.push(batch)
       started += batch.jobs
@@ -130,7 +133,15 @@ pub fn periods(schedule: Schedule) -> List<Period> {
     idle = blame(schedule.cores - busy, released - started, over_caps, all_jobs - released)
     found.push(Period { start: now, end, busy, memory, idle })
     proof nothing_happens_until(schedule, now, next, running, started, end)
-    proof is_read_truly(schedule, releases, next, running, started, found[found.size - 1])
+    proof is_read_truly(
+      schedule,
+      releases,
+      next,
+      running,
+      started,
+      unstarted,
+      found[found.size - 1],
+    )
     proof filters_again(schedule.batches[..next], now, end)
     running.retain(batch => batch.end > end)
     now = end
@@ -148,8 +159,14 @@ fn count_over_caps(
   unstarted: [Int],
   now: Int,
 ) -> Int {
+  proved require releases.size == schedule.build.stages.size and unstarted.size == releases.size
+  claim result == counted_over_caps(schedule, releases, running, unstarted, now)
+
   var jobs = 0
   for at, stage in schedule.build.stages {
+    invariant jobs == range_list(0, at)
+      .sum(done => counted_over_cap(schedule, releases, running, unstarted, now, done))
+
     if stage.cap is some(cap) and releases[at].time <= now {
       jobs += max(0, unstarted[at] - (cap - jobs_of(running, at)))
     }

@@ -76,6 +76,7 @@ pub fn worst_memory(stages: [Stage], cores: Int) -> Int {
     jobs = group.flat_map(at => {
       List.filled(min(stages[at].jobs, stages[at].cap else stages[at].jobs), Int(stages[at].memory))
     })
+
     worst = max(worst, jobs.sorted().reversed()[..min(cores, jobs.size)].sum())
   }
 

@@ -33,7 +33,14 @@ pub fn open_with(plan: Plan) -> BrowserTab {
 
 // Six links of 10 minutes each, on 8 cores with a deadline of 30 minutes.
 pub fn open_with_links(gigabytes_each: Int, gigabytes: Int) -> BrowserTab {
-  link = Stage { id: 0, name: "Link", jobs: 6, time: 10 * minute, memory: gigabytes_each * gigabyte }
+  link = Stage {
+    id: 0,
+    name: "Link",
+    jobs: 6,
+    time: 10 * minute,
+    memory: gigabytes_each * gigabyte,
+  }
+
   open_with(Plan([link], 8, gigabytes * gigabyte, 30))
 }
 
@@ -41,7 +48,15 @@ pub fn open_with_links(gigabytes_each: Int, gigabytes: Int) -> BrowserTab {
 // cores and 32 GB, and the deadline is 50 minutes.
 pub fn compile_then_link() -> Plan {
   compile = Stage { id: 0, name: "Compile", jobs: 160, time: minute, memory: gigabyte }
-  link = Stage { id: 1, name: "Link", jobs: 6, time: 10 * minute, memory: 12 * gigabyte, waits_for: [0] }
+  link = Stage {
+    id: 1,
+    name: "Link",
+    jobs: 6,
+    time: 10 * minute,
+    memory: 12 * gigabyte,
+    waits_for: [0],
+  }
+
   Plan([compile, link], 16, 32 * gigabyte, 50)
 }
 

@@ -31,33 +31,33 @@ task work_out {
 fn outcome_of(current: Plan) -> Outcome {
   claim result.plan == current
 
-  var attempt = match start(current, @sweep) {
-    :settled(settled) => return settled
-    :under_way(started) => started
-  }
+  // The first count has a batch for every job, which may already be too many for a frame.
+  var has_time = current.stages.sum(stage => Int(stage.jobs)) <= batches_per_frame
+  loop {
+    attempt = match start(current, @sweep) {
+      :settled(settled) => return settled
+      :under_way(started) => started
+    }
 
-  // The first count has a batch for every job.
-  if current.stages.sum(stage => Int(stage.jobs)) <= batches_per_frame {
-    attempt = attempt.after(batches_per_frame)
+    if attempt.is_done() { return attempt.outcome() }
+    if has_time {
+      @sweep = attempt.after(batches_per_frame).sweep
+      has_time = false
+    } else {
+      @progress = attempt.percent_done()
+      @sweep = await carried_on(attempt)
+    }
   }
-
-  while not attempt.is_done() {
-    @sweep = attempt.sweep
-    @progress = attempt.percent_done()
-    attempt = await carried_on(attempt)
-  }
-
-  @sweep = attempt.sweep
-  attempt.outcome()
 }
 
 // If the worker's script can't be loaded, the page does the work between its frames.
-fn carried_on(attempt: Attempt) -> Attempt {
-  claim result.plan == attempt.plan
+fn carried_on(attempt: Attempt) -> Sweep {
+  if await worker.run(() => attempt.after(batches_per_report).sweep) is some(further) {
+    return further
+  }
 
-  if await worker.run(() => attempt.after(batches_per_report)) is some(further) { return further }
   _ = await Window.next_frame()
-  attempt.after(batches_per_frame)
+  attempt.after(batches_per_frame).sweep
 }
 
 // The count that the person has chosen to look at, if any.

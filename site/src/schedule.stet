@@ -105,6 +105,8 @@ fn Run.is_ready(self, at: Size) -> Bool {
 
 // How many of these batches' jobs are of one stage.
 pub fn jobs_of(batches: [Batch], at: Size) -> Int {
+  claim result == rules.jobs_started(batches, at)
+
   batches.sum(batch => if batch.stage == at { batch.jobs } else { 0 })
 }
 
@@ -164,7 +166,10 @@ fn Run.start(edit self, at: Size, jobs: Int) {
   proved require at < @build.stages.size and @is_ready(at)
   proved require 1 <= jobs <= min(@unstarted[at], @free_cores)
   proved require jobs * @build.stages[at].memory <= @free_memory
-  proved require if @build.stages[at].cap is some(cap) { jobs_of(@running, at) + jobs <= cap }
+  proved require if @build.stages[at].cap is some(cap) {
+    rules.jobs_started(@running, at) + jobs <= cap
+  }
+
   claim @build == old @build and @cores == old @cores and not @running.is_empty()
   claim @steps_left() <= old @steps_left()
   claim has_started(old self, self, at, jobs)

@@ -62,7 +62,9 @@ pub fn Sweep.try_next(edit self) -> Int {
   schedule.batches.size
 }
 
-pub spec fn Sweep.steps(self) -> Int { @trials.size + @survey.found.size + @roomy_survey.found.size }
+pub spec fn Sweep.steps(self) -> Int {
+  @trials.size + @survey.found.size + @roomy_survey.found.size
+}
 
 // How many counts have their safe settings for both sizes of memory.
 pub fn Sweep.surveyed(self) -> Int { min(@survey.found.size, @roomy_survey.found.size) }

@@ -106,6 +106,70 @@ spec fn has_every_group(stages: [Stage], groups: [List<Size>]) -> Bool {
   }
 }
 
+spec fn has_all_that_can_run(stages: [Stage], finished: [Size], group: [Size]) -> Bool {
+  every at in 0..stages.size {
+    if can_run(stages, finished, at) { group.has(at) }
+  }
+}
+
+proof fn covers_every_moment(build: Build, sets: [List<Size>], groups: [List<Size>]) {
+  require has_every_moment(build.stages, build.order, sets)
+  require every finished in sets {
+    any group in groups { has_all_that_can_run(build.stages, finished, group) }
+  }
+
+  claim has_every_group(build.stages, groups)
+
+  prove every batches: List<Batch> {
+    every time: Int {
+      if runs_the_stages(build.stages, batches) {
+        any group in groups { runs_only(group, batches, time) }
+      }
+    }
+  } by {
+    covers_one_moment(build, sets, groups, batches, time)
+  }
+}
+
+proof fn could_run_then(build: Build, finished: [Size], batches: [Batch], time: Int, batch: Batch) {
+  require runs_the_stages(build.stages, batches) and batches.has(batch)
+  require are_finished(batches, time, build.order, finished)
+  claim if batch.start <= time < batch.end { can_run(build.stages, finished, batch.stage) }
+
+  if batch.start <= time < batch.end {
+    prove build.order.has(batch.stage) and not is_over(batches, batch.stage, time)
+    prove every other in build.stages[batch.stage].waits_for {
+      build.order.has(other) and is_over(batches, other, time)
+    }
+  }
+}
+
+proof fn covers_one_moment(
+  build: Build,
+  sets: [List<Size>],
+  groups: [List<Size>],
+  batches: [Batch],
+  time: Int,
+) {
+  require runs_the_stages(build.stages, batches)
+  require any finished in sets { are_finished(batches, time, build.order, finished) }
+  require every finished in sets {
+    any group in groups { has_all_that_can_run(build.stages, finished, group) }
+  }
+
+  claim any group in groups { runs_only(group, batches, time) }
+
+  finished = sets.first_where(it => are_finished(batches, time, build.order, it)) else never
+  prove every batch in batches {
+    if batch.start <= time < batch.end { can_run(build.stages, finished, batch.stage) }
+  } by {
+    could_run_then(build, finished, batches, time, batch)
+  }
+
+  group = groups.first_where(it => has_all_that_can_run(build.stages, finished, it)) else never
+  prove runs_only(group, batches, time)
+}
+
 // The jobs that are running are few enough, and all of this group.
 spec fn is_possible(
   stages: [Stage],
@@ -247,4 +311,27 @@ proof fn leads_at_the_end(
 ) {
   require leads(stages, group, limits, count, group.size, jobs, memory)
   claim is_enough_for_group(stages, group, limits, count, memory)
+}
+
+proof fn covers_every_group(
+  stages: [Stage],
+  groups: [List<Size>],
+  limits: [Int],
+  count: Int,
+  memory: Int,
+) {
+  require has_every_group(stages, groups)
+  require every group in groups { is_enough_for_group(stages, group, limits, count, memory) }
+  claim is_enough_within(stages, limits, count, memory)
+
+  prove every batches: List<Batch> {
+    every time: Int {
+      if stays_within(stages, limits, count, batches, time) {
+        rules.memory_in_use(batches, time) <= memory
+      }
+    }
+  } by {
+    group = groups.first_where(it => runs_only(it, batches, time)) else never
+    prove is_possible(stages, group, limits, count, batches, time)
+  }
 }

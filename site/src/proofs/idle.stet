@@ -119,39 +119,167 @@ proof fn counts_what_waits(schedule: Schedule, releases: [Release], now: Int, ti
   }
 }
 
+// `unstarted` has how many of each stage's jobs aren't in the first `next` batches.
+spec fn are_left(schedule: Schedule, next: Int, unstarted: [Int]) -> Bool {
+  0 <= next <= schedule.batches.size
+    and unstarted.size == schedule.build.stages.size
+    and every at, left in unstarted {
+      left + rules.jobs_started(schedule.batches[..next], at) == schedule.build.stages[at].jobs
+    }
+}
+
+// What `count_over_caps` adds for one stage.
+spec fn counted_over_cap(
+  schedule: Schedule,
+  releases: [Release],
+  running: [Batch],
+  unstarted: [Int],
+  now: Int,
+  at: Int,
+) -> Int {
+  if 0 <= at < min(schedule.build.stages.size, min(releases.size, unstarted.size))
+      and schedule.build.stages[at].cap is some(cap)
+      and releases[at].time <= now {
+    max(0, unstarted[at] - (cap - rules.jobs_started(running, at)))
+  } else {
+    0
+  }
+}
+
+spec fn counted_over_caps(
+  schedule: Schedule,
+  releases: [Release],
+  running: [Batch],
+  unstarted: [Int],
+  now: Int,
+) -> Int {
+  range_list(0, schedule.build.stages.size)
+    .sum(at => counted_over_cap(schedule, releases, running, unstarted, now, at))
+}
+
+proof fn counts_one_stage(batches: [Batch], next: Int, start: Int, end: Int, time: Int, at: Int) {
+  require is_quiet(batches, next, start, end) and start <= time < end
+  claim rules.jobs_running(batches, at, time)
+    == rules.jobs_started(batches[..next].filter(batch => batch.end > start), at)
+  claim rules.jobs_unstarted(batches, at, time) + rules.jobs_started(batches[..next], at)
+    == rules.jobs_started(batches, at)
+
+  prove batches == batches[..next] + batches[next..]
+  prove rules.jobs_running(batches[next..], at, time) == 0
+  prove rules.jobs_unstarted(batches[..next], at, time) == 0
+  prove rules.jobs_unstarted(batches[next..], at, time) == rules.jobs_started(batches[next..], at)
+}
+
+proof fn counts_what_caps_hold(
+  schedule: Schedule,
+  releases: [Release],
+  next: Int,
+  running: [Batch],
+  unstarted: [Int],
+  now: Int,
+  end: Int,
+  time: Int,
+) {
+  spec batches = schedule.batches
+  spec stages = schedule.build.stages
+
+  require are_the_releases(schedule, releases) and are_left(schedule, next, unstarted)
+  require is_quiet(batches, next, now, end) and 0 <= now <= time < end
+  require running == batches[..next].filter(batch => batch.end > now)
+
+  claim rules.jobs_over_caps(stages, batches, time)
+    == counted_over_caps(schedule, releases, running, unstarted, now)
+
+  prove every at, release in releases {
+    (release.time <= now) == rules.is_ready(stages, batches, at, time)
+  }
+
+  prove every at in 0..stages.size {
+    rules.jobs_over_cap(stages, batches, at, time)
+      == counted_over_cap(schedule, releases, running, unstarted, now, at)
+  } by {
+    counts_one_stage(batches, next, now, end, time, at)
+  }
+}
+
 proof fn is_read_truly(
   schedule: Schedule,
   releases: [Release],
   next: Int,
   running: [Batch],
   started: Int,
+  unstarted: [Int],
   period: Period,
 ) {
   require are_the_releases(schedule, releases) and period.start >= 0
   require has_reached(schedule, period.start, next, running, started)
   require is_quiet(schedule.batches, next, period.start, period.end)
+  require are_left(schedule, next, unstarted)
   require period.busy == running.sum(batch => batch.jobs)
     and period.memory == running.sum(batch => batch.memory)
 
   spec released =
     releases.sum(release => if release.time <= period.start { release.jobs } else { 0 })
   spec idle_cores = schedule.cores - period.busy
+  spec over_caps = counted_over_caps(schedule, releases, running, unstarted, period.start)
+  spec rest = idle_cores - period.idle.memory - period.idle.cap
 
-  require period.idle.memory == min(idle_cores, released - started)
+  require period.idle.memory == min(idle_cores, released - started - over_caps)
+  require period.idle.cap == min(idle_cores - period.idle.memory, over_caps)
   require period.idle.waiting
-    == if releases.sum(release => release.jobs) > released {
-      idle_cores - period.idle.memory
-    } else {
-      0
-    }
-
-  require period.idle.memory + period.idle.waiting + period.idle.no_jobs == idle_cores
+    == if releases.sum(release => release.jobs) > released { rest } else { 0 }
+  require period.idle.waiting + period.idle.no_jobs == rest
 
   claim is_true_throughout(schedule, period)
 
   prove every time in period.start..period.end { is_true_at(schedule, period, time) } by {
     counts_what_runs(schedule.batches, next, period.start, period.end, time)
     counts_what_waits(schedule, releases, period.start, time)
+    counts_what_caps_hold(
+      schedule, releases, next, running, unstarted, period.start, period.end, time,
+    )
+  }
+}
+
+// If no job is free to start, all those that are held back are over their caps. This goes through
+// the first `count` stages.
+proof fn are_all_over_caps(schedule: Schedule, time: Int, count: Size) {
+  spec batches = schedule.batches
+  spec stages = schedule.build.stages
+
+  require count <= stages.size
+    and every batch in batches { not is_free_to_start(schedule, batch, time) }
+
+  claim held_back_among(stages, batches, time, count)
+    <= range_list(0, count).sum(at => rules.jobs_over_cap(stages, batches, at, time))
+
+  if count > 0 {
+    last = count - 1
+    are_all_over_caps(schedule, time, last)
+    if rules.is_ready(stages, batches, last, time)
+        and rules.is_at_cap(stages, batches, last, time) {
+      prove held_back_among(stages, batches, time, count)
+        == held_back_among(stages, batches, time, last) + rules.jobs_unstarted(batches, last, time)
+    } else {
+      prove held_back_among(stages, batches, time, count)
+        == held_back_among(stages, batches, time, last)
+    }
+  }
+}
+
+spec fn held_back_among(stages: [Stage], batches: [Batch], time: Int, count: Int) -> Int {
+  batches.sum(batch => {
+    is_held = batch.start > time and rules.is_ready(stages, batches, batch.stage, time)
+    if is_held and batch.stage < count { batch.jobs } else { 0 }
+  })
+}
+
+proof fn is_blamed_fairly_at(schedule: Schedule, period: Period, time: Int) {
+  require time >= 0 and is_true_at(schedule, period, time) and period.idle.memory > 0
+  claim is_short_of_memory(schedule, time)
+
+  if not schedule.batches.any(batch => is_free_to_start(schedule, batch, time)) {
+    are_all_over_caps(schedule, time, schedule.build.stages.size)
   }
 }
 
@@ -162,5 +290,7 @@ proof fn memory_is_blamed_fairly(schedule: Schedule, periods: [Period]) {
     every time in period.start..period.end {
       if period.idle.memory > 0 { is_short_of_memory(schedule, time) }
     }
+  } by {
+    is_blamed_fairly_at(schedule, period, time)
   }
 }

@@ -44,6 +44,7 @@ spec fn has_started(before: Run, after: Run, at: Size, jobs: Int) -> Bool {
     and after.batches[before.batches.size].start == before.now
     and after.unstarted == before.unstarted.with_item_at(at, before.unstarted[at] - jobs)
     and after.last_ends == before.last_ends.with_item_at(at, after.batches[before.batches.size].end)
+    and rules.jobs_started(after.running, at) == rules.jobs_started(before.running, at) + jobs
     and after.free_cores == before.free_cores - jobs
     and after.free_memory == before.free_memory - jobs * before.build.stages[at].memory
 }
@@ -60,24 +61,32 @@ proof fn stays_crowded_out(
   claim is_crowded_out(build, cores, batches + [added], at, time)
 }
 
+// There's no core, no memory or no room under its cap for another of the stage's jobs.
+spec fn Run.is_full_for(self, at: Size) -> Bool {
+  at < @build.stages.size
+    and (@free_cores == 0
+      or @free_memory < @build.stages[at].memory
+      or (@build.stages[at].cap is some(cap) and rules.jobs_started(@running, at) >= cap))
+}
+
 // Until the next job ends, what's in use is what the run has counted.
-proof fn counts_what_is_in_use(run: Run, time: Int) {
+proof fn counts_what_is_in_use(run: Run, at: Size, time: Int) {
   require time >= run.now and every batch in run.running { batch.end > time }
   claim rules.cores_in_use(run.batches, time) == run.cores - run.free_cores
   claim rules.memory_in_use(run.batches, time) == run.build.memory - run.free_memory
+  claim rules.jobs_running(run.batches, at, time) == rules.jobs_started(run.running, at)
 }
 
 proof fn is_crowded_out_by_all(run: Run, at: Size, time: Int) {
   require time >= run.now and every batch in run.running { batch.end > time }
-  require at < run.build.stages.size
-  require run.free_cores == 0 or run.free_memory < run.build.stages[at].memory
+  require run.is_full_for(at)
   require every batch in run.batches {
     batch.start < time or not is_more_urgent(run.build.times_ahead, at, batch.stage)
   }
 
   claim is_crowded_out(run.build, run.cores, run.batches, at, time)
 
-  counts_what_is_in_use(run, time)
+  counts_what_is_in_use(run, at, time)
 }
 
 proof fn fewer_leave_more_room(build: Build, cores: Int, batches: [Batch], at: Size, time: Int) {
@@ -114,9 +123,7 @@ proof fn offers_room(before: Run, after: Run, rank: Size, jobs: Int) {
     after == before
   }
 
-  require if after.was_passed_over(at, after.now) {
-    after.free_cores == 0 or after.free_memory < after.build.stages[at].memory
-  }
+  require if after.was_passed_over(at, after.now) { after.is_full_for(at) }
 
   claim after.has_offered_room_to(rank + 1)
 
@@ -151,6 +158,7 @@ proof fn stays_fair_until(run: Run, end: Int) {
   } by {
     prove run.was_passed_over(at, run.now)
     fewer_leave_more_room(run.build, run.cores, run.batches, at, run.now)
+    counts_what_is_in_use(run, at, run.now)
     is_crowded_out_by_all(run, at, time)
   }
 }

@@ -22,7 +22,13 @@ pub view NumberField(label: Str, quantity: Quantity, number: Int, on.change: Int
 }
 
 // The same for a number that can be left out, by emptying the field.
-pub view OptionalNumberField(label: Str, quantity: Quantity, number: Int?, on.change: Int?, ...input) {
+pub view OptionalNumberField(
+  label: Str,
+  quantity: Quantity,
+  number: Int?,
+  on.change: Int?,
+  ...input,
+) {
   live written = number.map(it => quantity.write(it))
 
   fn enter(typed: Str) {
