@@ -138,7 +138,7 @@ pub fn Forecast.unchecked_memory(self, cores: Int) -> Int {
 // What to tell a build tool that doesn't hold jobs back for memory.
 pub fn Forecast.safe_settings(self) -> Settings {
   claim are_safe(@build, result) and are_timed_truly(@build, result) and result.count <= @cores
-  claim result == @survey.best_for(@cores, @deadline)
+  claim @survey.has_none_better(@cores, @deadline, result)
 
   @survey.best_for(@cores, @deadline)
 }
@@ -262,6 +262,11 @@ pub fn Forecast.quickest_safe(self, upgrade: Upgrade) -> Settings {
   spec upgraded = @build.with_memory(@machine(upgrade).memory)
   claim are_safe(upgraded, result) and are_timed_truly(upgraded, result)
   claim result.count <= @machine(upgrade).cores
+  claim if upgrade is :memory | :both {
+    @roomy_survey.has_none_quicker(@machine(upgrade).cores, result)
+  } else {
+    @survey.has_none_quicker(@machine(upgrade).cores, result)
+  }
 
   cores = @machine(upgrade).cores
   if upgrade.memory_factor == 2 { @roomy_survey.quickest(cores) } else { @survey.quickest(cores) }

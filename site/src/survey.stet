@@ -72,29 +72,34 @@ pub fn Survey.up_to(self, cores: Int) -> Survey {
   Survey { ..self, found: @found[..cores] }
 }
 
-// The quickest settings for this many cores, with the smaller count on a tie.
+// No count up to `cores` has quicker settings, and no smaller one has settings that are as quick.
+pub spec fn Survey.has_none_quicker(self, cores: Int, settings: Settings) -> Bool {
+  0 <= cores <= @found.size and @found[..cores].has(settings) and every entry in @found[..cores] {
+    if entry is some(other) {
+      (settings.finish, settings.count) <= (other.finish, other.count)
+    }
+  }
+}
+
+// They're the smallest count that meets the deadline, or if none does, the quickest.
+pub spec fn Survey.has_none_better(self, cores: Int, deadline: Int, settings: Settings) -> Bool {
+  if settings.finish > deadline { return @has_none_quicker(cores, settings) }
+  0 <= cores <= @found.size and @found[..cores].has(settings) and every entry in @found[..cores] {
+    if entry is some(other) and other.finish <= deadline { settings.count <= other.count }
+  }
+}
+
 pub fn Survey.quickest(self, cores: Int) -> Settings {
   require 1 <= cores <= @found.size
-  claim @found[..cores].has(result)
-  claim every entry in @found[..cores] {
-    if entry is some(other) { (result.finish, result.count) <= (other.finish, other.count) }
-  }
+  claim @has_none_quicker(cores, result)
 
   @found[..cores].filter_map(entry => entry).min_by(it => (it.finish, it.count))
     else panic("one job at a time is always safe")
 }
 
-// The settings with the smallest count that meets the deadline, or else the quickest.
 pub fn Survey.best_for(self, cores: Int, deadline: Int) -> Settings {
   require 1 <= cores <= @found.size
-  claim @found[..cores].has(result)
-  claim every entry in @found[..cores] {
-    if entry is some(other) and other.finish <= deadline {
-      result.finish <= deadline and result.count <= other.count
-    }
-  }
-
-  claim if result.finish > deadline { result == @quickest(cores) }
+  claim @has_none_better(cores, deadline, result)
 
   for entry in @found[..cores] {
     if entry is some(settings) and settings.finish <= deadline { return settings }

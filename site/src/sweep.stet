@@ -72,7 +72,7 @@ pub fn Sweep.surveyed(self) -> Int { min(@survey.found.size, @roomy_survey.found
 // Takes the survey that's behind one count further, and returns the effort.
 pub fn Sweep.survey_next(edit self) -> Int {
   require @surveyed() < @trials.size
-  claim @build == old @build and @trials == old @trials
+  claim @build == old @build and @trials == old @trials and @steps() == old @steps() + 1
 
   trial = @trials[@surveyed()]
   if @survey.found.size < trial.cores { return @survey.try_next(trial.finish) }
