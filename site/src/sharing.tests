@@ -1,5 +1,5 @@
-import test_tabs { css, open_tab }
-import ./page { enter, headline, open_with_two_stages }
+import test_tabs { css, open_blank_tab, open_tab }
+import ./page { enter, headline, open_with_two_stages, settle }
 
 with test_tabs
 
@@ -59,4 +59,33 @@ test "a wait that a link lists twice is shown once, and one press removes it" {
   expect tab.count(css(".chip")) == 1
   tab.click(css(".chip-remove"))
   expect tab.count(css(".chip")) == 0
+}
+
+// This is what the page wrote before there were caps.
+const earlier_plan = `{"stages":[`
+  + `{"id":0,"name":"Compile","jobs":4800,"time":35,"memory":110,"waits_for":[]},`
+  + `{"id":1,"name":"Heavy","jobs":40,"time":400,"memory":500,"waits_for":[]},`
+  + `{"id":2,"name":"Link","jobs":90,"time":600,"memory":1100,"waits_for":[0,1]}],`
+  + `"cores":32,"memory":6400,"deadline_minutes":240}`
+
+test "a link or a save from before there were caps opens with none, and gains safe settings" {
+  tab = open_blank_tab()
+  if each(true, false) {
+    tab.visit("/#plan={codec.base64_url(earlier_plan)}")
+  } else {
+    tab.store(:local, "plan", earlier_plan)
+    tab.visit("/")
+  }
+
+  settle(tab)
+  for name in ["Compile", "Heavy", "Link"] { expect tab.value("Cap for {name}") == "" }
+  expect tab.texts(css(".marker")) == ["14 cores · 4 h"]
+  expect tab.texts(css(".how-to-run")) == ["A plain make -j14 could need up to 154 GB."]
+  expect tab.texts(css(".safe :is(p, li)")) == [
+    "14 jobs at once",
+    "Cap “Heavy” at 12.",
+    "Cap “Link” at 5.",
+    "The rebuild takes 4 h, and needs 62.2 GB at worst, in whatever order its jobs start.",
+  ]
+  expect tab.texts(css("#upgrades .safe-time > b"))[0] == "2 h 46 min"
 }

@@ -108,7 +108,7 @@ pub fn safe_outcome(forecast: Forecast) -> Text {
     "The rebuild takes {time_text(settings.finish)}, and needs {memory_text(settings.caps.memory)} "
       + "at worst, in whatever order its jobs start."
   if forecast.is_safely_in_time() { return outcome }
-  "{outcome} No safe settings that were found are quicker."
+  "{outcome} These are the quickest found for this machine."
 }
 
 pub fn clash(stages: [Stage]) -> Text {

@@ -11,7 +11,7 @@ fn outcome(time: Str, memory: Str) -> Text {
   "The rebuild takes {time}, and needs {memory} at worst, in whatever order its jobs start."
 }
 
-const none_quicker = " No safe settings that were found are quicker."
+const none_quicker = " These are the quickest found for this machine."
 
 test "the web browser example has safe settings beside its recommendation" {
   tab = open_tab("/")
