@@ -1,4 +1,4 @@
-import test_tabs { BrowserTab, css, wait }
+import test_tabs { BrowserTab, css, open_tab, wait }
 import ./page { compile_then_link, enter, headline, open_with, open_with_two_stages, settle }
 
 with test_tabs
@@ -37,4 +37,10 @@ test "caps for an earlier plan can't be put in while the new one is worked out" 
   expect not tab.is_disabled("Put this cap in the plan")
   enter(tab, "Jobs for Compile", "20000")
   expect tab.is_disabled("Put this cap in the plan")
+}
+
+test "the example that the page opens on doesn't wait for a worker" {
+  tab = open_tab("/")
+  enter(tab, "Jobs for Link", "4")
+  expect tab.attribute(css(".results"), "aria-busy") == "false"
 }

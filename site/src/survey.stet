@@ -43,7 +43,8 @@ pub fn Survey.new(build: Build, demand: Demand) -> Survey {
 }
 
 // Tries one more count, given the time that it takes with the build's own caps. It returns the
-// effort, in batches that were laid out and caps that were tried.
+// effort. A batch that's laid out or a cap that's tried here takes about a quarter as long as a
+// trial's batch, which is laid out twice and has its idle time explained.
 pub fn Survey.try_next(edit self, own_finish: Int) -> Int {
   proved require own_finish == finish_time(@build, @found.size + 1)
   claim @build == old @build and @found.size == old @found.size + 1
@@ -62,7 +63,7 @@ pub fn Survey.try_next(edit self, own_finish: Int) -> Int {
 
   schedule = Schedule(capped, count)
   @found.push(Settings { count, caps: chosen, finish: schedule.finish })
-  schedule.batches.size + capped.stages.sum(stage => min(count, Int(stage.jobs)))
+  (schedule.batches.size + capped.stages.sum(stage => min(count, Int(stage.jobs)))) / 4
 }
 
 pub fn Survey.up_to(self, cores: Int) -> Survey {
