@@ -111,10 +111,11 @@ proof fn ends_after_the_chain(stages: [Stage], pace: Pace, batches: [Batch], pos
   }
 
   prove rules.jobs_started(batches, at) > 0
-  prove every batch in batches { batch.stage != at or batch.start >= from }
   if pace == :capped and stages[at].cap is some(cap) {
     earlier_rounds = rounds(stages[at].jobs, cap) - 1
     fills_one_round_at_a_time(stages, batches, at, cap, from, earlier_rounds)
+
+    // The earlier rounds can't hold every job, so one starts after them.
     prove any batch in batches {
       batch.stage == at and batch.start >= from + earlier_rounds * stages[at].time
     }

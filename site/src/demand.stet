@@ -139,7 +139,6 @@ pub fn Demand.within(self, limits: [Int], count: Int) -> Int {
     most = max(most, largest_jobs(@stages, group, limits, count))
   }
 
-  proof covers_every_group(@stages, @groups, limits, count, most)
   most
 }
 

@@ -137,7 +137,6 @@ proof fn could_run_then(build: Build, finished: [Size], batches: [Batch], time: 
   claim if batch.start <= time < batch.end { can_run(build.stages, finished, batch.stage) }
 
   if batch.start <= time < batch.end {
-    prove build.order.has(batch.stage) and not is_over(batches, batch.stage, time)
     prove every other in build.stages[batch.stage].waits_for {
       build.order.has(other) and is_over(batches, other, time)
     }
@@ -165,9 +164,6 @@ proof fn covers_one_moment(
   } by {
     could_run_then(build, finished, batches, time, batch)
   }
-
-  group = groups.first_where(it => has_all_that_can_run(build.stages, finished, it)) else never
-  prove runs_only(group, batches, time)
 }
 
 // The jobs that are running are few enough, and all of this group.
@@ -289,7 +285,6 @@ proof fn keeps_the_lead(
 
   claim leads(stages, group, limits, count, rank + 1, taken + jobs, memory + jobs * size)
 
-  prove size_at(stages, group, rank + 1) <= size and not group[..rank].has(group[rank])
   prove every batches: List<Batch> {
     every time: Int {
       if is_possible(stages, group, limits, count, batches, time) {
@@ -311,27 +306,4 @@ proof fn leads_at_the_end(
 ) {
   require leads(stages, group, limits, count, group.size, jobs, memory)
   claim is_enough_for_group(stages, group, limits, count, memory)
-}
-
-proof fn covers_every_group(
-  stages: [Stage],
-  groups: [List<Size>],
-  limits: [Int],
-  count: Int,
-  memory: Int,
-) {
-  require has_every_group(stages, groups)
-  require every group in groups { is_enough_for_group(stages, group, limits, count, memory) }
-  claim is_enough_within(stages, limits, count, memory)
-
-  prove every batches: List<Batch> {
-    every time: Int {
-      if stays_within(stages, limits, count, batches, time) {
-        rules.memory_in_use(batches, time) <= memory
-      }
-    }
-  } by {
-    group = groups.first_where(it => runs_only(it, batches, time)) else never
-    prove is_possible(stages, group, limits, count, batches, time)
-  }
 }

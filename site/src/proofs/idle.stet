@@ -163,11 +163,6 @@ proof fn counts_one_stage(batches: [Batch], next: Int, start: Int, end: Int, tim
     == rules.jobs_started(batches[..next].filter(batch => batch.end > start), at)
   claim rules.jobs_unstarted(batches, at, time) + rules.jobs_started(batches[..next], at)
     == rules.jobs_started(batches, at)
-
-  prove batches == batches[..next] + batches[next..]
-  prove rules.jobs_running(batches[next..], at, time) == 0
-  prove rules.jobs_unstarted(batches[..next], at, time) == 0
-  prove rules.jobs_unstarted(batches[next..], at, time) == rules.jobs_started(batches[next..], at)
 }
 
 proof fn counts_what_caps_hold(
@@ -189,10 +184,6 @@ proof fn counts_what_caps_hold(
 
   claim rules.jobs_over_caps(stages, batches, time)
     == counted_over_caps(schedule, releases, running, unstarted, now)
-
-  prove every at, release in releases {
-    (release.time <= now) == rules.is_ready(stages, batches, at, time)
-  }
 
   prove every at in 0..stages.size {
     rules.jobs_over_cap(stages, batches, at, time)
@@ -260,9 +251,6 @@ proof fn are_all_over_caps(schedule: Schedule, time: Int, count: Size) {
         and rules.is_at_cap(stages, batches, last, time) {
       prove held_back_among(stages, batches, time, count)
         == held_back_among(stages, batches, time, last) + rules.jobs_unstarted(batches, last, time)
-    } else {
-      prove held_back_among(stages, batches, time, count)
-        == held_back_among(stages, batches, time, last)
     }
   }
 }
