@@ -2,7 +2,6 @@
 import ./build { Build }
 import ./caps { Caps, are_enough, are_no_higher }
 import ./demand { Demand }
-import ./plan { Stage }
 import ./schedule { Schedule }
 import ./sweep { finish_time }
 

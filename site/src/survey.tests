@@ -1,5 +1,6 @@
 import ./forecast { Upgrade, forecast_of }
 import ./model
+import ./plan { Stage }
 import ./samples { Sketch, Small, capped, sketched_with_caps, stages_of }
 
 fn compile_then_link() -> List<Stage> { stages_of([(160, 1, 1, []), (6, 10, 12, [0])]) }
