@@ -9,9 +9,10 @@ A build time calculator that shows when more processor cores stop helping, becau
 
 ## Using it
 
-Describe a machine, a deadline and the stages of a build: how many jobs each has, the minutes and memory that one job takes, and which stages it waits for. **Start from** has three made-up examples and a blank plan. The page then shows:
+Describe a machine, a deadline and the stages of a build: how many jobs each has, the minutes and memory that one job takes, any cap on how many run at once, and which stages it waits for. **Start from** has three made-up examples and a blank plan. The page then shows:
 
 - how many jobs to run at once, where cores stop helping, and what the limit is from there on
+- safe settings: a count and caps that stay within memory, for a tool that doesn't hold jobs back
 - finishing time against cores, with idle time shaded by its cause
 - the jobs on their cores, for any count that you pick on that chart or its slider. Point at a core to see what it's doing, or tab there and use the arrows, Page Up, Page Down, Home and End
 - what twice the cores, twice the memory or both would save
@@ -46,24 +47,32 @@ These are proved for every plan.
 - **Every job runs exactly once,** for its stage's full time, and scheduling always ends.
 - **No job starts before the stages that it waits for have finished.**
 - **Running jobs never exceed the machine's memory,** or the count of cores, at any moment.
-- **A core is never idle while a ready job would fit.**
+- **No stage ever runs more jobs at once than its cap.**
+- **A core is never idle while a ready job would fit,** in memory and under its cap.
 - **The longest chain goes first, and on a tie the stage that's listed first.** A job never starts in the place of a more urgent one that's ready and would fit.
-- **Each idle core has its cause,** by the rule below, at every moment, and each count's totals add those up. Memory is only blamed while a job is ready and none that's ready fits.
+- **Each idle core has its cause,** by the rule below, at every moment, and each count's totals add those up. Memory is only blamed while a job is ready that its cap would let start, and no such job fits.
 
 **The answers** (`forecast`, `sweep`, `chains`, `demand` and `build`):
 
 - **The recommended count is the smallest tried that meets the deadline,** and there's none only if no count that was tried meets it. Every count is tried, from 1 to at least twice the machine's cores, and each one's time is when the last job of its schedule ends.
 - **A job that's too large to run at all is named.** Every such stage is, and no other. The only other reason to refuse a build is stages that really do wait for each other in a circle.
-- **The chain that's shown is a real one, and the longest.** No schedule that runs every job and keeps the waits ends sooner, on any machine and by any scheduler.
-- **A missed deadline is put down to the chain only if no machine could make it.** Otherwise it's memory only if a core for every job is too slow, and too few cores only if that would be in time.
+- **The chain that's shown is a real one, and the longest.** No schedule that runs every job and keeps the waits ends sooner, on any machine and by any scheduler. The same goes for the chain with its rounds counted, and schedules that keep the caps.
+- **A missed deadline is put down to the chain only if no machine could make it, even without caps.** It's put down to caps just when that chain is in time and the one with their rounds isn't. It's memory only if both chains are in time and a core for every job is too slow, and too few cores only if that would be in time.
 - **The memory that's given for a plain `make -j` is enough,** in whatever order the jobs start, so long as they keep their waits.
 - **Cores stop helping at the first count that's within 5% of the best time found,** among the counts that were tried and a core for every job.
 - **Each of the five answers on upgrades is given just when it's true.** It's cores or memory if doubling that one saves some time, and more than the other does. It's "Either one" if they save the same, "Only both together" if nothing else saves any, and "Neither" if nothing does. The larger machines have exactly twice as much, and each machine's time is its best at any count up to its cores.
 
+**Safe settings** (`demand`, `caps`, `survey` and `forecast`), for this machine and the three larger ones:
+
+- **They never exceed the machine's memory, or the worst case that's given,** in whatever order the jobs start, so long as they keep the waits, the count and the caps.
+- **Your own caps are never raised or removed.**
+- **Their time is that of the page's schedule with that count and those caps,** and the count is within the machine's cores.
+- **Of the counts that were found to have settings, they're the smallest that meets the deadline,** or else the quickest, with the smaller count on a tie. Each compared machine's is the quickest of them. That a count only goes without settings if no caps make it safe is only tested.
+
 **From the plan to its answer** (`plan` and `outcome`):
 
-- **An answer is worked out from its own plan's stages, memory, cores and deadline,** even when it reuses an earlier plan's trials or is spread over several frames.
-- **An edit sets what it names, and nothing else.** Removing a stage hands on its waits, and adding one leaves the others alone.
+- **An answer is worked out from its own plan's stages, memory, cores and deadline,** even when it reuses an earlier plan's trials or is worked out in pieces.
+- **An edit sets what it names, and nothing else.** Removing a stage hands on its waits, and adding one leaves the others alone. Putting suggested caps in only adds or lowers the caps that it lists.
 - **No two stages have the same name,** whether the plan was typed, saved or came in a link.
 - **An example or a link only replaces the plan after a yes,** or if that plan was found to be an untouched example. Telling whether it is one is only tested. This claim is in `app`.
 
@@ -71,16 +80,21 @@ Where the proofs stop:
 
 - They're about calls that return. They don't rule out a panic such as an overflow, which is checked at run time. A page test tries the largest figures that a field takes.
 - "Too slow" and "best" are about this scheduler's times. Only the chain is a limit for every scheduler.
-- None says what a view draws. The claims about replacing a plan, and about the task that works one out, assume Stet's experimental model of a page.
+- None says what a view draws. The claims about replacing a plan, and about the task that works one out, assume Stet's experimental model of a page. The trials that a worker sends back are taken to arrive as they were made.
 
 These are only tested:
 
 - **That the answer on the screen is for the plan in the editor,** unless the progress bar is showing. That's a `tested claim` in `results`, which is checked after every event of every page test.
 - The placing of jobs on particular cores, and that the memory for a plain `make -j` is no more than the worst case. These are compared on generated builds with a slow model, as are the schedules, the idle causes and the upgrades. The model is given only the stages and the machine.
+- That the suggested caps follow the rule above, that none could be one higher, that the worst case is no more than could happen, and which stages don't fit side by side. These are compared with the slow model too.
+- That the caps which are listed, and which one press puts in, are those of the safe settings, and that the other answers don't contradict them.
+- That a plan with no caps has the schedules, times and recommended count that it had before there were caps.
 - That the page only says "No count meets the deadline" if the counts that weren't tried would miss it too.
-- Whether the limit is called memory, a chain or both, and when an upgrade helps "barely".
+- Whether the limit is called memory, a chain or a cap, which caps are named, and when an upgrade helps "barely".
 - Which names look alike or show nothing, the number that a repeated one gets, and what a new stage starts with.
 - Everything between the person and those rules: reading what's typed, the sentences, rounding, the charts, saving, undo and links. Page tests read the figures and drawings back, and compare them with answers that were worked out separately.
+
+Neither proved nor tested: that the page does the work itself if the worker's script can't be loaded.
 
 ## What the brief left open
 
@@ -90,6 +104,7 @@ These are only tested:
 - Make starts jobs in an order of its own, so its memory is the worst case: the largest jobs of any stages that don't wait for each other. The page's times are for its own order.
 - Memory is blamed first, for one idle core for each ready job that its cap would let start. Caps are then blamed for one for each other ready job. Other idle cores are "waiting for a stage" while any job is, and otherwise have "no jobs left".
 - Cores "stop helping" at the first count that's within 5% of the best time found with that memory.
+- A cap is called the limit if caps add more than 5% to the longest chain. If they add less, the chain is, and its sentence names them.
 - Removing a stage hands its waits on to the stages that waited for it.
 - Names count as the same if they differ only in how much space is around their words, in invisible characters, or in how an accent is encoded. Case matters. The editor refuses a name that's taken. In a link or an earlier save, the first stage keeps the name and the others are numbered, so a second "A" becomes "A 2". The editor also refuses a name that shows nothing, and one from a link or a save is called "(no name)".
 - Times are shown rounded up, so a late build never looks on time.
@@ -99,7 +114,8 @@ These are only tested:
 - A plan has up to 12 stages of up to 50,000 jobs, and a machine up to 256 cores.
 - **Counts are tried up to 64, 128, 256 or 512,** by the machine's cores, and no further. A higher one can be quicker, so the best time is only the best found. If none meets the deadline and a higher one might, the page says "No count up to 64".
 - **More memory may cost time.** It can let a job start that gets in a more urgent one's way, and the page reports that slower time.
-- **The largest plans may take minutes,** with a progress bar. In a test browser, 600,000 jobs took about 40 seconds with 64 counts, and 2 minutes with 512.
+- **The largest plans may take minutes,** with a progress bar. A worker does the work, so the plan can be edited meanwhile, though drawing such an answer can hold the page for a second. In Chromium, 70,000 jobs took under a second. 600,000 took from 5 to 25 seconds with 64 counts, and up to two and a half minutes with 512.
+- **Safe settings aren't always the quickest possible,** since one rule chooses each count's caps. Their time is for the page's own order of jobs. A tool with another order may take longer, but stays within memory.
 - **An unfinished entry isn't saved.** A field takes effect at Enter or when the focus leaves, so a reload in the middle of one loses it. A browser that's killed can lose its last minute of saves too.
 
 ## The code
@@ -108,7 +124,7 @@ All of it is in `site/src`.
 
 | | |
 |-|-|
-| The rules, with no vars or views | `plan`, `chains`, `build`, `rules`, `schedule`, `idle`, `lanes`, `sweep`, `demand`, `forecast`, `outcome` |
+| The rules, with no vars or views | `plan`, `chains`, `build`, `rules`, `schedule`, `idle`, `lanes`, `sweep`, `demand`, `caps`, `survey`, `forecast`, `outcome` |
 | The longer proofs, which aren't compiled | `proofs/` |
 | Words and shapes, as plain functions | `units`, `quantity`, `wording`, `axis`, `curve`, `timeline`, `examples` |
 | State | `document`, `results`, `sharing` |
