@@ -19,6 +19,16 @@ Describe a machine, a deadline and the stages of a build: how many jobs each has
 
 The plan is saved in the browser, changes can be undone, and **Copy link** puts the whole plan in a link. An example or a link asks before it replaces a plan of your own, since Undo doesn't outlast a reload.
 
+## Memory that's set aside
+
+**Memory** is the machine's whole memory, and **Set aside** is the part of it that jobs may not use, such as the system's share. It takes the same numbers as Memory. It's 0 in the examples, in a blank plan, and in links and saves from before there was such a field.
+
+- Every answer goes by what's left, and using exactly that much is allowed. A job is too large if it needs more.
+- The same amount is set aside on all four machines, so twice 32 GB with 4 set aside leaves 60. That goes for the chart's dashed line and the table's last column too. Machines are labelled by their whole memory, and **Try it** leaves the amount alone.
+- When something is set aside, the page says beside the field how much is left, and the timeline's memory line is at that amount. A sentence that quotes the memory says which figure it means.
+- Setting aside all of the memory, or more, is accepted, and leaves 0 GB. Twice the memory then leaves only what it has beyond the amount set aside.
+- For a job that's too large, the page offers a machine with room for both the job and the amount set aside, unless that's more than Memory takes.
+
 ## Caps
 
 A stage may have a cap, the most of its jobs that run at once: a whole number from 1 to 50,000, or empty for none. Links and saves from before there were caps open with none.
@@ -28,7 +38,7 @@ A stage may have a cap, the most of its jobs that run at once: a whole number fr
 
 ## Safe settings
 
-The page's other times assume a tool that holds jobs back for memory. Safe settings are for one that only takes a count and caps: no order of jobs that keeps them and the waits can exceed the machine's memory.
+The page's other times assume a tool that holds jobs back for memory. Safe settings are for one that only takes a count and caps: no order of jobs that keeps them and the waits can exceed the memory that's left for jobs.
 
 **The rule that chooses the caps for a count:** start every stage at one job. Then keep giving one more to the stage that would take longest, as its rounds times its minutes, or on a tie to the one listed first. A stage drops out when one more would be unsafe, or when it reaches the count, its number of jobs or your own cap. Only those that dropped out as unsafe get a new cap. So your own caps are never raised, and no suggested cap could be one higher.
 
