@@ -1,4 +1,4 @@
-import test_tabs { css, open_blank_tab, open_tab }
+import test_tabs { BrowserTab, css, open_blank_tab, open_tab }
 import ./page { enter, headline, open_with_two_stages, settle }
 
 with test_tabs
@@ -68,16 +68,21 @@ const earlier_plan = `{"stages":[`
   + `{"id":2,"name":"Link","jobs":90,"time":600,"memory":1100,"waits_for":[0,1]}],`
   + `"cores":32,"memory":6400,"deadline_minutes":240}`
 
-test "a link or a save from before there were caps opens with none, and gains safe settings" {
+fn open_as_link_or_save(written: Str, is_link: Bool) -> BrowserTab {
   tab = open_blank_tab()
-  if each(true, false) {
-    tab.visit("/#plan={codec.base64_url(earlier_plan)}")
+  if is_link {
+    tab.visit("/#plan={codec.base64_url(written)}")
   } else {
-    tab.store(:local, "plan", earlier_plan)
+    tab.store(:local, "plan", written)
     tab.visit("/")
   }
 
   settle(tab)
+  tab
+}
+
+test "a link or a save from before there were caps opens with none, and gains safe settings" {
+  tab = open_as_link_or_save(earlier_plan, each(true, false))
   for name in ["Compile", "Heavy", "Link"] { expect tab.value("Cap for {name}") == "" }
   expect tab.texts(css(".marker")) == ["14 cores · 4 h"]
   expect tab.texts(css(".how-to-run")) == ["A plain make -j14 could need up to 154 GB."]
@@ -88,4 +93,35 @@ test "a link or a save from before there were caps opens with none, and gains sa
     "The rebuild takes 4 h, and needs 62.2 GB at worst, in whatever order its jobs start.",
   ]
   expect tab.texts(css("#upgrades .safe-time > b"))[0] == "2 h 46 min"
+}
+
+// This is what the page wrote before memory could be set aside, and the answers are those it gave.
+const capped_plan = `{"stages":[`
+  + `{"id":0,"name":"Configure","jobs":1,"time":300,"memory":50,"waits_for":[]},`
+  + `{"id":1,"name":"Bindings","jobs":120,"time":50,"memory":40,"waits_for":[0]},`
+  + `{"id":2,"name":"Rust crates","jobs":48,"time":300,"memory":250,"waits_for":[0],"cap":4},`
+  + `{"id":3,"name":"Compile C++","jobs":420,"time":250,"memory":180,"waits_for":[1]},`
+  + `{"id":4,"name":"Link","jobs":3,"time":900,"memory":1200,"waits_for":[2,3],"cap":1},`
+  + `{"id":5,"name":"Tests","jobs":90,"time":150,"memory":80,"waits_for":[4]}],`
+  + `"cores":24,"memory":3200,"deadline_minutes":130}`
+
+test "a link or a save from before memory could be set aside keeps its caps and its answers" {
+  tab = open_as_link_or_save(capped_plan, each(true, false))
+  expect tab.value("Cap for Rust crates") == "4" and tab.value("Cap for Link") == "1"
+  expect tab.texts(css(".answer > *")) == [
+    "Run 15 jobs at once",
+    "That's the fewest that meet the deadline of 2 h 10 min, and the rebuild takes 2 h 3 min. "
+      + "This machine has 9 cores to spare.",
+    "A plain make -j15 ignores caps, and could need up to 37.5 GB.",
+  ]
+  expect tab.texts(css(".safe :is(p, li)")) == [
+    "15 jobs at once",
+    "There's no cap to add.",
+    "Keep your caps on “Rust crates” and “Link”.",
+    "The rebuild takes 2 h 3 min, and needs 29.8 GB at worst, in whatever order its jobs start.",
+  ]
+  expect tab.texts(css("#upgrades .time > b"))
+    == ["1 h 52 min", "1 h 49 min", "1 h 29 min", "1 h 10 min"]
+  expect tab.texts(css("#upgrades .safe-time > b"))
+    == ["1 h 51 min", "1 h 48 min", "1 h 29 min", "1 h 10 min"]
 }
