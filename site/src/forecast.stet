@@ -4,9 +4,10 @@ import ./chains { Chain, Pace }
 import ./demand
 import ./idle
 import ./plan { JobCount, Stage, rounds }
+import ./ram { Ram }
 import ./schedule { Schedule }
 import ./survey { Settings, Survey, are_safe, are_timed_truly }
-import ./sweep { Sweep, Trial, finish_time, idle_time_with, roomy_finish_time }
+import ./sweep { Sweep, Trial, finish_time, idle_time_with, roomy_build, roomy_finish_time }
 
 // Cores have stopped helping once the build is within this many percent of its best time.
 pub const near_enough_percent = 5
@@ -28,6 +29,7 @@ pub type Limit = memory | chain | both
 // `chain` is the longest without caps, and `capped_chain` the longest with their rounds counted.
 pub type Forecast {
   pub readonly build: Build,
+  pub readonly ram: Ram,
   pub readonly cores: Int,
   pub readonly deadline: Int,
   pub readonly trials: List<Trial>,
@@ -37,13 +39,16 @@ pub type Forecast {
   pub readonly survey: Survey,
   pub readonly roomy_survey: Survey,
 }
-  claim @survey.build == @build and @roomy_survey.build == @build.with_memory(2 * @build.memory)
+  claim @build.memory == @ram.for_jobs()
+  claim @survey.build == @build and @roomy_survey.build == roomy_build(@build, @ram)
   claim @survey.found.size == 2 * @cores and @roomy_survey.found.size == 2 * @cores
   claim @cores >= 1 and @trials.size >= 2 * @cores and @trials.size == counts_to_try(@cores)
   claim every at, trial in @trials { trial.cores == at + 1 }
   claim every trial in @trials { trial.finish == finish_time(@build, trial.cores) }
   claim every trial in @trials { trial.idle == idle_time_with(@build, trial.cores) }
-  claim every trial in @trials { trial.roomy_finish == roomy_finish_time(@build, trial.cores) }
+  claim every trial in @trials {
+    trial.roomy_finish == roomy_finish_time(@build, @ram, trial.cores)
+  }
   claim is_binding(@build, :uncapped, @chain) and is_binding(@build, :capped, @capped_chain)
   claim @floor <= unlimited_time(@build) and every trial in @trials { @floor <= trial.finish }
   claim @floor == unlimited_time(@build) or any trial in @trials { @floor == trial.finish }
@@ -57,9 +62,10 @@ spec fn is_binding(build: Build, pace: Pace, chain: Chain) -> Bool {
 
 pub fn Forecast.new(sweep: Sweep, cores: Int, deadline: Int) -> Forecast {
   require cores >= 1 and sweep.trials.size >= counts_to_try(cores) and sweep.surveyed() >= 2 * cores
-  claim result.build == sweep.build and result.cores == cores and result.deadline == deadline
+  claim result.build == sweep.build and result.ram == sweep.ram
+  claim result.cores == cores and result.deadline == deadline
 
-  build = sweep.build
+  (build, ram) = (sweep.build, sweep.ram)
   trials = sweep.trials[..counts_to_try(cores)]
   unlimited = unlimited_time(build)
   floor = min(unlimited, trials.map(trial => trial.finish).min() else unlimited)
@@ -67,7 +73,7 @@ pub fn Forecast.new(sweep: Sweep, cores: Int, deadline: Int) -> Forecast {
   proof chains.no_schedule_beats(build.stages, :uncapped, chain)
   proof chains.no_schedule_beats(build.stages, :capped, capped_chain)
   (survey, roomy_survey) = (sweep.survey.up_to(2 * cores), sweep.roomy_survey.up_to(2 * cores))
-  Forecast { build, cores, deadline, trials, chain, capped_chain, floor, survey, roomy_survey }
+  Forecast { build, ram, cores, deadline, trials, chain, capped_chain, floor, survey, roomy_survey }
 }
 
 // How long the build takes with a core for every job.
@@ -218,23 +224,25 @@ pub table Upgrade | label: Str         | core_factor: Int | memory_factor: Int {
   both            | "Twice both"       | 2                | 2
 }
 
-pub data Machine { cores: Int, memory: Int }
+pub data Machine { cores: Int, ram: Ram }
 
 pub fn Forecast.machine(self, upgrade: Upgrade) -> Machine {
   claim result.cores == if upgrade is :cores | :both { 2 * @cores } else { @cores }
-  claim result.memory == if upgrade is :memory | :both { 2 * @build.memory } else { @build.memory }
+  claim result.ram.whole == if upgrade is :memory | :both { 2 * @ram.whole } else { @ram.whole }
+  claim result.ram.set_aside == @ram.set_aside
 
-  Machine { cores: @cores * upgrade.core_factor, memory: @build.memory * upgrade.memory_factor }
+  ram = if upgrade.memory_factor == 2 { @ram.doubled() } else { @ram }
+  Machine { cores: @cores * upgrade.core_factor, ram }
 }
 
 // Some count of jobs at once takes this long on the machine, and none takes less.
 pub spec fn is_best_time(build: Build, machine: Machine, time: Int) -> Bool {
-  machine.memory >= build.memory
+  machine.ram.for_jobs() >= build.memory
     and (every count in 1..=machine.cores {
-      time <= finish_time(build.with_memory(machine.memory), count)
+      time <= finish_time(build.with_memory(machine.ram.for_jobs()), count)
     })
     and any count in 1..=machine.cores {
-      time == finish_time(build.with_memory(machine.memory), count)
+      time == finish_time(build.with_memory(machine.ram.for_jobs()), count)
     }
 }
 
@@ -250,7 +258,8 @@ pub fn Forecast.finish_with(self, upgrade: Upgrade) -> Int {
 
   machine = @machine(upgrade)
   prove every count in 1..=machine.cores {
-    upgrade.finish_of(@trials[count - 1]) == finish_time(@build.with_memory(machine.memory), count)
+    upgrade.finish_of(@trials[count - 1])
+      == finish_time(@build.with_memory(machine.ram.for_jobs()), count)
   }
 
   best = @trials[..machine.cores].min_by(trial => upgrade.finish_of(trial)) else never
@@ -259,7 +268,7 @@ pub fn Forecast.finish_with(self, upgrade: Upgrade) -> Int {
 
 // The quickest safe settings on the upgraded machine.
 pub fn Forecast.quickest_safe(self, upgrade: Upgrade) -> Settings {
-  spec upgraded = @build.with_memory(@machine(upgrade).memory)
+  spec upgraded = @build.with_memory(@machine(upgrade).ram.for_jobs())
   claim are_safe(upgraded, result) and are_timed_truly(upgraded, result)
   claim result.count <= @machine(upgrade).cores
   claim if upgrade is :memory | :both {

@@ -1,9 +1,15 @@
 import ./model
 import ./plan { Stage }
-import ./samples { Sketch, Small, sketched, sketched_with_caps, stages_of }
+import ./samples { SetAside, Sketch, Small, sketched, sketched_with_caps, stages_of }
 
-pub fn forecast_of(stages: [Stage], cores: Int, memory: Int, deadline: Int) -> Forecast {
-  var sweep = Sweep(Build(stages, memory))
+pub fn forecast_of(
+  stages: [Stage],
+  cores: Int,
+  memory: Int,
+  deadline: Int,
+  set_aside: Int = 0,
+) -> Forecast {
+  var sweep = Sweep(Build(stages, memory - set_aside), Ram { whole: memory, set_aside })
   while sweep.trials.size < counts_to_try(cores) { _ = sweep.try_next() }
   while sweep.surveyed() < 2 * cores { _ = sweep.survey_next() }
   Forecast(sweep, cores, deadline)
@@ -62,16 +68,20 @@ test "the better buy is the one that saves more" {
   expect forecast_of(stages_of([(4, 10, 0, []), (2, 10, 4, [0])]), 2, 4, 1).better_buy() == :either
 }
 
-test "each machine's best time agrees with the model" (sketches: List<Sketch>, cores: Small) {
-  stages = sketched_with_caps(sketches)
-  forecast = forecast_of(stages, cores, 5, 1)
+test "each machine's best time agrees with the model" (
+  sketches: List<Sketch>,
+  cores: Small,
+  set_aside: SetAside,
+) {
+  (stages, whole) = (sketched_with_caps(sketches), 5 + set_aside)
+  forecast = forecast_of(stages, cores, whole, 1, set_aside: set_aside)
   for (upgrade, most, memory) in [
-    (Upgrade.as_it_is, Int(cores), 5),
-    (Upgrade.cores, 2 * cores, 5),
-    (Upgrade.memory, Int(cores), 10),
-    (Upgrade.both, 2 * cores, 10),
+    (Upgrade.as_it_is, Int(cores), whole),
+    (Upgrade.cores, 2 * cores, whole),
+    (Upgrade.memory, Int(cores), 2 * whole),
+    (Upgrade.both, 2 * cores, 2 * whole),
   ] {
-    times = List.filled_by(most, at => Int(model.play(stages, at + 1, memory).size))
+    times = List.filled_by(most, at => Int(model.play(stages, at + 1, memory - set_aside).size))
     expect times.min() == forecast.finish_with(upgrade)
   }
 }
@@ -129,4 +139,13 @@ test "a missed deadline is put down to what the model says would have to change"
   } else {
     expect cause is :memory | :likely_memory
   }
+}
+
+test "the cores' time is shared out by the memory that's left" {
+  forecast = forecast_of(stages_of([(24, 10, 2, [])]), 8, 16, 30, set_aside: 4)
+  expect forecast.recommended() is none and forecast.why_late() == :memory
+
+  // That leaves 240 of the 320 for work.
+  expect forecast.trials[7].finish == 40
+  expect forecast.trials[7].idle == idle.Idle { memory: 60, no_jobs: 20 }
 }

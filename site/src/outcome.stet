@@ -2,6 +2,7 @@
 import ./build { Build, Obstacle, are_the_too_large, is_circle }
 import ./forecast { Forecast, counts_to_try }
 import ./plan { Plan }
+import ./ram { Ram }
 import ./sweep { Sweep }
 import ./units { minute }
 
@@ -44,7 +45,8 @@ pub fn start(plan: Plan, earlier: Sweep?) -> Start {
     return :settled(Outcome { plan, answer: :impossible(obstacle) })
   }
 
-  sweep = if earlier is some(kept) and kept.build == build { kept } else { Sweep(build) }
+  ram = Ram { whole: plan.memory, set_aside: 0 }
+  sweep = if earlier is some(kept) and kept.build == build { kept } else { Sweep(build, ram) }
   :under_way(Attempt { plan, sweep })
 }
 

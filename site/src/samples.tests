@@ -11,6 +11,7 @@ pub fn stages_of(rows: [(Int, Int, Int, List<Size>)]) -> List<Stage> {
 
 // Small numbers make ties, and jobs that only just fit, common.
 pub type Small = Int where 1 <= it <= 6
+pub type SetAside = Int where 0 <= it <= 4
 pub data Sketch { jobs: Small, time: Small, memory: Small, waits: u8, rank: u8, cap: Small? }
 
 // Up to six stages whose jobs need from 0 to 5 units of memory. Each waits only for stages of a

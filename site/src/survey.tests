@@ -1,7 +1,7 @@
 import ./forecast { Upgrade, forecast_of }
 import ./model
 import ./plan { Stage }
-import ./samples { Sketch, Small, capped, sketched_with_caps, stages_of }
+import ./samples { SetAside, Sketch, Small, capped, sketched_with_caps, stages_of }
 
 fn compile_then_link() -> List<Stage> { stages_of([(160, 1, 1, []), (6, 10, 12, [0])]) }
 
@@ -45,10 +45,11 @@ test "the safe settings and each machine's safe time agree with the model" (
   cores: Small,
   spare: Small,
   deadline: u8,
+  set_aside: SetAside,
 ) {
-  (stages, memory) = (sketched_with_caps(sketches), 3 + 2 * spare)
-  forecast = forecast_of(stages, cores, memory, deadline / 3)
-  all = modeled(stages, cores, memory)
+  (stages, memory) = (sketched_with_caps(sketches), 3 + 2 * spare + set_aside)
+  forecast = forecast_of(stages, cores, memory, deadline / 3, set_aside: set_aside)
+  all = modeled(stages, cores, memory - set_aside)
   in_time = all.filter(it => it.finish <= deadline / 3)
   expect forecast.safe_settings() == (in_time.first() else all.sorted_by(it => it.finish)[0])
   for (upgrade, most, room) in [
@@ -58,7 +59,7 @@ test "the safe settings and each machine's safe time agree with the model" (
     (Upgrade.both, 2 * cores, 2 * memory),
   ] {
     expect forecast.quickest_safe(upgrade).finish
-      == modeled(stages, most, room).map(it => it.finish).min()
+      == modeled(stages, most, room - set_aside).map(it => it.finish).min()
   }
 }
 

@@ -2,6 +2,7 @@
 import ./build { Build }
 import ./demand { Demand }
 import ./idle { Idle }
+import ./ram { Ram }
 import ./rules
 import ./schedule { Schedule }
 import ./survey { Survey }
@@ -14,15 +15,17 @@ pub data Trial { cores: Int, finish: Int, idle: Idle, roomy_finish: Int }
 // The surveys have the safe settings, with this memory and with twice as much.
 pub type Sweep {
   pub readonly build: Build,
+  pub readonly ram: Ram,
   pub readonly trials: List<Trial>,
   pub readonly survey: Survey,
   pub readonly roomy_survey: Survey,
 }
-  claim @survey.build == @build and @roomy_survey.build == @build.with_memory(2 * @build.memory)
+  claim @build.memory == @ram.for_jobs()
+  claim @survey.build == @build and @roomy_survey.build == roomy_build(@build, @ram)
   claim every at, trial in @trials { trial.cores == at + 1 }
   claim every trial in @trials { trial.finish == finish_time(@build, trial.cores) }
   claim every trial in @trials { trial.idle == idle_time_with(@build, trial.cores) }
-  claim every trial in @trials { trial.roomy_finish == roomy_finish_time(@build, trial.cores) }
+  claim every trial in @trials { trial.roomy_finish == roomy_finish_time(@build, @ram, trial.cores) }
 
 pub fn finish_time(build: Build, cores: Int) -> Int {
   claim rules.is_finish(Schedule(build, cores).batches, result)
@@ -34,21 +37,25 @@ pub fn idle_time_with(build: Build, cores: Int) -> Idle {
   idle.idle_time(idle.periods(Schedule(build, cores)))
 }
 
-pub fn roomy_finish_time(build: Build, cores: Int) -> Int {
-  finish_time(build.with_memory(2 * build.memory), cores)
+// The same build on a machine with twice the memory.
+pub fn roomy_build(build: Build, ram: Ram) -> Build { build.with_memory(ram.doubled().for_jobs()) }
+
+pub fn roomy_finish_time(build: Build, ram: Ram, cores: Int) -> Int {
+  finish_time(roomy_build(build, ram), cores)
 }
 
-pub fn Sweep.new(build: Build) -> Sweep {
-  claim result.build == build and result.trials.is_empty()
+pub fn Sweep.new(build: Build, ram: Ram) -> Sweep {
+  require build.memory == ram.for_jobs()
+  claim result.build == build and result.ram == ram and result.trials.is_empty()
 
   demand = Demand(build)
-  roomy_survey = Survey(build.with_memory(2 * build.memory), demand)
-  Sweep { build, trials: [], survey: Survey(build, demand), roomy_survey }
+  roomy_survey = Survey(roomy_build(build, ram), demand)
+  Sweep { build, ram, trials: [], survey: Survey(build, demand), roomy_survey }
 }
 
 // Tries one more core. It returns how many batches that laid out, as a measure of the effort.
 pub fn Sweep.try_next(edit self) -> Int {
-  claim @build == old @build and @trials.size == old @trials.size + 1
+  claim @build == old @build and @ram == old @ram and @trials.size == old @trials.size + 1
 
   cores = @trials.size + 1
   schedule = Schedule(@build, cores)
@@ -56,7 +63,7 @@ pub fn Sweep.try_next(edit self) -> Int {
     cores,
     finish: schedule.finish,
     idle: idle.idle_time(idle.periods(schedule)),
-    roomy_finish: roomy_finish_time(@build, cores),
+    roomy_finish: roomy_finish_time(@build, @ram, cores),
   })
 
   schedule.batches.size
@@ -72,7 +79,8 @@ pub fn Sweep.surveyed(self) -> Int { min(@survey.found.size, @roomy_survey.found
 // Takes the survey that's behind one count further, and returns the effort.
 pub fn Sweep.survey_next(edit self) -> Int {
   require @surveyed() < @trials.size
-  claim @build == old @build and @trials == old @trials and @steps() == old @steps() + 1
+  claim @build == old @build and @ram == old @ram and @trials == old @trials
+  claim @steps() == old @steps() + 1
 
   trial = @trials[@surveyed()]
   if @survey.found.size < trial.cores { return @survey.try_next(trial.finish) }

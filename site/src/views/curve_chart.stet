@@ -20,7 +20,7 @@ pub view CurveChart(forecast: Forecast, shown: Trial) {
         <p>"Each core runs one job at a time. The stripes are time lost to idle cores."</p>
       </hgroup>
       if @has_roomy_line {
-        <p class="key"><i class="dashes"></i>"With {memory_text(2 * forecast.build.memory)}"</p>
+        <p class="key"><i class="dashes"></i>"With {memory_text(forecast.ram.doubled().whole)}"</p>
       }
     </header>
     <div class="chart">

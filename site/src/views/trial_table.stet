@@ -4,6 +4,7 @@ import extra/data_table { Column, column }
 import ../curve
 import ../forecast { Forecast }
 import ../idle { Cause }
+import ../ram { Ram }
 import ../units { memory_text, time_text }
 
 data Row { cores: Int, finish: Int, roomy_finish: Int, shares: List<Text> }
@@ -12,14 +13,14 @@ Row is fields.Fields
 // These columns are in the order of `curve.shares`.
 const share_columns: List<Text> = ["Working"] + Cause.all.map(cause => Text(cause.label))
 
-fn columns_for(memory: Int) -> List<Column> {
+fn columns_for(ram: Ram) -> List<Column> {
   [column("cores", "Jobs at once"), column("finish", "Finishing time")]
     + share_columns.map(label => column(label, label, numeric: true, has_data: false))
-    + [column("roomy_finish", "With {memory_text(2 * memory)}")]
+    + [column("roomy_finish", "With {memory_text(ram.doubled().whole)}")]
 }
 
 pub view TrialTable(forecast: Forecast) {
-  live columns = columns_for(forecast.build.memory)
+  live columns = columns_for(forecast.ram)
   live rows = forecast.trials.map(trial => {
     Row {
       cores: trial.cores,

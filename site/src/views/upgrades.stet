@@ -31,7 +31,7 @@ pub view Upgrades(forecast: Forecast) {
 
 view Offer(forecast: Forecast, upgrade: Upgrade, slowest: Int) {
   live cores = forecast.machine(upgrade).cores
-  live memory = forecast.machine(upgrade).memory
+  live memory = forecast.machine(upgrade).ram.whole
   live finish = forecast.finish_with(upgrade)
   live safe_finish = forecast.quickest_safe(upgrade).finish
   live machine = "{@cores.with_noun("core", "cores")}, {memory_text(@memory)}"
