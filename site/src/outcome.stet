@@ -2,7 +2,6 @@
 import ./build { Build, Obstacle, are_the_too_large, is_circle }
 import ./forecast { Forecast, counts_to_try }
 import ./plan { Plan }
-import ./ram { Ram }
 import ./sweep { Sweep }
 import ./units { minute }
 
@@ -12,28 +11,33 @@ pub type Answer = no_stages | impossible(Obstacle) | ready(Forecast)
 // positions.
 pub type Outcome { pub readonly plan: Plan, pub readonly answer: Answer }
   claim (@answer is :no_stages) == @plan.stages.is_empty()
-  claim (@answer is :impossible(:too_large(_))) == @plan.stages.any(it => it.memory > @plan.memory)
+  claim (@answer is :impossible(:too_large(_)))
+    == @plan.stages.any(it => it.memory > @plan.ram().for_jobs())
   claim if @answer is :impossible(:too_large(named)) {
-    are_the_too_large(@plan.stages, @plan.memory, named)
+    are_the_too_large(@plan.stages, @plan.ram().for_jobs(), named)
   }
   claim if @answer is :impossible(:circle(named)) { is_circle(@plan.stages, named) }
   claim if @answer is :ready(forecast) {
     is_build_of(@plan, forecast.build)
+      and forecast.ram == @plan.ram()
       and forecast.cores == @plan.cores
       and forecast.deadline == @plan.deadline_minutes * minute
   }
 
 spec fn is_build_of(plan: Plan, build: Build) -> Bool {
-  build.stages == plan.stages and build.memory == plan.memory
+  build.stages == plan.stages and build.memory == plan.ram().for_jobs()
 }
 
 // A plan whose counts are being tried.
 pub type Attempt { pub readonly plan: Plan, pub readonly sweep: Sweep }
-  claim not @plan.stages.is_empty() and is_build_of(@plan, @sweep.build)
+  claim not @plan.stages.is_empty()
+    and is_build_of(@plan, @sweep.build)
+    and @sweep.ram == @plan.ram()
 
 pub type Start = settled(Outcome) | under_way(Attempt)
 
 // An earlier sweep is carried on if it's of the same build, as after a change of cores or deadline.
+// It isn't enough that jobs have as much memory, since with twice the memory they may not.
 pub fn start(plan: Plan, earlier: Sweep?) -> Start {
   claim match result {
     :settled(outcome) => outcome.plan == plan
@@ -41,12 +45,17 @@ pub fn start(plan: Plan, earlier: Sweep?) -> Start {
   }
 
   if plan.stages.is_empty() { return :settled(Outcome { plan, answer: :no_stages }) }
-  build = Build(plan.stages, plan.memory) catch obstacle {
+  ram = plan.ram()
+  build = Build(plan.stages, ram.for_jobs()) catch obstacle {
     return :settled(Outcome { plan, answer: :impossible(obstacle) })
   }
 
-  ram = Ram { whole: plan.memory, set_aside: 0 }
-  sweep = if earlier is some(kept) and kept.build == build { kept } else { Sweep(build, ram) }
+  sweep = if earlier is some(kept) and kept.build == build and kept.ram == ram {
+    kept
+  } else {
+    Sweep(build, ram)
+  }
+
   :under_way(Attempt { plan, sweep })
 }
 

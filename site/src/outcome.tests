@@ -18,6 +18,7 @@ type Edit =
   | few_cores(Small)
   | many_cores
   | memory(Small)
+  | set_aside(Small)
   | deadline(Small)
   | jobs(Small)
   | cap(Small)
@@ -30,6 +31,7 @@ fn Edit.change(self) -> Change {
     :few_cores(cores) => :cores(cores)
     :many_cores => :cores(40)
     :memory(memory) => :memory(3 + memory)
+    :set_aside(amount) => :set_aside(amount - 1)
     :deadline(minutes) => :deadline(minutes)
     :jobs(jobs) => :stage(0, :jobs(jobs))
     :cap(cap) => :stage(0, :cap(cap))
@@ -54,6 +56,7 @@ test "trials are kept through a change of cores or deadline, and no other" {
     (Change.cores(40), 64),
     (Change.deadline(9), 64),
     (Change.memory(8), 0),
+    (Change.set_aside(1), 0),
     (Change.stage(0, :time(2)), 0),
     (Change.stage(0, :cap(2)), 0),
   )
@@ -61,4 +64,21 @@ test "trials are kept through a change of cores or deadline, and no other" {
   _ = work_out(plan, edit kept)
   plan.apply(change)
   expect start(plan, kept) is :under_way(attempt) and attempt.sweep.trials.size == trials_kept
+}
+
+// Jobs have 4 on both machines, but with twice the memory they have 8 on one and 12 on the other.
+test "trials aren't kept for another machine that leaves jobs as much" {
+  var plan = Plan(samples.stages_of([(12, 1, 1, [])]), 12, 4, 1), kept: Sweep? = none
+  expect work_out(plan, edit kept).answer is :ready(before) and before.finish_with(:memory) == 2
+  plan.apply(:memory(8))
+  plan.apply(:set_aside(4))
+  expect work_out(plan, edit kept).answer is :ready(after) and after.finish_with(:memory) == 1
+}
+
+test "a job is too large if it needs more than is left, even if nothing is" {
+  set_aside = each(5, 6, 7, 8)
+  named: List<Size> = if set_aside == 5 { [2] } else { [1, 2] }
+  var plan = Plan(samples.stages_of([(1, 1, 0, []), (1, 1, 2, []), (1, 1, 3, [])]), 2, 7, 1)
+  plan.apply(:set_aside(set_aside))
+  expect start(plan, none) is :settled(outcome) and outcome.answer == :impossible(:too_large(named))
 }

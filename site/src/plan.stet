@@ -1,6 +1,7 @@
 // What a person describes: the stages of a build, a machine and a deadline.
 import json { Json }
 import unicode
+import ./ram { Ram }
 import ./units { gigabyte, minute }
 
 // These limits keep the page quick, and the stages' colors distinct.
@@ -115,6 +116,7 @@ pub type Plan {
   pub readonly stages: List<Stage>,
   pub readonly cores: CoreCount,
   pub readonly memory: Memory,
+  pub readonly set_aside: Memory = 0,
   pub readonly deadline_minutes: Minutes,
 }
   claim has_known_waits(@stages)
@@ -123,21 +125,36 @@ pub type Plan {
 
 pub Plan is Json
 
+pub fn Plan.ram(self) -> Ram { Ram { whole: @memory, set_aside: @set_aside } }
+
 // A plan as it's written in a link or a save, before it's been checked.
-data Written { stages: List<Stage>, cores: CoreCount, memory: Memory, deadline_minutes: Minutes }
-pub Written is Json
+data Written {
+  stages: List<Stage>,
+  cores: CoreCount,
+  memory: Memory,
+  set_aside: Memory = 0,
+  deadline_minutes: Minutes,
+}
+
+pub Written is Json { omits_defaults = true }
 
 // Damaged waits or ids are refused. A repeated name is mended, since earlier versions of the page
 // could save one, and refusing it would lose that person's plan.
 pub Plan is StandIn {
   fn stand_in(self) -> Written {
-    Written { stages: @stages, cores: @cores, memory: @memory, deadline_minutes: @deadline_minutes }
+    Written {
+      stages: @stages,
+      cores: @cores,
+      memory: @memory,
+      set_aside: @set_aside,
+      deadline_minutes: @deadline_minutes,
+    }
   }
 
   fn from_stand_in(take written: Written) -> Plan? {
-    Written { stages, cores, memory, deadline_minutes } = take written
+    Written { stages, cores, memory, set_aside, deadline_minutes } = take written
     if not has_known_waits(stages) or not has_distinct_ids(stages) { return none }
-    Plan { stages: with_distinct_names(stages), cores, memory, deadline_minutes }
+    Plan { stages: with_distinct_names(stages), cores, memory, set_aside, deadline_minutes }
   }
 }
 
@@ -197,6 +214,7 @@ pub data NewCap { id: StageId, cap: JobCount }
 pub type Change =
   | cores(CoreCount)
   | memory(Memory)
+  | set_aside(Memory)
   | machine(CoreCount, Memory)
   | deadline(Minutes)
   | add_stage
@@ -211,10 +229,10 @@ pub fn Plan.apply(edit self, change: Change) {
   claim match change {
     :cores(cores) => identical(self, Plan { ..old self, cores })
     :memory(memory) => identical(self, Plan { ..old self, memory })
+    :set_aside(set_aside) => identical(self, Plan { ..old self, set_aside })
     :machine(cores, memory) => identical(self, Plan { ..old self, cores, memory })
     :deadline(minutes) => identical(self, Plan { ..old self, deadline_minutes: minutes })
-    else =>
-      @cores == old @cores and @memory == old @memory and @deadline_minutes == old @deadline_minutes
+    else => identical(self, Plan { ..old self, stages: @stages })
   }
 
   claim if change is :add_stage {
@@ -245,6 +263,7 @@ pub fn Plan.apply(edit self, change: Change) {
   match change {
     :cores(cores) => @cores = cores
     :memory(memory) => @memory = memory
+    :set_aside(set_aside) => @set_aside = set_aside
     :machine(cores, memory) => (@cores, @memory) = (cores, memory)
     :deadline(minutes) => @deadline_minutes = minutes
     :add_stage => @add_stage()

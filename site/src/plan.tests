@@ -88,6 +88,19 @@ test "an earlier save has no caps, and one with a cap out of range isn't read" {
   expect json.try_decode<Plan>(text).map(plan => Int(plan.stages[0].cap else 0)) == cap
 }
 
+test "an earlier save sets nothing aside, and an amount out of range isn't read" {
+  expect json.decode<Plan>(earlier_save).set_aside == 0
+  (written, amount) = each(
+    ("250", some(250)),
+    ("10000000", some(10_000_000)),
+    ("-1", none),
+    ("10000001", none),
+    ("2.5", none),
+  )
+  text = earlier_save.replace(`"cores"`, "\"set_aside\":{written},\"cores\"")
+  expect json.try_decode<Plan>(text).map(plan => Int(plan.set_aside)) == amount
+}
+
 test "an earlier save with a repeated name loses nothing else" {
   plan = json.decode<Plan>(earlier_save.replace(`"B"`, `"A"`))
   expect json.encode(plan) == earlier_save.replace(`"B"`, `"A 2"`)

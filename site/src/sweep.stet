@@ -25,7 +25,9 @@ pub type Sweep {
   claim every at, trial in @trials { trial.cores == at + 1 }
   claim every trial in @trials { trial.finish == finish_time(@build, trial.cores) }
   claim every trial in @trials { trial.idle == idle_time_with(@build, trial.cores) }
-  claim every trial in @trials { trial.roomy_finish == roomy_finish_time(@build, @ram, trial.cores) }
+  claim every trial in @trials {
+    trial.roomy_finish == roomy_finish_time(@build, @ram, trial.cores)
+  }
 
 pub fn finish_time(build: Build, cores: Int) -> Int {
   claim rules.is_finish(Schedule(build, cores).batches, result)
