@@ -107,6 +107,7 @@ const capped_plan = `{"stages":[`
 
 test "a link or a save from before memory could be set aside keeps its caps and its answers" {
   tab = open_as_link_or_save(capped_plan, each(true, false))
+  expect tab.value("Set aside") == "0"
   expect tab.value("Cap for Rust crates") == "4" and tab.value("Cap for Link") == "1"
   expect tab.texts(css(".answer > *")) == [
     "Run 15 jobs at once",

@@ -2,7 +2,8 @@
 import ../document
 import ../plan { Plan }
 import ../quantity { Quantity }
-import ../units { gigabyte }
+import ../ram { Ram }
+import ../units { gigabyte, memory_text }
 import ./number_field { NumberField }
 
 // A slider stops at the usual sizes, and its field takes any other.
@@ -34,6 +35,7 @@ pub view MachineForm(plan: Plan) {
       number={plan.memory}
       on.change={document.change(:memory(value))}
     />
+    <SetAside ram={plan.ram()} on.change={document.change(:set_aside(value))}/>
     <Dial
       label="Deadline"
       unit="min"
@@ -62,6 +64,28 @@ view Dial(label: Str, unit: Str, quantity: Quantity, stops: [Int], number: Int, 
     <span class="input">
       <NumberField label={label} quantity={quantity} number={number} on.change={on.change(value)}/>
       <span class="muted">{unit}</span>
+    </span>
+  </div>
+}
+
+// What's left is shown where a slider would be. On a line of its own, it would move the controls
+// below it in the middle of a press.
+view SetAside(ram: Ram, on.change: Int) {
+  <div class="dial">
+    <span>"Set aside"</span>
+    <small id="memory-left" class="muted">
+      if ram.set_aside > 0 { "{memory_text(ram.for_jobs())} left for jobs" }
+    </small>
+    <span class="input">
+      <NumberField
+        label="Set aside"
+        quantity={:memory}
+        number={ram.set_aside}
+        aria-describedby="memory-left"
+        data-tip="Memory that jobs may not use, such as the system's share"
+        on.change={on.change(value)}
+      />
+      <span class="muted">"GB"</span>
     </span>
   </div>
 }

@@ -1,5 +1,8 @@
 import test_tabs { css, open_tab }
-import ../page { enter, headline }
+import ../examples { Example }
+import ../page { enter, headline, open_with, start_from }
+import ../plan { Plan }
+import ../samples { stages_of }
 
 with test_tabs
 
@@ -39,4 +42,70 @@ test "each job that's too large is named, and the page offers enough memory" {
   expect tab.count(css(".chart")) == 0
   tab.click("Give the machine 12 GB")
   expect tab.value("Memory") == "12" and tab.count(css(".chart")) == 2
+}
+
+test "nothing is set aside in an example or a blank plan" {
+  tab = open_tab("/")
+  expect tab.value("Set aside") == "0" and tab.texts(css("#memory-left")).join("") == ""
+  enter(tab, "Set aside", "4")
+  start_from(tab, "A blank plan")
+  tab.click("Open it")
+  expect tab.value("Set aside") == "0"
+  expect Example.all.all(example => example.plan().set_aside == 0)
+}
+
+test "the page says what's left for jobs, which is never less than nothing" {
+  tab = open_tab("/")
+  for (field, typed, left) in [
+    ("Set aside", "4", "28"),
+    ("Memory", "16.5", "12.5"),
+    ("Memory", "4", "0"),
+    ("Set aside", "100,000", "0"),
+  ] {
+    enter(tab, field, typed)
+    expect tab.texts(css("#memory-left")) == ["{left} GB left for jobs"]
+  }
+}
+
+test "saying what's left moves nothing, even on a phone" {
+  tab = open_tab("/")
+  tab.resize(each(360, 1280), 740)
+  enter(tab, "Memory", "100,000")
+  height = tab.bounding_box(css(".machine-form")).height
+  enter(tab, "Set aside", "0.01")
+  expect tab.bounding_box(css(".machine-form")).height == height
+}
+
+test "an amount to set aside that can't be used is turned down" {
+  tab = open_tab("/")
+  enter(tab, "Set aside", "2.5")
+  enter(tab, "Set aside", each("-1", "0.125", "lots", "", "100,000.01"))
+  expect tab.value("Set aside") == "2.5"
+  expect tab.is_visible(
+    "Set aside is still 2.5. It has to be a number from 0 to 100,000, with two decimals at most."
+  )
+}
+
+test "each amount that's set aside is a step to undo, and is saved and linked" {
+  tab = open_tab("/")
+  for typed in ["1", "2.5"] { enter(tab, "Set aside", typed) }
+  tab.click("Undo")
+  expect tab.value("Set aside") == "1"
+  tab.click("Redo")
+  tab.reload()
+  expect tab.value("Set aside") == "2.5"
+  tab.click("Copy link")
+  other = open_tab("/#{(tab.copied() else "").cut('#').1 else ""}", browser: "friend")
+  expect other.value("Set aside") == "2.5" and other.value("Memory") == "32"
+}
+
+test "jobs may use exactly what's left" {
+  tab = open_with(Plan(stages_of([(24, 1000, 200, [])]), 8, 1600, 40))
+  enter(tab, "Set aside", "4")
+  expect headline(tab) == "Run 6 jobs at once" and tab.texts(css(".marker")) == ["6 cores · 40 min"]
+  expect tab.texts(css(".how-to-run"))
+    == ["Memory holds no job back, and make -j6 needs 12 GB at most."]
+  enter(tab, "Set aside", "4.01")
+  expect headline(tab) == "No count meets the deadline"
+  expect tab.texts(css(".marker")) == ["5 cores · 50 min"]
 }

@@ -39,7 +39,7 @@ pub view Method() {
     </p>
     <p>
       "Real jobs vary, and slow each other down by sharing disks and caches, so take the times as "
-      "estimates. Enter the memory that's free for the build, after the system has had its share."
+      "estimates. Jobs never use the memory that's set aside, which is the same on every machine."
     </p>
   </details>
 }
