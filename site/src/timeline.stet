@@ -55,7 +55,7 @@ fn Timeline.shows_each_job(self, stage: Size) -> Bool {
 
 fn Timeline.x(self, time: Int) -> Text { coordinate(percent(time, @schedule.finish)) }
 
-// An SVG path around the memory in use. It's 100 wide, and the machine's memory is 100 high.
+// An SVG path around the memory in use. It's 100 wide, and what jobs may use is 100 high.
 pub fn Timeline.memory_path(self) -> Text {
   var path = "M0 100", level = 0
   for period in @periods {

@@ -1,6 +1,7 @@
 // Puts a forecast into words.
 import ./forecast { Forecast, Lateness, Upgrade, near_enough_percent }
 import ./plan { Stage, shows_nothing }
+import ./ram { Ram }
 import ./sweep { Trial }
 import ./units { memory_text, time_text }
 
@@ -22,6 +23,21 @@ fn name_of(stage: Stage) -> Text {
 
   // These two marks keep a name's own direction to itself.
   if name.is_ascii() { name } else { "\u{2068}{name}\u{2069}" }
+}
+
+// If memory is set aside, a figure could be the whole or what's left, so these say which it is.
+fn left_for_jobs(ram: Ram) -> Str {
+  if ram.set_aside > 0 { " left for jobs" } else { "" }
+}
+
+pub fn memory_for_jobs(ram: Ram) -> Text {
+  "{if ram.set_aside > 0 { "the " } else { "" }}{memory_text(ram.for_jobs())}{left_for_jobs(ram)}"
+}
+
+pub fn with_twice_the_memory(ram: Ram) -> Text {
+  larger = ram.doubled()
+  left = if ram.set_aside > 0 { " ({memory_text(larger.for_jobs())} for jobs)" } else { "" }
+  "With {memory_text(larger.whole)}{left}"
 }
 
 const settings_meet_it =
@@ -117,13 +133,14 @@ pub fn clash(stages: [Stage]) -> Text {
 }
 
 fn why_late(forecast: Forecast, lateness: Lateness) -> Text {
-  (chain, memory) = (time_text(forecast.chain.time), memory_text(forecast.build.memory))
+  chain = time_text(forecast.chain.time)
+  memory = "{memory_text(forecast.ram.for_jobs())} of memory{left_for_jobs(forecast.ram)}"
   caps = what_caps_add(forecast)
   match lateness {
     :chain => "No machine can make it, since the longest chain alone takes {chain}.{caps}"
     :caps => "{caps.trim()} Without caps the longest takes {chain}."
-    :memory => "With {memory} of memory, even a core for every job is too slow.{caps}"
-    :likely_memory => "With {memory} of memory, a core for every job is too slow as well. "
+    :memory => "With {memory}, even a core for every job is too slow.{caps}"
+    :likely_memory => "With {memory}, a core for every job is too slow as well. "
       + "The counts in between weren't tried.{caps}"
     :too_few_cores => "A machine with more cores than that could make it."
   }
@@ -173,7 +190,7 @@ pub fn limit(forecast: Forecast) -> Finding {
   longest = if capped.is_empty() { forecast.chain } else { forecast.capped_chain }
   names = longest.positions.map(at => name_of(forecast.build.stages[at])).join(" → ")
   (floor, chain) = (time_text(forecast.floor), time_text(longest.time))
-  held = "With cores to spare, {memory_text(forecast.build.memory)} holds the rebuild to {floor}"
+  held = "With cores to spare, {memory_for_jobs(forecast.ram)} holds the rebuild to {floor}"
     + "{unless_outrun(forecast, forecast.floor)}."
   with_caps = if capped.is_empty() { "" } else { ", with the {caps_on(capped)}" }
   match forecast.limit() {

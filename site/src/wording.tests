@@ -86,6 +86,14 @@ test "the limit is named with its figures" {
   }
 }
 
+test "a figure for the memory says so if it's only what's left for jobs" {
+  forecast = forecast_of(stages_of([(12, 1000, 200, [])]), 4, 1200, 1500, set_aside: 400)
+  expect recommendation(forecast).reason
+    .ends_with("With 8 GB of memory left for jobs, even a core for every job is too slow.")
+  expect limit(forecast).reason
+    .starts_with("With cores to spare, the 8 GB left for jobs holds the rebuild to 30 min.")
+}
+
 test "one stage by itself isn't called a chain" {
   expect limit(forecast_of(stages_of([(3, 1000, 0, [])]), 4, 100, 100)) == Finding {
     answer: "The length of a job",

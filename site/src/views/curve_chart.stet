@@ -5,8 +5,8 @@ import ../forecast { Forecast }
 import ../idle { Cause }
 import ../results
 import ../sweep { Trial }
-import ../units { memory_text, time_text }
-import ../wording { jobs_at_once }
+import ../units { time_text }
+import ../wording { jobs_at_once, with_twice_the_memory }
 
 pub view CurveChart(forecast: Forecast, shown: Trial) {
   live counts = forecast.trials.size
@@ -20,7 +20,7 @@ pub view CurveChart(forecast: Forecast, shown: Trial) {
         <p>"Each core runs one job at a time. The stripes are time lost to idle cores."</p>
       </hgroup>
       if @has_roomy_line {
-        <p class="key"><i class="dashes"></i>"With {memory_text(forecast.ram.doubled().whole)}"</p>
+        <p class="key"><i class="dashes"></i>{with_twice_the_memory(forecast.ram)}</p>
       }
     </header>
     <div class="chart">

@@ -56,6 +56,20 @@ test "the layers and lines are at the heights that were worked out by hand" {
   ]
 }
 
+// One link fits in 5 GB and four in 17, so twice the memory takes 20 minutes. Twice the 5 GB would
+// take 30, and the whole 24 GB would take 10.
+test "the dashed line and the table's last column keep the same amount set aside" {
+  tab = open_with_links(4, 12)
+  enter(tab, "Set aside", "7")
+  expect tab.texts(css("#curve .y-mark")).last() == "1 h 15 min"
+  expect eighth_point(tab, ".finish") == "12.50,20.00"
+  expect eighth_point(tab, ".roomy") == "12.50,73.33"
+  expect tab.texts(css("#curve .key")) == ["With 24 GB (17 GB for jobs)"]
+  tab.click("All 64 counts that were tried")
+  expect tab.texts(css("#trials thead th")).last() == "With 24 GB (17 GB for jobs)"
+  expect tab.texts(css("#trials tbody tr"))[7].ends_with("% 20 min")
+}
+
 test "time that's held by a cap is in the legend, the table and the timeline" {
   tab = open_with_links(1, 64)
   enter(tab, "Cap for Link", "2")

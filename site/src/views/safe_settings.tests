@@ -1,5 +1,5 @@
 import test_tabs { BrowserTab, css, open_tab }
-import ../page { compile_then_link, enter, headline, open_with }
+import ../page { compile_then_link, enter, headline, open_with, settle }
 import ../plan { Plan }
 import ../samples { stages_of }
 
@@ -21,6 +21,22 @@ test "the web browser example has safe settings beside its recommendation" {
     "Cap “Link” at 2.",
     outcome("1 h 55 min", "31.9 GB"),
   ]
+}
+
+test "the web browser example leaves the system what's set aside for it" {
+  tab = open_tab("/")
+  enter(tab, "Set aside", "4")
+  settle(tab)
+  expect headline(tab) == "Run 15 jobs at once"
+  expect tab.texts(css(".marker")) == ["15 cores · 1 h 59 min"]
+  expect settings(tab) == [
+    "18 jobs at once",
+    "Cap “Rust crates” at 2.",
+    "Cap “Compile C++” at 12.",
+    "Cap “Link” at 2.",
+    outcome("2 h", "26.6 GB"),
+  ]
+  expect tab.texts(css("[data-upgrade=both] .time > b")) == ["54 min 30 s"]
 }
 
 test "the settings follow the deadline and the person's own cap" {

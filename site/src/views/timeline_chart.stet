@@ -6,7 +6,7 @@ import ../plan { Stage }
 import ../results
 import ../timeline { Spot, Step, Timeline }
 import ../units { memory_text, time_text }
-import ../wording { jobs_at_once }
+import ../wording { jobs_at_once, memory_for_jobs }
 
 pub view TimelineChart(forecast: Forecast, count: Int) {
   live build = forecast.build
@@ -19,7 +19,7 @@ pub view TimelineChart(forecast: Forecast, count: Int) {
         <h2>"The rebuild with {jobs_at_once(count)}"</h2>
         <p>
           "It takes {time_text(@finish)}, and uses at most {memory_text(@timeline.peak_memory())} "
-          "of {memory_text(@build.memory)}."
+          "of {memory_for_jobs(forecast.ram)}."
         </p>
       </hgroup>
       if forecast.recommended() is some(chosen) and chosen.cores != count {

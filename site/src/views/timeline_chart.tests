@@ -55,6 +55,16 @@ test "with no recommendation, the timeline shows the best that the machine can d
   expect tab.texts(css("#timeline .memory .y-mark")) == ["8 GB", "Memory"]
 }
 
+test "the memory line is at what's left for jobs" {
+  tab = open_with_two_stages()
+  enter(tab, "Memory", "12")
+  enter(tab, "Set aside", "4")
+  expect tab.texts(css("#timeline hgroup p"))
+    == ["It takes 40 min, and uses at most 8 GB of the 8 GB left for jobs."]
+  expect tab.texts(css("#timeline .memory .y-mark")) == ["8 GB", "Memory"]
+  expect path(tab, ".memory path") == "M0 100H0.00V0.00H75.00V87.50H100V100z"
+}
+
 test "a stage keeps its color when another is removed" {
   tab = open_with_two_stages()
   tab.click("Remove Compile")

@@ -16,6 +16,11 @@ pub view Upgrades(forecast: Forecast) {
         <p>
           "Each machine's best time if jobs are held back for memory, and its quickest with safe settings."
         </p>
+        if forecast.ram.set_aside > 0 {
+          <p>
+            "On each of them, {memory_text(forecast.ram.set_aside)} of the memory is set aside."
+          </p>
+        }
         if forecast.has_caps() {
           <p class="kept">"Your caps are kept on all four machines."</p>
         }

@@ -55,3 +55,18 @@ test "a machine with more cores than the page takes is compared, but can't be tr
   enter(tab, "Cores", "200")
   expect tab.count(css("#upgrades li")) == 4 and tab.count(css("#upgrades button")) == 1
 }
+
+// Four links fit in 54 GB. Only three would in twice the 22 that's left, and five in the whole 64.
+test "the same amount is set aside on each machine, which is labelled by its whole memory" {
+  tab = open_with(Plan(stages_of([(160, 100, 100, []), (8, 1000, 1200, [0])]), 16, 3200, 90))
+  enter(tab, "Set aside", "10")
+  times: List<Text> = ["1 h 30 min", "1 h 28 min", "30 min", "25 min"]
+  expect tab.texts(css("#upgrades .time > b")) == times
+  expect tab.texts(css("#upgrades .safe-time > b")) == times
+  expect tab.texts(css("#upgrades .name small"))
+    == ["16 cores, 32 GB", "32 cores, 32 GB", "16 cores, 64 GB", "32 cores, 64 GB"]
+  expect tab.is_visible("On each of them, 10 GB of the memory is set aside.")
+  tab.click("Try it: 16 cores, 64 GB")
+  expect tab.value("Memory") == "64" and tab.value("Set aside") == "10"
+  expect tab.texts(css("#upgrades .time > b"))[0] == "30 min"
+}

@@ -53,7 +53,9 @@ view HowToRun(forecast: Forecast, count: Int) {
     } else {
       "A plain "
       <code>"make -j{count}"</code>
-      "{@ignoring} could need up to {memory_text(@needed)}."
+      "{@ignoring} could need up to {memory_text(@needed)}"
+      if forecast.ram.set_aside > 0 { ", more than {wording.memory_for_jobs(forecast.ram)}" }
+      "."
     }
   </p>
 }

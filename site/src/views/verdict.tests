@@ -1,5 +1,5 @@
 import test_tabs { css }
-import ../page { headline, open_with }
+import ../page { enter, headline, open_with }
 import ../plan { Plan }
 import ../samples { stages_of }
 
@@ -11,4 +11,36 @@ test "a plain make isn't called safe if its own order would run out of memory" {
   tab = open_with(Plan(stages, 2, 3200, 16))
   expect headline(tab) == "Run 2 jobs at once"
   expect tab.texts(css(".how-to-run")) == ["A plain make -j2 could need up to 40 GB."]
+}
+
+test "a deadline is missed for want of the memory that's set aside" {
+  tab = open_with(Plan(stages_of([(24, 1000, 200, [])]), 8, 1600, 30))
+  expect headline(tab) == "Run 8 jobs at once" and tab.texts(css(".marker")) == ["8 cores · 30 min"]
+  enter(tab, "Set aside", "4")
+  expect tab.texts(css(".answer > *")) == [
+    "No count meets the deadline",
+    "The fastest from 1 to 64 is 6 jobs at once, which takes 40 min and not 30 min. "
+      + "With 12 GB of memory left for jobs, even a core for every job is too slow.",
+  ]
+  tab.type("Jobs at once", "8")
+  expect tab.texts(css(".marker")) == ["8 cores · 40 min"]
+
+  // These are 240, 60 and 20 of the 320 core-minutes.
+  expect tab.texts(css(".shares b")) == ["75%", "19%", "0%", "0%", "6%"]
+}
+
+test "a plain make is warned of if it would need the memory that's set aside" {
+  tab = open_with(Plan(stages_of([(40, 100, 100, []), (4, 1000, 800, [0])]), 4, 3200, 30))
+  expect headline(tab) == "Run 4 jobs at once" and tab.texts(css(".marker")) == ["4 cores · 20 min"]
+  expect tab.texts(css(".how-to-run"))
+    == ["Memory holds no job back, and make -j4 needs 32 GB at most."]
+  enter(tab, "Set aside", "4")
+  expect headline(tab) == "Run 4 jobs at once" and tab.texts(css(".marker")) == ["4 cores · 30 min"]
+  expect tab.texts(css(".how-to-run"))
+    == ["A plain make -j4 could need up to 32 GB, more than the 28 GB left for jobs."]
+  expect tab.texts(css(".safe :is(p, li)")) == [
+    "4 jobs at once",
+    "Cap “B” at 3.",
+    "The rebuild takes 30 min, and needs 24 GB at worst, in whatever order its jobs start.",
+  ]
 }
