@@ -26,7 +26,7 @@ fn name_of(stage: Stage) -> Text {
 }
 
 // If memory is set aside, a figure could be the whole or what's left, so these say which it is.
-fn left_for_jobs(ram: Ram) -> Str {
+pub fn left_for_jobs(ram: Ram) -> Str {
   if ram.set_aside > 0 { " left for jobs" } else { "" }
 }
 
@@ -249,9 +249,9 @@ pub fn effect(forecast: Forecast, upgrade: Upgrade) -> Text {
   if saving > 0 { "saves {time_text(saving)}" } else { "costs {time_text(-saving)}" }
 }
 
-pub fn too_large(stage: Stage, memory: Int) -> Text {
+pub fn too_large(stage: Stage, ram: Ram) -> Text {
   "One job of “{name_of(stage)}” needs {memory_text(stage.memory)}, and the machine has "
-    + "{memory_text(memory)}."
+    + "{memory_text(ram.for_jobs())}{left_for_jobs(ram)}."
 }
 
 pub fn circle(stages: [Stage], positions: [Size]) -> Text {

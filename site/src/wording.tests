@@ -217,16 +217,18 @@ test "a circle is followed all the way round" {
   expect circle(stages, [1]) == "“B” waits for itself."
 }
 
+const four_gigabytes = Ram { whole: 400, set_aside: 0 }
+
 fn named(name: Str) -> Stage { Stage { id: 0, name, jobs: 1, time: 1, memory: 1200 } }
 
 test "a job that's too large is named, even if its name shows nothing" {
-  expect too_large(named("\u{ad}"), 400)
+  expect too_large(named("\u{ad}"), four_gigabytes)
     == "One job of “(no name)” needs 12 GB, and the machine has 4 GB."
 }
 
 // A browser would draw the rest of the sentence backwards, with 12 as 21.
 test "a name can't reverse the figures that follow it" {
-  expect too_large(named("Link\u{202e}"), 400)
+  expect too_large(named("Link\u{202e}"), four_gigabytes)
     == "One job of “Link” needs 12 GB, and the machine has 4 GB."
 }
 
@@ -260,7 +262,7 @@ test "any name can be seen in a sentence, and leaves the rest in order" (pieces:
   stages = [named(name), Stage { ..named("B"), id: 1, waits_for: [0] }]
   has_letter = pieces.has(:letter) or pieces.has(:hebrew)
   for sentence in [
-    too_large(stages[0], 400),
+    too_large(stages[0], four_gigabytes),
     circle(stages, [0, 1]),
     limit(forecast_of(stages[..1], 1, 1200, 1)).reason,
     limit(forecast_of(stages, 1, 1200, 1)).reason,

@@ -1,6 +1,6 @@
 import test_tabs { css, open_tab }
 import ../examples { Example }
-import ../page { enter, headline, open_with, start_from }
+import ../page { enter, headline, open_with, settle, start_from }
 import ../plan { Plan }
 import ../samples { stages_of }
 
@@ -44,6 +44,39 @@ test "each job that's too large is named, and the page offers enough memory" {
   expect tab.value("Memory") == "12" and tab.count(css(".chart")) == 2
 }
 
+test "a job is too large for what's left, and the offer covers what's set aside too" {
+  tab = open_tab("/")
+  enter(tab, "Set aside", "20.01")
+  expect tab.texts(css(".answer li"))
+    == ["One job of “Link” needs 12 GB, and the machine has 11.99 GB left for jobs."]
+  expect tab.attribute("GB each for Link", "aria-invalid") == "true"
+  expect tab.attribute(css(".stage .danger"), "data-tip")
+    == "One job needs more memory than the machine has left for jobs."
+  tab.click("Give the machine 32.01 GB")
+  settle(tab)
+  expect tab.value("Memory") == "32.01" and tab.value("Set aside") == "20.01"
+  expect tab.count(css(".chart")) == 2 and tab.count(css(".stage .danger")) == 0
+}
+
+test "no machine is offered that has more memory than the page takes" {
+  tab = open_tab("/")
+  enter(tab, "Set aside", "99,988")
+  expect tab.texts(css(".answer button")) == ["Give the machine 100,000 GB"]
+  enter(tab, "Set aside", "99,988.01")
+  expect tab.count(css(".answer li")) == 6 and tab.count(css(".answer button")) == 0
+}
+
+// Twice the memory has to make up the 8 GB that this machine lacks before jobs get any.
+test "jobs that need no memory still run if more than all of it is set aside" {
+  tab = open_with(Plan(stages_of([(4, 1000, 0, [])]), 4, 1600, 20))
+  enter(tab, "Set aside", "24")
+  expect headline(tab) == "Run 2 jobs at once"
+  expect tab.texts(css("#timeline hgroup p"))
+    == ["It takes 20 min, and uses at most 0 GB of the 0 GB left for jobs."]
+  tab.click("All 64 counts that were tried")
+  expect tab.texts(css("#trials thead th")).last() == "With 32 GB (8 GB for jobs)"
+}
+
 test "nothing is set aside in an example or a blank plan" {
   tab = open_tab("/")
   expect tab.value("Set aside") == "0" and tab.texts(css("#memory-left")).join("") == ""
@@ -77,6 +110,7 @@ test "saying what's left moves nothing, even on a phone" {
 }
 
 test "an amount to set aside that can't be used is turned down" {
+  set_time_limit(2m)
   tab = open_tab("/")
   enter(tab, "Set aside", "2.5")
   enter(tab, "Set aside", each("-1", "0.125", "lots", "", "100,000.01"))

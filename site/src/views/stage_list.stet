@@ -9,6 +9,7 @@ import ../plan {
   JobCount, Name, Plan, Stage, StageChange, max_name_length, max_stages, shows_nothing,
 }
 import ../quantity { Quantity }
+import ../wording { left_for_jobs }
 import ./number_field { NumberField, OptionalNumberField }
 
 pub view StageList(plan: Plan) {
@@ -39,7 +40,7 @@ fn add_stage() {
 }
 
 view StageCard(plan: Plan, stage: Stage) {
-  live is_too_large = stage.memory > plan.memory
+  live is_too_large = stage.memory > plan.ram().for_jobs()
 
   fn change(part: StageChange) { document.change(:stage(stage.id, part)) }
 
@@ -69,7 +70,10 @@ view StageCard(plan: Plan, stage: Stage) {
       />
       // On a line of its own, this would move the controls below it in the middle of a press.
       if @is_too_large {
-        <span class="badge danger" data-tip="One job needs more memory than the machine has.">
+        <span
+          class="badge danger"
+          data-tip="One job needs more memory than the machine has{left_for_jobs(plan.ram())}."
+        >
           "Too large"
         </span>
       }

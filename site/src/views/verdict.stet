@@ -3,7 +3,7 @@ import icons { Icon }
 import ../build { Obstacle }
 import ../document
 import ../forecast { Forecast }
-import ../plan { Plan }
+import ../plan { Memory, Plan }
 import ../units { keep_figures_whole, memory_text }
 import ../wording { Finding }
 import ./safe_settings { SafeSettings }
@@ -73,14 +73,16 @@ pub view Impossible(plan: Plan, obstacle: Obstacle) {
     <div class="answer">
       match obstacle {
         :too_large(positions) => {
-          needed = positions.map(at => plan.stages[at].memory).max() else plan.memory
+          largest = positions.map(at => plan.stages[at].memory).max() else plan.memory
           <h2>"Too large to run at all"</h2>
           <ul>
-            for at in positions { <li>{wording.too_large(plan.stages[at], plan.memory)}</li> }
+            for at in positions { <li>{wording.too_large(plan.stages[at], plan.ram())}</li> }
           </ul>
-          <button class="primary" on.click={document.change(:memory(needed))}>
-            "Give the machine {memory_text(needed)}"
-          </button>
+          if Memory.of(largest + plan.set_aside) is some(needed) {
+            <button class="primary" on.click={document.change(:memory(needed))}>
+              "Give the machine {memory_text(needed)}"
+            </button>
+          }
         }
         :circle(positions) => {
           <h2>"Stages wait in a circle"</h2>
