@@ -94,6 +94,10 @@ test "a figure for the memory says so if it's only what's left for jobs" {
     .starts_with("With cores to spare, the 8 GB left for jobs holds the rebuild to 30 min.")
 }
 
+test "twice the memory first makes up what the machine lacks of the amount that's set aside" {
+  expect with_twice_the_memory(Ram { whole: 1600, set_aside: 2400 }) == "With 32 GB (8 GB for jobs)"
+}
+
 test "one stage by itself isn't called a chain" {
   expect limit(forecast_of(stages_of([(3, 1000, 0, [])]), 4, 100, 100)) == Finding {
     answer: "The length of a job",

@@ -66,7 +66,7 @@ test "the dashed line and the table's last column keep the same amount set aside
   expect eighth_point(tab, ".roomy") == "12.50,73.33"
   expect tab.texts(css("#curve .key")) == ["With 24 GB (17 GB for jobs)"]
   tab.click("All 64 counts that were tried")
-  expect tab.texts(css("#trials thead th")).last() == "With 24 GB (17 GB for jobs)"
+  expect tab.texts(css("#trials thead th")).last() == "With 24 GB"
   expect tab.texts(css("#trials tbody tr"))[7].ends_with("% 20 min")
 }
 

@@ -66,15 +66,12 @@ test "no machine is offered that has more memory than the page takes" {
   expect tab.count(css(".answer li")) == 6 and tab.count(css(".answer button")) == 0
 }
 
-// Twice the memory has to make up the 8 GB that this machine lacks before jobs get any.
 test "jobs that need no memory still run if more than all of it is set aside" {
   tab = open_with(Plan(stages_of([(4, 1000, 0, [])]), 4, 1600, 20))
   enter(tab, "Set aside", "24")
   expect headline(tab) == "Run 2 jobs at once"
   expect tab.texts(css("#timeline hgroup p"))
     == ["It takes 20 min, and uses at most 0 GB of the 0 GB left for jobs."]
-  tab.click("All 64 counts that were tried")
-  expect tab.texts(css("#trials thead th")).last() == "With 32 GB (8 GB for jobs)"
 }
 
 test "nothing is set aside in an example or a blank plan" {

@@ -5,8 +5,7 @@ import ../curve
 import ../forecast { Forecast }
 import ../idle { Cause }
 import ../ram { Ram }
-import ../units { time_text }
-import ../wording { with_twice_the_memory }
+import ../units { memory_text, time_text }
 
 data Row { cores: Int, finish: Int, roomy_finish: Int, shares: List<Text> }
 Row is fields.Fields
@@ -17,7 +16,7 @@ const share_columns: List<Text> = ["Working"] + Cause.all.map(cause => Text(caus
 fn columns_for(ram: Ram) -> List<Column> {
   [column("cores", "Jobs at once"), column("finish", "Finishing time")]
     + share_columns.map(label => column(label, label, numeric: true, has_data: false))
-    + [column("roomy_finish", with_twice_the_memory(ram))]
+    + [column("roomy_finish", "With {memory_text(ram.doubled().whole)}")]
 }
 
 pub view TrialTable(forecast: Forecast) {

@@ -54,7 +54,9 @@ view HowToRun(forecast: Forecast, count: Int) {
       "A plain "
       <code>"make -j{count}"</code>
       "{@ignoring} could need up to {memory_text(@needed)}"
-      if forecast.ram.set_aside > 0 { ", more than {wording.memory_for_jobs(forecast.ram)}" }
+      if forecast.ram.set_aside > 0 {
+        ", more than {keep_figures_whole(wording.memory_for_jobs(forecast.ram))}"
+      }
       "."
     }
   </p>
