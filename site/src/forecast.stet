@@ -7,7 +7,7 @@ import ./plan { JobCount, Stage, rounds }
 import ./ram { Ram }
 import ./schedule { Schedule }
 import ./survey { Settings, Survey, are_safe, are_timed_truly }
-import ./sweep { Sweep, Trial, finish_time, idle_time_with, roomy_build, roomy_finish_time }
+import ./sweep { Sweep, Trial, finish_time, idle_time_with, roomy_build }
 
 // Cores have stopped helping once the build is within this many percent of its best time.
 pub const near_enough_percent = 5
@@ -47,7 +47,7 @@ pub type Forecast {
   claim every trial in @trials { trial.finish == finish_time(@build, trial.cores) }
   claim every trial in @trials { trial.idle == idle_time_with(@build, trial.cores) }
   claim every trial in @trials {
-    trial.roomy_finish == roomy_finish_time(@build, @ram, trial.cores)
+    trial.roomy_finish == finish_time(@roomy_survey.build, trial.cores)
   }
   claim is_binding(@build, :uncapped, @chain) and is_binding(@build, :capped, @capped_chain)
   claim @floor <= unlimited_time(@build) and every trial in @trials { @floor <= trial.finish }

@@ -26,7 +26,7 @@ pub type Sweep {
   claim every trial in @trials { trial.finish == finish_time(@build, trial.cores) }
   claim every trial in @trials { trial.idle == idle_time_with(@build, trial.cores) }
   claim every trial in @trials {
-    trial.roomy_finish == roomy_finish_time(@build, @ram, trial.cores)
+    trial.roomy_finish == finish_time(@roomy_survey.build, trial.cores)
   }
 
 pub fn finish_time(build: Build, cores: Int) -> Int {
@@ -41,10 +41,6 @@ pub fn idle_time_with(build: Build, cores: Int) -> Idle {
 
 // The same build on a machine with twice the memory.
 pub fn roomy_build(build: Build, ram: Ram) -> Build { build.with_memory(ram.doubled().for_jobs()) }
-
-pub fn roomy_finish_time(build: Build, ram: Ram, cores: Int) -> Int {
-  finish_time(roomy_build(build, ram), cores)
-}
 
 pub fn Sweep.new(build: Build, ram: Ram) -> Sweep {
   require build.memory == ram.for_jobs()
@@ -65,7 +61,7 @@ pub fn Sweep.try_next(edit self) -> Int {
     cores,
     finish: schedule.finish,
     idle: idle.idle_time(idle.periods(schedule)),
-    roomy_finish: roomy_finish_time(@build, @ram, cores),
+    roomy_finish: finish_time(@roomy_survey.build, cores),
   })
 
   schedule.batches.size
