@@ -9,7 +9,7 @@ A build time calculator that shows when more processor cores stop helping, becau
 
 ## Using it
 
-Describe a machine, a deadline and the stages of a build: how many jobs each has, the minutes and memory that one job takes, any cap on how many run at once, and which stages it waits for. **Start from** has three made-up examples and a blank plan. The page then shows:
+Describe a machine, any of its memory to set aside, a deadline and the stages of a build: how many jobs each has, the minutes and memory that one job takes, any cap on how many run at once, and which stages it waits for. **Start from** has three made-up examples and a blank plan. The page then shows:
 
 - how many jobs to run at once, where cores stop helping, and what the limit is from there on
 - safe settings: a count and caps that stay within memory, for a tool that doesn't hold jobs back
@@ -56,7 +56,7 @@ These are proved for every plan.
 
 - **Every job runs exactly once,** for its stage's full time, and scheduling always ends.
 - **No job starts before the stages that it waits for have finished.**
-- **Running jobs never exceed the machine's memory,** or the count of cores, at any moment.
+- **Running jobs never exceed the memory that's left for them,** or the count of cores, at any moment.
 - **No stage ever runs more jobs at once than its cap.**
 - **A core is never idle while a ready job would fit,** in memory and under its cap.
 - **The longest chain goes first, and on a tie the stage that's listed first.** A job never starts in the place of a more urgent one that's ready and would fit.
@@ -70,18 +70,23 @@ These are proved for every plan.
 - **A missed deadline is put down to the chain only if no machine could make it, even without caps.** It's put down to caps just when that chain is in time and the one with their rounds isn't. It's memory only if both chains are in time and a core for every job is too slow, and too few cores only if that would be in time.
 - **The memory that's given for a plain `make -j` is enough,** in whatever order the jobs start, so long as they keep their waits.
 - **Cores stop helping at the first count that's within 5% of the best time found,** among the counts that were tried and a core for every job.
-- **Each of the five answers on upgrades is given just when it's true.** It's cores or memory if doubling that one saves some time, and more than the other does. It's "Either one" if they save the same, "Only both together" if nothing else saves any, and "Neither" if nothing does. The larger machines have exactly twice as much, and each machine's time is its best at any count up to its cores.
+- **Each of the five answers on upgrades is given just when it's true.** It's cores or memory if doubling that one saves some time, and more than the other does. It's "Either one" if they save the same, "Only both together" if nothing else saves any, and "Neither" if nothing does. The larger machines have exactly twice the cores or the whole memory, with the same amount set aside, and each machine's time is its best at any count up to its cores.
 
 **Safe settings** (`demand`, `caps`, `survey` and `forecast`), for this machine and the three larger ones:
 
-- **They never exceed the machine's memory, or the worst case that's given,** in whatever order the jobs start, so long as they keep the waits, the count and the caps.
+- **They never exceed the memory that's left for jobs, or the worst case that's given,** in whatever order the jobs start, so long as they keep the waits, the count and the caps.
 - **Your own caps are never raised or removed.**
 - **Their time is that of the page's schedule with that count and those caps,** and the count is within the machine's cores.
 - **Of the counts that were found to have settings, they're the smallest that meets the deadline,** or else the quickest, with the smaller count on a tie. Each compared machine's is the quickest of them. That a count only goes without settings if no caps make it safe is only tested.
 
+**Memory that's set aside** (`ram` and `outcome`), on all four machines:
+
+- **Running jobs never use it,** in the page's schedule for any count, or with safe settings in any order.
+- **Jobs may use all the rest,** so with nothing set aside they have the whole memory.
+
 **From the plan to its answer** (`plan` and `outcome`):
 
-- **An answer is worked out from its own plan's stages, memory, cores and deadline,** even when it reuses an earlier plan's trials or is worked out in pieces.
+- **An answer is worked out from its own plan's stages, memory, amount set aside, cores and deadline,** even when it reuses an earlier plan's trials or is worked out in pieces.
 - **An edit sets what it names, and nothing else.** Removing a stage hands on its waits, and adding one leaves the others alone. Putting suggested caps in only adds or lowers the caps that it lists.
 - **No two stages have the same name,** whether the plan was typed, saved or came in a link.
 - **An example or a link only replaces the plan after a yes,** or if that plan was found to be an untouched example. Telling whether it is one is only tested. This claim is in `app`.
@@ -99,10 +104,11 @@ These are only tested:
 - That the suggested caps follow the rule above, that none could be one higher, that the worst case is no more than could happen, and which stages don't fit side by side. These are compared with the slow model too.
 - That the caps which are listed, and which one press puts in, are those of the safe settings, and that the other answers don't contradict them.
 - That a plan with no caps has the schedules, times and recommended count that it had before there were caps.
+- That links and saves from before memory could be set aside keep the answers that they had.
 - That the page only says "No count meets the deadline" if the counts that weren't tried would miss it too.
 - Whether the limit is called memory, a chain or a cap, which caps are named, and when an upgrade helps "barely".
 - Which names look alike or show nothing, the number that a repeated one gets, and what a new stage starts with.
-- Everything between the person and those rules: reading what's typed, the sentences, rounding, the charts, saving, undo and links. Page tests read the figures and drawings back, and compare them with answers that were worked out separately.
+- Everything between the person and those rules: reading what's typed, the sentences, the "Too large" badge and the machine that's offered for such a job, rounding, the charts, saving, undo and links. Page tests read the figures and drawings back, and compare them with answers that were worked out separately.
 
 Neither proved nor tested: that the page does the work itself if the worker's script can't be loaded.
 
@@ -134,7 +140,7 @@ All of it is in `site/src`.
 
 | | |
 |-|-|
-| The rules, with no vars or views | `plan`, `chains`, `build`, `rules`, `schedule`, `idle`, `lanes`, `sweep`, `demand`, `caps`, `survey`, `forecast`, `outcome` |
+| The rules, with no vars or views | `plan`, `ram`, `chains`, `build`, `rules`, `schedule`, `idle`, `lanes`, `sweep`, `demand`, `caps`, `survey`, `forecast`, `outcome` |
 | The longer proofs, which aren't compiled | `proofs/` |
 | Words and shapes, as plain functions | `units`, `quantity`, `wording`, `axis`, `curve`, `timeline`, `examples` |
 | State | `document`, `results`, `sharing` |

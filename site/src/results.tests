@@ -23,6 +23,16 @@ test "a change that's made while a large build is being worked out is in the ans
   expect tab.texts(css(".safe .count")) == ["3 jobs at once Late"]
 }
 
+// Two compiles fit in the 4 GB that's left, and six in 12 GB.
+test "memory that's set aside while a large build is being worked out is kept from its jobs" {
+  set_time_limit(2m)
+  tab = open_while_working()
+  enter(tab, "Set aside", "4")
+  settle(tab)
+  expect tab.texts(css("#upgrades .time > b"))
+    == ["1 h 50 min", "1 h 50 min", "1 h 17 min", "43 min 21 s"]
+}
+
 test "work that's been overtaken never shows its answer" {
   set_time_limit(2m)
   tab = open_while_working()
