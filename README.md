@@ -50,7 +50,9 @@ The page's other times assume a tool that holds jobs back for memory. Safe setti
 
 ## The rules
 
-These are proved for every plan.
+These rules are proved for every plan, apart from the parts that are marked as only tested. Reading what's typed and showing the answers are only tested, for all of them.
+
+Every time is for the page's own order of jobs. So "best" and "too slow" don't rule out a quicker build on the same machine, in another order or with other caps. Only the longest chain is proved to be a limit for every order.
 
 **The schedule** (stated in `site/src/rules.stet`, and proved in `schedule`, `build` and `idle`):
 
@@ -59,30 +61,34 @@ These are proved for every plan.
 - **Running jobs never exceed the memory that's left for them,** or the count of cores, at any moment.
 - **No stage ever runs more jobs at once than its cap.**
 - **A core is never idle while a ready job would fit,** in memory and under its cap.
-- **The longest chain goes first, and on a tie the stage that's listed first.** A job never starts in the place of a more urgent one that's ready and would fit.
-- **Each idle core has its cause,** by the rule below, at every moment, and each count's totals add those up. Memory is only blamed while a job is ready that its cap would let start, and no such job fits.
+- **The stage with the longest chain ahead of it goes first,** not counting caps, and on a tie the one that's listed first. A job never starts in the place of a more urgent one that's ready and would fit.
+- **Each idle core has its cause,** by the rule under "What the brief left open", at every moment, and each count's totals add those up. Memory is only blamed while a job is ready that its cap would let start, and no such job fits.
 
 **The answers** (`forecast`, `sweep`, `chains`, `demand` and `build`):
 
 - **The recommended count is the smallest tried that meets the deadline,** and there's none only if no count that was tried meets it. Every count is tried, from 1 to at least twice the machine's cores, and each one's time is when the last job of its schedule ends.
 - **A job that's too large to run at all is named.** Every such stage is, and no other. The only other reason to refuse a build is stages that really do wait for each other in a circle.
 - **The chain that's shown is a real one, and the longest.** No schedule that runs every job and keeps the waits ends sooner, on any machine and by any scheduler. The same goes for the chain with its rounds counted, and schedules that keep the caps.
-- **A missed deadline is put down to the chain only if no machine could make it, even without caps.** It's put down to caps just when that chain is in time and the one with their rounds isn't. It's memory only if both chains are in time and a core for every job is too slow, and too few cores only if that would be in time.
-- **The memory that's given for a plain `make -j` is enough,** in whatever order the jobs start, so long as they keep their waits.
+- **A missed deadline is put down to the first of these that applies:**
+  - the chain, if it's too long even without caps, so that no machine could make it
+  - caps, if the chain is too long once their rounds are counted
+  - memory, if a core for every job is still too slow
+  - too few cores, if a core for every job would be in time
+- **The memory that's given for a plain `make -j` is enough,** in whatever order the jobs start, so long as they keep their waits. That the page warns when it's more than what's left for jobs is only tested.
 - **Cores stop helping at the first count that's within 5% of the best time found,** among the counts that were tried and a core for every job.
 - **Each of the five answers on upgrades is given just when it's true.** It's cores or memory if doubling that one saves some time, and more than the other does. It's "Either one" if they save the same, "Only both together" if nothing else saves any, and "Neither" if nothing does. The larger machines have exactly twice the cores or the whole memory, with the same amount set aside, and each machine's time is its best at any count up to its cores.
 
 **Safe settings** (`demand`, `caps`, `survey` and `forecast`), for this machine and the three larger ones:
 
-- **They never exceed the memory that's left for jobs, or the worst case that's given,** in whatever order the jobs start, so long as they keep the waits, the count and the caps.
+- **They never exceed the memory that's left for jobs, or the worst case that's given,** in whatever order the jobs start, so long as they keep the waits, the count and the caps. That the page lists those same caps, and that one press puts them in, is only tested.
 - **Your own caps are never raised or removed.**
 - **Their time is that of the page's schedule with that count and those caps,** and the count is within the machine's cores.
-- **Of the counts that were found to have settings, they're the smallest that meets the deadline,** or else the quickest, with the smaller count on a tie. Each compared machine's is the quickest of them. That a count only goes without settings if no caps make it safe is only tested.
+- **Of the settings that were found, the page gives the smallest count that meets the deadline,** or else the quickest, with the smaller count on a tie. Each compared machine shows the quickest that were found for it. Finding them is only tested: that the caps follow the rule under "Safe settings", that none could be one higher, and that a count is only skipped if no caps make it safe.
 
 **Memory that's set aside** (`ram` and `outcome`), on all four machines:
 
 - **Running jobs never use it,** in the page's schedule for any count, or with safe settings in any order.
-- **Jobs may use all the rest,** so with nothing set aside they have the whole memory.
+- **Jobs may use all the rest,** so with nothing set aside they have the whole memory. That's proved for the page's schedules. That safe settings may use all of it too is only tested.
 
 **From the plan to its answer** (`plan` and `outcome`):
 
@@ -94,15 +100,14 @@ These are proved for every plan.
 Where the proofs stop:
 
 - They're about calls that return. They don't rule out a panic such as an overflow, which is checked at run time. A page test tries the largest figures that a field takes.
-- "Too slow" and "best" are about this scheduler's times. Only the chain is a limit for every scheduler.
-- None says what a view draws. The claims about replacing a plan, and about the task that works one out, assume Stet's experimental model of a page. The trials that a worker sends back are taken to arrive as they were made.
+- The claims about replacing a plan, and about the task that works one out, assume Stet's experimental model of a page. The trials that a worker sends back are taken to arrive as they were made.
 
-These are only tested:
+These are only tested too:
 
-- **That the answer on the screen is for the plan in the editor,** unless the progress bar is showing. That's a `tested claim` in `results`, which is checked after every event of every page test.
+- That the answer on the screen is for the plan in the editor, unless the progress bar is showing. That's a `tested claim` in `results`, which is checked after every event of every page test.
 - The placing of jobs on particular cores, and that the memory for a plain `make -j` is no more than the worst case. These are compared on generated builds with a slow model, as are the schedules, the idle causes and the upgrades. The model is given only the stages and the machine.
-- That the suggested caps follow the rule above, that none could be one higher, that the worst case is no more than could happen, and which stages don't fit side by side. These are compared with the slow model too.
-- That the caps which are listed, and which one press puts in, are those of the safe settings, and that the other answers don't contradict them.
+- That the safe settings' worst case is no more than could happen, and which stages don't fit side by side. These and the suggested caps are compared with the slow model too.
+- That the page's other answers don't contradict the safe settings.
 - That a plan with no caps has the schedules, times and recommended count that it had before there were caps.
 - That links and saves from before memory could be set aside keep the answers that they had.
 - That the page only says "No count meets the deadline" if the counts that weren't tried would miss it too.
