@@ -1,5 +1,5 @@
-import test_tabs { css }
-import ../page { enter, headline, open_with }
+import test_tabs { BrowserTab, css, open_tab }
+import ../page { enter, headline, open_with, settle }
 import ../plan { Plan }
 import ../samples { stages_of }
 
@@ -43,4 +43,40 @@ test "a plain make is warned of if it would need the memory that's set aside" {
     "Cap “B” at 3.",
     "The rebuild takes 30 min, and needs 24 GB at worst, in whatever order its jobs start.",
   ]
+}
+
+fn upgrade_advice(tab: BrowserTab) -> List<Text> { tab.texts(css(".findings > :last-child dd")) }
+
+test "taking the suggested caps doesn't hide the advice to buy memory" {
+  tab = open_tab("/")
+  enter(tab, "Set aside", "4")
+  settle(tab)
+  tab.click("Put these caps in the plan")
+  settle(tab)
+  expect tab.texts(css("#upgrades .time > b"))
+    == ["1 h 57 min", "1 h 55 min", "1 h 57 min", "1 h 53 min"]
+  savings = "Twice the cores saves 2 min 30 s, and twice the memory saves 42 min 30 s."
+  expect upgrade_advice(tab) == [
+    "With your caps kept: More cores, but barely",
+    "Twice the cores saves 2 min 30 s, and twice the memory saves nothing.",
+    "With no caps: More memory",
+    savings,
+  ]
+  tab.click("Undo")
+  settle(tab)
+  expect upgrade_advice(tab) == ["More memory", savings]
+}
+
+test "a cap that's only as tight as memory doesn't hide it either, and advice is given once" {
+  tab = open_with(Plan(stages_of([(80, 100, 100, []), (8, 1000, 1200, [0])]), 16, 1600, 60))
+  enter(tab, "Cap for B", "1")
+  savings = "Twice the cores saves nothing, and twice the memory saves 40 min."
+  expect upgrade_advice(tab) == [
+    "With your caps kept: Only both together",
+    "Neither helps alone, but doubling both saves 2 min.",
+    "With no caps: More memory",
+    savings,
+  ]
+  enter(tab, "Cap for B", "8")
+  expect upgrade_advice(tab) == ["With your caps kept: More memory", savings]
 }
