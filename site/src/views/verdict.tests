@@ -1,7 +1,8 @@
+import json
 import test_tabs { BrowserTab, css, open_tab }
 import ../page { enter, headline, open_with, settle }
 import ../plan { Plan }
-import ../samples { stages_of }
+import ../samples { SetAside, Sketch, Small, capped, sketched_with_caps, stages_of }
 
 with test_tabs
 
@@ -79,4 +80,29 @@ test "a cap that's only as tight as memory doesn't hide it either, and advice is
   ]
   enter(tab, "Cap for B", "8")
   expect upgrade_advice(tab) == ["With your caps kept: More memory", savings]
+}
+
+test "whatever the caps, the advice says that it keeps them, and what emptying them would give" (
+  first: Sketch,
+  others: List<Sketch>,
+  cap: Small,
+  cores: Small,
+  set_aside: SetAside,
+) {
+  set_time_limit(3m)
+  stages = capped(sketched_with_caps([first] + others), 0, cap)
+  var plan = Plan(stages, cores, 5 + set_aside, 1)
+  plan.apply(:set_aside(set_aside))
+  tab = open_with(plan)
+  with_caps = upgrade_advice(tab)
+  for stage in stages { plan.apply(:stage(stage.id, :cap(none))) }
+  tab.store(:local, "plan", json.encode(plan))
+  settle(tab)
+  [answer, savings] = upgrade_advice(tab) else panic("with no caps there's one piece of advice")
+  expect with_caps[0].starts_with("With your caps kept: ")
+  if with_caps[..2] == ["With your caps kept: {answer}", savings] {
+    expect with_caps.size == 2
+  } else {
+    expect with_caps[2..] == ["With no caps: {answer}", savings]
+  }
 }
