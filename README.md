@@ -35,6 +35,7 @@ A stage may have a cap, the most of its jobs that run at once: a whole number fr
 
 - Every schedule keeps the caps. They don't change which stage is the most urgent, and a stage at its cap lets others go ahead. The memory for a plain `make -j` ignores them, as make does.
 - A capped stage runs in rounds: its jobs divided by its cap, rounded up. The limit and a missed deadline count those rounds in the chain, and name the caps that lengthen it. Memory is only blamed for time beyond that chain, and a deadline is only called impossible if the chain misses it without caps too.
+- Caps are kept on all four machines, and the better upgrade says so. Beneath that it gives the answer and the savings that the same plan gets with no caps at all, unless those read the same. Typed and suggested caps count alike.
 
 ## Safe settings
 
@@ -77,6 +78,7 @@ Every time is for the page's own order of jobs. So "best" and "too slow" don't r
 - **The memory that's given for a plain `make -j` is enough,** in whatever order the jobs start, so long as they keep their waits. That the page warns when it's more than what's left for jobs is only tested.
 - **Cores stop helping at the first count that's within 5% of the best time found,** among the counts that were tried and a core for every job.
 - **Each of the five answers on upgrades is given just when it's true.** It's cores or memory if doubling that one saves some time, and more than the other does. It's "Either one" if they save the same, "Only both together" if nothing else saves any, and "Neither" if nothing does. The larger machines have exactly twice the cores or the whole memory, with the same amount set aside, and each machine's time is its best at any count up to its cores.
+- **The upgrade and the savings that are given for no caps are just those that the plan gets once its caps are emptied.** That the page shows them whenever they differ is only tested.
 
 **Safe settings** (`demand`, `caps`, `survey` and `forecast`), for this machine and the three larger ones:
 

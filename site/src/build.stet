@@ -258,3 +258,59 @@ pub fn Build.with_caps(self, caps: [JobCount?]) -> Build {
 
   Build { ..self, stages: List.filled_by(caps.size, at => Stage { ..@stages[at], cap: caps[at] }) }
 }
+
+pub fn Build.without_caps(self) -> Build {
+  claim result.memory == @memory and are_uncapped(@stages, result.stages)
+
+  Build { ..self, stages: @stages.map(stage => Stage { ..stage, cap: none }) }
+}
+
+// They're the same stages, with every cap emptied.
+pub spec fn are_uncapped(stages: [Stage], emptied: [Stage]) -> Bool {
+  emptied.size == stages.size
+    and every at, stage in stages { emptied[at] == Stage { ..stage, cap: none } }
+}
+
+// A build's urgencies follow from its stages, however it was made.
+pub proof fn is_set_by_its_stages(first: Build, second: Build) {
+  require first.stages == second.stages and first.memory == second.memory
+  claim first == second
+
+  prove every at in 0..first.stages.size { first.times_ahead[at] == second.times_ahead[at] } by {
+    has_one_time_ahead(first.stages, first.times_ahead, second.times_ahead, at)
+  }
+
+  prove first.times_ahead == second.times_ahead
+
+  has_one_order(
+    first.times_ahead,
+    first.order,
+    second.order,
+    min(first.order.size, second.order.size),
+  )
+  prove first.order == second.order
+}
+
+proof fn has_one_time_ahead(stages: [Stage], first: [Int], second: [Int], at: Size) {
+  require are_times_ahead(stages, :uncapped, first) and are_times_ahead(stages, :uncapped, second)
+  require at < stages.size
+  claim first[at] == second[at]
+  decreases first[at]
+
+  prove chains.is_time_ahead(stages, :uncapped, first, at)
+    and chains.is_time_ahead(stages, :uncapped, second, at)
+  prove every next in 0..stages.size {
+    if stages[next].waits_for.has(at) { first[next] == second[next] }
+  } by {
+    if stages[next].waits_for.has(at) { has_one_time_ahead(stages, first, second, next) }
+  }
+}
+
+proof fn has_one_order(ahead: [Int], first: [Size], second: [Size], size: Size) {
+  require is_by_urgency(ahead, first) and is_by_urgency(ahead, second)
+  require (every at in first { second.has(at) }) and every at in second { first.has(at) }
+  require size <= first.size and size <= second.size
+  claim every rank in 0..size { first[rank] == second[rank] }
+
+  if size > 0 { has_one_order(ahead, first, second, size - 1) }
+}

@@ -7,7 +7,7 @@ import ./plan { JobCount, Stage, rounds }
 import ./ram { Ram }
 import ./schedule { Schedule }
 import ./survey { Settings, Survey, are_safe, are_timed_truly }
-import ./sweep { Sweep, Trial, finish_time, idle_time_with, roomy_build }
+import ./sweep { Sweep, Trial, UncappedTrial, finish_time, idle_time_with, roomy_build }
 
 // Cores have stopped helping once the build is within this many percent of its best time.
 pub const near_enough_percent = 5
@@ -38,6 +38,7 @@ pub type Forecast {
   pub readonly floor: Int,
   pub readonly survey: Survey,
   pub readonly roomy_survey: Survey,
+  pub readonly uncapped: List<UncappedTrial>,
 }
   claim @build.memory == @ram.for_jobs()
   claim @survey.build == @build and @roomy_survey.build == roomy_build(@build, @ram)
@@ -48,6 +49,10 @@ pub type Forecast {
   claim every trial in @trials { trial.idle == idle_time_with(@build, trial.cores) }
   claim every trial in @trials {
     trial.roomy_finish == finish_time(@roomy_survey.build, trial.cores)
+  }
+  claim @uncapped.size == 2 * @cores and every at, trial in @uncapped {
+    trial.finish == finish_time(@build.without_caps(), at + 1)
+      and trial.roomy_finish == finish_time(roomy_build(@build.without_caps(), @ram), at + 1)
   }
   claim is_binding(@build, :uncapped, @chain) and is_binding(@build, :capped, @capped_chain)
   claim @floor <= unlimited_time(@build) and every trial in @trials { @floor <= trial.finish }
@@ -73,7 +78,20 @@ pub fn Forecast.new(sweep: Sweep, cores: Int, deadline: Int) -> Forecast {
   proof chains.no_schedule_beats(build.stages, :uncapped, chain)
   proof chains.no_schedule_beats(build.stages, :capped, capped_chain)
   (survey, roomy_survey) = (sweep.survey.up_to(2 * cores), sweep.roomy_survey.up_to(2 * cores))
-  Forecast { build, ram, cores, deadline, trials, chain, capped_chain, floor, survey, roomy_survey }
+  uncapped = sweep.uncapped[..2 * cores]
+  Forecast {
+    build,
+    ram,
+    cores,
+    deadline,
+    trials,
+    chain,
+    capped_chain,
+    floor,
+    survey,
+    roomy_survey,
+    uncapped,
+  }
 }
 
 // How long the build takes with a core for every job.
@@ -246,24 +264,41 @@ pub spec fn is_best_time(build: Build, machine: Machine, time: Int) -> Bool {
     }
 }
 
-fn Upgrade.finish_of(self, trial: Trial) -> Int {
-  if @memory_factor == 2 { trial.roomy_finish } else { trial.finish }
+// The time on the upgraded machine with this many jobs at once.
+fn Forecast.finish_at(self, count: Int, upgrade: Upgrade, pace: Pace) -> Int {
+  require 1 <= count <= 2 * @cores
+
+  match (pace, upgrade.memory_factor == 2) {
+    (:capped, false) => @trials[count - 1].finish
+    (:capped, true) => @trials[count - 1].roomy_finish
+    (:uncapped, false) => @uncapped[count - 1].finish
+    (:uncapped, true) => @uncapped[count - 1].roomy_finish
+  }
+}
+
+pub spec fn Forecast.build_at(self, pace: Pace) -> Build {
+  if pace == :capped { @build } else { @build.without_caps() }
 }
 
 // The best time on the upgraded machine, at whichever count suits it.
-pub fn Forecast.finish_with(self, upgrade: Upgrade) -> Int {
-  claim is_best_time(@build, @machine(upgrade), result)
-  claim every at in 0..@cores * upgrade.core_factor { result <= upgrade.finish_of(@trials[at]) }
-  claim any at in 0..@cores * upgrade.core_factor { result == upgrade.finish_of(@trials[at]) }
+pub fn Forecast.finish_with(self, upgrade: Upgrade, pace: Pace = :capped) -> Int {
+  claim is_best_time(@build_at(pace), @machine(upgrade), result)
 
   machine = @machine(upgrade)
   prove every count in 1..=machine.cores {
-    upgrade.finish_of(@trials[count - 1])
-      == finish_time(@build.with_memory(machine.ram.for_jobs()), count)
+    @finish_at(count, upgrade, pace)
+      == finish_time(@build_at(pace).with_memory(machine.ram.for_jobs()), count)
   }
 
-  best = @trials[..machine.cores].min_by(trial => upgrade.finish_of(trial)) else never
-  upgrade.finish_of(best)
+  var best = @finish_at(1, upgrade, pace)
+  for count in 2..=machine.cores {
+    invariant every fewer in 1..count { best <= @finish_at(fewer, upgrade, pace) }
+    invariant any fewer in 1..count { best == @finish_at(fewer, upgrade, pace) }
+
+    best = min(best, @finish_at(count, upgrade, pace))
+  }
+
+  best
 }
 
 // The quickest safe settings on the upgraded machine.
@@ -281,41 +316,42 @@ pub fn Forecast.quickest_safe(self, upgrade: Upgrade) -> Settings {
   if upgrade.memory_factor == 2 { @roomy_survey.quickest(cores) } else { @survey.quickest(cores) }
 }
 
-pub fn Forecast.saving(self, upgrade: Upgrade) -> Int {
-  claim @finish_with(upgrade) + result == @finish_with(:as_it_is)
+pub fn Forecast.saving(self, upgrade: Upgrade, pace: Pace = :capped) -> Int {
+  claim @finish_with(upgrade, pace: pace) + result == @finish_with(:as_it_is, pace: pace)
 
   // A machine can always leave its extra cores out, so they never cost time.
   claim if upgrade == :cores { result >= 0 }
 
-  @finish_with(:as_it_is) - @finish_with(upgrade)
+  @finish_with(:as_it_is, pace: pace) - @finish_with(upgrade, pace: pace)
 }
 
-pub fn Forecast.is_slight(self, upgrade: Upgrade) -> Bool {
-  is_near(@finish_with(:as_it_is), @finish_with(upgrade))
+pub fn Forecast.is_slight(self, upgrade: Upgrade, pace: Pace = :capped) -> Bool {
+  is_near(@finish_with(:as_it_is, pace: pace), @finish_with(upgrade, pace: pace))
 }
 
 pub type BetterBuy = cores | memory | either | only_both | neither
 
-pub fn Forecast.better_buy(self) -> BetterBuy {
+pub fn Forecast.better_buy(self, pace: Pace = :capped) -> BetterBuy {
+  spec as_it_is = @finish_with(:as_it_is, pace: pace)
+  spec with_cores = @finish_with(:cores, pace: pace)
+  spec with_memory = @finish_with(:memory, pace: pace)
+
   // Nobody is told to buy something that saves no time, or less than the other would.
-  claim (result == :cores)
-    == (@finish_with(:cores) < min(@finish_with(:memory), @finish_with(:as_it_is)))
-  claim (result == :memory)
-    == (@finish_with(:memory) < min(@finish_with(:cores), @finish_with(:as_it_is)))
-  claim (result == :either)
-    == (@finish_with(:cores) == @finish_with(:memory) < @finish_with(:as_it_is))
+  claim (result == :cores) == (with_cores < min(with_memory, as_it_is))
+  claim (result == :memory) == (with_memory < min(with_cores, as_it_is))
+  claim (result == :either) == (with_cores == with_memory < as_it_is)
 
   // Nobody is told to buy both if one would help, or to buy nothing if anything would.
   claim (result == :only_both) == every upgrade: Upgrade {
-    (@finish_with(upgrade) < @finish_with(:as_it_is)) == (upgrade == :both)
+    (@finish_with(upgrade, pace: pace) < as_it_is) == (upgrade == :both)
   }
 
   claim (result == :neither)
-    == every upgrade: Upgrade { @finish_with(upgrade) >= @finish_with(:as_it_is) }
+    == every upgrade: Upgrade { @finish_with(upgrade, pace: pace) >= as_it_is }
 
-  (by_cores, by_memory) = (@saving(:cores), @saving(:memory))
+  (by_cores, by_memory) = (@saving(:cores, pace: pace), @saving(:memory, pace: pace))
   if by_cores <= 0 and by_memory <= 0 {
-    return if @saving(:both) > 0 { :only_both } else { :neither }
+    return if @saving(:both, pace: pace) > 0 { :only_both } else { :neither }
   }
 
   if by_cores == by_memory { :either } else if by_cores > by_memory { :cores } else { :memory }

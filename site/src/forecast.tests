@@ -68,7 +68,7 @@ test "the better buy is the one that saves more" {
   expect forecast_of(stages_of([(4, 10, 0, []), (2, 10, 4, [0])]), 2, 4, 1).better_buy() == :either
 }
 
-test "each machine's best time agrees with the model" (
+test "each machine's best time agrees with the model, with its caps and with none" (
   sketches: List<Sketch>,
   cores: Small,
   set_aside: SetAside,
@@ -83,6 +83,11 @@ test "each machine's best time agrees with the model" (
   ] {
     times = List.filled_by(most, at => Int(model.play(stages, at + 1, memory - set_aside).size))
     expect times.min() == forecast.finish_with(upgrade)
+    uncapped = List.filled_by(
+      most,
+      at => Int(model.play(sketched(sketches), at + 1, memory - set_aside).size),
+    )
+    expect uncapped.min() == forecast.finish_with(upgrade, pace: :uncapped)
   }
 }
 

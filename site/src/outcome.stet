@@ -1,5 +1,5 @@
 // Takes a plan to its answer, a count at a time, so that the page can pause in between.
-import ./build { Build, Obstacle, are_the_too_large, is_circle }
+import ./build { Build, Obstacle, are_the_too_large, are_uncapped, is_circle, is_set_by_its_stages }
 import ./caps
 import ./forecast { Forecast, Upgrade, counts_to_try }
 import ./plan { Plan }
@@ -64,7 +64,8 @@ pub fn start(plan: Plan, earlier: Sweep?) -> Start {
 
 fn Attempt.has_all_trials(self) -> Bool { @sweep.trials.size >= counts_to_try(@plan.cores) }
 
-// Safe settings are only needed for the machine and for one with twice its cores.
+// Safe settings and times with no caps are only needed for the machine and for one with twice its
+// cores.
 pub fn Attempt.is_done(self) -> Bool { @has_all_trials() and @sweep.surveyed() >= 2 * @plan.cores }
 
 pub fn Attempt.percent_done(self) -> Int {
@@ -72,7 +73,7 @@ pub fn Attempt.percent_done(self) -> Int {
   100 * (min(@sweep.trials.size, trials) + min(@sweep.surveyed(), surveyed)) / (trials + surveyed)
 }
 
-// Tries one more count, or its safe settings, and returns the effort that took.
+// Tries one more count, or surveys one further, and returns the effort that took.
 pub fn Attempt.try_next(edit self) -> Int {
   require not @is_done()
   claim @plan == old @plan and @sweep.steps() == old @sweep.steps() + 1
@@ -142,5 +143,24 @@ pub proof fn jobs_get_all_the_rest(outcome: Outcome) {
     plan = outcome.plan
     forecast.build.memory + plan.set_aside >= plan.memory
       and forecast.roomy_survey.build.memory + plan.set_aside >= 2 * plan.memory
+  }
+}
+
+// What a plan is told that it would get with no caps is just what it gets once they're emptied.
+pub proof fn uncapped_advice_is_that_of_the_emptied_plan(capped: Outcome, emptied: Outcome) {
+  require are_uncapped(capped.plan.stages, emptied.plan.stages)
+  require capped.plan.cores == emptied.plan.cores and capped.plan.ram() == emptied.plan.ram()
+  claim if capped.answer is :ready(before) and emptied.answer is :ready(after) {
+    before.better_buy(pace: :uncapped) == after.better_buy() and every upgrade: Upgrade {
+      before.saving(upgrade, pace: :uncapped) == after.saving(upgrade)
+        and before.is_slight(upgrade, pace: :uncapped) == after.is_slight(upgrade)
+    }
+  }
+
+  if capped.answer is :ready(before) and emptied.answer is :ready(after) {
+    is_set_by_its_stages(before.build.without_caps(), after.build)
+    prove every upgrade: Upgrade {
+      before.finish_with(upgrade, pace: :uncapped) == after.finish_with(upgrade)
+    }
   }
 }

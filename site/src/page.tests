@@ -31,6 +31,12 @@ pub fn open_with(plan: Plan) -> BrowserTab {
   tab
 }
 
+// Another tab saves this plan, and this one follows.
+pub fn switch_to(tab: BrowserTab, plan: Plan) {
+  tab.store(:local, "plan", json.encode(plan))
+  settle(tab)
+}
+
 // Six links of 10 minutes each, on 8 cores with a deadline of 30 minutes.
 pub fn open_with_links(gigabytes_each: Int, gigabytes: Int) -> BrowserTab {
   link = Stage {

@@ -1,4 +1,5 @@
 // Stages for tests, written by hand or generated.
+import random { Rng }
 import ./plan { Stage }
 
 // Makes stages from their job count, time, memory and waits. They're named A, B, C and so on.
@@ -13,6 +14,23 @@ pub fn stages_of(rows: [(Int, Int, Int, List<Size>)]) -> List<Stage> {
 pub type Small = Int where 1 <= it <= 6
 pub type SetAside = Int where 0 <= it <= 4
 pub data Sketch { jobs: Small, time: Small, memory: Small, waits: u8, rank: u8, cap: Small? }
+
+// A page test takes a second or two to start, so it draws its own cases and tries them in one tab.
+pub fn drawn_sketches(edit rng: Rng) -> List<Sketch> {
+  var sketches = List<Sketch>()
+  for _ in 0..=rng.below(6) {
+    sketches.push(Sketch {
+      jobs: 1 + rng.below(6),
+      time: 1 + rng.below(6),
+      memory: 1 + rng.below(6),
+      waits: u8(rng.below(256)),
+      rank: u8(rng.below(4)),
+      cap: Small.of(rng.below(4)),
+    })
+  }
+
+  sketches
+}
 
 // Up to six stages whose jobs need from 0 to 5 units of memory. Each waits only for stages of a
 // lower rank, which may be listed after it, so there's never a circle.

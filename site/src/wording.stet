@@ -1,4 +1,5 @@
 // Puts a forecast into words.
+import ./chains { Pace }
 import ./forecast { Forecast, Lateness, Upgrade, near_enough_percent }
 import ./plan { Stage, shows_nothing }
 import ./ram { Ram }
@@ -222,12 +223,12 @@ pub fn limit(forecast: Forecast) -> Finding {
   }
 }
 
-pub fn better_buy(forecast: Forecast) -> Finding {
-  (cores, memory) = (effect(forecast, :cores), effect(forecast, :memory))
+pub fn better_buy(forecast: Forecast, pace: Pace = :capped) -> Finding {
+  (cores, memory) = (effect(forecast, :cores, pace: pace), effect(forecast, :memory, pace: pace))
   compared = "Twice the cores {cores}, and twice the memory {memory}."
-  is_slight = forecast.is_slight(:cores) and forecast.is_slight(:memory)
+  is_slight = forecast.is_slight(:cores, pace: pace) and forecast.is_slight(:memory, pace: pace)
   barely = if is_slight { ", but barely" } else { "" }
-  match forecast.better_buy() {
+  match forecast.better_buy(pace: pace) {
     :cores => Finding { answer: "More cores{barely}", reason: compared }
     :memory => Finding { answer: "More memory{barely}", reason: compared }
     :either => Finding { answer: "Either one{barely}", reason: "Doubling cores or memory {cores}." }
@@ -237,14 +238,14 @@ pub fn better_buy(forecast: Forecast) -> Finding {
     }
     :only_both => Finding {
       answer: "Only both together",
-      reason: "Neither helps alone, but doubling both {effect(forecast, :both)}.",
+      reason: "Neither helps alone, but doubling both {effect(forecast, :both, pace: pace)}.",
     }
   }
 }
 
 // More memory can cost time, by letting a job start that then gets in a more urgent one's way.
-pub fn effect(forecast: Forecast, upgrade: Upgrade) -> Text {
-  saving = forecast.saving(upgrade)
+pub fn effect(forecast: Forecast, upgrade: Upgrade, pace: Pace = :capped) -> Text {
+  saving = forecast.saving(upgrade, pace: pace)
   if saving == 0 { return "saves nothing" }
   if saving > 0 { "saves {time_text(saving)}" } else { "costs {time_text(-saving)}" }
 }

@@ -44,3 +44,4 @@
 }
 .findings dd { margin: 0; font-size: 0.85rem; overflow-wrap: anywhere }
 .findings strong { font-size: 1.2rem; line-height: 1.6 }
+.proviso { display: block; margin-block: 0.35rem -0.2rem; font-weight: 600 }

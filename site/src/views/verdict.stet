@@ -26,17 +26,15 @@ pub view Verdict(forecast: Forecast) {
     </div>
     <SafeSettings forecast={forecast}/>
     <dl class="findings">
-      <Fact icon={icons.cpu} question="Cores stop helping" finding={wording.knee(forecast)}/>
-      <Fact
-        icon={icons.octagon_pause}
-        question="The limit is then"
-        finding={wording.limit(forecast)}
-      />
-      <Fact
-        icon={icons.trending_up}
-        question="The better upgrade"
-        finding={wording.better_buy(forecast)}
-      />
+      <Question icon={icons.cpu} text="Cores stop helping">
+        <Fact finding={wording.knee(forecast)}/>
+      </Question>
+      <Question icon={icons.octagon_pause} text="The limit is then">
+        <Fact finding={wording.limit(forecast)}/>
+      </Question>
+      <Question icon={icons.trending_up} text="The better upgrade">
+        <BetterBuy forecast={forecast}/>
+      </Question>
     </dl>
   </section>
 }
@@ -62,12 +60,28 @@ view HowToRun(forecast: Forecast, count: Int) {
   </p>
 }
 
-view Fact(icon: icons.Drawing, question: Str, finding: Finding) {
+// Caps that were only taken for want of memory would hide what more of it saves.
+view BetterBuy(forecast: Forecast) {
+  live kept = wording.better_buy(forecast)
+  live emptied = wording.better_buy(forecast, pace: :uncapped)
+
+  <Fact proviso={if forecast.has_caps() { "With your caps kept" } else { none }} finding={@kept}/>
+  if @emptied != @kept { <Fact proviso="With no caps" finding={@emptied}/> }
+}
+
+view Question(icon: icons.Drawing, text: Str, children: view()) {
   <div>
-    <dt><Icon name={icon}/>{question}</dt>
-    <dd><strong>{finding.answer}</strong></dd>
-    <dd class="muted">{keep_figures_whole(finding.reason)}</dd>
+    <dt><Icon name={icon}/>{text}</dt>
+    children()
   </div>
+}
+
+view Fact(proviso: Str? = none, finding: Finding) {
+  <dd>
+    if proviso is some(words) { <span class="proviso">"{words}: "</span> }
+    <strong>{finding.answer}</strong>
+  </dd>
+  <dd class="muted">{keep_figures_whole(finding.reason)}</dd>
 }
 
 pub view Impossible(plan: Plan, obstacle: Obstacle) {

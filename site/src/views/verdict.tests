@@ -1,8 +1,8 @@
-import json
+import random
 import test_tabs { BrowserTab, css, open_tab }
-import ../page { enter, headline, open_with, settle }
+import ../page { enter, headline, open_with, settle, switch_to }
 import ../plan { Plan }
-import ../samples { SetAside, Sketch, Small, capped, sketched_with_caps, stages_of }
+import ../samples { capped, drawn_sketches, sketched_with_caps, stages_of }
 
 with test_tabs
 
@@ -82,27 +82,29 @@ test "a cap that's only as tight as memory doesn't hide it either, and advice is
   expect upgrade_advice(tab) == ["With your caps kept: More memory", savings]
 }
 
-test "whatever the caps, the advice says that it keeps them, and what emptying them would give" (
-  first: Sketch,
-  others: List<Sketch>,
-  cap: Small,
-  cores: Small,
-  set_aside: SetAside,
-) {
+test "whatever the caps, the advice says that it keeps them, and what emptying them would give" {
   set_time_limit(3m)
-  stages = capped(sketched_with_caps([first] + others), 0, cap)
-  var plan = Plan(stages, cores, 5 + set_aside, 1)
-  plan.apply(:set_aside(set_aside))
-  tab = open_with(plan)
-  with_caps = upgrade_advice(tab)
-  for stage in stages { plan.apply(:stage(stage.id, :cap(none))) }
-  tab.store(:local, "plan", json.encode(plan))
-  settle(tab)
-  [answer, savings] = upgrade_advice(tab) else panic("with no caps there's one piece of advice")
-  expect with_caps[0].starts_with("With your caps kept: ")
-  if with_caps[..2] == ["With your caps kept: {answer}", savings] {
-    expect with_caps.size == 2
-  } else {
-    expect with_caps[2..] == ["With no caps: {answer}", savings]
+  tab = open_tab("/")
+  var rng = random.new(1), differing = 0
+  for _ in 0..30 {
+    stages = capped(sketched_with_caps(drawn_sketches(edit rng)), 0, 1 + rng.below(6))
+    set_aside = rng.below(5)
+    var plan = Plan(stages, 1 + rng.below(6), 5 + set_aside, 1)
+    plan.apply(:set_aside(set_aside))
+    switch_to(tab, plan)
+    with_caps = upgrade_advice(tab)
+    for stage in stages { plan.apply(:stage(stage.id, :cap(none))) }
+    switch_to(tab, plan)
+    [answer, savings] = upgrade_advice(tab) else panic("with no caps there's one piece of advice")
+    expect with_caps[0].starts_with("With your caps kept: ")
+    if with_caps[..2] == ["With your caps kept: {answer}", savings] {
+      expect with_caps.size == 2
+    } else {
+      expect with_caps[2..] == ["With no caps: {answer}", savings]
+      differing += 1
+    }
   }
+
+  // Both kinds of plan came up.
+  expect 0 < differing < 30
 }
