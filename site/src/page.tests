@@ -85,3 +85,16 @@ pub fn open_with_two_stages() -> BrowserTab {
   enter(tab, "Deadline", "40")
   tab
 }
+
+// The opening example, on a touch screen that's 390 wide.
+pub fn open_on_a_phone() -> BrowserTab {
+  tab = open_blank_tab()
+  tab.add_touch_screen()
+  tab.resize(390, 800)
+  tab.visit("/")
+  tab
+}
+
+pub fn machine_and_deadline(tab: BrowserTab) -> Text {
+  "{tab.value("Cores")} cores, {tab.value("Memory")} GB, {tab.value("Deadline")} min"
+}

@@ -1,0 +1,32 @@
+import test_tabs { BrowserTab, css }
+import ../page { enter, machine_and_deadline, open_on_a_phone }
+
+with test_tabs
+
+// Puts a finger this fraction of the way along a slider, and moves it by so many pixels.
+fn swipe(tab: BrowserTab, slider: Str, along: F64, right: F64, down: F64) {
+  x = along * tab.bounding_box(slider).width
+  tab.finger_down(slider, x, 8.0)
+  tab.finger_move(slider, x + right, 8.0 + down)
+  tab.finger_up()
+}
+
+fn page_top(tab: BrowserTab) -> F64 { tab.bounding_box(css(".page")).y }
+
+test "a swipe up from a slider scrolls the page, and changes nothing" {
+  tab = open_on_a_phone()
+  swipe(tab, "{each("Cores", "Memory", "Deadline")} slider", 0.9, 0.0, -100.0)
+  expect page_top(tab) < 0.0
+  expect machine_and_deadline(tab) == "24 cores, 32 GB, 120 min" and tab.is_disabled("Undo")
+  tab.reload()
+  expect machine_and_deadline(tab) == "24 cores, 32 GB, 120 min"
+}
+
+test "a figure between a slider's stops outlasts a swipe from its knob, which can still be dragged" {
+  tab = open_on_a_phone()
+  enter(tab, "Memory", "28")
+  swipe(tab, "Memory slider", 0.4, 0.0, -100.0)
+  expect page_top(tab) < 0.0 and tab.value("Memory") == "28"
+  swipe(tab, "Memory slider", 0.35, 120.0, 0.0)
+  expect tab.value("Memory") == "1,024"
+}
