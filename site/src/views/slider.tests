@@ -1,3 +1,4 @@
+import random
 import test_tabs { BrowserTab, css }
 import ../page { enter, machine_and_deadline, open_on_a_phone }
 
@@ -29,4 +30,40 @@ test "a figure between a slider's stops outlasts a swipe from its knob, which ca
   expect page_top(tab) < 0.0 and tab.value("Memory") == "28"
   swipe(tab, "Memory slider", 0.35, 120.0, 0.0)
   expect tab.value("Memory") == "1,024"
+}
+
+const sliders: List<Text> = ["Cores slider", "Memory slider", "Deadline slider", "Jobs at once"]
+
+// The knobs, the figures, the count that's drawn, the save, and what can be undone and redone.
+fn state_of(tab: BrowserTab) -> List<Text> {
+  sliders.map(slider => tab.value(slider)) + tab.texts(css("#timeline h2")) + [
+    machine_and_deadline(tab),
+    tab.stored(:local, "plan") else "",
+    "{tab.is_disabled("Undo")} {tab.is_disabled("Redo")}",
+  ]
+}
+
+// A finger seldom goes straight, so each of these wavers first, and then slants.
+test "no swipe that scrolls changes anything, from anywhere on any slider" {
+  set_time_limit(3m)
+  tab = open_on_a_phone()
+  expect tab.count(css("input[type=range]")) == sliders.size
+  enter(tab, "Memory", "28")
+  enter(tab, "Set aside", "1")
+  tab.click("Undo")
+  before = state_of(tab)
+  var rng = random.new(2)
+  for _ in 0..6 {
+    for slider in sliders {
+      x = (0.02 + 0.96 * rng.float()) * tab.bounding_box(slider).width
+      tab.finger_down(slider, x, 8.0)
+      top = page_top(tab)
+      tab.finger_move(slider, x + F64(rng.between(-9, 9)), 8.0)
+      down = if top < -100.0 { 90.0 } else { -90.0 }
+      tab.finger_move(slider, x + F64(rng.between(-25, 25)), 8.0 + down)
+      tab.finger_up()
+      expect page_top(tab) != top
+      expect state_of(tab) == before
+    }
+  }
 }
