@@ -19,6 +19,8 @@ Describe a machine, any of its memory to set aside, a deadline and the stages of
 
 The plan is saved in the browser, changes can be undone, and **Copy link** puts the whole plan in a link. An example or a link asks before it replaces a plan of your own, since Undo doesn't outlast a reload.
 
+A swipe that scrolls the page changes no slider, wherever it starts. A finger sets one by a tap, or by dragging sideways.
+
 ## Memory that's set aside
 
 **Memory** is the machine's whole memory, and **Set aside** is the part of it that jobs may not use, such as the system's share. It takes the same numbers as Memory. It's 0 in the examples, in a blank plan, and in links and saves from before there was such a field.

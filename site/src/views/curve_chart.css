@@ -2,7 +2,7 @@
 .plot > * { pointer-events: none }
 
 /* The slider overhangs by half its thumb at each end, so the thumb is under the count it picks. */
-.chart input { display: block; max-width: none; margin: 0 }
+.chart :global(input) { display: block; max-width: none; margin: 0 }
 
 .work { fill: var(--work); background: var(--work) }
 polygon.work { opacity: 0.85 }

@@ -7,6 +7,7 @@ import ../results
 import ../sweep { Trial }
 import ../units { time_text }
 import ../wording { jobs_at_once, with_twice_the_memory }
+import ./slider { Slider }
 
 pub view CurveChart(forecast: Forecast, shown: Trial) {
   live counts = forecast.trials.size
@@ -30,16 +31,15 @@ pub view CurveChart(forecast: Forecast, shown: Trial) {
           <span style.left="{percent(step, 8)}%">"{step * @counts / 8}"</span>
         }
       </div>
-      <input
-        type="range"
+      <Slider
         aria-label="Jobs at once"
         aria-valuetext="{jobs_at_once(shown.cores)}, {time_text(shown.finish)}"
         style.margin-left="calc({percent(1, @counts)}% - 8px)"
         style.width="calc({percent(@counts - 1, @counts)}% + 16px)"
         min="1"
         max={@counts}
-        value={shown.cores}
-        on.input={results.pick(value)}
+        position={shown.cores}
+        on.slide={results.pick(value)}
       />
     </div>
     <Shares trial={shown}/>

@@ -5,6 +5,7 @@ import ../quantity { Quantity }
 import ../ram { Ram }
 import ../units { gigabyte, memory_text }
 import ./number_field { NumberField }
+import ./slider { Slider }
 
 // A slider stops at the usual sizes, and its field takes any other.
 const usual_cores: List<Int> = [1, 2, 4, 6, 8, 12, 16, 20, 24, 32, 48, 64, 96, 128, 192, 256]
@@ -52,14 +53,13 @@ view Dial(label: Str, unit: Str, quantity: Quantity, stops: [Int], number: Int, 
 
   <div class="dial">
     <span>{label}</span>
-    <input
-      type="range"
+    <Slider
       aria-label="{label} slider"
       aria-valuetext="{quantity.write(number)} {unit}"
       min="0"
       max={stops.size - 1}
-      value={Int(@nearest)}
-      on.input={on.change(stops[value])}
+      position={@nearest}
+      on.slide={on.change(stops[value])}
     />
     <span class="input">
       <NumberField label={label} quantity={quantity} number={number} on.change={on.change(value)}/>

@@ -59,11 +59,38 @@ test "no swipe that scrolls changes anything, from anywhere on any slider" {
       tab.finger_down(slider, x, 8.0)
       top = page_top(tab)
       tab.finger_move(slider, x + F64(rng.between(-9, 9)), 8.0)
-      down = if top < -100.0 { 90.0 } else { -90.0 }
+      down = if top < -100.0 and tab.bounding_box(slider).y < 400.0 { 90.0 } else { -90.0 }
       tab.finger_move(slider, x + F64(rng.between(-25, 25)), 8.0 + down)
       tab.finger_up()
       expect page_top(tab) != top
       expect state_of(tab) == before
     }
   }
+}
+
+test "a tap sets a slider, and a sideways drag sets it before the finger is lifted" {
+  tab = open_on_a_phone()
+  width = tab.bounding_box("Memory slider").width
+  tab.finger_down("Memory slider", 2.0, 8.0)
+  tab.finger_up()
+  expect tab.value("Memory") == "2"
+  tab.finger_down("Memory slider", 8.0, 8.0)
+  tab.finger_move("Memory slider", width, 12.0)
+  expect tab.value("Memory") == "1,024"
+  tab.finger_up()
+  expect tab.value("Memory") == "1,024" and page_top(tab) == 0.0
+}
+
+test "the keys and the mouse still work after a swipe" {
+  tab = open_on_a_phone()
+  swipe(tab, "Memory slider", 0.9, 0.0, -40.0)
+  tab.press_in("Memory slider", "right")
+  expect tab.value("Memory") == "48"
+  swipe(tab, "Memory slider", 0.9, 0.0, -40.0)
+  tab.point_at("Memory slider", 2.0, 8.0)
+  tab.pointer_down()
+  expect tab.value("Memory") == "2"
+  tab.point_at("Memory slider", 200.0, 60.0)
+  expect tab.value("Memory") == "1,024"
+  tab.pointer_up()
 }
