@@ -1,5 +1,6 @@
 import test_tabs { BrowserTab, css, open_tab }
-import ./page { enter, machine_and_deadline, open_with, settle }
+import ./examples { Example }
+import ./page { enter, machine_and_deadline, open_on_a_phone, open_with, settle, switch_to }
 import ./plan { Plan }
 import ./samples { stages_of }
 
@@ -51,4 +52,75 @@ test "nor does the memory that was offered for a job that now fits" {
   enter(tab, "Memory", "96")
   press_where_it_is(tab, "Give the machine 16 GB")
   expect tab.value("Memory") == "96"
+}
+
+// What's saved and drawn after an entry and a press, and what's saved after one Undo.
+fn effect_of(
+  tab: BrowserTab,
+  plan: Plan,
+  entry: (Str, Str),
+  button: Str,
+  by_finger: Bool,
+  waits: Bool,
+) -> List<Text> {
+  switch_to(tab, Example.blank.plan())
+  switch_to(tab, plan)
+  if tab.count("Jobs at once") == 1 { tab.type("Jobs at once", "3") }
+  tab.type(entry.0, entry.1)
+  if waits {
+    tab.press("enter")
+    settle(tab)
+  }
+
+  if tab.count(button) == 1 {
+    if by_finger { tab.tap(button) } else { press_where_it_is(tab, button) }
+    settle(tab)
+  }
+
+  var seen = tab.texts(css("#timeline h2, details[open] summary"))
+  seen.push(tab.stored(:local, "plan") else "")
+  if not tab.is_disabled("Undo") { tab.click("Undo") }
+  seen + [tab.stored(:local, "plan") else ""]
+}
+
+fn expect_as_if_entered(plan: Plan, entries: [(Str, Str)], buttons: [Text]) {
+  by_finger = each(false, true)
+  tab = if by_finger { open_on_a_phone() } else { open_tab("/") }
+  for entry in entries {
+    for button in buttons {
+      expected = effect_of(tab, plan, entry, button, by_finger, waits: true)
+      expect (entry, button, effect_of(tab, plan, entry, button, by_finger, waits: false))
+        == (entry, button, expected)
+    }
+  }
+}
+
+const try_it: List<Text> =
+  ["cores", "memory", "both"].map(name => css("[data-upgrade={name}] button"))
+
+// These entries move the buttons, change what they offer, take them away, or are turned down.
+test "any press straight after typing does what it would after Enter and a wait" {
+  set_time_limit(5m)
+  expect_as_if_entered(
+    Example.browser.plan(),
+    [each(("Memory", "28"), ("Deadline", "60"), ("GB each for Link", "33"), ("Cores", "many"))],
+    try_it + [css(".safe button"), css("#timeline button"), "Remove Configure"],
+  )
+}
+
+test "so does one on the memory that's offered for a job that's too large" {
+  set_time_limit(5m)
+  var plan = Example.browser.plan()
+  plan.apply(:memory(200))
+  expect_as_if_entered(
+    plan,
+    [("Memory", "8"), ("Set aside", "4"), ("Memory", "96")],
+    [css(".answer button")],
+  )
+}
+
+test "so does one whose answer has to come from the worker" {
+  set_time_limit(5m)
+  plan = Plan(stages_of([(20_000, 1, 1, []), (6, 1000, 1200, [0])]), 16, 3200, 50)
+  expect_as_if_entered(plan, [("Memory", "40")], [try_it[0], css(".safe button")])
 }
