@@ -19,6 +19,8 @@ Describe a machine, any of its memory to set aside, a deadline and the stages of
 
 The plan is saved in the browser, changes can be undone, and **Copy link** puts the whole plan in a link. An example or a link asks before it replaces a plan of your own, since Undo doesn't outlast a reload.
 
+A button that's pressed straight after typing does what it would after Enter. **Put these caps in the plan**, **Try it** and **Give the machine** wait for the new answer and go by its figures. They do nothing if it doesn't offer them, or if the plan changes again first. They're disabled while a slow answer is being worked out.
+
 A swipe that scrolls the page changes no slider, wherever it starts. A finger sets one by a tap, or by dragging sideways.
 
 ## Memory that's set aside
@@ -94,10 +96,11 @@ Every time is for the page's own order of jobs. So "best" and "too slow" don't r
 - **Running jobs never use it,** in the page's schedule for any count, or with safe settings in any order.
 - **Jobs may use all the rest,** so with nothing set aside they have the whole memory. That's proved for the page's schedules. That safe settings may use all of it too is only tested.
 
-**From the plan to its answer** (`plan` and `outcome`):
+**From the plan to its answer** (`plan`, `outcome` and `offer`):
 
 - **An answer is worked out from its own plan's stages, memory, amount set aside, cores and deadline,** even when it reuses an earlier plan's trials or is worked out in pieces.
 - **An edit sets what it names, and nothing else.** Removing a stage hands on its waits, and adding one leaves the others alone. Putting suggested caps in only adds or lowers the caps that it lists.
+- **An answer offers no change to any plan but its own.** A machine that's tried has that plan's cores and memory, or twice them, and the memory that's given for a job that's too large is more than it had, and fits every job. That the buttons take those offers, for the plan as it's been typed, is only tested.
 - **No two stages have the same name,** whether the plan was typed, saved or came in a link.
 - **An example or a link only replaces the plan after a yes,** or if that plan was found to be an untouched example. Telling whether it is one is only tested. This claim is in `app`.
 
@@ -117,7 +120,7 @@ These are only tested too:
 - That the page only says "No count meets the deadline" if the counts that weren't tried would miss it too.
 - Whether the limit is called memory, a chain or a cap, which caps are named, and when an upgrade helps "barely".
 - Which names look alike or show nothing, the number that a repeated one gets, and what a new stage starts with.
-- Everything between the person and those rules: reading what's typed, the sentences, the "Too large" badge and the machine that's offered for such a job, rounding, the charts, saving, undo and links. Page tests read the figures and drawings back, and compare them with answers that were worked out separately.
+- Everything between the person and those rules: reading what's typed, the sentences, the "Too large" badge, rounding, the charts, swipes over sliders, saving, undo and links. Page tests read the figures and drawings back, and compare them with answers that were worked out separately.
 
 Neither proved nor tested: that the page does the work itself if the worker's script can't be loaded.
 
@@ -149,10 +152,10 @@ All of it is in `site/src`.
 
 | | |
 |-|-|
-| The rules, with no vars or views | `plan`, `ram`, `chains`, `build`, `rules`, `schedule`, `idle`, `lanes`, `sweep`, `demand`, `caps`, `survey`, `forecast`, `outcome` |
+| The rules, with no vars or views | `plan`, `ram`, `chains`, `build`, `rules`, `schedule`, `idle`, `lanes`, `sweep`, `demand`, `caps`, `survey`, `forecast`, `outcome`, `offer` |
 | The longer proofs, which aren't compiled | `proofs/` |
 | Words and shapes, as plain functions | `units`, `quantity`, `wording`, `axis`, `curve`, `timeline`, `examples` |
-| State | `document`, `results`, `sharing` |
+| State | `document`, `entry`, `results`, `sharing` |
 | Views | `app`, `views/` |
 
 It uses Stet's look, icons, data table, undo, MultiSelect, menus, dialog, toasts, tooltips and shortcuts. It leaves these parts out:

@@ -5,6 +5,7 @@ import widgets/shortcuts
 import widgets/toasts
 import widgets/tooltips
 import ./document
+import ./entry
 import ./forecast { Forecast }
 import ./results
 import ./views/curve_chart { CurveChart }
@@ -40,7 +41,12 @@ view Page() {
     }
   }
 
-  <div class="page" on.keydown={press(event)}>
+  <div
+    class="page"
+    on.keydown={press(event)}
+    on.mousedown={entry.begin_press(event)}
+    on.mouseup={entry.end_press()}
+  >
     <header class="masthead">
       <Icon name={icons.cpu} class="logo"/>
       <hgroup>

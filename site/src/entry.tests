@@ -38,19 +38,26 @@ test "a machine can be tried straight after typing" {
 
 const many_jobs: List<(Int, Int, Int, List<Size>)> = [(50_000, 30, 120, []), (20_000, 20, 100, [])]
 
+fn press_at_once_after_96(tab: BrowserTab, button: Str) {
+  tab.hover(button)
+  enter(tab, "Memory", "96")
+  expect tab.is_visible("Trying each count…") and tab.is_disabled(button)
+  tab.pointer_down()
+  tab.pointer_up()
+  settle(tab)
+}
+
 test "a machine that's tried during a slow answer doesn't undo the memory that was entered" {
   set_time_limit(3m)
   tab = open_with(Plan(stages_of(many_jobs), 128, 3200, 600))
-  enter(tab, "Memory", "96")
-  press_where_it_is(tab, css("[data-upgrade=cores] button"))
+  press_at_once_after_96(tab, css("[data-upgrade=cores] button"))
   expect tab.value("Memory") == "96"
 }
 
 test "nor does the memory that was offered for a job that now fits" {
   set_time_limit(3m)
   tab = open_with(Plan(stages_of(many_jobs + [(1, 1000, 1600, [0])]), 128, 800, 600))
-  enter(tab, "Memory", "96")
-  press_where_it_is(tab, "Give the machine 16 GB")
+  press_at_once_after_96(tab, "Give the machine 16 GB")
   expect tab.value("Memory") == "96"
 }
 
@@ -98,14 +105,18 @@ fn expect_as_if_entered(plan: Plan, entries: [(Str, Str)], buttons: [Text]) {
 const try_it: List<Text> =
   ["cores", "memory", "both"].map(name => css("[data-upgrade={name}] button"))
 
-// These entries move the buttons, change what they offer, take them away, or are turned down.
+// These entries move the buttons, change what they offer, or take them away.
 test "any press straight after typing does what it would after Enter and a wait" {
   set_time_limit(5m)
   expect_as_if_entered(
     Example.browser.plan(),
-    [each(("Memory", "28"), ("Deadline", "60"), ("GB each for Link", "33"), ("Cores", "many"))],
+    [each(("Memory", "28"), ("Deadline", "60"), ("GB each for Link", "33"))],
     try_it + [css(".safe button"), css("#timeline button"), "Remove Configure"],
   )
+}
+
+test "so does one after an entry that's turned down" {
+  expect_as_if_entered(Example.browser.plan(), [("Cores", "many")], [css(".safe button")])
 }
 
 test "so does one on the memory that's offered for a job that's too large" {
@@ -123,4 +134,32 @@ test "so does one whose answer has to come from the worker" {
   set_time_limit(5m)
   plan = Plan(stages_of([(20_000, 1, 1, []), (6, 1000, 1200, [0])]), 16, 3200, 50)
   expect_as_if_entered(plan, [("Memory", "40")], [try_it[0], css(".safe button")])
+}
+
+test "a press that's waiting for its answer is dropped if the plan changes again" {
+  set_time_limit(3m)
+  tab = open_with(Plan(stages_of(many_jobs), 4, 3200, 600))
+  tab.type("Memory", "96")
+  tab.hover(css("[data-upgrade=memory] button"))
+  tab.pointer_down()
+  tab.pointer_up()
+  expect tab.is_visible("Trying each count…")
+  enter(tab, "Memory", "48")
+  settle(tab)
+  expect machine_and_deadline(tab) == "4 cores, 48 GB, 600 min"
+}
+
+test "a link that's copied straight after typing has what was typed" {
+  tab = open_tab("/")
+  tab.type("Memory", "28")
+  press_where_it_is(tab, "Copy link")
+  other = open_tab("/#{(tab.copied() else "").cut('#').1 else ""}", browser: "friend")
+  expect other.value("Memory") == "28"
+}
+
+test "a press that doesn't move the focus goes by what was typed too" {
+  tab = open_tab("/")
+  tab.type("Memory", "28")
+  tab.fire_event(css("[data-upgrade=both] button"), "click")
+  expect machine_and_deadline(tab) == "48 cores, 56 GB, 120 min"
 }

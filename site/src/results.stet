@@ -1,7 +1,9 @@
 // What has been worked out from the plan, and which count is being looked at.
 import worker
 import ./document
+import ./entry
 import ./forecast { Forecast }
+import ./offer { Offer }
 import ./outcome { Attempt, Outcome, start }
 import ./plan { Plan }
 import ./sweep { Sweep, Trial }
@@ -58,6 +60,19 @@ fn carried_on(attempt: Attempt) -> Sweep {
 
   _ = await Window.next_frame()
   attempt.after(batches_per_frame).sweep
+}
+
+// Waits for the answer to the plan as it is now, and takes that answer's offer. It does nothing if
+// the plan changes again first.
+pub action accept(offer: Offer) {
+  restart if running
+
+  // A screen reader can press a button while the focus is still in a field.
+  await entry.finish()
+  asked = copy document.plan
+  await until @outcome?.plan == asked or document.plan != asked
+  if document.plan != asked { return }
+  document.change(offer.change(@outcome else return, asked) else return)
 }
 
 // The count that the person has chosen to look at, if any.

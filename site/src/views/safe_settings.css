@@ -13,4 +13,4 @@ h3 { display: flex; align-items: center; gap: 0.4rem; color: var(--muted-foregro
 ul { margin: 0; padding: 0; list-style: none }
 li { margin: 0 }
 .muted, .clash { font-size: 0.85rem }
-button { margin-top: 0.3rem }
+.safe :global(button) { margin-top: 0.3rem }

@@ -1,15 +1,13 @@
 // The count and the caps for a build tool that doesn't hold jobs back for memory.
 import icons { Icon }
-import ../document
 import ../forecast { Forecast }
-import ../plan { NewCap }
-import ../results
 import ../units { keep_figures_whole }
 import ../wording { jobs_at_once }
+import ./offer_button { OfferButton }
 
 pub view SafeSettings(forecast: Forecast) {
   live clash = forecast.clash()
-  live new_caps = forecast.suggestions().map(((stage, cap)) => NewCap { id: stage.id, cap })
+  live new_caps = forecast.suggestions()
 
   <section class="safe" role="status" aria-label="Safe settings">
     <h3><Icon name={icons.shield_check}/>"Safe settings"</h3>
@@ -23,14 +21,9 @@ pub view SafeSettings(forecast: Forecast) {
     <p class="muted">{keep_figures_whole(wording.safe_outcome(forecast))}</p>
     if not @clash.is_empty() { <p class="clash">{wording.clash(@clash)}</p> }
     if not @new_caps.is_empty() {
-      // While a change is being worked out, these caps are for the plan as it was before.
-      <button
-        class="primary small"
-        disabled={results.progress is not none}
-        on.click={document.change(:lower_caps(@new_caps))}
-      >
+      <OfferButton offer={:suggested_caps} class="primary small">
         if @new_caps.size == 1 { "Put this cap in the plan" } else { "Put these caps in the plan" }
-      </button>
+      </OfferButton>
     }
   </section>
 }

@@ -1,4 +1,5 @@
 // A slider that a finger can scroll over.
+import ../entry
 
 // A browser has chosen whether to scroll by the time that a finger has gone this many pixels.
 const deciding_distance = 16.0
@@ -31,9 +32,14 @@ pub view Slider(position: Int, on.slide: Int, ...input) {
     if across > deciding_distance and across > along { let_through(:dragging) }
   }
 
-  fn let_through(next: Finger) {
+  // A finger doesn't take the focus, so a figure that's been typed would otherwise come after it.
+  action let_through(next: Finger) {
+    queue if running
+
     @finger = next
-    if @held_back.take() is some(to) { on.slide(to) }
+    held = @held_back.take()
+    await entry.finish()
+    if held is some(to) { on.slide(to) }
   }
 
   fn forget() { (@finger, @held_back) = (:lifted, none) }

@@ -94,3 +94,20 @@ test "the keys and the mouse still work after a swipe" {
   expect tab.value("Memory") == "1,024"
   tab.pointer_up()
 }
+
+test "a finger's drag comes after a figure that was typed with no Enter" {
+  tab = open_on_a_phone()
+  tab.type("Memory", "28")
+  swipe(tab, "Memory slider", 0.4, 0.0, -100.0)
+  expect tab.value("Memory") == "28"
+  swipe(tab, "Memory slider", 0.4, 120.0, 0.0)
+  expect tab.value("Memory") == "1,024"
+  tab.type("Memory", "28")
+  tab.finger_down("Memory slider", 2.0, 8.0)
+  tab.finger_up()
+  tab.focus("Cores")
+  expect tab.value("Memory") == "2"
+  tab.type("Cores", "7")
+  swipe(tab, "Memory slider", 0.1, 150.0, 0.0)
+  expect machine_and_deadline(tab) == "7 cores, 1,024 GB, 120 min"
+}

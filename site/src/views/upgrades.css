@@ -26,5 +26,5 @@ li { display: grid; grid-column: 1 / -1; grid-template-columns: subgrid; align-i
 @media (width < 40rem) {
   ul { grid-template-columns: repeat(2, minmax(0, 1fr)) }
   .time, .safe-time { grid-row: 3; align-self: start; min-width: 0 }
-  button { justify-self: end }
+  li :global(button) { justify-self: end }
 }

@@ -1,10 +1,10 @@
 // The machine beside three larger ones.
 import ../axis { percent }
-import ../document
 import ../forecast { Forecast, Upgrade }
-import ../plan { CoreCount, Memory }
+import ../plan { max_cores, max_memory }
 import ../units { memory_text, time_text }
 import ../wording
+import ./offer_button { OfferButton }
 
 pub view Upgrades(forecast: Forecast) {
   live slowest = Upgrade.all.map(upgrade => forecast.finish_with(upgrade)).max() else 1
@@ -28,13 +28,13 @@ pub view Upgrades(forecast: Forecast) {
     </header>
     <ul>
       for upgrade in Upgrade.all {
-        <Offer forecast={forecast} upgrade={upgrade} slowest={@slowest}/>
+        <MachineRow forecast={forecast} upgrade={upgrade} slowest={@slowest}/>
       }
     </ul>
   </section>
 }
 
-view Offer(forecast: Forecast, upgrade: Upgrade, slowest: Int) {
+view MachineRow(forecast: Forecast, upgrade: Upgrade, slowest: Int) {
   live cores = forecast.machine(upgrade).cores
   live memory = forecast.machine(upgrade).ram.whole
   live finish = forecast.finish_with(upgrade)
@@ -60,16 +60,10 @@ view Offer(forecast: Forecast, upgrade: Upgrade, slowest: Int) {
       <small class="muted">"with safe settings"</small>
       if @safe_finish > forecast.deadline { <small class="danger">"misses the deadline"</small> }
     </div>
-    if upgrade != :as_it_is
-        and CoreCount.of(@cores) is some(new_cores)
-        and Memory.of(@memory) is some(new_memory) {
-      <button
-        class="small"
-        aria-label="Try it: {@machine}"
-        on.click={document.change(:machine(new_cores, new_memory))}
-      >
+    if upgrade != :as_it_is and @cores <= max_cores and @memory <= max_memory {
+      <OfferButton offer={:machine(upgrade)} class="small" aria-label="Try it: {@machine}">
         "Try it"
-      </button>
+      </OfferButton>
     }
   </li>
 }

@@ -22,7 +22,7 @@
 }
 .answer h2 { font-size: clamp(1.5rem, 3vw, 2rem); line-height: 1.15; letter-spacing: -0.02em }
 .answer p, .answer ul { margin: 0; overflow-wrap: anywhere }
-.answer button { margin-top: 0.5rem }
+.answer :global(button) { margin-top: 0.5rem }
 .how-to-run { color: var(--muted-foreground); font-size: 0.85rem }
 .how-to-run code { background: var(--card); color: var(--foreground); white-space: nowrap }
 

@@ -1,11 +1,12 @@
 // The answer at the top of the page, or the reason why there is none.
 import icons { Icon }
 import ../build { Obstacle }
-import ../document
 import ../forecast { Forecast }
-import ../plan { Memory, Plan }
+import ../offer { enough_memory }
+import ../plan { Plan }
 import ../units { keep_figures_whole, memory_text }
 import ../wording { Finding }
+import ./offer_button { OfferButton }
 import ./safe_settings { SafeSettings }
 
 pub view Verdict(forecast: Forecast) {
@@ -89,15 +90,14 @@ pub view Impossible(plan: Plan, obstacle: Obstacle) {
     <div class="answer">
       match obstacle {
         :too_large(positions) => {
-          largest = positions.map(at => plan.stages[at].memory).max() else plan.memory
           <h2>"Too large to run at all"</h2>
           <ul>
             for at in positions { <li>{wording.too_large(plan.stages[at], plan.ram())}</li> }
           </ul>
-          if Memory.of(largest + plan.set_aside) is some(needed) {
-            <button class="primary" on.click={document.change(:memory(needed))}>
+          if enough_memory(plan) is some(needed) {
+            <OfferButton offer={:enough_memory} class="primary">
               "Give the machine {memory_text(needed)}"
-            </button>
+            </OfferButton>
           }
         }
         :circle(positions) => {
