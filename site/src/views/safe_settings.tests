@@ -118,3 +118,14 @@ test "a cap that was put in is saved and linked, and a plain make still ignores 
   other = open_tab("/#{(tab.copied() else "").cut('#').1 else ""}", browser: "friend")
   expect other.value("Cap for Link") == "2" and other.value("Cap for Compile") == ""
 }
+
+// In the order that they're listed, these take 1 h 45 min.
+test "only the memory is promised for any order of jobs" {
+  tab = open_with(Plan(stages_of([(180, 100, 100, []), (1, 6000, 100, [])]), 4, 1600, 60))
+  expect settings(tab) == [
+    "4 jobs at once",
+    "There's no cap to add.",
+    "The rebuild needs 4 GB at worst, in whatever order its jobs start. "
+      + "It takes 1 h in this page's own order, and may take longer in another.",
+  ]
+}

@@ -46,6 +46,18 @@ test "a plain make is warned of if it would need the memory that's set aside" {
   ]
 }
 
+test "memory is only blamed for the page's own order of jobs" {
+  tab = open_with(Plan(stages_of([(40, 300, 100, []), (16, 300, 1200, [])]), 4, 1600, 50))
+  expect headline(tab).starts_with("No count meets the deadline")
+  expect tab.texts(css(".answer p"))[0].ends_with(
+    "which takes 57 min and not 50 min. "
+      + "With 16 GB of memory, even a core for every job is too slow in this page's own order of jobs. "
+      + "Another order or other caps might make it."
+  )
+  enter(tab, "Cap for A", "3")
+  expect headline(tab) == "Run 4 jobs at once" and tab.texts(css(".marker")) == ["4 cores · 48 min"]
+}
+
 fn upgrade_advice(tab: BrowserTab) -> List<Text> { tab.texts(css(".findings > :last-child dd")) }
 
 test "taking the suggested caps doesn't hide the advice to buy memory" {
