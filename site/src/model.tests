@@ -25,7 +25,12 @@ pub fn by_urgency(stages: [Stage]) -> List<Size> {
 }
 
 pub fn play(stages: [Stage], cores: Int, memory: Int) -> List<Moment> {
-  var jobs = by_urgency(stages).flat_map(stage => List.filled(stages[stage].jobs, Job { stage }))
+  play_in_order(stages, by_urgency(stages), cores, memory)
+}
+
+// A free core takes the first job that can start, from the stages in this order.
+pub fn play_in_order(stages: [Stage], order: [Size], cores: Int, memory: Int) -> List<Moment> {
+  var jobs = order.flat_map(stage => List.filled(stages[stage].jobs, Job { stage }))
   var moments = List<Moment>()
   while not jobs.all(job => has_ended(stages, job, moments.size)) {
     now = moments.size

@@ -1,5 +1,6 @@
 import ./build { Build }
 import ./forecast { forecast_of }
+import ./model
 import ./samples { Sketch, Small, capped, crowded, sketched_with_caps, stages_of }
 
 // A has twelve jobs of 10 minutes and 2 GB, and then B has one of 5 minutes.
@@ -178,6 +179,47 @@ test "the recommendation never contradicts the safe settings" (
   expect "{advice.answer} {advice.reason}".contains("without more caps")
     == (recommended > forecast.safe_settings().count)
   expect advice.reason.ends_with(settings_meet_it) == (recommended > cores)
+}
+
+// The time that a tool takes if it prefers the stages as they're listed, or the other way round.
+fn times_in_other_orders(stages: [Stage], cores: Int, memory: Int) -> List<Int> {
+  listed = List.filled_by(stages.size, at => Size(at))
+  [listed, listed.reversed()].map(
+    order => Int(model.play_in_order(stages, order, cores, memory).size)
+  )
+}
+
+test "a safe time that another order would miss is only given for the page's own" (
+  sketches: List<Sketch>,
+  cores: Small,
+  spare: Small,
+) {
+  forecast = forecast_of(sketched_with_caps(sketches), cores, 4 + spare, 0)
+  settings = forecast.safe_settings()
+  stages = forecast.build.with_caps(settings.caps.of_stages).stages
+  if times_in_other_orders(stages, settings.count, 1000).all(it => it <= settings.finish) { return }
+  for sentence in safe_outcome(forecast).split_text(". ") {
+    if sentence.contains(time_text(settings.finish)) {
+      expect sentence.contains("this page's own order") and not sentence.contains("whatever order")
+    }
+  }
+}
+
+// The deadline is what some other order takes on this machine, so ruling it out is always wrong.
+test "a deadline that another order would meet isn't ruled out" (
+  sketches: List<Sketch>,
+  cores: Small,
+  spare: Small,
+) {
+  (stages, memory) = (sketched_with_caps(sketches), 4 + spare)
+  deadline = times_in_other_orders(stages, cores, memory).min() else never
+  forecast = forecast_of(stages, cores, memory, deadline)
+  reason = recommendation(forecast).reason
+  expect not reason.contains("No machine can")
+  if reason.contains("of memory") {
+    expect reason.contains("this page's own order")
+      and reason.contains("Another order or other caps might")
+  }
 }
 
 test "the better buy is named with what each would save" {
