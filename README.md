@@ -43,7 +43,7 @@ A stage may have a cap, the most of its jobs that run at once: a whole number fr
 
 ## Safe settings
 
-The page's other times assume a tool that holds jobs back for memory. Safe settings are for one that only takes a count and caps: no order of jobs that keeps them and the waits can exceed the memory that's left for jobs.
+The page's other times assume a tool that holds jobs back for memory. Safe settings are for one that only takes a count and caps: no order of jobs that keeps them and the waits can exceed the memory that's left for jobs. They say that the memory holds in any order, and that their time is for the page's own.
 
 **The rule that chooses the caps for a count:** start every stage at one job. Then keep giving one more to the stage that would take longest, as its rounds times its minutes, or on a tie to the one listed first. A stage drops out when one more would be unsafe, or when it reaches the count, its number of jobs or your own cap. Only those that dropped out as unsafe get a new cap. So your own caps are never raised, and no suggested cap could be one higher.
 
@@ -57,7 +57,7 @@ The page's other times assume a tool that holds jobs back for memory. Safe setti
 
 These rules are proved for every plan, apart from the parts that are marked as only tested. Reading what's typed and showing the answers are only tested, for all of them.
 
-Every time is for the page's own order of jobs. So "best" and "too slow" don't rule out a quicker build on the same machine, in another order or with other caps. Only the longest chain is proved to be a limit for every order.
+Every time is for the page's own order of jobs. So "best" and "too slow" don't rule out a quicker build on the same machine, in another order or with other caps, and the page says so where it blames memory for a missed deadline. Only the longest chain is proved to be a limit for every order.
 
 **The schedule** (stated in `site/src/rules.stet`, and proved in `schedule`, `build` and `idle`):
 
@@ -115,6 +115,7 @@ These are only tested too:
 - The placing of jobs on particular cores, and that the memory for a plain `make -j` is no more than the worst case. These are compared on generated builds with a slow model, as are the schedules, the idle causes and the upgrades. The model is given only the stages and the machine.
 - That the safe settings' worst case is no more than could happen, and which stages don't fit side by side. These and the suggested caps are compared with the slow model too.
 - That the page's other answers don't contradict the safe settings.
+- That the safe settings promise no time, and memory rules out no deadline, for another order of jobs.
 - That a plan with no caps has the schedules, times and recommended count that it had before there were caps.
 - That links and saves from before memory could be set aside keep the answers that they had.
 - That the page only says "No count meets the deadline" if the counts that weren't tried would miss it too.

@@ -90,7 +90,8 @@ test "a link or a save from before there were caps opens with none, and gains sa
     "14 jobs at once",
     "Cap “Heavy” at 12.",
     "Cap “Link” at 5.",
-    "The rebuild takes 4 h, and needs 62.2 GB at worst, in whatever order its jobs start.",
+    "The rebuild needs 62.2 GB at worst, in whatever order its jobs start. "
+      + "It takes 4 h in this page's own order, and may take longer in another.",
   ]
   expect tab.texts(css("#upgrades .safe-time > b"))[0] == "2 h 46 min"
 }
@@ -119,7 +120,8 @@ test "a link or a save from before memory could be set aside keeps its caps and 
     "15 jobs at once",
     "There's no cap to add.",
     "Keep your caps on “Rust crates” and “Link”.",
-    "The rebuild takes 2 h 3 min, and needs 29.8 GB at worst, in whatever order its jobs start.",
+    "The rebuild needs 29.8 GB at worst, in whatever order its jobs start. "
+      + "It takes 2 h 3 min in this page's own order, and may take longer in another.",
   ]
   expect tab.texts(css("#upgrades .time > b"))
     == ["1 h 52 min", "1 h 49 min", "1 h 29 min", "1 h 10 min"]

@@ -121,9 +121,8 @@ pub fn suggested_caps(forecast: Forecast) -> List<Text> {
 
 pub fn safe_outcome(forecast: Forecast) -> Text {
   settings = forecast.safe_settings()
-  outcome =
-    "The rebuild takes {time_text(settings.finish)}, and needs {memory_text(settings.caps.memory)} "
-      + "at worst, in whatever order its jobs start."
+  outcome = "The rebuild needs {memory_text(settings.caps.memory)} at worst, in whatever order its jobs start. "
+    + "It takes {time_text(settings.finish)} in this page's own order, and may take longer in another."
   if forecast.is_safely_in_time() { return outcome }
   "{outcome} These are the quickest found for this machine."
 }
@@ -137,11 +136,12 @@ fn why_late(forecast: Forecast, lateness: Lateness) -> Text {
   chain = time_text(forecast.chain.time)
   memory = "{memory_text(forecast.ram.for_jobs())} of memory{left_for_jobs(forecast.ram)}"
   caps = what_caps_add(forecast)
+  in_this_order = "in this page's own order of jobs. Another order or other caps might make it."
   match lateness {
     :chain => "No machine can make it, since the longest chain alone takes {chain}.{caps}"
     :caps => "{caps.trim()} Without caps the longest takes {chain}."
-    :memory => "With {memory}, even a core for every job is too slow.{caps}"
-    :likely_memory => "With {memory}, a core for every job is too slow as well. "
+    :memory => "With {memory}, even a core for every job is too slow {in_this_order}{caps}"
+    :likely_memory => "With {memory}, a core for every job is too slow as well, {in_this_order} "
       + "The counts in between weren't tried.{caps}"
     :too_few_cores => "A machine with more cores than that could make it."
   }

@@ -3,6 +3,9 @@ import ./forecast { forecast_of }
 import ./model
 import ./samples { Sketch, Small, capped, crowded, sketched_with_caps, stages_of }
 
+const for_this_order =
+  "in this page's own order of jobs. Another order or other caps might make it."
+
 // A has twelve jobs of 10 minutes and 2 GB, and then B has one of 5 minutes.
 fn two_stages(cores: Int, gigabytes: Int, minutes: Int) -> Forecast {
   stages = stages_of([(12, 1000, 200, []), (1, 500, 100, [0])])
@@ -30,7 +33,7 @@ test "a missed deadline says what's in the way" {
   }
 
   expect recommendation(two_stages(4, 8, 15)).reason
-    .ends_with("With 8 GB of memory, even a core for every job is too slow.")
+    .ends_with("With 8 GB of memory, even a core for every job is too slow {for_this_order}")
   wide = forecast_of(stages_of([(100, 100, 0, [])]), 4, 100, 100)
   expect recommendation(wide).reason.ends_with("more cores than that could make it.")
   expect knee(wide) == Finding {
@@ -48,7 +51,7 @@ test "memory isn't blamed for a deadline that an untried count would meet" {
   expect recommendation(forecast) == Finding {
     answer: "No count up to 64 meets the deadline",
     reason: "The fastest from 1 to 64 is 51 jobs at once, which takes 6 min and not 4 min. "
-      + "With 100 GB of memory, a core for every job is too slow as well. "
+      + "With 100 GB of memory, a core for every job is too slow as well, {for_this_order} "
       + "The counts in between weren't tried.",
   }
 }
@@ -89,8 +92,9 @@ test "the limit is named with its figures" {
 
 test "a figure for the memory says so if it's only what's left for jobs" {
   forecast = forecast_of(stages_of([(12, 1000, 200, [])]), 4, 1200, 1500, set_aside: 400)
-  expect recommendation(forecast).reason
-    .ends_with("With 8 GB of memory left for jobs, even a core for every job is too slow.")
+  expect recommendation(forecast).reason.ends_with(
+    "With 8 GB of memory left for jobs, even a core for every job is too slow {for_this_order}"
+  )
   expect limit(forecast).reason
     .starts_with("With cores to spare, the 8 GB left for jobs holds the rebuild to 30 min.")
 }
@@ -151,7 +155,7 @@ test "a deadline that a cap misses isn't blamed on memory, or called impossible"
       + "With the cap on “A”, the longest chain takes 30 min."
   )
   expect recommendation(capped_links(3, 20, 29)).reason.ends_with(
-    "With 20 GB of memory, even a core for every job is too slow. "
+    "With 20 GB of memory, even a core for every job is too slow {for_this_order} "
       + "With the cap on “A”, the longest chain takes 20 min."
   )
 }

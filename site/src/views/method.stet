@@ -38,6 +38,10 @@ pub view Method() {
       "no more would be safe. Your own caps are never raised."
     </p>
     <p>
+      "Every time is for this page's own order of jobs, and a tool with another order may be quicker "
+      "or slower. Only the longest chain is a limit for every order."
+    </p>
+    <p>
       "Real jobs vary, and slow each other down by sharing disks and caches, so take the times as "
       "estimates. Jobs never use the memory that's set aside, which is the same on every machine."
     </p>

@@ -8,7 +8,8 @@ with test_tabs
 fn settings(tab: BrowserTab) -> List<Text> { tab.texts(css(".safe :is(p, li)")) }
 
 fn outcome(time: Str, memory: Str) -> Text {
-  "The rebuild takes {time}, and needs {memory} at worst, in whatever order its jobs start."
+  "The rebuild needs {memory} at worst, in whatever order its jobs start. "
+    + "It takes {time} in this page's own order, and may take longer in another."
 }
 
 const none_quicker = " These are the quickest found for this machine."
@@ -122,10 +123,5 @@ test "a cap that was put in is saved and linked, and a plain make still ignores 
 // In the order that they're listed, these take 1 h 45 min.
 test "only the memory is promised for any order of jobs" {
   tab = open_with(Plan(stages_of([(180, 100, 100, []), (1, 6000, 100, [])]), 4, 1600, 60))
-  expect settings(tab) == [
-    "4 jobs at once",
-    "There's no cap to add.",
-    "The rebuild needs 4 GB at worst, in whatever order its jobs start. "
-      + "It takes 1 h in this page's own order, and may take longer in another.",
-  ]
+  expect settings(tab) == ["4 jobs at once", "There's no cap to add.", outcome("1 h", "4 GB")]
 }

@@ -14,7 +14,8 @@ pub view Upgrades(forecast: Forecast) {
       <hgroup>
         <h2>"More cores or more memory?"</h2>
         <p>
-          "Each machine's best time if jobs are held back for memory, and its quickest with safe settings."
+          "Each machine's best time if jobs are held back for memory, and its quickest with safe settings. "
+          "Both are for this page's own order of jobs."
         </p>
         if forecast.ram.set_aside > 0 {
           <p>

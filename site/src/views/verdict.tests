@@ -21,7 +21,8 @@ test "a deadline is missed for want of the memory that's set aside" {
   expect tab.texts(css(".answer > *")) == [
     "No count meets the deadline",
     "The fastest from 1 to 64 is 6 jobs at once, which takes 40 min and not 30 min. "
-      + "With 12 GB of memory left for jobs, even a core for every job is too slow.",
+      + "With 12 GB of memory left for jobs, even a core for every job is too slow "
+      + "in this page's own order of jobs. Another order or other caps might make it.",
   ]
   tab.type("Jobs at once", "8")
   expect tab.texts(css(".marker")) == ["8 cores · 40 min"]
@@ -42,7 +43,8 @@ test "a plain make is warned of if it would need the memory that's set aside" {
   expect tab.texts(css(".safe :is(p, li)")) == [
     "4 jobs at once",
     "Cap “B” at 3.",
-    "The rebuild takes 30 min, and needs 24 GB at worst, in whatever order its jobs start.",
+    "The rebuild needs 24 GB at worst, in whatever order its jobs start. "
+      + "It takes 30 min in this page's own order, and may take longer in another.",
   ]
 }
 
