@@ -1,5 +1,7 @@
-import test_tabs { css }
-import ../page { open_with_two_stages }
+import test_tabs { BrowserTab, css, open_tab }
+import ../page { open_with, open_with_two_stages, start_from }
+import ../plan { Plan }
+import ../samples { stages_of }
 
 with test_tabs
 
@@ -14,4 +16,37 @@ test "the table has each count's time, and where the cores' time goes" {
     "5 40 min 65% 10% 0% 5% 20% 40 min",
     "6 40 min 54% 17% 0% 8% 21% 30 min",
   ]
+}
+
+fn is_anything_cut(tab: BrowserTab) -> Bool {
+  tab.overflows_horizontally(css("#trials :is(td, td *, th, th > span, th button span)"))
+}
+
+test "the opening example's headings and figures are whole" {
+  tab = open_tab("/")
+  tab.resize(each(390, 1366, 2560), 800)
+  tab.click("All 64 counts that were tried")
+  expect tab.texts(css("#trials th"))[1] == "Finishing time"
+  expect tab.texts(css("#trials tbody tr"))[7].starts_with("8 Late 3 h 17 min")
+  expect not is_anything_cut(tab)
+  tab.scroll_by(css("#trials .data-table"), 0.0, 400.0)
+  expect tab.is_visible(css("#trials td", text: "Recommended 15")) and not is_anything_cut(tab)
+}
+
+test "a time of hundreds of hours is whole" {
+  tab = open_with(Plan(stages_of([(2673, 1000, 100, []), (1, 100, 100, [0])]), 4, 1600, 60))
+  tab.resize(each(390, 1366, 2560), 800)
+  tab.click("All 64 counts that were tried")
+  expect tab.texts(css("#trials td"))[1] == "Late 445 h 31 min" and not is_anything_cut(tab)
+}
+
+test "the examples' tables need no scrolling sideways at 1366" {
+  tab = open_tab("/")
+  tab.resize(1366, 768)
+  start_from(tab, each("A web browser", "A compiler bootstrap", "A kernel"))
+  tab.click(css("#trials summary"))
+  for _ in 0..3 {
+    expect not tab.overflows_horizontally(css("#trials .data-table")) and not is_anything_cut(tab)
+    tab.scroll_by(css("#trials .data-table"), 0.0, 400.0)
+  }
 }
