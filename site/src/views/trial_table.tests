@@ -1,5 +1,6 @@
+import random
 import test_tabs { BrowserTab, css, open_tab }
-import ../page { open_with, open_with_two_stages, start_from }
+import ../page { open_with, open_with_two_stages, start_from, switch_to }
 import ../plan { Plan }
 import ../samples { stages_of }
 
@@ -48,5 +49,35 @@ test "the examples' tables need no scrolling sideways at 1366" {
   for _ in 0..3 {
     expect not tab.overflows_horizontally(css("#trials .data-table")) and not is_anything_cut(tab)
     tab.scroll_by(css("#trials .data-table"), 0.0, 400.0)
+  }
+}
+
+// The first plan has the largest times and memory that fields take, and the next a count of 500.
+test "nothing in the table is cut, whatever the plan and the width" {
+  set_time_limit(5m)
+  var rng = random.new(5)
+  var plans: List<Plan> = [
+    Plan(stages_of([(50_000, 10_000_000, 0, []), (1, 100, 0, [0])]), 1, 9_999_999, 1),
+    Plan(stages_of([(500, 100, 0, [])]), 256, 100, 1),
+  ]
+  for _ in 0..8 {
+    (jobs, time) = (1 + rng.below(600), 1 + rng.below(Int(10).pow(rng.between(1, 7))))
+    memory = rng.below(Int(10).pow(rng.between(1, 7)))
+    plans.push(Plan(stages_of([(jobs, time, 0, [])]), 4, memory, (time / 20).clamp(1, 100_000)))
+  }
+
+  tab = open_tab("/")
+  tab.click(css("#trials summary"))
+  for plan in plans {
+    switch_to(tab, plan)
+    for width in [320, rng.between(321, 1365), rng.between(1366, 2560)] {
+      tab.resize(width, 800)
+
+      // The last rows are drawn, and then the first again.
+      for distance in [100_000.0, -100_000.0] {
+        tab.scroll_by(css("#trials .data-table"), 0.0, distance)
+        expect not is_anything_cut(tab) and not tab.overflows_horizontally(css("html"))
+      }
+    }
   }
 }
