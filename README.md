@@ -16,6 +16,7 @@ Describe a machine, any of its memory to set aside, a deadline and the stages of
 - finishing time against cores, with idle time shaded by its cause
 - the jobs on their cores, for any count that you pick on that chart or its slider. Point at a core to see what it's doing, or tab there and use the arrows, Page Up, Page Down, Home and End
 - what twice the cores, twice the memory or both would save
+- a table of every count, which scrolls sideways where it would otherwise cut off a heading or a figure
 
 The plan is saved in the browser, changes can be undone, and **Copy link** puts the whole plan in a link. An example or a link asks before it replaces a plan of your own, since Undo doesn't outlast a reload.
 

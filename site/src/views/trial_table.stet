@@ -38,10 +38,10 @@ pub view TrialTable(forecast: Forecast) {
     <data_table.Table table={@table} label="Counts tried" cards={false} style.max-height="24rem">
       view cell(row, field) {
         match field {
-          "cores" => {
+          "cores" => <span class="flagged">
             if row.cores == @recommended { <span class="badge success">"Recommended"</span> " " }
             "{row.cores}"
-          }
+          </span>
           "finish" => <Finish time={row.finish} deadline={forecast.deadline}/>
           "roomy_finish" => <Finish time={row.roomy_finish} deadline={forecast.deadline}/>
           else => if share_columns.find(field) is some(at) { {row.shares[at]} }
@@ -52,6 +52,8 @@ pub view TrialTable(forecast: Forecast) {
 }
 
 view Finish(time: Int, deadline: Int) {
-  if time > deadline { <span class="badge danger">"Late"</span> " " }
-  {time_text(time)}
+  <span class="flagged">
+    if time > deadline { <span class="badge danger">"Late"</span> " " }
+    {time_text(time)}
+  </span>
 }
