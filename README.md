@@ -144,7 +144,7 @@ Neither proved nor tested: that the page does the work itself if the worker's sc
 - A plan has up to 12 stages of up to 50,000 jobs, and a machine up to 256 cores.
 - **Counts are tried up to 64, 128, 256 or 512,** by the machine's cores, and no further. A higher one can be quicker, so the best time is only the best found. If none meets the deadline and a higher one might, the page says "No count up to 64".
 - **More memory may cost time.** It can let a job start that gets in a more urgent one's way, and the page reports that slower time.
-- **The largest plans may take minutes,** with a progress bar. A worker does the work, so the plan can be edited meanwhile, though drawing such an answer can hold the page for a second. In Chromium, 70,000 jobs took under a second. 600,000 took from 5 to 25 seconds with 64 counts, and up to two and a half minutes with 512.
+- **The largest plans may take minutes,** with a progress bar. A worker does the work, so the plan can be edited meanwhile, though drawing such an answer can hold the page for a second. In Chromium, 70,000 jobs took under a second. 600,000 took from 5 to 25 seconds with 64 counts, and up to two and a half minutes with 512. A plan with caps is also timed without them, which added from a seventh to just over half.
 - **Safe settings aren't always the quickest possible,** since one rule chooses each count's caps. Their time is for the page's own order of jobs. A tool with another order may take longer, but stays within memory.
 - **An unfinished entry isn't saved.** A field takes effect at Enter or when the focus leaves, so a reload in the middle of one loses it. A browser that's killed can lose its last minute of saves too.
 
