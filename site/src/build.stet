@@ -280,25 +280,21 @@ pub proof fn is_set_by_its_stages(first: Build, second: Build) {
     has_one_time_ahead(first.stages, first.times_ahead, second.times_ahead, at)
   }
 
-  prove first.times_ahead == second.times_ahead
-
   has_one_order(
     first.times_ahead,
     first.order,
     second.order,
     min(first.order.size, second.order.size),
   )
-  prove first.order == second.order
 }
 
+// By induction on the stages that wait for this one, each of which has less time ahead.
 proof fn has_one_time_ahead(stages: [Stage], first: [Int], second: [Int], at: Size) {
   require are_times_ahead(stages, :uncapped, first) and are_times_ahead(stages, :uncapped, second)
   require at < stages.size
   claim first[at] == second[at]
   decreases first[at]
 
-  prove chains.is_time_ahead(stages, :uncapped, first, at)
-    and chains.is_time_ahead(stages, :uncapped, second, at)
   prove every next in 0..stages.size {
     if stages[next].waits_for.has(at) { first[next] == second[next] }
   } by {
@@ -306,6 +302,7 @@ proof fn has_one_time_ahead(stages: [Stage], first: [Int], second: [Int], at: Si
   }
 }
 
+// Two lists of the same stages that are both by urgency agree on their first `size` places.
 proof fn has_one_order(ahead: [Int], first: [Size], second: [Size], size: Size) {
   require is_by_urgency(ahead, first) and is_by_urgency(ahead, second)
   require (every at in first { second.has(at) }) and every at in second { first.has(at) }
