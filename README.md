@@ -101,7 +101,7 @@ Every time is for the page's own order of jobs. So "best" and "too slow" don't r
 
 - **An answer is worked out from its own plan's stages, memory, amount set aside, cores and deadline,** even when it reuses an earlier plan's trials or is worked out in pieces.
 - **An edit sets what it names, and nothing else.** Removing a stage hands on its waits, and adding one leaves the others alone. Putting suggested caps in only adds or lowers the caps that it lists.
-- **An answer offers no change to any plan but its own.** A machine that's tried has that plan's cores and memory, or twice them, and the memory that's given for a job that's too large is more than it had, and fits every job. That the buttons take those offers, for the plan as it's been typed, is only tested.
+- **An answer offers no change to any plan but its own.** A machine that's tried has that plan's cores and memory, or twice them, and the memory that's given for a job that's too large is more than it had, and fits every job. That the offers are made at all, and that the buttons take them for the plan as it's been typed, is only tested.
 - **No two stages have the same name,** whether the plan was typed, saved or came in a link.
 - **An example or a link only replaces the plan after a yes,** or if that plan was found to be an untouched example. Telling whether it is one is only tested. This claim is in `app`.
 

@@ -280,9 +280,15 @@ pub spec fn Forecast.build_at(self, pace: Pace) -> Build {
   if pace == :capped { @build } else { @build.without_caps() }
 }
 
-// The best time on the upgraded machine, at whichever count suits it.
+// The best time on the upgraded machine, at whichever count suits it. Here and below, `pace` says
+// whether the build keeps its caps or has them emptied.
 pub fn Forecast.finish_with(self, upgrade: Upgrade, pace: Pace = :capped) -> Int {
   claim is_best_time(@build_at(pace), @machine(upgrade), result)
+  claim every count in 1..=@cores * upgrade.core_factor {
+    result <= @finish_at(count, upgrade, pace)
+  }
+
+  claim any count in 1..=@cores * upgrade.core_factor { result == @finish_at(count, upgrade, pace) }
 
   machine = @machine(upgrade)
   prove every count in 1..=machine.cores {
