@@ -2,7 +2,8 @@ import test_tabs { BrowserTab, css, open_tab }
 import ./examples { Example }
 import ./page { enter, machine_and_deadline, open_on_a_phone, open_with, settle, switch_to }
 import ./plan { Plan }
-import ./samples { stages_of }
+import ./samples { Row, plan_of }
+import ./units { gigabyte }
 
 with test_tabs
 
@@ -36,7 +37,10 @@ test "a machine can be tried straight after typing" {
   expect machine_and_deadline(tab) == "24 cores, 64 GB, 60 min"
 }
 
-const many_jobs: List<(Int, Int, Int, List<Size>)> = [(50_000, 30, 120, []), (20_000, 20, 100, [])]
+const many_jobs: List<Row> = [
+  Row { name: "Compile", jobs: 50_000, minutes: 0.3, gb: 1.2 },
+  Row { name: "Tests", jobs: 20_000, minutes: 0.2, gb: 1 },
+]
 
 fn press_at_once_after_96(tab: BrowserTab, button: Str) {
   tab.hover(button)
@@ -49,14 +53,15 @@ fn press_at_once_after_96(tab: BrowserTab, button: Str) {
 
 test "a machine that's tried during a slow answer doesn't undo the memory that was entered" {
   set_time_limit(3m)
-  tab = open_with(Plan(stages_of(many_jobs), 128, 3200, 600))
+  tab = open_with(plan_of(many_jobs, cores: 128, gb: 32, deadline: 600))
   press_at_once_after_96(tab, css("[data-upgrade=cores] button"))
   expect tab.value("Memory") == "96"
 }
 
 test "nor does the memory that was offered for a job that now fits" {
   set_time_limit(3m)
-  tab = open_with(Plan(stages_of(many_jobs + [(1, 1000, 1600, [0])]), 128, 800, 600))
+  link = Row { name: "Link", jobs: 1, minutes: 10, gb: 16, waits_for: ["Compile"] }
+  tab = open_with(plan_of(many_jobs + [link], cores: 128, gb: 8, deadline: 600))
   press_at_once_after_96(tab, "Give the machine 16 GB")
   expect tab.value("Memory") == "96"
 }
@@ -122,7 +127,7 @@ test "so does one after an entry that's turned down" {
 test "so does one on the memory that's offered for a job that's too large" {
   set_time_limit(5m)
   var plan = Example.browser.plan()
-  plan.apply(:memory(200))
+  plan.apply(:memory(2 * gigabyte))
   expect_as_if_entered(
     plan,
     [("Memory", "8"), ("Set aside", "4"), ("Memory", "96")],
@@ -132,13 +137,17 @@ test "so does one on the memory that's offered for a job that's too large" {
 
 test "so does one whose answer has to come from the worker" {
   set_time_limit(5m)
-  plan = Plan(stages_of([(20_000, 1, 1, []), (6, 1000, 1200, [0])]), 16, 3200, 50)
+  rows = [
+    Row { name: "Compile", jobs: 20_000, minutes: 0.01, gb: 0.01 },
+    Row { name: "Link", jobs: 6, minutes: 10, gb: 12, waits_for: ["Compile"] },
+  ]
+  plan = plan_of(rows, cores: 16, gb: 32, deadline: 50)
   expect_as_if_entered(plan, [("Memory", "40")], [try_it[0], css(".safe button")])
 }
 
 test "a press that's waiting for its answer is dropped if the plan changes again" {
   set_time_limit(3m)
-  tab = open_with(Plan(stages_of(many_jobs), 4, 3200, 600))
+  tab = open_with(plan_of(many_jobs, cores: 4, gb: 32, deadline: 600))
   tab.type("Memory", "96")
   tab.hover(css("[data-upgrade=memory] button"))
   tab.pointer_down()

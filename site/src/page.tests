@@ -1,8 +1,8 @@
 // Steps that the page's tests share.
 import json
 import test_tabs { BrowserTab, becomes_true, css, open_blank_tab, open_tab }
-import ./plan { Plan, Stage }
-import ./units { gigabyte, minute }
+import ./plan { Plan }
+import ./samples { Figure, plan_of, six_links }
 
 pub fn enter(tab: BrowserTab, field: Str, text: Str) {
   tab.type(field, text)
@@ -38,32 +38,8 @@ pub fn switch_to(tab: BrowserTab, plan: Plan) {
 }
 
 // Six links of 10 minutes each, on 8 cores with a deadline of 30 minutes.
-pub fn open_with_links(gigabytes_each: Int, gigabytes: Int) -> BrowserTab {
-  link = Stage {
-    id: 0,
-    name: "Link",
-    jobs: 6,
-    time: 10 * minute,
-    memory: gigabytes_each * gigabyte,
-  }
-
-  open_with(Plan([link], 8, gigabytes * gigabyte, 30))
-}
-
-// 160 compiles of 1 minute and 1 GB, and then six links of 10 minutes and 12 GB. The machine has 16
-// cores and 32 GB, and the deadline is 50 minutes.
-pub fn compile_then_link() -> Plan {
-  compile = Stage { id: 0, name: "Compile", jobs: 160, time: minute, memory: gigabyte }
-  link = Stage {
-    id: 1,
-    name: "Link",
-    jobs: 6,
-    time: 10 * minute,
-    memory: 12 * gigabyte,
-    waits_for: [0],
-  }
-
-  Plan([compile, link], 16, 32 * gigabyte, 50)
+pub fn open_with_links(gb_each: Figure, gb: Figure) -> BrowserTab {
+  open_with(plan_of(six_links(gb_each), cores: 8, gb: gb, deadline: 30))
 }
 
 // Types in a plan that's easy to work out by hand. Twelve compiles of 10 minutes and 2 GB come

@@ -1,5 +1,6 @@
 import test_tabs { BrowserTab, css, open_tab, wait }
-import ./page { compile_then_link, enter, headline, open_with, open_with_two_stages, settle }
+import ./page { enter, headline, open_with, open_with_two_stages, settle }
+import ./samples { compile_then_link, plan_of }
 
 with test_tabs
 
@@ -43,7 +44,7 @@ test "work that's been overtaken never shows its answer" {
 
 test "caps for an earlier plan can't be put in while the new one is worked out" {
   set_time_limit(2m)
-  tab = open_with(compile_then_link())
+  tab = open_with(plan_of(compile_then_link(), cores: 16, gb: 32, deadline: 50))
   expect not tab.is_disabled("Put this cap in the plan")
   enter(tab, "Jobs for Compile", "20000")
   expect tab.is_disabled("Put this cap in the plan")

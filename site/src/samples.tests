@@ -1,8 +1,61 @@
-// Stages for tests, written by hand or generated.
+// Plans and stages for tests, written by hand or generated.
 import random { Rng }
-import ./plan { Stage }
+import ./plan { JobCount, Plan, Stage }
 
-// Makes stages from their job count, time, memory and waits. They're named A, B, C and so on.
+// Minutes or GB, as a person types them. The page counts both in hundredths.
+pub type Figure = Decimal(2)
+
+// A stage as it's entered on the page. `minutes` and `gb` are for one job.
+pub data Row {
+  name: Text,
+  jobs: Int,
+  minutes: Figure,
+  gb: Figure,
+  waits_for: List<Text> = [],
+  cap: JobCount? = none,
+}
+
+// This is for a test that expects minutes and GB. The deadline is in minutes.
+pub fn plan_of(rows: [Row], cores: Int, gb: Figure, deadline: Int, set_aside: Figure = 0) -> Plan {
+  names = rows.map(row => row.name)
+  stages = List.filled_by(rows.size, at => Stage {
+    id: at,
+    name: rows[at].name,
+    jobs: rows[at].jobs,
+    time: rows[at].minutes.units,
+    memory: rows[at].gb.units,
+    waits_for: rows[at].waits_for.map(name => names.find(name) else panic("there's no such stage")),
+    cap: rows[at].cap,
+  })
+
+  var plan = Plan(stages, cores, gb.units, deadline)
+  plan.apply(:set_aside(set_aside.units))
+  plan
+}
+
+pub fn compile_then_link(link_cap: JobCount? = none) -> List<Row> {
+  [
+    Row { name: "Compile", jobs: 160, minutes: 1, gb: 1 },
+    Row { name: "Link", jobs: 6, minutes: 10, gb: 12, waits_for: ["Compile"], cap: link_cap },
+  ]
+}
+
+pub fn six_links(gb_each: Figure, cap: JobCount? = none) -> List<Row> {
+  [Row { name: "Link", jobs: 6, minutes: 10, gb: gb_each, cap }]
+}
+
+// Both of B's jobs leave no room for C's in 8 GB. Capped at one each, they run side by side.
+pub fn quicker_with_caps() -> Plan {
+  rows = [
+    Row { name: "A", jobs: 1, minutes: 1, gb: 0 },
+    Row { name: "B", jobs: 2, minutes: 2, gb: 3 },
+    Row { name: "C", jobs: 3, minutes: 1, gb: 5 },
+  ]
+  plan_of(rows, cores: 4, gb: 8, deadline: 4)
+}
+
+// This is for a test of the rules, where units don't matter. It makes stages from their job count,
+// time, memory and waits. They're named A, B, C and so on.
 pub fn stages_of(rows: [(Int, Int, Int, List<Size>)]) -> List<Stage> {
   List.filled_by(rows.size, at => {
     (jobs, time, memory, waits_for) = rows[at]

@@ -59,7 +59,7 @@ test "the layers and lines are at the heights that were worked out by hand" {
 // One link fits in 5 GB and four in 17, so twice the memory takes 20 minutes. Twice the 5 GB would
 // take 30, and the whole 24 GB would take 10.
 test "the dashed line and the table's last column keep the same amount set aside" {
-  tab = open_with_links(4, 12)
+  tab = open_with_links(gb_each: 4, gb: 12)
   enter(tab, "Set aside", "7")
   expect tab.texts(css("#curve .y-mark")).last() == "1 h 15 min"
   expect eighth_point(tab, ".finish") == "12.50,20.00"
@@ -71,7 +71,7 @@ test "the dashed line and the table's last column keep the same amount set aside
 }
 
 test "time that's held by a cap is in the legend, the table and the timeline" {
-  tab = open_with_links(1, 64)
+  tab = open_with_links(gb_each: 1, gb: 64)
   enter(tab, "Cap for Link", "2")
   tab.type("Jobs at once", "8")
   expect tab.texts(css(".shares li")) == [

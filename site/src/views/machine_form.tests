@@ -1,8 +1,7 @@
 import test_tabs { css, open_tab }
 import ../examples { Example }
 import ../page { enter, headline, open_with, settle, start_from }
-import ../plan { Plan }
-import ../samples { stages_of }
+import ../samples { Row, plan_of }
 
 with test_tabs
 
@@ -67,7 +66,8 @@ test "no machine is offered that has more memory than the page takes" {
 }
 
 test "jobs that need no memory still run if more than all of it is set aside" {
-  tab = open_with(Plan(stages_of([(4, 1000, 0, [])]), 4, 1600, 20))
+  rows = [Row { name: "Tests", jobs: 4, minutes: 10, gb: 0 }]
+  tab = open_with(plan_of(rows, cores: 4, gb: 16, deadline: 20))
   enter(tab, "Set aside", "24")
   expect headline(tab) == "Run 2 jobs at once"
   expect tab.texts(css("#timeline hgroup p"))
@@ -131,7 +131,8 @@ test "each amount that's set aside is a step to undo, and is saved and linked" {
 }
 
 test "jobs may use exactly what's left" {
-  tab = open_with(Plan(stages_of([(24, 1000, 200, [])]), 8, 1600, 40))
+  rows = [Row { name: "Compile", jobs: 24, minutes: 10, gb: 2 }]
+  tab = open_with(plan_of(rows, cores: 8, gb: 16, deadline: 40))
   enter(tab, "Set aside", "4")
   expect headline(tab) == "Run 6 jobs at once" and tab.texts(css(".marker")) == ["6 cores · 40 min"]
   expect tab.texts(css(".how-to-run"))

@@ -1,7 +1,6 @@
 import test_tabs { BrowserTab, css, open_tab }
-import ../page { compile_then_link, enter, headline, open_with, settle }
-import ../plan { Plan }
-import ../samples { stages_of }
+import ../page { enter, headline, open_with, settle }
+import ../samples { Row, compile_then_link, plan_of, quicker_with_caps }
 
 with test_tabs
 
@@ -41,7 +40,7 @@ test "the web browser example leaves the system what's set aside for it" {
 }
 
 test "the settings follow the deadline and the person's own cap" {
-  tab = open_with(compile_then_link())
+  tab = open_with(plan_of(compile_then_link(), cores: 16, gb: 32, deadline: 50))
   expect settings(tab) == ["8 jobs at once", "Cap “Link” at 2.", outcome("50 min", "24 GB")]
   enter(tab, "Deadline", "30")
   expect settings(tab)
@@ -61,8 +60,12 @@ test "the settings follow the deadline and the person's own cap" {
 }
 
 test "stages that no cap helps are named, and a build that's refused has no settings" {
-  stages = stages_of([(1, 1000, 2000, []), (1, 1000, 2000, []), (4, 1000, 100, [])])
-  tab = open_with(Plan(stages, 4, 3200, 30))
+  rows = [
+    Row { name: "A", jobs: 1, minutes: 10, gb: 20 },
+    Row { name: "B", jobs: 1, minutes: 10, gb: 20 },
+    Row { name: "C", jobs: 4, minutes: 10, gb: 1 },
+  ]
+  tab = open_with(plan_of(rows, cores: 4, gb: 32, deadline: 30))
   expect settings(tab) == [
     "1 job at a time Late",
     "There's no cap to add.",
@@ -74,10 +77,8 @@ test "stages that no cap helps are named, and a build that's refused has no sett
   expect tab.count(css(".safe")) == 0
 }
 
-// Both of B's jobs leave no room for C's. Capped at one each, they run side by side.
 test "settings that meet a deadline which no count does aren't contradicted" {
-  stages = stages_of([(1, 100, 0, []), (2, 200, 300, []), (3, 100, 500, [])])
-  tab = open_with(Plan(stages, 4, 800, 4))
+  tab = open_with(quicker_with_caps())
   expect settings(tab)
     == ["3 jobs at once", "Cap “B” at 1.", "Cap “C” at 1.", outcome("4 min", "8 GB")]
   expect tab.texts(css(".answer > *")) == [
@@ -108,7 +109,7 @@ test "one press puts the caps in the plan, and one Undo takes them out" {
 }
 
 test "a cap that was put in is saved and linked, and a plain make still ignores it" {
-  tab = open_with(compile_then_link())
+  tab = open_with(plan_of(compile_then_link(), cores: 16, gb: 32, deadline: 50))
   tab.click("Put this cap in the plan")
   expect tab.count(css(".safe button")) == 0
   expect tab.texts(css(".how-to-run"))
@@ -122,6 +123,10 @@ test "a cap that was put in is saved and linked, and a plain make still ignores 
 
 // In the order that they're listed, these take 1 h 45 min.
 test "only the memory is promised for any order of jobs" {
-  tab = open_with(Plan(stages_of([(180, 100, 100, []), (1, 6000, 100, [])]), 4, 1600, 60))
+  rows = [
+    Row { name: "Compile", jobs: 180, minutes: 1, gb: 1 },
+    Row { name: "Docs", jobs: 1, minutes: 60, gb: 1 },
+  ]
+  tab = open_with(plan_of(rows, cores: 4, gb: 16, deadline: 60))
   expect settings(tab) == ["4 jobs at once", "There's no cap to add.", outcome("1 h", "4 GB")]
 }

@@ -75,7 +75,7 @@ test "a job that's too large is marked where it was typed" {
 }
 
 test "a press on Add a stage isn't lost to the warning that leaving a field brings up" {
-  tab = open_with_links(1, 64)
+  tab = open_with_links(gb_each: 1, gb: 64)
   tab.resize(1280, 900)
   tab.type("Memory", "0")
   tab.click("Add a stage")
@@ -83,7 +83,7 @@ test "a press on Add a stage isn't lost to the warning that leaving a field brin
 }
 
 test "a cap reaches the results, and an empty field removes it" {
-  tab = open_with_links(1, 64)
+  tab = open_with_links(gb_each: 1, gb: 64)
   expect tab.value("Cap for Link") == ""
   enter(tab, "Cap for Link", "2")
   expect headline(tab) == "Run 2 jobs at once" and tab.texts(css(".marker")) == ["2 cores · 30 min"]
@@ -97,7 +97,7 @@ test "a cap reaches the results, and an empty field removes it" {
 }
 
 test "a cap that isn't a whole number from 1 to 50,000 is turned down" {
-  tab = open_with_links(1, 64)
+  tab = open_with_links(gb_each: 1, gb: 64)
   requirement = "It has to be a whole number from 1 to 50,000, or empty for none."
   wrong = each("0", "2.5", "50,001")
   enter(tab, "Cap for Link", wrong)

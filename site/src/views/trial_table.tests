@@ -2,7 +2,7 @@ import random
 import test_tabs { BrowserTab, css, open_tab }
 import ../page { open_with, open_with_two_stages, start_from, switch_to }
 import ../plan { Plan }
-import ../samples { stages_of }
+import ../samples { Figure, Row, plan_of }
 
 with test_tabs
 
@@ -35,7 +35,11 @@ test "the opening example's headings and figures are whole" {
 }
 
 test "a time of hundreds of hours is whole" {
-  tab = open_with(Plan(stages_of([(2673, 1000, 100, []), (1, 100, 100, [0])]), 4, 1600, 60))
+  rows = [
+    Row { name: "Compile", jobs: 2673, minutes: 10, gb: 1 },
+    Row { name: "Link", jobs: 1, minutes: 1, gb: 1, waits_for: ["Compile"] },
+  ]
+  tab = open_with(plan_of(rows, cores: 4, gb: 16, deadline: 60))
   tab.resize(each(390, 1366, 2560), 800)
   tab.click("All 64 counts that were tried")
   expect tab.texts(css("#trials td"))[1] == "Late 445 h 31 min" and not is_anything_cut(tab)
@@ -56,14 +60,19 @@ test "the examples' tables need no scrolling sideways at 1366" {
 test "nothing in the table is cut, whatever the plan and the width" {
   set_time_limit(5m)
   var rng = random.new(5)
+  longest = [
+    Row { name: "Compile", jobs: 50_000, minutes: 100_000, gb: 0 },
+    Row { name: "Link", jobs: 1, minutes: 1, gb: 0, waits_for: ["Compile"] },
+  ]
   var plans: List<Plan> = [
-    Plan(stages_of([(50_000, 10_000_000, 0, []), (1, 100, 0, [0])]), 1, 9_999_999, 1),
-    Plan(stages_of([(500, 100, 0, [])]), 256, 100, 1),
+    plan_of(longest, cores: 1, gb: 99_999.99, deadline: 1),
+    plan_of([Row { name: "Tests", jobs: 500, minutes: 1, gb: 0 }], cores: 256, gb: 1, deadline: 1),
   ]
   for _ in 0..8 {
     (jobs, time) = (1 + rng.below(600), 1 + rng.below(Int(10).pow(rng.between(1, 7))))
-    memory = rng.below(Int(10).pow(rng.between(1, 7)))
-    plans.push(Plan(stages_of([(jobs, time, 0, [])]), 4, memory, (time / 20).clamp(1, 100_000)))
+    gb = Figure.units(rng.below(Int(10).pow(rng.between(1, 7))))
+    row = Row { name: "Tests", jobs, minutes: Figure.units(time), gb: 0 }
+    plans.push(plan_of([row], cores: 4, gb: gb, deadline: (time / 20).clamp(1, 100_000)))
   }
 
   tab = open_tab("/")

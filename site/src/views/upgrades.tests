@@ -1,7 +1,6 @@
 import test_tabs { css, open_tab }
-import ../page { compile_then_link, enter, open_with, open_with_two_stages }
-import ../plan { Plan }
-import ../samples { stages_of }
+import ../page { enter, open_with, open_with_two_stages }
+import ../samples { Row, compile_then_link, plan_of, quicker_with_caps }
 
 with test_tabs
 
@@ -24,7 +23,7 @@ test "each machine has its best time and what it saves" {
 }
 
 test "each machine has its quickest safe time, and keeps the person's caps" {
-  tab = open_with(compile_then_link())
+  tab = open_with(plan_of(compile_then_link(), cores: 16, gb: 32, deadline: 50))
   notice = "Your caps are kept on all four machines."
   expect tab.texts(css("#upgrades .safe-time > b")) == ["40 min", "35 min", "30 min", "25 min"]
   expect not tab.is_visible(notice)
@@ -36,8 +35,7 @@ test "each machine has its quickest safe time, and keeps the person's caps" {
 }
 
 test "a machine isn't simply said to miss a deadline that its safe settings meet" {
-  stages = stages_of([(1, 100, 0, []), (2, 200, 300, []), (3, 100, 500, [])])
-  tab = open_with(Plan(stages, 4, 800, 4))
+  tab = open_with(quicker_with_caps())
   expect tab.texts(css("[data-upgrade=as_it_is] :is(.time, .safe-time) > *"))
     == ["5 min", "misses the deadline without more caps", "4 min", "with safe settings"]
 }
@@ -58,7 +56,11 @@ test "a machine with more cores than the page takes is compared, but can't be tr
 
 // Four links fit in 54 GB. Only three would in twice the 22 that's left, and five in the whole 64.
 test "the same amount is set aside on each machine, which is labelled by its whole memory" {
-  tab = open_with(Plan(stages_of([(160, 100, 100, []), (8, 1000, 1200, [0])]), 16, 3200, 90))
+  rows = [
+    Row { name: "Compile", jobs: 160, minutes: 1, gb: 1 },
+    Row { name: "Link", jobs: 8, minutes: 10, gb: 12, waits_for: ["Compile"] },
+  ]
+  tab = open_with(plan_of(rows, cores: 16, gb: 32, deadline: 90))
   enter(tab, "Set aside", "10")
   times: List<Text> = ["1 h 30 min", "1 h 28 min", "30 min", "25 min"]
   expect tab.texts(css("#upgrades .time > b")) == times

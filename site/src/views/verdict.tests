@@ -2,20 +2,25 @@ import random
 import test_tabs { BrowserTab, css, open_tab }
 import ../page { enter, headline, open_with, settle, switch_to }
 import ../plan { Plan }
-import ../samples { capped, drawn_sketches, sketched_with_caps, stages_of }
+import ../samples { Row, capped, drawn_sketches, plan_of, sketched_with_caps }
 
 with test_tabs
 
 // The page leaves the short B until A is over. Make goes down the list, and starts them together.
 test "a plain make isn't called safe if its own order would run out of memory" {
-  stages = stages_of([(1, 1000, 2000, []), (1, 100, 2000, []), (4, 500, 100, [])])
-  tab = open_with(Plan(stages, 2, 3200, 16))
+  rows = [
+    Row { name: "A", jobs: 1, minutes: 10, gb: 20 },
+    Row { name: "B", jobs: 1, minutes: 1, gb: 20 },
+    Row { name: "C", jobs: 4, minutes: 5, gb: 1 },
+  ]
+  tab = open_with(plan_of(rows, cores: 2, gb: 32, deadline: 16))
   expect headline(tab) == "Run 2 jobs at once"
   expect tab.texts(css(".how-to-run")) == ["A plain make -j2 could need up to 40 GB."]
 }
 
 test "a deadline is missed for want of the memory that's set aside" {
-  tab = open_with(Plan(stages_of([(24, 1000, 200, [])]), 8, 1600, 30))
+  rows = [Row { name: "Compile", jobs: 24, minutes: 10, gb: 2 }]
+  tab = open_with(plan_of(rows, cores: 8, gb: 16, deadline: 30))
   expect headline(tab) == "Run 8 jobs at once" and tab.texts(css(".marker")) == ["8 cores · 30 min"]
   enter(tab, "Set aside", "4")
   expect tab.texts(css(".answer > *")) == [
@@ -32,7 +37,11 @@ test "a deadline is missed for want of the memory that's set aside" {
 }
 
 test "a plain make is warned of if it would need the memory that's set aside" {
-  tab = open_with(Plan(stages_of([(40, 100, 100, []), (4, 1000, 800, [0])]), 4, 3200, 30))
+  rows = [
+    Row { name: "Compile", jobs: 40, minutes: 1, gb: 1 },
+    Row { name: "Link", jobs: 4, minutes: 10, gb: 8, waits_for: ["Compile"] },
+  ]
+  tab = open_with(plan_of(rows, cores: 4, gb: 32, deadline: 30))
   expect headline(tab) == "Run 4 jobs at once" and tab.texts(css(".marker")) == ["4 cores · 20 min"]
   expect tab.texts(css(".how-to-run"))
     == ["Memory holds no job back, and make -j4 needs 32 GB at most."]
@@ -42,21 +51,25 @@ test "a plain make is warned of if it would need the memory that's set aside" {
     == ["A plain make -j4 could need up to 32 GB, more than the 28 GB left for jobs."]
   expect tab.texts(css(".safe :is(p, li)")) == [
     "4 jobs at once",
-    "Cap “B” at 3.",
+    "Cap “Link” at 3.",
     "The rebuild needs 24 GB at worst, in whatever order its jobs start. "
       + "It takes 30 min in this page's own order, and may take longer in another.",
   ]
 }
 
 test "memory is only blamed for the page's own order of jobs" {
-  tab = open_with(Plan(stages_of([(40, 300, 100, []), (16, 300, 1200, [])]), 4, 1600, 50))
+  rows = [
+    Row { name: "Compile", jobs: 40, minutes: 3, gb: 1 },
+    Row { name: "Link", jobs: 16, minutes: 3, gb: 12 },
+  ]
+  tab = open_with(plan_of(rows, cores: 4, gb: 16, deadline: 50))
   expect headline(tab).starts_with("No count meets the deadline")
   expect tab.texts(css(".answer p"))[0].ends_with(
     "which takes 57 min and not 50 min. "
       + "With 16 GB of memory, even a core for every job is too slow in this page's own order of jobs. "
       + "Another order or other caps might make it."
   )
-  enter(tab, "Cap for A", "3")
+  enter(tab, "Cap for Compile", "3")
   expect headline(tab) == "Run 4 jobs at once" and tab.texts(css(".marker")) == ["4 cores · 48 min"]
 }
 
@@ -83,8 +96,12 @@ test "taking the suggested caps doesn't hide the advice to buy memory" {
 }
 
 test "a cap that's only as tight as memory doesn't hide it either, and advice is given once" {
-  tab = open_with(Plan(stages_of([(80, 100, 100, []), (8, 1000, 1200, [0])]), 16, 1600, 60))
-  enter(tab, "Cap for B", "1")
+  rows = [
+    Row { name: "Compile", jobs: 80, minutes: 1, gb: 1 },
+    Row { name: "Link", jobs: 8, minutes: 10, gb: 12, waits_for: ["Compile"] },
+  ]
+  tab = open_with(plan_of(rows, cores: 16, gb: 16, deadline: 60))
+  enter(tab, "Cap for Link", "1")
   savings = "Twice the cores saves nothing, and twice the memory saves 40 min."
   expect upgrade_advice(tab) == [
     "With your caps kept: Only both together",
@@ -92,7 +109,7 @@ test "a cap that's only as tight as memory doesn't hide it either, and advice is
     "With no caps: More memory",
     savings,
   ]
-  enter(tab, "Cap for B", "8")
+  enter(tab, "Cap for Link", "8")
   expect upgrade_advice(tab) == ["With your caps kept: More memory", savings]
 }
 
