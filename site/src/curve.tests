@@ -1,6 +1,5 @@
-import ./forecast { forecast_of }
 import ./idle { Idle }
-import ./samples { stages_of }
+import ./samples { forecast_of, stages_of }
 
 const trials: List<Trial> = [
   Trial { cores: 1, finish: 80, idle: Idle {}, roomy_finish: 80 },

@@ -1,19 +1,5 @@
 import ./model
-import ./plan { Stage }
-import ./samples { SetAside, Sketch, Small, sketched, sketched_with_caps, stages_of }
-
-pub fn forecast_of(
-  stages: [Stage],
-  cores: Int,
-  memory: Int,
-  deadline: Int,
-  set_aside: Int = 0,
-) -> Forecast {
-  var sweep = Sweep(Build(stages, memory - set_aside), Ram { whole: memory, set_aside })
-  while sweep.trials.size < counts_to_try(cores) { _ = sweep.try_next() }
-  while sweep.surveyed() < 2 * cores { _ = sweep.survey_next() }
-  Forecast(sweep, cores, deadline)
-}
+import ./samples { SetAside, Sketch, Small, forecast_of, sketched, sketched_with_caps, stages_of }
 
 expect counts_to_try(1) == 64 and counts_to_try(32) == 64 and counts_to_try(33) == 128
 

@@ -1,6 +1,11 @@
-// Plans and stages for tests, written by hand or generated.
+// Plans and stages for tests, written by hand or generated, and their forecasts.
 import random { Rng }
+import ./build { Build }
+import ./forecast { Forecast, counts_to_try }
 import ./plan { JobCount, Plan, Stage }
+import ./ram { Ram }
+import ./sweep { Sweep }
+import ./units { minute }
 
 // Minutes or GB, as a person types them. The page counts both in hundredths.
 pub type Figure = Decimal(2)
@@ -33,6 +38,17 @@ pub fn plan_of(rows: [Row], cores: Int, gb: Figure, deadline: Int, set_aside: Fi
   plan
 }
 
+pub fn forecast_for(
+  rows: [Row],
+  cores: Int,
+  gb: Figure,
+  deadline: Int,
+  set_aside: Figure = 0,
+) -> Forecast {
+  stages = plan_of(rows, cores, gb, deadline).stages
+  forecast_of(stages, cores, gb.units, deadline * minute, set_aside: set_aside.units)
+}
+
 pub fn compile_then_link(link_cap: JobCount? = none) -> List<Row> {
   [
     Row { name: "Compile", jobs: 160, minutes: 1, gb: 1 },
@@ -61,6 +77,20 @@ pub fn stages_of(rows: [(Int, Int, Int, List<Size>)]) -> List<Stage> {
     (jobs, time, memory, waits_for) = rows[at]
     Stage { id: at, name: "{Char(u8('A' + at))}", jobs, time, memory, waits_for }
   })
+}
+
+// The memory and the deadline are in the same units as the stages.
+pub fn forecast_of(
+  stages: [Stage],
+  cores: Int,
+  memory: Int,
+  deadline: Int,
+  set_aside: Int = 0,
+) -> Forecast {
+  var sweep = Sweep(Build(stages, memory - set_aside), Ram { whole: memory, set_aside })
+  while sweep.trials.size < counts_to_try(cores) { _ = sweep.try_next() }
+  while sweep.surveyed() < 2 * cores { _ = sweep.survey_next() }
+  Forecast(sweep, cores, deadline)
 }
 
 // Small numbers make ties, and jobs that only just fit, common.

@@ -1,27 +1,35 @@
-import ./forecast { Upgrade, forecast_of }
+import ./forecast { Upgrade }
 import ./model
-import ./plan { Stage }
-import ./samples { SetAside, Sketch, Small, capped, sketched_with_caps, stages_of }
+import ./plan { JobCount, Stage }
+import ./samples {
+  SetAside, Sketch, Small, compile_then_link, forecast_for, forecast_of, sketched_with_caps,
+  stages_of,
+}
+import ./units { gigabyte, minute }
 
-fn compile_then_link() -> List<Stage> { stages_of([(160, 1, 1, []), (6, 10, 12, [0])]) }
+fn found_for(cores: Int, deadline: Int, own_cap: JobCount? = none) -> Settings {
+  forecast_for(compile_then_link(link_cap: own_cap), cores: cores, gb: 32, deadline: deadline)
+    .safe_settings()
+}
 
-fn settings(count: Int, link_cap: Int, memory: Int, finish: Int) -> Settings {
-  Settings { count, caps: Caps { of_stages: [none, link_cap], memory }, finish }
+fn settings(count: Int, link_cap: Int, gb: Int, minutes: Int) -> Settings {
+  caps = Caps { of_stages: [none, link_cap], memory: gb * gigabyte }
+  Settings { count, caps, finish: minutes * minute }
 }
 
 test "the smallest count that meets the deadline is given, or else the quickest" {
-  expect forecast_of(compile_then_link(), 16, 32, 50).safe_settings() == settings(8, 2, 24, 50)
-  expect forecast_of(compile_then_link(), 16, 32, 30).safe_settings() == settings(16, 2, 24, 40)
+  expect found_for(cores: 16, deadline: 50) == settings(count: 8, link_cap: 2, gb: 24, minutes: 50)
+  expect found_for(cores: 16, deadline: 30) == settings(count: 16, link_cap: 2, gb: 24, minutes: 40)
 
   // 17 jobs at once take ten rounds of compiles too.
-  expect forecast_of(compile_then_link(), 17, 32, 30).safe_settings().count == 16
+  expect found_for(cores: 17, deadline: 30).count == 16
 }
 
 test "a person's own cap is kept or lowered" {
-  expect forecast_of(capped(compile_then_link(), 1, 1), 16, 32, 80).safe_settings()
-    == settings(8, 1, 12, 80)
-  expect forecast_of(capped(compile_then_link(), 1, 4), 16, 32, 50).safe_settings()
-    == settings(8, 2, 24, 50)
+  expect found_for(cores: 16, deadline: 80, own_cap: 1)
+    == settings(count: 8, link_cap: 1, gb: 12, minutes: 80)
+  expect found_for(cores: 16, deadline: 50, own_cap: 4)
+    == settings(count: 8, link_cap: 2, gb: 24, minutes: 50)
 }
 
 test "stages that overlap get settings that are quick as well as safe" {

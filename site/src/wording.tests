@@ -1,40 +1,46 @@
 import ./build { Build }
-import ./forecast { forecast_of }
 import ./model
-import ./samples { Sketch, Small, capped, crowded, sketched_with_caps, stages_of }
+import ./samples {
+  Figure, Row, Sketch, Small, crowded, forecast_for, forecast_of, sketched_with_caps, stages_of,
+}
+import ./units { gigabyte }
 
 const for_this_order =
   "in this page's own order of jobs. Another order or other caps might make it."
 
-// A has twelve jobs of 10 minutes and 2 GB, and then B has one of 5 minutes.
-fn two_stages(cores: Int, gigabytes: Int, minutes: Int) -> Forecast {
-  stages = stages_of([(12, 1000, 200, []), (1, 500, 100, [0])])
-  forecast_of(stages, cores, gigabytes * 100, minutes * 100)
+fn two_stages(cores: Int, gb: Figure, deadline: Int) -> Forecast {
+  rows = [
+    Row { name: "A", jobs: 12, minutes: 10, gb: 2 },
+    Row { name: "B", jobs: 1, minutes: 5, gb: 1, waits_for: ["A"] },
+  ]
+  forecast_for(rows, cores, gb, deadline)
 }
 
 test "a recommendation says how it fits the machine" {
-  expect recommendation(two_stages(5, 64, 35)) == Finding {
+  expect recommendation(two_stages(cores: 5, gb: 64, deadline: 35)) == Finding {
     answer: "Run 4 jobs at once",
     reason: "That's the fewest that meet the deadline of 35 min, and the rebuild takes 35 min. "
       + "This machine has 1 core to spare.",
   }
 
-  expect recommendation(two_stages(4, 64, 35)).reason.ends_with("every core of this machine.")
-  expect recommendation(two_stages(2, 64, 35)).reason
+  expect recommendation(two_stages(cores: 4, gb: 64, deadline: 35)).reason
+    .ends_with("every core of this machine.")
+  expect recommendation(two_stages(cores: 2, gb: 64, deadline: 35)).reason
     .ends_with("This machine is 2 cores short, and takes 1 h 5 min at best.")
-  expect recommendation(two_stages(2, 64, 125)).answer == "Run 1 job at a time"
+  expect recommendation(two_stages(cores: 2, gb: 64, deadline: 125)).answer == "Run 1 job at a time"
 }
 
 test "a missed deadline says what's in the way" {
-  expect recommendation(two_stages(4, 64, 14)) == Finding {
+  expect recommendation(two_stages(cores: 4, gb: 64, deadline: 14)) == Finding {
     answer: "No count meets the deadline",
     reason: "The fastest from 1 to 64 is 12 jobs at once, which takes 15 min and not 14 min. "
       + "No machine can make it, since the longest chain alone takes 15 min.",
   }
 
-  expect recommendation(two_stages(4, 8, 15)).reason
+  expect recommendation(two_stages(cores: 4, gb: 8, deadline: 15)).reason
     .ends_with("With 8 GB of memory, even a core for every job is too slow {for_this_order}")
-  wide = forecast_of(stages_of([(100, 100, 0, [])]), 4, 100, 100)
+  wide =
+    forecast_for([Row { name: "A", jobs: 100, minutes: 1, gb: 0 }], cores: 4, gb: 1, deadline: 1)
   expect recommendation(wide).reason.ends_with("more cores than that could make it.")
   expect knee(wide) == Finding {
     answer: "Beyond 64 cores",
@@ -45,9 +51,14 @@ test "a missed deadline says what's in the way" {
 // With 76 cores the rebuild takes 4 min. With a core for every job, C takes the memory that B is
 // about to need, and it takes 5.
 test "memory isn't blamed for a deadline that an untried count would meet" {
-  stages = stages_of([(1, 100, 0, []), (1, 300, 2000, [0]), (150, 200, 100, [])])
-  expect recommendation(forecast_of(stages, 64, 10_000, 400)).answer == "Run 76 jobs at once"
-  forecast = forecast_of(stages, 32, 10_000, 400)
+  rows = [
+    Row { name: "A", jobs: 1, minutes: 1, gb: 0 },
+    Row { name: "B", jobs: 1, minutes: 3, gb: 20, waits_for: ["A"] },
+    Row { name: "C", jobs: 150, minutes: 2, gb: 1 },
+  ]
+  expect recommendation(forecast_for(rows, cores: 64, gb: 100, deadline: 4)).answer
+    == "Run 76 jobs at once"
+  forecast = forecast_for(rows, cores: 32, gb: 100, deadline: 4)
   expect recommendation(forecast) == Finding {
     answer: "No count up to 64 meets the deadline",
     reason: "The fastest from 1 to 64 is 51 jobs at once, which takes 6 min and not 4 min. "
@@ -73,17 +84,17 @@ test "nothing is ruled out for counts that weren't tried" (
 }
 
 test "the limit is named with its figures" {
-  expect limit(two_stages(4, 64, 60)) == Finding {
+  expect limit(two_stages(cores: 4, gb: 64, deadline: 60)) == Finding {
     answer: "A chain of stages",
     reason: "A → B takes at least 15 min on any machine.",
   }
 
-  expect limit(two_stages(4, 12, 60)) == Finding {
+  expect limit(two_stages(cores: 4, gb: 12, deadline: 60)) == Finding {
     answer: "Memory and a chain",
     reason: "With cores to spare, 12 GB holds the rebuild to 25 min. A → B takes 15 min.",
   }
 
-  expect limit(two_stages(4, 8, 60)) == Finding {
+  expect limit(two_stages(cores: 4, gb: 8, deadline: 60)) == Finding {
     answer: "Memory",
     reason: "With cores to spare, 8 GB holds the rebuild to 35 min. Its longest chain takes only "
       + "15 min.",
@@ -91,7 +102,8 @@ test "the limit is named with its figures" {
 }
 
 test "a figure for the memory says so if it's only what's left for jobs" {
-  forecast = forecast_of(stages_of([(12, 1000, 200, [])]), 4, 1200, 1500, set_aside: 400)
+  rows = [Row { name: "A", jobs: 12, minutes: 10, gb: 2 }]
+  forecast = forecast_for(rows, cores: 4, gb: 12, deadline: 15, set_aside: 4)
   expect recommendation(forecast).reason.ends_with(
     "With 8 GB of memory left for jobs, even a core for every job is too slow {for_this_order}"
   )
@@ -100,69 +112,91 @@ test "a figure for the memory says so if it's only what's left for jobs" {
 }
 
 test "twice the memory first makes up what the machine lacks of the amount that's set aside" {
-  expect with_twice_the_memory(Ram { whole: 1600, set_aside: 2400 }) == "With 32 GB (8 GB for jobs)"
+  expect with_twice_the_memory(Ram { whole: 16 * gigabyte, set_aside: 24 * gigabyte })
+    == "With 32 GB (8 GB for jobs)"
 }
 
 test "one stage by itself isn't called a chain" {
-  expect limit(forecast_of(stages_of([(3, 1000, 0, [])]), 4, 100, 100)) == Finding {
+  rows = [Row { name: "A", jobs: 3, minutes: 10, gb: 0 }]
+  expect limit(forecast_for(rows, cores: 4, gb: 1, deadline: 1)) == Finding {
     answer: "The length of a job",
     reason: "One job of “A” takes 10 min on any machine.",
   }
 }
 
-// Six jobs of 10 minutes and 10 GB.
-fn capped_links(cap: Int, gigabytes: Int, minutes: Int) -> Forecast {
-  forecast_of(capped(stages_of([(6, 1000, 1000, [])]), 0, cap), 8, gigabytes * 100, minutes * 100)
+fn capped_links(cap: Int, gb: Figure, deadline: Int) -> Forecast {
+  forecast_for(
+    [Row { name: "A", jobs: 6, minutes: 10, gb: 10, cap }],
+    cores: 8,
+    gb: gb,
+    deadline: deadline,
+  )
 }
 
 test "a cap is named as the limit, by itself or with memory" {
-  expect limit(capped_links(2, 64, 30)) == Finding {
+  expect limit(capped_links(cap: 2, gb: 64, deadline: 30)) == Finding {
     answer: "The cap on “A”",
     reason: "A takes at least 30 min, with the cap on “A”. Without caps the longest chain takes 10 min.",
   }
 
-  expect limit(capped_links(3, 20, 30)) == Finding {
+  expect limit(capped_links(cap: 3, gb: 20, deadline: 30)) == Finding {
     answer: "Memory and the cap on “A”",
     reason: "With cores to spare, 20 GB holds the rebuild to 30 min. A takes 20 min, with the cap on “A”.",
   }
 
-  expect limit(capped_links(3, 10, 30)).answer == "Memory"
-  expect limit(capped_links(3, 10, 30)).reason.ends_with("takes only 20 min, with the cap on “A”.")
+  expect limit(capped_links(cap: 3, gb: 10, deadline: 30)).answer == "Memory"
+  expect limit(capped_links(cap: 3, gb: 10, deadline: 30)).reason
+    .ends_with("takes only 20 min, with the cap on “A”.")
 }
 
 test "only the caps that lengthen the longest chain are named" {
-  var stages = stages_of([(4, 100, 0, []), (2, 100, 0, [0]), (5, 100, 0, [1]), (3, 100, 0, [])])
-  for at in 0..4 { stages[at].cap = 2 }
-  expect limit(forecast_of(stages, 8, 1, 1)).answer == "The caps on “A” and “C”"
-  tied = capped(stages_of([(3, 100, 0, []), (1, 300, 0, [])]), 0, 1)
-  expect limit(forecast_of(tied, 8, 1, 1)).reason == "One job of “B” takes 3 min on any machine."
-  slight = capped(stages_of([(2, 100, 0, []), (1, 1900, 0, [0])]), 0, 1)
-  expect limit(forecast_of(slight, 8, 1, 1)) == Finding {
+  rows = [
+    Row { name: "A", jobs: 4, minutes: 1, gb: 0, cap: 2 },
+    Row { name: "B", jobs: 2, minutes: 1, gb: 0, waits_for: ["A"], cap: 2 },
+    Row { name: "C", jobs: 5, minutes: 1, gb: 0, waits_for: ["B"], cap: 2 },
+    Row { name: "D", jobs: 3, minutes: 1, gb: 0, cap: 2 },
+  ]
+  expect limit(forecast_for(rows, cores: 8, gb: 1, deadline: 1)).answer == "The caps on “A” and “C”"
+  tied = [
+    Row { name: "A", jobs: 3, minutes: 1, gb: 0, cap: 1 },
+    Row { name: "B", jobs: 1, minutes: 3, gb: 0 },
+  ]
+  expect limit(forecast_for(tied, cores: 8, gb: 1, deadline: 1)).reason
+    == "One job of “B” takes 3 min on any machine."
+  slight = [
+    Row { name: "A", jobs: 2, minutes: 1, gb: 0, cap: 1 },
+    Row { name: "B", jobs: 1, minutes: 19, gb: 0, waits_for: ["A"] },
+  ]
+  expect limit(forecast_for(slight, cores: 8, gb: 1, deadline: 1)) == Finding {
     answer: "A chain of stages",
     reason: "A → B takes at least 21 min on any machine, with the cap on “A”.",
   }
 }
 
 test "a deadline that a cap misses isn't blamed on memory, or called impossible" {
-  expect recommendation(capped_links(2, 64, 29)) == Finding {
+  expect recommendation(capped_links(cap: 2, gb: 64, deadline: 29)) == Finding {
     answer: "No count meets the deadline",
     reason: "The fastest from 1 to 64 is 2 jobs at once, which takes 30 min and not 29 min. "
       + "With the cap on “A”, the longest chain takes 30 min. Without caps the longest takes 10 min.",
   }
 
-  expect recommendation(capped_links(2, 64, 9)).reason.ends_with(
+  expect recommendation(capped_links(cap: 2, gb: 64, deadline: 9)).reason.ends_with(
     "No machine can make it, since the longest chain alone takes 10 min. "
       + "With the cap on “A”, the longest chain takes 30 min."
   )
-  expect recommendation(capped_links(3, 20, 29)).reason.ends_with(
+  expect recommendation(capped_links(cap: 3, gb: 20, deadline: 29)).reason.ends_with(
     "With 20 GB of memory, even a core for every job is too slow {for_this_order} "
       + "With the cap on “A”, the longest chain takes 20 min."
   )
 }
 
 test "a machine isn't called short of cores if safe settings are in time on it" {
-  stages = stages_of([(4, 100, 100, []), (2, 100, 200, []), (2, 100, 400, [])])
-  expect recommendation(forecast_of(stages, 3, 700, 300)) == Finding {
+  rows = [
+    Row { name: "A", jobs: 4, minutes: 1, gb: 1 },
+    Row { name: "B", jobs: 2, minutes: 1, gb: 2 },
+    Row { name: "C", jobs: 2, minutes: 1, gb: 4 },
+  ]
+  expect recommendation(forecast_for(rows, cores: 3, gb: 7, deadline: 3)) == Finding {
     answer: "Run 5 jobs at once",
     reason: "That's the fewest that meet the deadline of 3 min without more caps, and the rebuild takes 3 min. "
       + "That's 2 cores more than you have. "
@@ -227,36 +261,47 @@ test "a deadline that another order would meet isn't ruled out" (
 }
 
 test "the better buy is named with what each would save" {
-  expect better_buy(two_stages(3, 64, 60)) == Finding {
+  expect better_buy(two_stages(cores: 3, gb: 64, deadline: 60)) == Finding {
     answer: "More cores",
     reason: "Twice the cores saves 20 min, and twice the memory saves nothing.",
   }
 
-  expect better_buy(two_stages(4, 6, 60)) == Finding {
+  expect better_buy(two_stages(cores: 4, gb: 6, deadline: 60)) == Finding {
     answer: "More memory",
     reason: "Twice the cores saves nothing, and twice the memory saves 10 min.",
   }
 
-  expect better_buy(two_stages(3, 6, 60)) == Finding {
+  expect better_buy(two_stages(cores: 3, gb: 6, deadline: 60)) == Finding {
     answer: "Only both together",
     reason: "Neither helps alone, but doubling both saves 20 min.",
   }
 
-  expect better_buy(two_stages(12, 24, 60)).answer == "Neither"
-  long_link = stages_of([(2, 100, 0, []), (1, 1900, 0, [0])])
-  expect better_buy(forecast_of(long_link, 1, 100, 100)).answer == "More cores, but barely"
+  expect better_buy(two_stages(cores: 12, gb: 24, deadline: 60)).answer == "Neither"
+  long_link = [
+    Row { name: "A", jobs: 2, minutes: 1, gb: 0 },
+    Row { name: "B", jobs: 1, minutes: 19, gb: 0, waits_for: ["A"] },
+  ]
+  expect better_buy(forecast_for(long_link, cores: 1, gb: 1, deadline: 1)).answer
+    == "More cores, but barely"
 }
 
 test "two upgrades that save the same are both offered" {
-  stages = stages_of([(4, 1000, 0, []), (2, 1000, 400, [0])])
-  expect better_buy(forecast_of(stages, 2, 400, 100))
+  rows = [
+    Row { name: "A", jobs: 4, minutes: 10, gb: 0 },
+    Row { name: "B", jobs: 2, minutes: 10, gb: 4, waits_for: ["A"] },
+  ]
+  expect better_buy(forecast_for(rows, cores: 2, gb: 4, deadline: 1))
     == Finding { answer: "Either one", reason: "Doubling cores or memory saves 10 min." }
 }
 
 test "memory that makes a build slower is said to cost time" {
   // With room for both of A's jobs, they take both cores, and B and C are left to the end.
-  stages = stages_of([(2, 200, 200, []), (3, 100, 100, []), (1, 100, 100, [1])])
-  forecast = forecast_of(stages, 2, 300, 100)
+  rows = [
+    Row { name: "A", jobs: 2, minutes: 2, gb: 2 },
+    Row { name: "B", jobs: 3, minutes: 1, gb: 1 },
+    Row { name: "C", jobs: 1, minutes: 1, gb: 1, waits_for: ["B"] },
+  ]
+  forecast = forecast_for(rows, cores: 2, gb: 3, deadline: 1)
   expect effect(forecast, :memory) == "costs 1 min"
   expect better_buy(forecast).answer == "Only both together"
 }
@@ -267,9 +312,11 @@ test "a circle is followed all the way round" {
   expect circle(stages, [1]) == "“B” waits for itself."
 }
 
-const four_gigabytes = Ram { whole: 400, set_aside: 0 }
+const four_gigabytes = Ram { whole: 4 * gigabyte, set_aside: 0 }
 
-fn named(name: Str) -> Stage { Stage { id: 0, name, jobs: 1, time: 1, memory: 1200 } }
+fn named(name: Str) -> Stage {
+  Stage { id: 0, name, jobs: 1, time: 1, memory: 12 * gigabyte }
+}
 
 test "a job that's too large is named, even if its name shows nothing" {
   expect too_large(named("\u{ad}"), four_gigabytes)
@@ -314,9 +361,9 @@ test "any name can be seen in a sentence, and leaves the rest in order" (pieces:
   for sentence in [
     too_large(stages[0], four_gigabytes),
     circle(stages, [0, 1]),
-    limit(forecast_of(stages[..1], 1, 1200, 1)).reason,
-    limit(forecast_of(stages, 1, 1200, 1)).reason,
-    limit(forecast_of([Stage { ..stages[0], jobs: 2, cap: 1 }], 1, 1200, 1)).answer,
+    limit(forecast_of(stages[..1], 1, 12 * gigabyte, 1)).reason,
+    limit(forecast_of(stages, 1, 12 * gigabyte, 1)).reason,
+    limit(forecast_of([Stage { ..stages[0], jobs: 2, cap: 1 }], 1, 12 * gigabyte, 1)).answer,
   ] {
     expect reads_left_to_right(sentence)
     expect sentence.contains("(no name)") == not has_letter
