@@ -1,6 +1,8 @@
 import test_tabs { BrowserTab, css, open_tab }
 import ./examples { Example }
-import ./page { enter, machine_and_deadline, open_on_a_phone, open_with, settle, switch_to }
+import ./page {
+  enter, machine_and_deadline, open_copied_link, open_on_a_phone, open_with, settle, switch_to,
+}
 import ./plan { Plan }
 import ./samples { Row, plan_of }
 import ./units { gigabyte }
@@ -162,7 +164,7 @@ test "a link that's copied straight after typing has what was typed" {
   tab = open_tab("/")
   tab.type("Memory", "28")
   press_where_it_is(tab, "Copy link")
-  other = open_tab("/#{(tab.copied() else "").cut('#').1 else ""}", browser: "friend")
+  other = open_copied_link(tab)
   expect other.value("Memory") == "28"
 }
 

@@ -74,3 +74,22 @@ pub fn open_on_a_phone() -> BrowserTab {
 pub fn machine_and_deadline(tab: BrowserTab) -> Text {
   "{tab.value("Cores")} cores, {tab.value("Memory")} GB, {tab.value("Deadline")} min"
 }
+
+// The address in the link that was last copied.
+pub fn copied_address(tab: BrowserTab) -> Text {
+  link = tab.copied() else panic("nothing was copied")
+  "/#{link.cut('#').1 else ""}"
+}
+
+// Opens that link in a browser that has nothing saved.
+pub fn open_copied_link(tab: BrowserTab) -> BrowserTab {
+  open_tab(copied_address(tab), browser: "friend")
+}
+
+pub fn safe_settings(tab: BrowserTab) -> List<Text> { tab.texts(css(".safe :is(p, li)")) }
+
+// The sentences that follow the safe settings' caps.
+pub fn safe_outcome(time: Str, memory: Str) -> Text {
+  "The rebuild needs {memory} at worst, in whatever order its jobs start. "
+    + "It takes {time} in this page's own order, and may take longer in another."
+}

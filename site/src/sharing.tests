@@ -1,5 +1,7 @@
 import test_tabs { BrowserTab, css, open_blank_tab, open_tab }
-import ./page { enter, headline, open_with_two_stages, settle }
+import ./page {
+  copied_address, enter, headline, open_with_two_stages, safe_outcome, safe_settings, settle,
+}
 
 with test_tabs
 
@@ -8,8 +10,7 @@ fn copied_link() -> Text {
   enter(tab, "Name of Link", "Lier & “vérifier”")
   tab.click("Copy link")
   expect tab.is_visible("A link to this plan is copied.")
-  link = tab.copied() else panic("nothing was copied")
-  "/#{link.cut('#').1 else ""}"
+  copied_address(tab)
 }
 
 test "a link opens its plan in another browser, and only once" {
@@ -86,12 +87,11 @@ test "a link or a save from before there were caps opens with none, and gains sa
   for name in ["Compile", "Heavy", "Link"] { expect tab.value("Cap for {name}") == "" }
   expect tab.texts(css(".marker")) == ["14 cores · 4 h"]
   expect tab.texts(css(".how-to-run")) == ["A plain make -j14 could need up to 154 GB."]
-  expect tab.texts(css(".safe :is(p, li)")) == [
+  expect safe_settings(tab) == [
     "14 jobs at once",
     "Cap “Heavy” at 12.",
     "Cap “Link” at 5.",
-    "The rebuild needs 62.2 GB at worst, in whatever order its jobs start. "
-      + "It takes 4 h in this page's own order, and may take longer in another.",
+    safe_outcome("4 h", "62.2 GB"),
   ]
   expect tab.texts(css("#upgrades .safe-time > b"))[0] == "2 h 46 min"
 }
@@ -116,12 +116,11 @@ test "a link or a save from before memory could be set aside keeps its caps and 
       + "This machine has 9 cores to spare.",
     "A plain make -j15 ignores caps, and could need up to 37.5 GB.",
   ]
-  expect tab.texts(css(".safe :is(p, li)")) == [
+  expect safe_settings(tab) == [
     "15 jobs at once",
     "There's no cap to add.",
     "Keep your caps on “Rust crates” and “Link”.",
-    "The rebuild needs 29.8 GB at worst, in whatever order its jobs start. "
-      + "It takes 2 h 3 min in this page's own order, and may take longer in another.",
+    safe_outcome("2 h 3 min", "29.8 GB"),
   ]
   expect tab.texts(css("#upgrades .time > b"))
     == ["1 h 52 min", "1 h 49 min", "1 h 29 min", "1 h 10 min"]

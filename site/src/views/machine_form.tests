@@ -1,6 +1,6 @@
 import test_tabs { css, open_tab }
 import ../examples { Example }
-import ../page { enter, headline, open_with, settle, start_from }
+import ../page { enter, headline, open_copied_link, open_with, settle, start_from }
 import ../samples { Row, plan_of }
 
 with test_tabs
@@ -126,7 +126,7 @@ test "each amount that's set aside is a step to undo, and is saved and linked" {
   tab.reload()
   expect tab.value("Set aside") == "2.5"
   tab.click("Copy link")
-  other = open_tab("/#{(tab.copied() else "").cut('#').1 else ""}", browser: "friend")
+  other = open_copied_link(tab)
   expect other.value("Set aside") == "2.5" and other.value("Memory") == "32"
 }
 

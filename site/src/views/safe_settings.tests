@@ -1,25 +1,18 @@
-import test_tabs { BrowserTab, css, open_tab }
-import ../page { enter, headline, open_with, settle }
+import test_tabs { css, open_tab }
+import ../page { enter, headline, open_copied_link, open_with, safe_outcome, safe_settings, settle }
 import ../samples { Row, compile_then_link, plan_of, quicker_with_caps }
 
 with test_tabs
-
-fn settings(tab: BrowserTab) -> List<Text> { tab.texts(css(".safe :is(p, li)")) }
-
-fn outcome(time: Str, memory: Str) -> Text {
-  "The rebuild needs {memory} at worst, in whatever order its jobs start. "
-    + "It takes {time} in this page's own order, and may take longer in another."
-}
 
 const none_quicker = " These are the quickest found for this machine."
 
 test "the web browser example has safe settings beside its recommendation" {
   tab = open_tab("/")
-  expect settings(tab) == [
+  expect safe_settings(tab) == [
     "15 jobs at once",
     "Cap “Rust crates” at 7.",
     "Cap “Link” at 2.",
-    outcome("1 h 55 min", "31.9 GB"),
+    safe_outcome("1 h 55 min", "31.9 GB"),
   ]
 }
 
@@ -29,34 +22,35 @@ test "the web browser example leaves the system what's set aside for it" {
   settle(tab)
   expect headline(tab) == "Run 15 jobs at once"
   expect tab.texts(css(".marker")) == ["15 cores · 1 h 59 min"]
-  expect settings(tab) == [
+  expect safe_settings(tab) == [
     "18 jobs at once",
     "Cap “Rust crates” at 2.",
     "Cap “Compile C++” at 12.",
     "Cap “Link” at 2.",
-    outcome("2 h", "26.6 GB"),
+    safe_outcome("2 h", "26.6 GB"),
   ]
   expect tab.texts(css("[data-upgrade=both] .time > b")) == ["54 min 30 s"]
 }
 
 test "the settings follow the deadline and the person's own cap" {
   tab = open_with(plan_of(compile_then_link(), cores: 16, gb: 32, deadline: 50))
-  expect settings(tab) == ["8 jobs at once", "Cap “Link” at 2.", outcome("50 min", "24 GB")]
+  expect safe_settings(tab)
+    == ["8 jobs at once", "Cap “Link” at 2.", safe_outcome("50 min", "24 GB")]
   enter(tab, "Deadline", "30")
-  expect settings(tab)
-    == ["16 jobs at once Late", "Cap “Link” at 2.", outcome("40 min", "24 GB") + none_quicker]
+  expect safe_settings(tab)
+    == ["16 jobs at once Late", "Cap “Link” at 2.", safe_outcome("40 min", "24 GB") + none_quicker]
   enter(tab, "Cap for Link", "1")
   enter(tab, "Deadline", "80")
-  expect settings(tab) == [
+  expect safe_settings(tab) == [
     "8 jobs at once",
     "There's no cap to add.",
     "Keep your cap on “Link”.",
-    outcome("1 h 20 min", "12 GB"),
+    safe_outcome("1 h 20 min", "12 GB"),
   ]
   enter(tab, "Cap for Link", "4")
   enter(tab, "Deadline", "50")
-  expect settings(tab)
-    == ["8 jobs at once", "Lower the cap on “Link” from 4 to 2.", outcome("50 min", "24 GB")]
+  expect safe_settings(tab)
+    == ["8 jobs at once", "Lower the cap on “Link” from 4 to 2.", safe_outcome("50 min", "24 GB")]
 }
 
 test "stages that no cap helps are named, and a build that's refused has no settings" {
@@ -66,10 +60,10 @@ test "stages that no cap helps are named, and a build that's refused has no sett
     Row { name: "C", jobs: 4, minutes: 10, gb: 1 },
   ]
   tab = open_with(plan_of(rows, cores: 4, gb: 32, deadline: 30))
-  expect settings(tab) == [
+  expect safe_settings(tab) == [
     "1 job at a time Late",
     "There's no cap to add.",
-    outcome("1 h", "20 GB") + none_quicker,
+    safe_outcome("1 h", "20 GB") + none_quicker,
     "“A” and “B” don't fit side by side, even at one job each, so no caps make 2 jobs at once safe.",
   ]
   enter(tab, "Memory", "16")
@@ -79,8 +73,8 @@ test "stages that no cap helps are named, and a build that's refused has no sett
 
 test "settings that meet a deadline which no count does aren't contradicted" {
   tab = open_with(quicker_with_caps())
-  expect settings(tab)
-    == ["3 jobs at once", "Cap “B” at 1.", "Cap “C” at 1.", outcome("4 min", "8 GB")]
+  expect safe_settings(tab)
+    == ["3 jobs at once", "Cap “B” at 1.", "Cap “C” at 1.", safe_outcome("4 min", "8 GB")]
   expect tab.texts(css(".answer > *")) == [
     "No count meets the deadline without more caps",
     "The fastest from 1 to 64 without more caps is 2 jobs at once, which takes 5 min and not 4 min. "
@@ -97,11 +91,11 @@ test "one press puts the caps in the plan, and one Undo takes them out" {
   tab = open_tab("/")
   tab.click("Put these caps in the plan")
   expect tab.value("Cap for Rust crates") == "7" and tab.value("Cap for Link") == "2"
-  expect settings(tab) == [
+  expect safe_settings(tab) == [
     "15 jobs at once",
     "There's no cap to add.",
     "Keep your caps on “Rust crates” and “Link”.",
-    outcome("1 h 55 min", "31.9 GB"),
+    safe_outcome("1 h 55 min", "31.9 GB"),
   ]
   tab.click("Undo")
   expect tab.value("Cap for Rust crates") == "" and tab.value("Cap for Link") == ""
@@ -117,7 +111,7 @@ test "a cap that was put in is saved and linked, and a plain make still ignores 
   tab.reload()
   expect tab.value("Cap for Link") == "2"
   tab.click("Copy link")
-  other = open_tab("/#{(tab.copied() else "").cut('#').1 else ""}", browser: "friend")
+  other = open_copied_link(tab)
   expect other.value("Cap for Link") == "2" and other.value("Cap for Compile") == ""
 }
 
@@ -128,5 +122,6 @@ test "only the memory is promised for any order of jobs" {
     Row { name: "Docs", jobs: 1, minutes: 60, gb: 1 },
   ]
   tab = open_with(plan_of(rows, cores: 4, gb: 16, deadline: 60))
-  expect settings(tab) == ["4 jobs at once", "There's no cap to add.", outcome("1 h", "4 GB")]
+  expect safe_settings(tab)
+    == ["4 jobs at once", "There's no cap to add.", safe_outcome("1 h", "4 GB")]
 }

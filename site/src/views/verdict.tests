@@ -1,6 +1,6 @@
 import random
 import test_tabs { BrowserTab, css, open_tab }
-import ../page { enter, headline, open_with, settle, switch_to }
+import ../page { enter, headline, open_with, safe_outcome, safe_settings, settle, switch_to }
 import ../plan { Plan }
 import ../samples { Row, capped, drawn_sketches, plan_of, sketched_with_caps }
 
@@ -49,11 +49,10 @@ test "a plain make is warned of if it would need the memory that's set aside" {
   expect headline(tab) == "Run 4 jobs at once" and tab.texts(css(".marker")) == ["4 cores · 30 min"]
   expect tab.texts(css(".how-to-run"))
     == ["A plain make -j4 could need up to 32 GB, more than the 28 GB left for jobs."]
-  expect tab.texts(css(".safe :is(p, li)")) == [
+  expect safe_settings(tab) == [
     "4 jobs at once",
     "Cap “Link” at 3.",
-    "The rebuild needs 24 GB at worst, in whatever order its jobs start. "
-      + "It takes 30 min in this page's own order, and may take longer in another.",
+    safe_outcome("30 min", "24 GB"),
   ]
 }
 
