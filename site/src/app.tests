@@ -36,14 +36,6 @@ test "a plan that's typed in gets the answers that were worked out by hand" {
   ]
 }
 
-test "the verdict's color says whether this machine meets the deadline" {
-  tab = open_with_two_stages()
-  for (deadline, standing) in [("50", "met"), ("49", "short"), ("39", "missed")] {
-    enter(tab, "Deadline", deadline)
-    expect tab.attribute(css(".verdict"), "data-standing") == standing
-  }
-}
-
 test "the page fits a phone" {
   tab = open_tab("/")
   tab.resize(360, 740)

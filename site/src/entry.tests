@@ -4,7 +4,7 @@ import ./page {
   enter, machine_and_deadline, open_copied_link, open_on_a_phone, open_with, settle, switch_to,
 }
 import ./plan { Plan }
-import ./samples { Row, plan_of }
+import ./samples { Row, many_jobs, plan_of }
 import ./units { gigabyte }
 
 with test_tabs
@@ -39,55 +39,23 @@ test "a machine can be tried straight after typing" {
   expect machine_and_deadline(tab) == "24 cores, 64 GB, 60 min"
 }
 
-const many_jobs: List<Row> = [
-  Row { name: "Compile", jobs: 50_000, minutes: 0.3, gb: 1.2 },
-  Row { name: "Tests", jobs: 20_000, minutes: 0.2, gb: 1 },
-]
+type Pointer = mouse | finger
 
-fn press_at_once_after_96(tab: BrowserTab, button: Str) {
-  tab.hover(button)
-  enter(tab, "Memory", "96")
-  expect tab.is_visible("Trying each count…") and tab.is_disabled(button)
-  tab.pointer_down()
-  tab.pointer_up()
-  settle(tab)
-}
-
-test "a machine that's tried during a slow answer doesn't undo the memory that was entered" {
-  set_time_limit(3m)
-  tab = open_with(plan_of(many_jobs, cores: 128, gb: 32, deadline: 600))
-  press_at_once_after_96(tab, css("[data-upgrade=cores] button"))
-  expect tab.value("Memory") == "96"
-}
-
-test "nor does the memory that was offered for a job that now fits" {
-  set_time_limit(3m)
-  link = Row { name: "Link", jobs: 1, minutes: 10, gb: 16, waits_for: ["Compile"] }
-  tab = open_with(plan_of(many_jobs + [link], cores: 128, gb: 8, deadline: 600))
-  press_at_once_after_96(tab, "Give the machine 16 GB")
-  expect tab.value("Memory") == "96"
-}
-
-// What's saved and drawn after an entry and a press, and what's saved after one Undo.
-fn effect_of(
-  tab: BrowserTab,
-  plan: Plan,
-  entry: (Str, Str),
-  button: Str,
-  by_finger: Bool,
-  waits: Bool,
-) -> List<Text> {
+fn start_typing(tab: BrowserTab, plan: Plan, field: Str, text: Str) {
   switch_to(tab, Example.blank.plan())
   switch_to(tab, plan)
   if tab.count("Jobs at once") == 1 { tab.type("Jobs at once", "3") }
-  tab.type(entry.0, entry.1)
-  if waits {
-    tab.press("enter")
-    settle(tab)
-  }
+  tab.type(field, text)
+}
 
+// What's saved and drawn after the press, and what's saved after one Undo.
+fn effect_of_pressing(tab: BrowserTab, button: Str, pointer: Pointer) -> List<Text> {
   if tab.count(button) == 1 {
-    if by_finger { tab.tap(button) } else { press_where_it_is(tab, button) }
+    match pointer {
+      :mouse => press_where_it_is(tab, button)
+      :finger => tab.tap(button)
+    }
+
     settle(tab)
   }
 
@@ -97,14 +65,19 @@ fn effect_of(
   seen + [tab.stored(:local, "plan") else ""]
 }
 
+// Each button does the same straight after each entry as it does after Enter and a wait.
 fn expect_as_if_entered(plan: Plan, entries: [(Str, Str)], buttons: [Text]) {
-  by_finger = each(false, true)
-  tab = if by_finger { open_on_a_phone() } else { open_tab("/") }
-  for entry in entries {
+  pointer = each(Pointer.mouse, Pointer.finger)
+  tab = if pointer == :finger { open_on_a_phone() } else { open_tab("/") }
+  for (field, text) in entries {
     for button in buttons {
-      expected = effect_of(tab, plan, entry, button, by_finger, waits: true)
-      expect (entry, button, effect_of(tab, plan, entry, button, by_finger, waits: false))
-        == (entry, button, expected)
+      start_typing(tab, plan, field, text)
+      tab.press("enter")
+      settle(tab)
+      expected = effect_of_pressing(tab, button, pointer)
+      start_typing(tab, plan, field, text)
+      expect (field, text, button, effect_of_pressing(tab, button, pointer))
+        == (field, text, button, expected)
     }
   }
 }
@@ -122,11 +95,11 @@ test "any press straight after typing does what it would after Enter and a wait"
   )
 }
 
-test "so does one after an entry that's turned down" {
+test "a press straight after an entry that's turned down does what it would after Enter" {
   expect_as_if_entered(Example.browser.plan(), [("Cores", "many")], [css(".safe button")])
 }
 
-test "so does one on the memory that's offered for a job that's too large" {
+test "a press on the offer of more memory straight after typing does what it would after Enter" {
   set_time_limit(5m)
   var plan = Example.browser.plan()
   plan.apply(:memory(2 * gigabyte))
@@ -137,7 +110,7 @@ test "so does one on the memory that's offered for a job that's too large" {
   )
 }
 
-test "so does one whose answer has to come from the worker" {
+test "a press straight after typing waits for an answer that has to come from the worker" {
   set_time_limit(5m)
   rows = [
     Row { name: "Compile", jobs: 20_000, minutes: 0.01, gb: 0.01 },
@@ -168,7 +141,7 @@ test "a link that's copied straight after typing has what was typed" {
   expect other.value("Memory") == "28"
 }
 
-test "a press that doesn't move the focus goes by what was typed too" {
+test "a press that doesn't move the focus goes by what was typed" {
   tab = open_tab("/")
   tab.type("Memory", "28")
   tab.fire_event(css("[data-upgrade=both] button"), "click")

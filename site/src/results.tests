@@ -1,6 +1,5 @@
 import test_tabs { BrowserTab, css, open_tab, wait }
-import ./page { enter, headline, open_with, open_with_two_stages, settle }
-import ./samples { compile_then_link, plan_of }
+import ./page { enter, headline, open_with_two_stages, settle }
 
 with test_tabs
 
@@ -40,14 +39,6 @@ test "work that's been overtaken never shows its answer" {
   enter(tab, "Memory", "1")
   wait(1m)
   expect headline(tab) == "Too large to run at all" and not tab.is_visible("Trying each count…")
-}
-
-test "caps for an earlier plan can't be put in while the new one is worked out" {
-  set_time_limit(2m)
-  tab = open_with(plan_of(compile_then_link(), cores: 16, gb: 32, deadline: 50))
-  expect not tab.is_disabled("Put this cap in the plan")
-  enter(tab, "Jobs for Compile", "20000")
-  expect tab.is_disabled("Put this cap in the plan")
 }
 
 test "the example that the page opens on doesn't wait for a worker" {

@@ -60,6 +60,12 @@ pub fn six_links(gb_each: Figure, cap: JobCount? = none) -> List<Row> {
   [Row { name: "Link", jobs: 6, minutes: 10, gb: gb_each, cap }]
 }
 
+// These are too many to be worked out in one frame.
+pub const many_jobs: List<Row> = [
+  Row { name: "Compile", jobs: 50_000, minutes: 0.3, gb: 1.2 },
+  Row { name: "Tests", jobs: 20_000, minutes: 0.2, gb: 1 },
+]
+
 // Both of B's jobs leave no room for C's in 8 GB. Capped at one each, they run side by side.
 pub fn quicker_with_caps() -> Plan {
   rows = [

@@ -127,3 +127,12 @@ test "the keys find out all that the pointer does" {
 
   expect by_keys == by_pointer and by_pointer.all(lines => lines.size == 2)
 }
+
+test "a count that's no longer tried gives way to the recommended one" {
+  tab = open_tab("/")
+  enter(tab, "Cores", "48")
+  tab.type("Jobs at once", "100")
+  expect tab.texts(css("#timeline h2")) == ["The rebuild with 100 jobs at once"]
+  enter(tab, "Cores", "8")
+  expect tab.texts(css("#timeline h2")) == ["The rebuild with 15 jobs at once"]
+}

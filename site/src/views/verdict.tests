@@ -1,6 +1,8 @@
 import random
 import test_tabs { BrowserTab, css, open_tab }
-import ../page { enter, headline, open_with, safe_outcome, safe_settings, settle, switch_to }
+import ../page {
+  enter, headline, open_with, open_with_two_stages, safe_outcome, safe_settings, settle, switch_to,
+}
 import ../plan { Plan }
 import ../samples { Row, capped, drawn_sketches, plan_of, sketched_with_caps }
 
@@ -94,7 +96,7 @@ test "taking the suggested caps doesn't hide the advice to buy memory" {
   expect upgrade_advice(tab) == ["More memory", savings]
 }
 
-test "a cap that's only as tight as memory doesn't hide it either, and advice is given once" {
+test "a cap that's only as tight as memory doesn't hide the advice to buy memory, which is given once" {
   rows = [
     Row { name: "Compile", jobs: 80, minutes: 1, gb: 1 },
     Row { name: "Link", jobs: 8, minutes: 10, gb: 12, waits_for: ["Compile"] },
@@ -137,4 +139,43 @@ test "whatever the caps, the advice says that it keeps them, and what emptying t
 
   // Both kinds of plan came up.
   expect 0 < differing < 30
+}
+
+test "the recommendation follows the deadline, typed or slid" {
+  tab = open_tab("/")
+  enter(tab, "Deadline", "111")
+  expect headline(tab) == "Run 16 jobs at once"
+  enter(tab, "Deadline", "110")
+  expect headline(tab) == "Run 17 jobs at once"
+  tab.type("Deadline slider", "6")
+  expect tab.value("Deadline") == "60" and headline(tab) == "No count up to 64 meets the deadline"
+}
+
+test "jobs may use exactly what's left" {
+  rows = [Row { name: "Compile", jobs: 24, minutes: 10, gb: 2 }]
+  tab = open_with(plan_of(rows, cores: 8, gb: 16, deadline: 40))
+  enter(tab, "Set aside", "4")
+  expect headline(tab) == "Run 6 jobs at once" and tab.texts(css(".marker")) == ["6 cores · 40 min"]
+  expect tab.texts(css(".how-to-run"))
+    == ["Memory holds no job back, and make -j6 needs 12 GB at most."]
+  enter(tab, "Set aside", "4.01")
+  expect headline(tab) == "No count meets the deadline"
+  expect tab.texts(css(".marker")) == ["5 cores · 50 min"]
+}
+
+test "jobs that need no memory still run if more than all of it is set aside" {
+  rows = [Row { name: "Tests", jobs: 4, minutes: 10, gb: 0 }]
+  tab = open_with(plan_of(rows, cores: 4, gb: 16, deadline: 20))
+  enter(tab, "Set aside", "24")
+  expect headline(tab) == "Run 2 jobs at once"
+  expect tab.texts(css("#timeline hgroup p"))
+    == ["It takes 20 min, and uses at most 0 GB of the 0 GB left for jobs."]
+}
+
+test "the verdict's color says whether this machine meets the deadline" {
+  tab = open_with_two_stages()
+  for (deadline, standing) in [("50", "met"), ("49", "short"), ("39", "missed")] {
+    enter(tab, "Deadline", deadline)
+    expect tab.attribute(css(".verdict"), "data-standing") == standing
+  }
 }
