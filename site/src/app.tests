@@ -1,5 +1,8 @@
 import test_tabs { css, open_tab }
-import ./page { enter, open_with_two_stages, settle }
+import ./page {
+  add_stage, enter, open_with_two_stages, safe_outcome, safe_settings, settle, start_from,
+  upgrade_advice,
+}
 
 with test_tabs
 
@@ -34,6 +37,26 @@ test "a plan that's typed in gets the answers that were worked out by hand" {
     "More cores",
     "Twice the cores saves 10 min, and twice the memory saves nothing.",
   ]
+}
+
+test "the example in README.md works as shown" {
+  tab = open_tab("/")
+  start_from(tab, "A blank plan")
+  expect tab.value("Cores") == "8" and tab.value("Memory") == "16"
+  enter(tab, "Deadline", "70")
+  add_stage(tab, "Compile", jobs: "120", minutes: "2", gb: "1")
+  add_stage(tab, "Link", jobs: "4", minutes: "15", gb: "7")
+  expect tab.texts(css(".answer > *")) == [
+    "Run 6 jobs at once",
+    "That's the fewest that meet the deadline of 1 h 10 min, and the rebuild takes 1 h 10 min. "
+      + "This machine has 2 cores to spare.",
+    "A plain make -j6 could need up to 28 GB.",
+  ]
+  expect safe_settings(tab)
+    == ["6 jobs at once", "Cap “Link” at 2.", safe_outcome("1 h 10 min", "14 GB")]
+  expect tab.texts(css(".findings strong"))[..2] == ["At 14 cores", "Memory"]
+  expect upgrade_advice(tab)
+    == ["More memory", "Twice the cores saves 14 min, and twice the memory saves 15 min."]
 }
 
 test "the page fits a phone" {

@@ -42,20 +42,22 @@ pub fn open_with_links(gb_each: Figure, gb: Figure) -> BrowserTab {
   open_with(plan_of(six_links(gb_each), cores: 8, gb: gb, deadline: 30))
 }
 
+pub fn add_stage(tab: BrowserTab, name: Str, jobs: Str, minutes: Str, gb: Str) {
+  tab.click("Add a stage")
+  enter(tab, css(".stage:last-of-type .title input"), name)
+  enter(tab, "Jobs for {name}", jobs)
+  enter(tab, "Minutes each for {name}", minutes)
+  enter(tab, "GB each for {name}", gb)
+}
+
 // Types in a plan that's easy to work out by hand. Twelve compiles of 10 minutes and 2 GB come
 // before one link of 10 minutes and 1 GB, on 3 cores with 8 GB and a deadline of 40 minutes. Four
 // compiles fit at once, so 1, 2, 3 and 4 or more cores take 130, 70, 50 and 40 minutes.
 pub fn open_with_two_stages() -> BrowserTab {
   tab = open_tab("/")
   start_from(tab, "A blank plan")
-  for (name, jobs, gigabytes) in [("Compile", "12", "2"), ("Link", "1", "1")] {
-    tab.click("Add a stage")
-    enter(tab, css(".stage:last-of-type .title input"), name)
-    enter(tab, "Jobs for {name}", jobs)
-    enter(tab, "Minutes each for {name}", "10")
-    enter(tab, "GB each for {name}", gigabytes)
-  }
-
+  add_stage(tab, "Compile", jobs: "12", minutes: "10", gb: "2")
+  add_stage(tab, "Link", jobs: "1", minutes: "10", gb: "1")
   enter(tab, "Cores", "3")
   enter(tab, "Memory", "8")
   enter(tab, "Deadline", "40")
@@ -92,4 +94,8 @@ pub fn safe_settings(tab: BrowserTab) -> List<Text> { tab.texts(css(".safe :is(p
 pub fn safe_outcome(time: Str, memory: Str) -> Text {
   "The rebuild needs {memory} at worst, in whatever order its jobs start. "
     + "It takes {time} in this page's own order, and may take longer in another."
+}
+
+pub fn upgrade_advice(tab: BrowserTab) -> List<Text> {
+  tab.texts(css(".findings > :last-child dd"))
 }

@@ -16,6 +16,17 @@ test "each job that's too large is named, and the page offers enough memory" {
   expect tab.value("Memory") == "12" and tab.count(css(".chart")) == 2
 }
 
+test "memory that's offered is a step to undo of its own, even straight after an entry" {
+  tab = open_tab("/")
+  enter(tab, "Memory", "2")
+  tab.click("Give the machine 12 GB")
+  expect tab.value("Memory") == "12"
+  for expected in ["2", "32"] {
+    tab.click("Undo")
+    expect tab.value("Memory") == expected
+  }
+}
+
 test "a job is too large for what's left, and the offer covers what's set aside too" {
   tab = open_tab("/")
   enter(tab, "Set aside", "20.01")

@@ -1,5 +1,6 @@
 import test_tabs { BrowserTab, css, open_tab, role }
-import ../page { enter, headline, open_with_links, start_from }
+import ../page { enter, headline, open_with, open_with_links, start_from, upgrade_advice }
+import ../samples { Row, plan_of }
 
 with test_tabs
 
@@ -107,6 +108,24 @@ test "a cap that isn't a whole number from 1 to 50,000 is turned down" {
   enter(tab, "Cap for Link", wrong)
   expect tab.is_visible("Cap for Link is still 50,000. {requirement}")
   expect tab.value("Cap for Link") == "50,000"
+}
+
+test "a field with only spaces empties a cap, but is turned down for a count of jobs" {
+  rows = [Row { name: "Tests", jobs: 24, minutes: 5, gb: 1, cap: 2 }]
+  tab = open_with(plan_of(rows, cores: 4, gb: 64, deadline: 60))
+  savings = "Twice the cores saves 15 min, and twice the memory saves nothing."
+  expect upgrade_advice(tab) == [
+    "With your caps kept: Neither",
+    "Doubling cores, memory or both saves nothing.",
+    "With no caps: More cores",
+    savings,
+  ]
+  enter(tab, "Cap for Tests", "  ")
+  expect tab.value("Cap for Tests") == "" and not tab.screen().contains("is still")
+  expect upgrade_advice(tab) == ["More cores", savings]
+  enter(tab, "Jobs for Tests", "  ")
+  expect tab.value("Jobs for Tests") == "24" and tab.screen().contains("is still")
+  expect tab.is_visible("Jobs for Tests is still 24. It has to be a whole number from 1 to 50,000.")
 }
 
 // The hint is covered while it's level with the last button.

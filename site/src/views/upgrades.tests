@@ -54,6 +54,17 @@ test "a machine with more cores than the page takes is compared, but can't be tr
   expect tab.count(css("#upgrades li")) == 4 and tab.count(css("#upgrades button")) == 1
 }
 
+test "a machine with more memory than the page takes is compared, but can't be tried" {
+  tab = open_with(plan_of(compile_then_link(), cores: 16, gb: 50_000.01, deadline: 50))
+  expect tab.texts(css("#upgrades .name small")) == [
+    "16 cores, 50,000.01 GB",
+    "32 cores, 50,000.01 GB",
+    "16 cores, 100,000.02 GB",
+    "32 cores, 100,000.02 GB",
+  ]
+  expect tab.texts(css("#upgrades li:has(button) .name b")) == ["Twice the cores"]
+}
+
 // Four links fit in 54 GB. Only three would in twice the 22 that's left, and five in the whole 64.
 test "the same amount is set aside on each machine, which is labelled by its whole memory" {
   rows = [

@@ -2,9 +2,12 @@ import random
 import test_tabs { BrowserTab, css, open_tab }
 import ../page {
   enter, headline, open_with, open_with_two_stages, safe_outcome, safe_settings, settle, switch_to,
+  upgrade_advice,
 }
 import ../plan { Plan }
-import ../samples { Row, capped, drawn_sketches, plan_of, sketched_with_caps }
+import ../samples {
+  Row, capped, compile_then_link, drawn_sketches, plan_of, six_links, sketched_with_caps,
+}
 
 with test_tabs
 
@@ -58,6 +61,27 @@ test "a plain make is warned of if it would need the memory that's set aside" {
   ]
 }
 
+test "a plain make is said to ignore caps, and to need more than what's left for jobs" {
+  rows = compile_then_link(link_cap: 2)
+  tab = open_with(plan_of(rows, cores: 16, gb: 32, deadline: 50, set_aside: 4))
+  expect headline(tab) == "Run 8 jobs at once"
+  expect tab.texts(css(".how-to-run")) == [
+    "A plain make -j8 ignores caps, and could need up to 72 GB, more than the 28 GB left for jobs.",
+  ]
+}
+
+test "a missed deadline names the memory that's left for jobs, and then the cap" {
+  rows = six_links(gb_each: 10, cap: 3)
+  tab = open_with(plan_of(rows, cores: 8, gb: 24, deadline: 29, set_aside: 4))
+  expect tab.texts(css(".answer > *")) == [
+    "No count meets the deadline",
+    "The fastest from 1 to 64 is 2 jobs at once, which takes 30 min and not 29 min. "
+      + "With 20 GB of memory left for jobs, even a core for every job is too slow "
+      + "in this page's own order of jobs. Another order or other caps might make it. "
+      + "With the cap on “Link”, the longest chain takes 20 min.",
+  ]
+}
+
 test "memory is only blamed for the page's own order of jobs" {
   rows = [
     Row { name: "Compile", jobs: 40, minutes: 3, gb: 1 },
@@ -73,8 +97,6 @@ test "memory is only blamed for the page's own order of jobs" {
   enter(tab, "Cap for Compile", "3")
   expect headline(tab) == "Run 4 jobs at once" and tab.texts(css(".marker")) == ["4 cores · 48 min"]
 }
-
-fn upgrade_advice(tab: BrowserTab) -> List<Text> { tab.texts(css(".findings > :last-child dd")) }
 
 test "taking the suggested caps doesn't hide the advice to buy memory" {
   tab = open_tab("/")
@@ -112,6 +134,29 @@ test "a cap that's only as tight as memory doesn't hide the advice to buy memory
   ]
   enter(tab, "Cap for Link", "8")
   expect upgrade_advice(tab) == ["With your caps kept: More memory", savings]
+}
+
+test "the same upgrade is given with no caps too, if it then saves another amount" {
+  rows = [Row { name: "Tests", jobs: 24, minutes: 5, gb: 1, cap: 6 }]
+  tab = open_with(plan_of(rows, cores: 4, gb: 64, deadline: 60))
+  expect upgrade_advice(tab) == [
+    "With your caps kept: More cores",
+    "Twice the cores saves 10 min, and twice the memory saves nothing.",
+    "With no caps: More cores",
+    "Twice the cores saves 15 min, and twice the memory saves nothing.",
+  ]
+}
+
+test "two upgrades that save the same few minutes are both said to barely help" {
+  rows = [
+    Row { name: "Compile", jobs: 4, minutes: 1, gb: 0 },
+    Row { name: "Link", jobs: 2, minutes: 1, gb: 4, waits_for: ["Compile"] },
+    Row { name: "Tests", jobs: 1, minutes: 60, gb: 1, waits_for: ["Link"] },
+  ]
+  tab = open_with(plan_of(rows, cores: 2, gb: 4, deadline: 70))
+  expect tab.texts(css("#upgrades .time > b"))
+    == ["1 h 4 min", "1 h 3 min", "1 h 3 min", "1 h 2 min"]
+  expect upgrade_advice(tab) == ["Either one, but barely", "Doubling cores or memory saves 1 min."]
 }
 
 test "whatever the caps, the advice says that it keeps them, and what emptying them would give" {
