@@ -2,6 +2,8 @@
 import ./chains { Chain, Pace, are_times_ahead, span }
 import ./plan { JobCount, Stage, has_known_waits }
 
+part proofs/build
+
 // Stages that can all be run in this much memory. `times_ahead` has the time of the longest chain
 // that starts at each, without caps, and `order` has their positions, with the most urgent first.
 pub type Build {
@@ -172,22 +174,6 @@ fn by_urgency(stages: [Stage], pace: Pace, ahead: [Int]) -> List<Size> {
   order
 }
 
-// A stage has more time ahead than any that waits for it, so it comes before those.
-proof fn urgency_keeps_the_waits(stages: [Stage], pace: Pace, ahead: [Int], order: [Size]) {
-  require has_known_waits(stages)
-    and are_times_ahead(stages, pace, ahead)
-    and is_by_urgency(ahead, order)
-  require every at in order { at < stages.size }
-  require every at in 0..stages.size { order.has(at) }
-  claim is_in_order(stages, order)
-
-  prove every rank in 0..order.size {
-    every other in stages[order[rank]].waits_for {
-      ahead[other] > ahead[order[rank]] and order.has(other)
-    }
-  }
-}
-
 // The longest chain that starts at this stage.
 fn chain_from(stages: [Stage], pace: Pace, ahead: [Int], order: [Size], first: Size) -> Chain {
   proved require are_times_ahead(stages, pace, ahead) and first < stages.size
@@ -269,45 +255,4 @@ pub fn Build.without_caps(self) -> Build {
 pub spec fn are_uncapped(stages: [Stage], emptied: [Stage]) -> Bool {
   emptied.size == stages.size
     and every at, stage in stages { emptied[at] == Stage { ..stage, cap: none } }
-}
-
-// A build's urgencies follow from its stages, however it was made.
-pub proof fn is_set_by_its_stages(first: Build, second: Build) {
-  require first.stages == second.stages and first.memory == second.memory
-  claim first == second
-
-  prove every at in 0..first.stages.size { first.times_ahead[at] == second.times_ahead[at] } by {
-    has_one_time_ahead(first.stages, first.times_ahead, second.times_ahead, at)
-  }
-
-  has_one_order(
-    first.times_ahead,
-    first.order,
-    second.order,
-    min(first.order.size, second.order.size),
-  )
-}
-
-// By induction on the stages that wait for this one, each of which has less time ahead.
-proof fn has_one_time_ahead(stages: [Stage], first: [Int], second: [Int], at: Size) {
-  require are_times_ahead(stages, :uncapped, first) and are_times_ahead(stages, :uncapped, second)
-  require at < stages.size
-  claim first[at] == second[at]
-  decreases first[at]
-
-  prove every next in 0..stages.size {
-    if stages[next].waits_for.has(at) { first[next] == second[next] }
-  } by {
-    if stages[next].waits_for.has(at) { has_one_time_ahead(stages, first, second, next) }
-  }
-}
-
-// Two lists of the same stages that are both by urgency agree on their first `size` places.
-proof fn has_one_order(ahead: [Int], first: [Size], second: [Size], size: Size) {
-  require is_by_urgency(ahead, first) and is_by_urgency(ahead, second)
-  require (every at in first { second.has(at) }) and every at in second { first.has(at) }
-  require size <= first.size and size <= second.size
-  claim every rank in 0..size { first[rank] == second[rank] }
-
-  if size > 0 { has_one_order(ahead, first, second, size - 1) }
 }

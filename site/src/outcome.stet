@@ -8,6 +8,8 @@ import ./schedule { Schedule }
 import ./sweep { Sweep }
 import ./units { minute }
 
+part proofs/set_aside, proofs/upgrades
+
 pub type Answer = no_stages | impossible(Obstacle) | ready(Forecast)
 
 // An answer, with the plan that it's about. An obstacle names that plan's stages by their
@@ -96,71 +98,4 @@ pub fn Attempt.outcome(self) -> Outcome {
 
   forecast = Forecast(@sweep, @plan.cores, @plan.deadline_minutes * minute)
   Outcome { plan: @plan, answer: :ready(forecast) }
-}
-
-// At this moment jobs use no memory at all, or what they use and what the plan sets aside both fit
-// in the machine. It goes by the figures that were typed, and not by any that were worked out.
-spec fn spares_the_system(plan: Plan, upgrade: Upgrade, batches: [Batch], time: Int) -> Bool {
-  used = rules.memory_in_use(batches, time)
-  whole = if upgrade is :memory | :both { 2 * plan.memory } else { Int(plan.memory) }
-  used <= 0 or used + plan.set_aside <= whole
-}
-
-// That holds for any count, on this machine and with twice the memory.
-pub proof fn schedules_spare_the_system(outcome: Outcome, schedule: Schedule, time: Int) {
-  claim if outcome.answer is :ready(forecast) and schedule.build == forecast.build {
-    spares_the_system(outcome.plan, :as_it_is, schedule.batches, time)
-  }
-
-  claim if outcome.answer is :ready(forecast) and schedule.build == forecast.roomy_survey.build {
-    spares_the_system(outcome.plan, :memory, schedule.batches, time)
-  }
-}
-
-// The batches are any order of jobs at all.
-pub proof fn safe_settings_spare_the_system(
-  outcome: Outcome,
-  upgrade: Upgrade,
-  batches: List<Batch>,
-  time: Int,
-) {
-  claim if outcome.answer is :ready(forecast)
-      and forecast.safe_settings() returns chosen
-      and caps.keeps_to(outcome.plan.stages, chosen.caps, chosen.count, batches, time) {
-    spares_the_system(outcome.plan, :as_it_is, batches, time)
-  }
-
-  claim if outcome.answer is :ready(forecast)
-      and forecast.quickest_safe(upgrade) returns quickest
-      and caps.keeps_to(outcome.plan.stages, quickest.caps, quickest.count, batches, time) {
-    spares_the_system(outcome.plan, upgrade, batches, time)
-  }
-}
-
-// Nor is any more kept from jobs than was asked, so with nothing set aside they have it all.
-pub proof fn jobs_get_all_the_rest(outcome: Outcome) {
-  claim if outcome.answer is :ready(forecast) {
-    plan = outcome.plan
-    forecast.build.memory + plan.set_aside >= plan.memory
-      and forecast.roomy_survey.build.memory + plan.set_aside >= 2 * plan.memory
-  }
-}
-
-// What a plan is told that it would get with no caps is just what it gets once they're emptied.
-pub proof fn uncapped_advice_is_that_of_the_emptied_plan(capped: Outcome, emptied: Outcome) {
-  require are_uncapped(capped.plan.stages, emptied.plan.stages)
-  require capped.plan.cores == emptied.plan.cores and capped.plan.ram() == emptied.plan.ram()
-  claim if capped.answer is :ready(before) and emptied.answer is :ready(after) {
-    before.better_buy(pace: :uncapped) == after.better_buy() and every upgrade: Upgrade {
-      before.saving(upgrade, pace: :uncapped) == after.saving(upgrade)
-        and before.is_slight(upgrade, pace: :uncapped) == after.is_slight(upgrade)
-    }
-  }
-
-  if capped.answer is :ready(before) and emptied.answer is :ready(after) {
-    is_set_by_its_stages(before.build.without_caps(), after.build)
-    prove every upgrade: Upgrade {
-      before.finish_with(upgrade, pace: :uncapped) == after.finish_with(upgrade)
-    }
-  }
 }
