@@ -1,7 +1,7 @@
 // Puts a forecast into words.
 import ./chains { Pace }
 import ./forecast { Forecast, Lateness, Upgrade, near_enough_percent }
-import ./plan { Stage, shows_nothing }
+import ./plan { NameRefusal, Stage, max_name_length }
 import ./ram { Ram }
 import ./sweep { Trial }
 import ./units { memory_text, time_text }
@@ -11,19 +11,6 @@ pub data Finding { answer: Text, reason: Text }
 
 pub fn jobs_at_once(count: Int) -> Text {
   if count == 1 { "1 job at a time" } else { "{count} jobs at once" }
-}
-
-// A stage's name, in a form that can't turn the words around it right to left.
-fn name_of(stage: Stage) -> Text {
-  if shows_nothing(stage.name) { return "(no name)" }
-  var name = ""
-  for char in stage.name.chars {
-    is_direction_control = char is '\u{202a}'..='\u{202e}' | '\u{2066}'..='\u{2069}'
-    if not is_direction_control { name.push_char(char) }
-  }
-
-  // These two marks keep a name's own direction to itself.
-  if name.is_ascii() { name } else { "\u{2068}{name}\u{2069}" }
 }
 
 // If memory is set aside, a figure could be the whole or what's left, so these say which it is.
@@ -100,8 +87,9 @@ fn fit_to_machine(forecast: Forecast, chosen: Trial) -> Text {
 // What to do about a stage's cap, given the one that it has.
 fn cap_advice(stage: Stage, cap: Int) -> Text {
   match stage.cap {
-    some(own) => "Lower the cap on “{name_of(stage)}” from {own.with_commas()} to {cap}."
-    none => "Cap “{name_of(stage)}” at {cap}."
+    some(own) =>
+      "Lower the cap on “{stage.name_for_a_sentence()}” from {own.with_commas()} to {cap}."
+    none => "Cap “{stage.name_for_a_sentence()}” at {cap}."
   }
 }
 
@@ -159,7 +147,7 @@ fn caps_on(stages: [Stage]) -> Text {
 }
 
 fn listed(stages: [Stage]) -> Text {
-  names = stages.map(stage => "“{name_of(stage)}”")
+  names = stages.map(stage => "“{stage.name_for_a_sentence()}”")
   if names.size < 2 { return names.join("") }
   "{names[..names.size - 1].join(", ")} and {names[names.size - 1]}"
 }
@@ -189,7 +177,7 @@ pub fn knee(forecast: Forecast) -> Finding {
 pub fn limit(forecast: Forecast) -> Finding {
   capped = forecast.lengthened_by()
   longest = if capped.is_empty() { forecast.chain } else { forecast.capped_chain }
-  names = longest.positions.map(at => name_of(forecast.build.stages[at])).join(" → ")
+  names = longest.positions.map(at => forecast.build.stages[at].name_for_a_sentence()).join(" → ")
   (floor, chain) = (time_text(forecast.floor), time_text(longest.time))
   held = "With cores to spare, {memory_for_jobs(forecast.ram)} holds the rebuild to {floor}"
     + "{unless_outrun(forecast, forecast.floor)}."
@@ -251,12 +239,19 @@ pub fn effect(forecast: Forecast, upgrade: Upgrade, pace: Pace = :capped) -> Tex
 }
 
 pub fn too_large(stage: Stage, ram: Ram) -> Text {
-  "One job of “{name_of(stage)}” needs {memory_text(stage.memory)}, and the machine has "
+  "One job of “{stage.name_for_a_sentence()}” needs {memory_text(stage.memory)}, and the machine has "
     + "{memory_text(ram.for_jobs())}{left_for_jobs(ram)}."
 }
 
 pub fn circle(stages: [Stage], positions: [Size]) -> Text {
-  names = positions.map(at => "“{name_of(stages[at])}”")
+  names = positions.map(at => "“{stages[at].name_for_a_sentence()}”")
   if names.size == 1 { return "{names[0]} waits for itself." }
   "{names[0]} waits for {(names[1..] + [names[0]]).join(", which waits for ")}."
+}
+
+pub fn refused_name(refusal: NameRefusal) -> Text {
+  match refusal {
+    :unusable => "A stage needs a name of 1 to {max_name_length} characters."
+    :taken(name) => "Another stage is already called “{name}”."
+  }
 }

@@ -138,7 +138,9 @@ fn Plan.change_stage(edit self, at: Size, change: StageChange) {
   claim is_changed(old @stages, (old @stages)[at], @stages[at], change)
 
   match change {
-    :name(name) => if not @is_name_taken(name, except: @stages[at].id) { @stages[at].name = name }
+    :name(name) => if not has_name(@stages, name, except: @stages[at].id) {
+      @stages[at].name = name
+    }
     :jobs(jobs) => @stages[at].jobs = jobs
     :time(time) => @stages[at].time = time
     :memory(memory) => @stages[at].memory = memory

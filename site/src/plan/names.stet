@@ -1,4 +1,6 @@
-// The rules for stages' names.
+// All the rules for stages' names. No two names in a plan look alike. The editor refuses a name
+// that's taken or shows nothing. A link or a save is never refused for those, so there a repeated
+// name is numbered, and one that shows nothing is called "(no name)" in sentences.
 part of plan
 
 pub const max_name_length = 40
@@ -42,17 +44,21 @@ fn has_name(stages: [Stage], name: Name, except: Int? = none) -> Bool {
   false
 }
 
-// The editor refuses a name that shows nothing, but a link or an earlier save may have one.
-pub fn shows_nothing(name: Str) -> Bool {
+fn shows_nothing(name: Str) -> Bool {
   name.chars.all(char => {
     is_control = char is '\u{0}'..='\u{1f}' | '\u{7f}'..='\u{9f}'
     is_control or char.is_space() or unicode.is_default_ignorable(char)
   })
 }
 
-// Whether another stage has this name, which would make a message about either one unclear.
-pub fn Plan.is_name_taken(self, name: Name, except: Int) -> Bool {
-  has_name(@stages, name, except: except)
+pub type NameRefusal = unusable | taken(Name)
+
+// The name that was typed for this stage, without the spaces around it.
+pub fn Plan.read_name(self, id: StageId, typed: Str) -> Name fails NameRefusal {
+  if shows_nothing(typed) { fail NameRefusal.unusable }
+  name = Name.of(unicode.trim(typed)) else fail NameRefusal.unusable
+  if has_name(@stages, name, except: id) { fail NameRefusal.taken(name) }
+  name
 }
 
 // The first stage of each name keeps it, and the others are numbered.
@@ -84,4 +90,17 @@ fn unused_name(stages: [Stage], stem: Str, first: Int) -> Name {
     if made is some(name) and not has_name(stages, name) { return name }
     number += 1
   }
+}
+
+// The name in a form that can be seen, and can't turn the words around it right to left.
+pub fn Stage.name_for_a_sentence(self) -> Text {
+  if shows_nothing(@name) { return "(no name)" }
+  var name = ""
+  for char in @name.chars {
+    is_direction_control = char is '\u{202a}'..='\u{202e}' | '\u{2066}'..='\u{2069}'
+    if not is_direction_control { name.push_char(char) }
+  }
+
+  // These two marks keep a name's own direction to itself.
+  if name.is_ascii() { name } else { "\u{2068}{name}\u{2069}" }
 }

@@ -25,3 +25,11 @@ test "a stage can't take a name that looks like another's" {
   plan.apply(:stage(0, :name(alike)))
   expect plan.stages[0].name == alike
 }
+
+test "a name that's typed is trimmed, and refused if it shows nothing, is too long or is taken" {
+  plan = four_stages()
+  expect plan.read_name(0, " Link\u{a0}") == "Link" and plan.read_name(0, "A") == "A"
+  expect plan.read_name(0, "é".repeat(40)) == "é".repeat(40)
+  expect plan.read_name(0, each("", " \u{ad}", "é".repeat(41))) fails :unusable
+  expect plan.read_name(0, "B ") fails :taken("B")
+}

@@ -1,13 +1,10 @@
 // The editor for a build's stages.
 import icons { Icon }
 import text_search
-import unicode
 import widgets/combobox { MultiSelect, Option }
 import widgets/toasts
 import ../document
-import ../plan {
-  JobCount, Name, Plan, Stage, StageChange, max_name_length, max_stages, shows_nothing,
-}
+import ../plan { JobCount, Plan, Stage, StageChange, max_stages }
 import ../quantity { Quantity }
 import ../wording { left_for_jobs }
 import ./number_field { NumberField, OptionalNumberField }
@@ -45,14 +42,8 @@ view StageCard(plan: Plan, stage: Stage) {
   fn change(part: StageChange) { document.change(:stage(stage.id, part)) }
 
   fn rename(typed: Str) {
-    given = if shows_nothing(typed) { none } else { Name.of(unicode.trim(typed)) }
-    name = given else return toasts.show(
-      "A stage needs a name of 1 to {max_name_length} characters.",
-      kind: :error,
-    )
-
-    if plan.is_name_taken(name, except: stage.id) {
-      return toasts.show("Another stage is already called “{name}”.", kind: :error)
+    name = plan.read_name(stage.id, typed) catch refusal {
+      return toasts.show(wording.refused_name(refusal), kind: :error)
     }
 
     change(:name(name))
