@@ -251,6 +251,13 @@ pub fn Build.without_caps(self) -> Build {
   Build { ..self, stages: @stages.map(stage => Stage { ..stage, cap: none }) }
 }
 
+// Whether a build is timed with its own caps, or as if they'd all been emptied.
+pub type Capping = kept | emptied
+
+pub fn Build.under(self, capping: Capping) -> Build {
+  if capping == :kept { self } else { @without_caps() }
+}
+
 // They're the same stages, with every cap emptied.
 pub spec fn are_uncapped(stages: [Stage], emptied: [Stage]) -> Bool {
   emptied.size == stages.size

@@ -1,11 +1,11 @@
 // A finished sweep, with the machine and the deadline. Each part draws one kind of conclusion from
 // it.
-import ./build { Build }
+import ./build { Build, Capping }
 import ./chains { Chain, Pace }
 import ./demand
 import ./idle
 import ./plan { JobCount, Stage, rounds }
-import ./ram { Ram }
+import ./ram { Ram, Scale }
 import ./schedule { Schedule }
 import ./survey { Settings, Survey, are_safe, are_timed_truly }
 import ./sweep { Sweep, Trial, UncappedTrial, finish_time, idle_time_with, roomy_build }

@@ -13,8 +13,8 @@ pub fn Offer.change(self, outcome: Outcome, plan: Plan) -> Change? {
   // A machine that's tried has the plan's own cores and memory, or twice them.
   claim if self is :machine(upgrade) and result is some(change) {
     change is :machine(cores, memory)
-      and cores == plan.cores * upgrade.core_factor
-      and memory == plan.memory * upgrade.memory_factor
+      and cores == plan.cores * upgrade.core_scale.factor
+      and memory == plan.memory * upgrade.memory_scale.factor
   }
 
   // The memory that's given is more than the plan has, and leaves room for every job.

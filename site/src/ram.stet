@@ -11,17 +11,23 @@ pub fn Ram.for_jobs(self) -> Amount {
   max(0, @whole - @set_aside)
 }
 
-// The system needs no more on a larger machine.
-pub fn Ram.doubled(self) -> Ram {
-  claim result.whole == 2 * @whole and result.set_aside == @set_aside
-  claim result.for_jobs() >= @for_jobs()
+// A machine that's compared has as much of something as this one, or twice as much.
+pub table Scale | factor: Int {
+  same          | 1
+  twice         | 2
+}
 
-  Ram { ..self, whole: 2 * @whole }
+// The system needs no more on a larger machine.
+pub fn Ram.scaled(self, scale: Scale) -> Ram {
+  claim result.whole == if scale == :twice { 2 * @whole } else { @whole }
+  claim result.set_aside == @set_aside and result.for_jobs() >= @for_jobs()
+
+  Ram { ..self, whole: scale.factor * @whole }
 }
 
 test "jobs get what isn't set aside, and twice the memory doesn't double that part" {
   (set_aside, left, left_of_twice) =
     each((0, 32, 64), (4, 28, 60), (32, 0, 32), (40, 0, 24), (70, 0, 0))
   ram = Ram { whole: 32, set_aside }
-  expect ram.for_jobs() == left and ram.doubled().for_jobs() == left_of_twice
+  expect ram.for_jobs() == left and ram.scaled(:twice).for_jobs() == left_of_twice
 }

@@ -49,7 +49,7 @@ pub fn idle_time_with(build: Build, cores: Int) -> Idle {
 }
 
 // The same build on a machine with twice the memory.
-pub fn roomy_build(build: Build, ram: Ram) -> Build { build.with_memory(ram.doubled().for_jobs()) }
+pub fn roomy_build(build: Build, ram: Ram) -> Build { build.with_memory(ram.scaled(:twice).for_jobs()) }
 
 pub fn Sweep.new(build: Build, ram: Ram) -> Sweep {
   require build.memory == ram.for_jobs()

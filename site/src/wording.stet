@@ -1,5 +1,5 @@
 // Puts a forecast into words.
-import ./chains { Pace }
+import ./build { Capping }
 import ./forecast { Forecast, Lateness, Upgrade, near_enough_percent }
 import ./plan { NameRefusal, Stage, max_name_length }
 import ./ram { Ram }
@@ -23,7 +23,7 @@ pub fn memory_for_jobs(ram: Ram) -> Text {
 }
 
 pub fn with_twice_the_memory(ram: Ram) -> Text {
-  larger = ram.doubled()
+  larger = ram.scaled(:twice)
   left = if ram.set_aside > 0 { " ({memory_text(larger.for_jobs())} for jobs)" } else { "" }
   "With {memory_text(larger.whole)}{left}"
 }
@@ -211,12 +211,14 @@ pub fn limit(forecast: Forecast) -> Finding {
   }
 }
 
-pub fn better_buy(forecast: Forecast, pace: Pace = :capped) -> Finding {
-  (cores, memory) = (effect(forecast, :cores, pace: pace), effect(forecast, :memory, pace: pace))
+pub fn better_buy(forecast: Forecast, capping: Capping = :kept) -> Finding {
+  (cores, memory) =
+    (effect(forecast, :cores, capping: capping), effect(forecast, :memory, capping: capping))
   compared = "Twice the cores {cores}, and twice the memory {memory}."
-  is_slight = forecast.is_slight(:cores, pace: pace) and forecast.is_slight(:memory, pace: pace)
+  is_slight =
+    forecast.is_slight(:cores, capping: capping) and forecast.is_slight(:memory, capping: capping)
   barely = if is_slight { ", but barely" } else { "" }
-  match forecast.better_buy(pace: pace) {
+  match forecast.better_buy(capping: capping) {
     :cores => Finding { answer: "More cores{barely}", reason: compared }
     :memory => Finding { answer: "More memory{barely}", reason: compared }
     :either => Finding { answer: "Either one{barely}", reason: "Doubling cores or memory {cores}." }
@@ -226,14 +228,14 @@ pub fn better_buy(forecast: Forecast, pace: Pace = :capped) -> Finding {
     }
     :only_both => Finding {
       answer: "Only both together",
-      reason: "Neither helps alone, but doubling both {effect(forecast, :both, pace: pace)}.",
+      reason: "Neither helps alone, but doubling both {effect(forecast, :both, capping: capping)}.",
     }
   }
 }
 
 // More memory can cost time, by letting a job start that then gets in a more urgent one's way.
-pub fn effect(forecast: Forecast, upgrade: Upgrade, pace: Pace = :capped) -> Text {
-  saving = forecast.saving(upgrade, pace: pace)
+pub fn effect(forecast: Forecast, upgrade: Upgrade, capping: Capping = :kept) -> Text {
+  saving = forecast.saving(upgrade, capping: capping)
   if saving == 0 { return "saves nothing" }
   if saving > 0 { "saves {time_text(saving)}" } else { "costs {time_text(-saving)}" }
 }

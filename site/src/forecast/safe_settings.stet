@@ -23,7 +23,11 @@ pub fn Forecast.quickest_safe(self, upgrade: Upgrade) -> Settings {
   }
 
   cores = @machine(upgrade).cores
-  if upgrade.memory_factor == 2 { @roomy_survey.quickest(cores) } else { @survey.quickest(cores) }
+  if upgrade.memory_scale == :twice {
+    @roomy_survey.quickest(cores)
+  } else {
+    @survey.quickest(cores)
+  }
 }
 
 // The stages whose caps the safe settings add or lower, each with its new cap.

@@ -34,6 +34,6 @@ test "each machine's best time agrees with the model, with its caps and with non
       most,
       at => Int(model.play(sketched(sketches), at + 1, memory - set_aside).size),
     )
-    expect uncapped.min() == forecast.finish_with(upgrade, pace: :uncapped)
+    expect uncapped.min() == forecast.finish_with(upgrade, capping: :emptied)
   }
 }

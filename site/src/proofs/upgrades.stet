@@ -6,16 +6,16 @@ pub proof fn uncapped_advice_is_that_of_the_emptied_plan(capped: Outcome, emptie
   require are_uncapped(capped.plan.stages, emptied.plan.stages)
   require capped.plan.cores == emptied.plan.cores and capped.plan.ram() == emptied.plan.ram()
   claim if capped.answer is :ready(before) and emptied.answer is :ready(after) {
-    before.better_buy(pace: :uncapped) == after.better_buy() and every upgrade: Upgrade {
-      before.saving(upgrade, pace: :uncapped) == after.saving(upgrade)
-        and before.is_slight(upgrade, pace: :uncapped) == after.is_slight(upgrade)
+    before.better_buy(capping: :emptied) == after.better_buy() and every upgrade: Upgrade {
+      before.saving(upgrade, capping: :emptied) == after.saving(upgrade)
+        and before.is_slight(upgrade, capping: :emptied) == after.is_slight(upgrade)
     }
   }
 
   if capped.answer is :ready(before) and emptied.answer is :ready(after) {
     is_set_by_its_stages(before.build.without_caps(), after.build)
     prove every upgrade: Upgrade {
-      before.finish_with(upgrade, pace: :uncapped) == after.finish_with(upgrade)
+      before.finish_with(upgrade, capping: :emptied) == after.finish_with(upgrade)
     }
   }
 }

@@ -16,7 +16,7 @@ const share_columns: List<Text> = ["Working"] + Cause.all.map(cause => Text(caus
 fn columns_for(ram: Ram) -> List<Column> {
   [column("cores", "Jobs at once"), column("finish", "Finishing time")]
     + share_columns.map(label => column(label, label, numeric: true, has_data: false))
-    + [column("roomy_finish", "With {memory_text(ram.doubled().whole)}")]
+    + [column("roomy_finish", "With {memory_text(ram.scaled(:twice).whole)}")]
 }
 
 pub view TrialTable(forecast: Forecast) {

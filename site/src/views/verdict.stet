@@ -64,7 +64,7 @@ view HowToRun(forecast: Forecast, count: Int) {
 // Caps that were only taken for want of memory would hide what more of it saves.
 view BetterBuy(forecast: Forecast) {
   live kept = wording.better_buy(forecast)
-  live emptied = wording.better_buy(forecast, pace: :uncapped)
+  live emptied = wording.better_buy(forecast, capping: :emptied)
 
   <Fact proviso={if forecast.has_caps() { "With your caps kept" } else { none }} finding={@kept}/>
   if @emptied != @kept { <Fact proviso="With no caps" finding={@emptied}/> }
