@@ -10,9 +10,10 @@ import ./sweep { Trial }
 // The time at the top of the chart. The first few counts are often left above it, since one core is
 // so slow that it would flatten the part that matters.
 pub fn ceiling(forecast: Forecast) -> Int {
-  fastest = forecast.fastest_within(forecast.trials.size).finish
-  of_interest = max(forecast.deadline, forecast.trials[forecast.cores - 1].finish)
-  slowest = forecast.trials.map(trial => trial.finish).max() else fastest
+  series = forecast.sweep.series()
+  fastest = series.best_within(forecast.sweep.tried())
+  of_interest = max(forecast.deadline, series.finish(forecast.cores))
+  slowest = series.finishes.max() else fastest
   span = max(1, min(max(2 * fastest, of_interest * 3 / 2), slowest * 5 / 4))
   span.round_up(axis.time_step(span, 6))
 }
@@ -28,8 +29,9 @@ pub fn finish_line(trials: [Trial], top: Int) -> Text {
   points(trials, top, trial => trial.finish * trial.cores).join(" ")
 }
 
-pub fn roomy_line(trials: [Trial], top: Int) -> Text {
-  points(trials, top, trial => trial.roomy_finish * trial.cores).join(" ")
+// `finishes` has each count's time with twice the memory.
+pub fn roomy_line(trials: [Trial], finishes: [Int], top: Int) -> Text {
+  points(trials, top, trial => finishes[trial.cores - 1] * trial.cores).join(" ")
 }
 
 pub fn work_layer(trials: [Trial], top: Int) -> Text {

@@ -2,13 +2,8 @@ import ./idle { Idle }
 import ./samples { forecast_of, stages_of }
 
 const trials: List<Trial> = [
-  Trial { cores: 1, finish: 80, idle: Idle {}, roomy_finish: 80 },
-  Trial {
-    cores: 2,
-    finish: 70,
-    idle: Idle { memory: 30, waiting: 20, no_jobs: 10 },
-    roomy_finish: 50,
-  },
+  Trial { cores: 1, finish: 80, idle: Idle {} },
+  Trial { cores: 2, finish: 70, idle: Idle { memory: 30, waiting: 20, no_jobs: 10 } },
 ]
 
 test "the layers stack up to the curve" {
@@ -17,7 +12,7 @@ test "the layers stack up to the curve" {
   expect idle_layer(trials, 100, :waiting) == "50.00,20.00 100.00,35.00 100.00,45.00 50.00,20.00"
   expect idle_layer(trials, 100, :no_jobs) == "50.00,20.00 100.00,30.00 100.00,35.00 50.00,20.00"
   expect finish_line(trials, 100) == "50.00,20.00 100.00,30.00"
-  expect roomy_line(trials, 100) == "50.00,20.00 100.00,50.00"
+  expect roomy_line(trials, [80, 50], 100) == "50.00,20.00 100.00,50.00"
 }
 
 test "time that's held by a cap lies between memory and waiting" {
@@ -28,7 +23,7 @@ test "time that's held by a cap lies between memory and waiting" {
 
 test "shares add up to 100, and a tiny one isn't shown as nothing" {
   expect shares(trials[1]) == ["57%", "22%", "0%", "14%", "7%"]
-  nearly_full = Trial { cores: 1, finish: 1000, idle: Idle { waiting: 1 }, roomy_finish: 1000 }
+  nearly_full = Trial { cores: 1, finish: 1000, idle: Idle { waiting: 1 } }
   expect shares(nearly_full) == ["100%", "0%", "0%", "<1%", "0%"]
 }
 

@@ -6,7 +6,7 @@ test "a count that's too slow can lie beyond one that's quick enough" {
   // A third core lets two of C's jobs take the memory that B is about to need.
   stages = stages_of([(1, 1, 1, []), (1, 5, 3, [0]), (3, 2, 1, [])])
   forecast = forecast_of(stages, 3, 4, 6)
-  expect forecast.trials[..4].map(trial => trial.finish) == [12, 6, 7, 7]
+  expect forecast.sweep.series().finishes[..4] == [12, 6, 7, 7]
   expect forecast.recommended()?.cores == 2
   expect forecast.fastest_within(3).cores == 2 and forecast.floor == 6
 
@@ -19,6 +19,6 @@ test "the cores' time is shared out by the memory that's left" {
   expect forecast.recommended() is none and forecast.why_late() == :memory
 
   // That leaves 240 of the 320 for work.
-  expect forecast.trials[7].finish == 40
-  expect forecast.trials[7].idle == idle.Idle { memory: 60, no_jobs: 20 }
+  expect forecast.sweep.trial(8).finish == 40
+  expect forecast.sweep.trial(8).idle == idle.Idle { memory: 60, no_jobs: 20 }
 }

@@ -23,8 +23,8 @@ pub type Outcome { pub readonly plan: Plan, pub readonly answer: Answer }
   }
   claim if @answer is :impossible(:circle(named)) { is_circle(@plan.stages, named) }
   claim if @answer is :ready(forecast) {
-    is_build_of(@plan, forecast.build)
-      and forecast.ram == @plan.ram()
+    is_build_of(@plan, forecast.sweep.build)
+      and forecast.sweep.ram == @plan.ram()
       and forecast.cores == @plan.cores
       and forecast.deadline == @plan.deadline_minutes * minute
   }
@@ -64,23 +64,24 @@ pub fn start(plan: Plan, earlier: Sweep?) -> Start {
   :under_way(Attempt { plan, sweep })
 }
 
-fn Attempt.has_all_trials(self) -> Bool { @sweep.trials.size >= counts_to_try(@plan.cores) }
+fn Attempt.has_tried_all(self) -> Bool { @sweep.tried() >= counts_to_try(@plan.cores) }
 
 // Safe settings and times with no caps are only needed for the machine and for one with twice its
 // cores.
-pub fn Attempt.is_done(self) -> Bool { @has_all_trials() and @sweep.surveyed() >= 2 * @plan.cores }
+pub fn Attempt.is_done(self) -> Bool { @has_tried_all() and @sweep.compared() >= 2 * @plan.cores }
 
 pub fn Attempt.percent_done(self) -> Int {
-  (trials, surveyed) = (counts_to_try(@plan.cores), 2 * @plan.cores)
-  100 * (min(@sweep.trials.size, trials) + min(@sweep.surveyed(), surveyed)) / (trials + surveyed)
+  (to_try, to_compare) = (counts_to_try(@plan.cores), 2 * @plan.cores)
+  done = min(@sweep.tried(), to_try) + min(@sweep.compared(), to_compare)
+  100 * done / (to_try + to_compare)
 }
 
-// Tries one more count, or surveys one further, and returns the effort that took.
+// Takes the sweep one step further, and returns the effort that took.
 pub fn Attempt.try_next(edit self) -> Int {
   require not @is_done()
   claim @plan == old @plan and @sweep.steps() == old @sweep.steps() + 1
 
-  if @has_all_trials() { @sweep.survey_next() } else { @sweep.try_next() }
+  if @has_tried_all() { @sweep.compare_next() } else { @sweep.try_next() }
 }
 
 // The attempt once it has had about this much more effort, or is done.

@@ -63,7 +63,7 @@ test "trials are kept through a change of cores or deadline, and no other" {
   var plan = Plan(samples.stages_of([(3, 1, 1, [])]), 2, 7, 1), kept: Sweep? = none
   _ = work_out(plan, edit kept)
   plan.apply(change)
-  expect start(plan, kept) is :under_way(attempt) and attempt.sweep.trials.size == trials_kept
+  expect start(plan, kept) is :under_way(attempt) and attempt.sweep.tried() == trials_kept
 }
 
 // Jobs have 4 on both machines, but with twice the memory they have 8 on one and 12 on the other.

@@ -82,6 +82,9 @@ pub fn pick(count: Int?) { @picked = count }
 
 // Until one is picked, it's the recommended count, or else the best that the machine can do.
 pub fn shown_trial(forecast: Forecast) -> Trial {
-  if @picked is some(count) and count <= forecast.trials.size { return forecast.trials[count - 1] }
+  if @picked is some(count) and count <= forecast.sweep.tried() {
+    return forecast.sweep.trial(count)
+  }
+
   forecast.recommended() else forecast.fastest_within(forecast.cores)
 }

@@ -94,8 +94,8 @@ pub fn forecast_of(
   set_aside: Int = 0,
 ) -> Forecast {
   var sweep = Sweep(Build(stages, memory - set_aside), Ram { whole: memory, set_aside })
-  while sweep.trials.size < counts_to_try(cores) { _ = sweep.try_next() }
-  while sweep.surveyed() < 2 * cores { _ = sweep.survey_next() }
+  while sweep.tried() < counts_to_try(cores) { _ = sweep.try_next() }
+  while sweep.compared() < 2 * cores { _ = sweep.compare_next() }
   Forecast(sweep, cores, deadline)
 }
 

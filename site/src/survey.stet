@@ -3,7 +3,7 @@ import ./build { Build }
 import ./caps { Caps, are_enough, are_no_higher }
 import ./demand { Demand }
 import ./schedule { Schedule }
-import ./sweep { finish_time }
+import ./series { finish_time }
 
 // What to tell a build tool that doesn't hold jobs back for memory, and how long it then takes.
 pub data Settings { count: Int, caps: Caps, finish: Int }

@@ -1,118 +1,162 @@
-// Tries a build with one core, then two, and so on.
-import ./build { Build }
+// Everything that's worked out for each count of cores, with this memory and with twice as much.
+//
+// A count is first tried, which gives its time and its idle time for the chart. If the compared
+// machines can run it, it's then compared, which adds its safe settings and its time with no caps.
+import ./build { Build, Capping }
 import ./demand { Demand }
 import ./idle { Idle }
-import ./ram { Ram }
-import ./rules
+import ./ram { Ram, Scale }
 import ./schedule { Schedule }
+import ./series { Series, finish_time }
 import ./survey { Survey }
 
-// How a build goes with this many jobs at once. `roomy_finish` is with twice the memory.
-pub data Trial { cores: Int, finish: Int, idle: Idle, roomy_finish: Int }
+// What's been found with one size of memory: the times with the caps kept and with them emptied,
+// and the safe settings.
+type Study { kept: Series, emptied: Series, survey: Survey }
+  claim @emptied.build == @kept.build.without_caps() and @survey.build == @kept.build
 
-// The same two times, if the build had no caps.
-pub data UncappedTrial { finish: Int, roomy_finish: Int }
+fn Study.new(build: Build, demand: Demand) -> Study {
+  proved require demand.stages == build.stages
 
-// The counts that have been tried so far. None is skipped, since one more core can make a build
-// slower, by starting a job that then gets in the way of a more urgent one.
-// The surveys have the safe settings, with this memory and with twice as much. Those and the
-// uncapped trials are only needed for the counts that the compared machines can run.
+  Study {
+    kept: Series(build),
+    emptied: Series(build.without_caps()),
+    survey: Survey(build, demand),
+  }
+}
+
+// This and the next return their effort, as a sweep's steps do.
+fn Study.survey_next(edit self) -> Int { @survey.try_next(@kept.finish(@survey.found.size + 1)) }
+
+fn Study.try_next_with_no_caps(edit self) -> Int {
+  proved require @emptied.finishes.size < @kept.finishes.size
+
+  if @emptied.build == @kept.build {
+    @emptied.copy_next(@kept)
+    return 0
+  }
+
+  // With no idle time to explain, it's about half the work of trying a count.
+  @emptied.try_next().batches.size / 2
+}
+
+fn Study.up_to(self, tried: Int, compared: Int) -> Study {
+  Study {
+    kept: @kept.up_to(tried),
+    emptied: @emptied.up_to(compared),
+    survey: @survey.up_to(compared),
+  }
+}
+
+// `idle` is only for the machine's own memory, with the caps kept.
 pub type Sweep {
   pub readonly build: Build,
   pub readonly ram: Ram,
-  pub readonly trials: List<Trial>,
-  pub readonly survey: Survey,
-  pub readonly roomy_survey: Survey,
-  pub readonly uncapped: List<UncappedTrial>,
+  idle: List<Idle>,
+  same: Study,
+  twice: Study,
 }
-  claim @build.memory == @ram.for_jobs()
-  claim @survey.build == @build and @roomy_survey.build == roomy_build(@build, @ram)
-  claim every at, trial in @trials { trial.cores == at + 1 }
-  claim every trial in @trials { trial.finish == finish_time(@build, trial.cores) }
-  claim every trial in @trials { trial.idle == idle_time_with(@build, trial.cores) }
-  claim every trial in @trials {
-    trial.roomy_finish == finish_time(@roomy_survey.build, trial.cores)
-  }
-  claim every at, trial in @uncapped {
-    trial.finish == finish_time(@build.without_caps(), at + 1)
-      and trial.roomy_finish == finish_time(roomy_build(@build.without_caps(), @ram), at + 1)
-  }
-
-pub fn finish_time(build: Build, cores: Int) -> Int {
-  claim rules.is_finish(Schedule(build, cores).batches, result)
-
-  Schedule(build, cores).finish
-}
+  claim @build.memory == @ram.for_jobs() and @same.kept.build == @build
+  claim @twice.kept.build == @build.with_memory(@ram.scaled(:twice).for_jobs())
+  claim every at, time in @idle { time == idle_time_with(@build, at + 1) }
+  claim @same.kept.finishes.size == @idle.size and @twice.kept.finishes.size == @idle.size
+  claim @same.emptied.finishes.size == @twice.emptied.finishes.size
 
 pub fn idle_time_with(build: Build, cores: Int) -> Idle {
   idle.idle_time(idle.periods(Schedule(build, cores)))
 }
 
-// The same build on a machine with twice the memory.
-pub fn roomy_build(build: Build, ram: Ram) -> Build { build.with_memory(ram.scaled(:twice).for_jobs()) }
-
 pub fn Sweep.new(build: Build, ram: Ram) -> Sweep {
   require build.memory == ram.for_jobs()
-  claim result.build == build and result.ram == ram and result.trials.is_empty()
+  claim result.build == build and result.ram == ram and result.tried() == 0
 
-  demand = Demand(build)
-  roomy_survey = Survey(roomy_build(build, ram), demand)
-  Sweep { build, ram, trials: [], survey: Survey(build, demand), roomy_survey, uncapped: [] }
+  (demand, roomy) = (Demand(build), build.with_memory(ram.scaled(:twice).for_jobs()))
+  Sweep { build, ram, idle: [], same: Study(build, demand), twice: Study(roomy, demand) }
 }
 
-// Tries one more core. It returns how many batches that laid out, as a measure of the effort.
-pub fn Sweep.try_next(edit self) -> Int {
-  claim @build == old @build and @ram == old @ram and @trials.size == old @trials.size + 1
+fn Sweep.study(self, memory: Scale) -> read Study {
+  if memory == :same { @same } else { @twice }
+}
 
-  cores = @trials.size + 1
-  schedule = Schedule(@build, cores)
-  @trials.push(Trial {
-    cores,
-    finish: schedule.finish,
-    idle: idle.idle_time(idle.periods(schedule)),
-    roomy_finish: finish_time(@roomy_survey.build, cores),
-  })
+pub fn Sweep.series(self, memory: Scale = :same, capping: Capping = :kept) -> read Series {
+  claim result.build == @build.under(capping).with_memory(@ram.scaled(memory).for_jobs())
 
-  schedule.batches.size
+  study = @study(memory)
+  if capping == :kept { study.kept } else { study.emptied }
+}
+
+pub fn Sweep.survey(self, memory: Scale = :same) -> read Survey {
+  claim result.build == @build.with_memory(@ram.scaled(memory).for_jobs())
+
+  @study(memory).survey
+}
+
+// How many counts have been tried.
+pub fn Sweep.tried(self) -> Int { @idle.size }
+
+// How many counts have their safe settings and their time with no caps, for both sizes of memory.
+pub fn Sweep.compared(self) -> Int {
+  min(min(@same.survey.found.size, @twice.survey.found.size), @same.emptied.finishes.size)
 }
 
 pub spec fn Sweep.steps(self) -> Int {
-  @trials.size + @survey.found.size + @roomy_survey.found.size + @uncapped.size
+  @idle.size + @same.survey.found.size + @twice.survey.found.size + @same.emptied.finishes.size
 }
 
-// How many counts have their safe settings and their time with no caps, for both sizes of memory.
-pub fn Sweep.surveyed(self) -> Int {
-  min(min(@survey.found.size, @roomy_survey.found.size), @uncapped.size)
+// Tries one more count. It returns how many batches that laid out with the machine's own memory, as
+// a measure of the effort.
+pub fn Sweep.try_next(edit self) -> Int {
+  claim @build == old @build and @ram == old @ram and @tried() == old @tried() + 1
+
+  schedule = @same.kept.try_next()
+  @idle.push(idle.idle_time(idle.periods(schedule)))
+  _ = @twice.kept.try_next()
+  schedule.batches.size
 }
 
-// Takes whichever of those is behind one count further, and returns the effort.
-pub fn Sweep.survey_next(edit self) -> Int {
-  require @surveyed() < @trials.size
-  claim @build == old @build and @ram == old @ram and @trials == old @trials
+// Does one of the three steps that compare the next count, and returns the effort.
+pub fn Sweep.compare_next(edit self) -> Int {
+  require @compared() < @tried()
+  claim @build == old @build and @ram == old @ram and @tried() == old @tried()
   claim @steps() == old @steps() + 1
 
-  trial = @trials[@surveyed()]
-  if @survey.found.size < trial.cores { return @survey.try_next(trial.finish) }
-  if @roomy_survey.found.size < trial.cores { return @roomy_survey.try_next(trial.roomy_finish) }
-  @try_uncapped(trial)
+  done = @compared()
+  if @same.survey.found.size == done { return @same.survey_next() }
+  if @twice.survey.found.size == done { return @twice.survey_next() }
+  _ = @twice.try_next_with_no_caps()
+  @same.try_next_with_no_caps()
 }
 
-// The trial is that of the same count with the build's own caps.
-fn Sweep.try_uncapped(edit self, trial: Trial) -> Int {
-  proved require @trials.get(@uncapped.size) == trial
-  claim identical(self, Sweep { ..old self, uncapped: @uncapped })
-  claim @uncapped.size == old @uncapped.size + 1
+// Leaves out the counts that were only needed for an earlier plan.
+pub fn Sweep.up_to(self, tried: Int, compared: Int) -> Sweep {
+  require 0 <= tried <= @tried() and 0 <= compared <= @compared()
+  claim result.build == @build and result.ram == @ram
+  claim result.tried() == tried and result.compared() == compared
 
-  build = @build.without_caps()
-  if build == @build {
-    @uncapped.push(UncappedTrial { finish: trial.finish, roomy_finish: trial.roomy_finish })
-    return 0
-  }
+  (same, twice) = (@same.up_to(tried, compared), @twice.up_to(tried, compared))
+  Sweep { ..self, idle: @idle[..tried], same, twice }
+}
 
-  schedule = Schedule(build, trial.cores)
-  roomy_finish = finish_time(roomy_build(build, @ram), trial.cores)
-  @uncapped.push(UncappedTrial { finish: schedule.finish, roomy_finish })
+// How the plan's own build goes with this many jobs at once.
+pub data Trial { cores: Int, finish: Int, idle: Idle }
 
-  // With no idle time to explain, it's about half the work of a trial.
-  schedule.batches.size / 2
+// The trial is one of those that were tried, and its figures are those of its schedule.
+pub spec fn Sweep.has(self, trial: Trial) -> Bool {
+  1 <= trial.cores <= @tried()
+    and trial.finish == finish_time(@build, trial.cores)
+    and trial.idle == idle_time_with(@build, trial.cores)
+}
+
+pub fn Sweep.trial(self, cores: Int) -> Trial {
+  require 1 <= cores <= @tried()
+  claim result.cores == cores and @has(result)
+
+  Trial { cores, finish: @same.kept.finish(cores), idle: @idle[cores - 1] }
+}
+
+pub fn Sweep.trials(self) -> List<Trial> {
+  claim result.size == @tried()
+    and every at, trial in result { trial.cores == at + 1 and @has(trial) }
+
+  List.filled_by(@tried(), at => @trial(at + 1))
 }

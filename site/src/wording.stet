@@ -51,18 +51,18 @@ pub fn recommendation(forecast: Forecast) -> Finding {
     }
   }
 
-  fastest = forecast.fastest_within(forecast.trials.size)
+  fastest = forecast.fastest_within(forecast.sweep.tried())
   lateness = forecast.why_late()
   counts = if lateness is :chain | :caps | :memory {
     "count"
   } else {
-    "count up to {forecast.trials.size}"
+    "count up to {forecast.sweep.tried()}"
   }
 
   cause = if forecast.is_safely_in_time() { settings_meet_it } else { why_late(forecast, lateness) }
   Finding {
     answer: "No {counts} meets the deadline{proviso}",
-    reason: "The fastest from 1 to {forecast.trials.size}{unless_outrun(forecast, fastest.finish)} is "
+    reason: "The fastest from 1 to {forecast.sweep.tried()}{unless_outrun(forecast, fastest.finish)} is "
       + "{jobs_at_once(fastest.cores)}, which takes {time_text(fastest.finish)} and not "
       + "{deadline}. {cause}",
   }
@@ -99,7 +99,7 @@ pub fn suggested_caps(forecast: Forecast) -> List<Text> {
   if lines.is_empty() { lines.push("There's no cap to add.") }
 
   // The settings are only safe with these too.
-  kept = forecast.build.stages.filter(stage => {
+  kept = forecast.sweep.build.stages.filter(stage => {
     stage.cap is not none and not suggestions.any(((changed, _)) => changed.id == stage.id)
   })
 
@@ -122,7 +122,8 @@ pub fn clash(stages: [Stage]) -> Text {
 
 fn why_late(forecast: Forecast, lateness: Lateness) -> Text {
   chain = time_text(forecast.chain.time)
-  memory = "{memory_text(forecast.ram.for_jobs())} of memory{left_for_jobs(forecast.ram)}"
+  memory =
+    "{memory_text(forecast.sweep.ram.for_jobs())} of memory{left_for_jobs(forecast.sweep.ram)}"
   caps = what_caps_add(forecast)
   in_this_order = "in this page's own order of jobs. Another order or other caps might make it."
   match lateness {
@@ -155,7 +156,7 @@ fn listed(stages: [Stage]) -> Text {
 pub fn knee(forecast: Forecast) -> Finding {
   (floor, proviso) = (time_text(forecast.floor), unless_outrun(forecast, forecast.floor))
   found = forecast.knee() else return Finding {
-    answer: "Beyond {forecast.trials.size} cores",
+    answer: "Beyond {forecast.sweep.tried()} cores",
     reason: "They still help at the last count tried. A core for every job would take {floor}{proviso}.",
   }
 
@@ -177,9 +178,10 @@ pub fn knee(forecast: Forecast) -> Finding {
 pub fn limit(forecast: Forecast) -> Finding {
   capped = forecast.lengthened_by()
   longest = if capped.is_empty() { forecast.chain } else { forecast.capped_chain }
-  names = longest.positions.map(at => forecast.build.stages[at].name_for_a_sentence()).join(" → ")
+  names =
+    longest.positions.map(at => forecast.sweep.build.stages[at].name_for_a_sentence()).join(" → ")
   (floor, chain) = (time_text(forecast.floor), time_text(longest.time))
-  held = "With cores to spare, {memory_for_jobs(forecast.ram)} holds the rebuild to {floor}"
+  held = "With cores to spare, {memory_for_jobs(forecast.sweep.ram)} holds the rebuild to {floor}"
     + "{unless_outrun(forecast, forecast.floor)}."
   with_caps = if capped.is_empty() { "" } else { ", with the {caps_on(capped)}" }
   match forecast.limit() {

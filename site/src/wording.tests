@@ -4,6 +4,7 @@ import ./samples {
   Figure, Row, Sketch, Small, crowded, forecast_for, forecast_of, sketched_with_caps, stages_of,
 }
 import ./units { gigabyte }
+import ./series
 
 const for_this_order =
   "in this page's own order of jobs. Another order or other caps might make it."
@@ -76,7 +77,7 @@ test "nothing is ruled out for counts that weren't tried" (
   (stages, memory) = (crowded(crowd, chain), 80 + 20 * spare)
   build = Build(stages, memory)
   jobs = stages.sum(stage => Int(stage.jobs))
-  best = List.filled_by(jobs, at => sweep.finish_time(build, at + 1)).min() else never
+  best = List.filled_by(jobs, at => series.finish_time(build, at + 1)).min() else never
   forecast = forecast_of(stages, 1, memory, best)
   if forecast.recommended() is none { expect forecast.why_late() is not :memory | :chain }
   expect recommendation(forecast).answer != "No count meets the deadline"
@@ -234,7 +235,7 @@ test "a safe time that another order would miss is only given for the page's own
 ) {
   forecast = forecast_of(sketched_with_caps(sketches), cores, 4 + spare, 0)
   settings = forecast.safe_settings()
-  stages = forecast.build.with_caps(settings.caps.of_stages).stages
+  stages = forecast.sweep.build.with_caps(settings.caps.of_stages).stages
   if times_in_other_orders(stages, settings.count, 1000).all(it => it <= settings.finish) { return }
   for sentence in safe_outcome(forecast).split_text(". ") {
     if sentence.contains(time_text(settings.finish)) {

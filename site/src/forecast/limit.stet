@@ -3,12 +3,13 @@ part of forecast
 
 // The count at which more cores stop helping, or none if they still help at the last one tried.
 pub fn Forecast.knee(self) -> Trial? {
-  claim if result is some(found) { @trials.has(found) and found.finish * 100 <= @floor * 105 }
-  claim every trial in @trials {
-    trial.finish * 100 > @floor * 105 or (result is some(found) and found.cores <= trial.cores)
+  claim if result is some(found) { @sweep.has(found) and found.finish * 100 <= @floor * 105 }
+  claim every count in 1..=@sweep.tried() {
+    finish_time(@sweep.build, count) * 100 > @floor * 105
+      or (result is some(found) and found.cores <= count)
   }
 
-  @trials.first_where(trial => is_near(trial.finish, @floor))
+  @sweep.trial(try @sweep.series().fewest_within(slowest_near(@floor)))
 }
 
 // What keeps a build from going faster, however many cores it gets.
@@ -25,7 +26,7 @@ pub fn Forecast.limit(self) -> Limit {
 pub fn Forecast.lengthened_by(self) -> List<Stage> {
   if @capped_chain.time == @chain.time { return [] }
   @capped_chain.positions
-    .map(at => @build.stages[at])
+    .map(at => @sweep.build.stages[at])
     .filter(stage => rounds(stage.jobs, stage.cap) > 1)
 }
 

@@ -4,31 +4,33 @@ part of forecast
 // The smallest count that was tried and meets the deadline.
 pub fn Forecast.recommended(self) -> Trial? {
   claim if result is some(chosen) {
-    @trials.has(chosen)
-      and finish_time(@build, chosen.cores) <= @deadline
-      and every trial in @trials { trial.cores >= chosen.cores or trial.finish > @deadline }
+    @sweep.has(chosen)
+      and finish_time(@sweep.build, chosen.cores) <= @deadline
+      and every count in 1..chosen.cores { finish_time(@sweep.build, count) > @deadline }
   }
 
-  claim (result is none) == every trial in @trials { trial.finish > @deadline }
+  claim (result is none)
+    == every count in 1..=@sweep.tried() { finish_time(@sweep.build, count) > @deadline }
 
-  @trials.first_where(trial => trial.finish <= @deadline)
+  @sweep.trial(try @sweep.series().fewest_within(@deadline))
 }
 
 // The quickest way to use this many cores, which may leave some of them out.
 pub fn Forecast.fastest_within(self, cores: Int) -> Trial {
-  require 1 <= cores <= @trials.size
-  claim result.cores <= cores and @trials.has(result)
-  claim every trial in @trials { trial.cores > cores or result.finish <= trial.finish }
+  require 1 <= cores <= @sweep.tried()
+  claim result.cores <= cores and @sweep.has(result)
+  claim every count in 1..=cores { result.finish <= finish_time(@sweep.build, count) }
 
-  @trials[..cores].min_by(trial => trial.finish) else never
+  series = @sweep.series()
+  @sweep.trial(series.fewest_within(series.best_within(cores)) else never)
 }
 
 // The most memory that this many jobs at once could take if nothing held them back, as under a
 // plain `make -j`.
 pub fn Forecast.unchecked_memory(self, cores: Int) -> Int {
-  claim demand.is_enough(@build.stages, cores, result)
+  claim demand.is_enough(@sweep.build.stages, cores, result)
 
-  @survey.demand.unchecked(cores)
+  @sweep.survey().demand.unchecked(cores)
 }
 
 // What stands in the way if no count that was tried meets the deadline. It's `likely_memory` if a
@@ -41,16 +43,19 @@ pub fn Forecast.why_late(self) -> Lateness {
 
   // Nobody is told to give up on a deadline that some machine could meet, or to buy cores in vain.
   claim if result == :chain {
-    chains.is_unbeatable(@build.stages, :uncapped, @deadline + 1)
+    chains.is_unbeatable(@sweep.build.stages, :uncapped, @deadline + 1)
   }
 
-  claim if result == :caps { chains.is_unbeatable(@build.stages, :capped, @deadline + 1) }
+  claim if result == :caps {
+    chains.is_unbeatable(@sweep.build.stages, :capped, @deadline + 1)
+  }
+
   claim if result is :memory | :likely_memory {
-    @capped_chain.time <= @deadline < unlimited_time(@build)
+    @capped_chain.time <= @deadline < unlimited_time(@sweep.build)
   }
 
   claim if result == :too_few_cores and @recommended() is none {
-    unlimited_time(@build) <= @deadline
+    unlimited_time(@sweep.build) <= @deadline
   }
 
   if @chain.time > @deadline { return :chain }
@@ -61,6 +66,6 @@ pub fn Forecast.why_late(self) -> Lateness {
 
 // If the build has no use for more cores than were tried, every higher count goes as the last did.
 fn Forecast.has_tried_enough(self) -> Bool {
-  unlimited = Schedule(@build, unlimited_cores(@build))
-  idle.periods(unlimited).all(period => period.busy <= @trials.size)
+  unlimited = Schedule(@sweep.build, unlimited_cores(@sweep.build))
+  idle.periods(unlimited).all(period => period.busy <= @sweep.tried())
 }

@@ -13,7 +13,7 @@ test "the recommendation agrees with the model" (sketches: List<Sketch>, deadlin
   forecast = forecast_of(sketched_with_caps(sketches), 4, 9, deadline)
   chosen = forecast.recommended()?.cores else return
   for cores in 1..=chosen {
-    moments = model.play(forecast.build.stages, cores, 9)
+    moments = model.play(forecast.sweep.build.stages, cores, 9)
     expect (moments.size <= deadline) == (cores == chosen)
   }
 }

@@ -12,10 +12,14 @@ pub data Machine { cores: Int, ram: Ram }
 
 pub fn Forecast.machine(self, upgrade: Upgrade) -> Machine {
   claim result.cores == if upgrade is :cores | :both { 2 * @cores } else { @cores }
-  claim result.ram.whole == if upgrade is :memory | :both { 2 * @ram.whole } else { @ram.whole }
-  claim result.ram.set_aside == @ram.set_aside
+  claim result.ram.whole
+    == if upgrade is :memory | :both { 2 * @sweep.ram.whole } else { @sweep.ram.whole }
+  claim result.ram.set_aside == @sweep.ram.set_aside
 
-  Machine { cores: @cores * upgrade.core_scale.factor, ram: @ram.scaled(upgrade.memory_scale) }
+  Machine {
+    cores: @cores * upgrade.core_scale.factor,
+    ram: @sweep.ram.scaled(upgrade.memory_scale),
+  }
 }
 
 // Some count of jobs at once takes this long on the machine, and none takes less.
@@ -29,44 +33,11 @@ pub spec fn is_best_time(build: Build, machine: Machine, time: Int) -> Bool {
     }
 }
 
-// The time on the upgraded machine with this many jobs at once.
-fn Forecast.finish_at(self, count: Int, upgrade: Upgrade, capping: Capping) -> Int {
-  require 1 <= count <= 2 * @cores
-
-  match (capping, upgrade.memory_scale == :twice) {
-    (:kept, false) => @trials[count - 1].finish
-    (:kept, true) => @trials[count - 1].roomy_finish
-    (:emptied, false) => @uncapped[count - 1].finish
-    (:emptied, true) => @uncapped[count - 1].roomy_finish
-  }
-}
-
 // The best time on the upgraded machine, at whichever count suits it.
 pub fn Forecast.finish_with(self, upgrade: Upgrade, capping: Capping = :kept) -> Int {
-  claim is_best_time(@build.under(capping), @machine(upgrade), result)
-  claim every count in 1..=@cores * upgrade.core_scale.factor {
-    result <= @finish_at(count, upgrade, capping)
-  }
+  claim is_best_time(@sweep.build.under(capping), @machine(upgrade), result)
 
-  claim any count in 1..=@cores * upgrade.core_scale.factor {
-    result == @finish_at(count, upgrade, capping)
-  }
-
-  machine = @machine(upgrade)
-  prove every count in 1..=machine.cores {
-    @finish_at(count, upgrade, capping)
-      == finish_time(@build.under(capping).with_memory(machine.ram.for_jobs()), count)
-  }
-
-  var best = @finish_at(1, upgrade, capping)
-  for count in 2..=machine.cores {
-    invariant every fewer in 1..count { best <= @finish_at(fewer, upgrade, capping) }
-    invariant any fewer in 1..count { best == @finish_at(fewer, upgrade, capping) }
-
-    best = min(best, @finish_at(count, upgrade, capping))
-  }
-
-  best
+  @sweep.series(memory: upgrade.memory_scale, capping: capping).best_within(@machine(upgrade).cores)
 }
 
 pub fn Forecast.saving(self, upgrade: Upgrade, capping: Capping = :kept) -> Int {

@@ -11,11 +11,12 @@ spec fn spares_the_system(plan: Plan, upgrade: Upgrade, batches: [Batch], time: 
 
 // That holds for any count, on this machine and with twice the memory.
 pub proof fn schedules_spare_the_system(outcome: Outcome, schedule: Schedule, time: Int) {
-  claim if outcome.answer is :ready(forecast) and schedule.build == forecast.build {
+  claim if outcome.answer is :ready(forecast) and schedule.build == forecast.sweep.build {
     spares_the_system(outcome.plan, :as_it_is, schedule.batches, time)
   }
 
-  claim if outcome.answer is :ready(forecast) and schedule.build == forecast.roomy_survey.build {
+  claim if outcome.answer is :ready(forecast)
+      and schedule.build == forecast.sweep.series(memory: :twice).build {
     spares_the_system(outcome.plan, :memory, schedule.batches, time)
   }
 }
@@ -44,7 +45,7 @@ pub proof fn safe_settings_spare_the_system(
 pub proof fn jobs_get_all_the_rest(outcome: Outcome) {
   claim if outcome.answer is :ready(forecast) {
     plan = outcome.plan
-    forecast.build.memory + plan.set_aside >= plan.memory
-      and forecast.roomy_survey.build.memory + plan.set_aside >= 2 * plan.memory
+    forecast.sweep.build.memory + plan.set_aside >= plan.memory
+      and forecast.sweep.series(memory: :twice).build.memory + plan.set_aside >= 2 * plan.memory
   }
 }

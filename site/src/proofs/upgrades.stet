@@ -13,7 +13,7 @@ pub proof fn uncapped_advice_is_that_of_the_emptied_plan(capped: Outcome, emptie
   }
 
   if capped.answer is :ready(before) and emptied.answer is :ready(after) {
-    is_set_by_its_stages(before.build.without_caps(), after.build)
+    is_set_by_its_stages(before.sweep.build.without_caps(), after.sweep.build)
     prove every upgrade: Upgrade {
       before.finish_with(upgrade, capping: :emptied) == after.finish_with(upgrade)
     }

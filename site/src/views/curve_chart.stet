@@ -4,15 +4,16 @@ import ../curve
 import ../forecast { Forecast }
 import ../idle { Cause }
 import ../results
-import ../sweep { Trial }
+import ../sweep { Sweep, Trial }
 import ../units { time_text }
 import ../wording { jobs_at_once, with_twice_the_memory }
 import ./slider { Slider }
 
 pub view CurveChart(forecast: Forecast, shown: Trial) {
-  live counts = forecast.trials.size
+  live counts = forecast.sweep.tried()
   live top = curve.ceiling(forecast)
-  live has_roomy_line = forecast.trials.any(trial => trial.roomy_finish != trial.finish)
+  live has_roomy_line =
+    forecast.sweep.series(memory: :twice).finishes != forecast.sweep.series().finishes
 
   <section class="panel" id="curve">
     <header>
@@ -21,7 +22,7 @@ pub view CurveChart(forecast: Forecast, shown: Trial) {
         <p>"Each core runs one job at a time. The stripes are time lost to idle cores."</p>
       </hgroup>
       if @has_roomy_line {
-        <p class="key"><i class="dashes"></i>{with_twice_the_memory(forecast.ram)}</p>
+        <p class="key"><i class="dashes"></i>{with_twice_the_memory(forecast.sweep.ram)}</p>
       }
     </header>
     <div class="chart">
@@ -49,7 +50,7 @@ pub view CurveChart(forecast: Forecast, shown: Trial) {
 view Plot(forecast: Forecast, shown: Trial, top: Int, has_roomy_line: Bool) {
   var hovered: Int? = none
   var is_pressed = false
-  live counts = forecast.trials.size
+  live counts = forecast.sweep.tried()
 
   fn count_under(event: PointerEvent) -> Int { curve.count_at(event.x / event.width, @counts) }
 
@@ -80,34 +81,39 @@ view Plot(forecast: Forecast, shown: Trial, top: Int, has_roomy_line: Bool) {
     for mark in axis.time_marks(top, 6) {
       <div class="y-mark" style.bottom="{percent(mark, top)}%"><span>{time_text(mark)}</span></div>
     }
-    <Layers trials={forecast.trials} top={top} has_roomy_line={has_roomy_line}/>
+    <Layers sweep={forecast.sweep} top={top} has_roomy_line={has_roomy_line}/>
     <Landmarks forecast={forecast} top={top}/>
     <Marker trial={shown} counts={@counts} top={top} class="shown"/>
     if @hovered is some(count) and count != shown.cores and count <= @counts {
-      <Marker trial={forecast.trials[count - 1]} counts={@counts} top={top} class="hovered"/>
+      <Marker trial={forecast.sweep.trial(count)} counts={@counts} top={top} class="hovered"/>
     }
   </div>
 }
 
-view Layers(trials: [Trial], top: Int, has_roomy_line: Bool) {
+view Layers(sweep: Sweep, top: Int, has_roomy_line: Bool) {
+  live trials = sweep.trials()
+
   <svg class="layer" viewBox="0 0 100 100" preserveAspectRatio="none">
-    <polygon class="work" points={curve.work_layer(trials, top)}/>
+    <polygon class="work" points={curve.work_layer(@trials, top)}/>
   </svg>
   for cause in Cause.all {
     <svg class="layer idle" data-cause={cause} viewBox="0 0 100 100" preserveAspectRatio="none">
-      <polygon points={curve.idle_layer(trials, top, cause)}/>
+      <polygon points={curve.idle_layer(@trials, top, cause)}/>
     </svg>
   }
   <svg class="layer" viewBox="0 0 100 100" preserveAspectRatio="none">
     if has_roomy_line {
-      <polyline class="roomy" points={curve.roomy_line(trials, top)}/>
+      <polyline
+        class="roomy"
+        points={curve.roomy_line(@trials, sweep.series(memory: :twice).finishes, top)}
+      />
     }
-    <polyline class="finish" points={curve.finish_line(trials, top)}/>
+    <polyline class="finish" points={curve.finish_line(@trials, top)}/>
   </svg>
 }
 
 view Landmarks(forecast: Forecast, top: Int) {
-  live counts = forecast.trials.size
+  live counts = forecast.sweep.tried()
 
   if forecast.knee() is some(knee) {
     <div

@@ -9,7 +9,7 @@ import ../units { memory_text, time_text }
 import ../wording { jobs_at_once, memory_for_jobs }
 
 pub view TimelineChart(forecast: Forecast, count: Int) {
-  live build = forecast.build
+  live build = forecast.sweep.build
   live timeline = Timeline(@build, count)
   live finish = @timeline.schedule.finish
 
@@ -19,7 +19,7 @@ pub view TimelineChart(forecast: Forecast, count: Int) {
         <h2>"The rebuild with {jobs_at_once(count)}"</h2>
         <p>
           "It takes {time_text(@finish)}, and uses at most {memory_text(@timeline.peak_memory())} "
-          "of {memory_for_jobs(forecast.ram)}."
+          "of {memory_for_jobs(forecast.sweep.ram)}."
         </p>
       </hgroup>
       if forecast.recommended() is some(chosen) and chosen.cores != count {

@@ -20,12 +20,12 @@ fn columns_for(ram: Ram) -> List<Column> {
 }
 
 pub view TrialTable(forecast: Forecast) {
-  live columns = columns_for(forecast.ram)
-  live rows = forecast.trials.map(trial => {
+  live columns = columns_for(forecast.sweep.ram)
+  live rows = forecast.sweep.trials().map(trial => {
     Row {
       cores: trial.cores,
       finish: trial.finish,
-      roomy_finish: trial.roomy_finish,
+      roomy_finish: forecast.sweep.series(memory: :twice).finish(trial.cores),
       shares: curve.shares(trial),
     }
   })
@@ -34,7 +34,7 @@ pub view TrialTable(forecast: Forecast) {
   live recommended = forecast.recommended()?.cores
 
   <details class="panel" id="trials">
-    <summary>"All {forecast.trials.size} counts that were tried"</summary>
+    <summary>"All {forecast.sweep.tried()} counts that were tried"</summary>
     <data_table.Table table={@table} label="Counts tried" cards={false} style.max-height="24rem">
       view cell(row, field) {
         match field {

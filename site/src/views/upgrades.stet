@@ -17,9 +17,9 @@ pub view Upgrades(forecast: Forecast) {
           "Each machine's best time if jobs are held back for memory, and its quickest with safe settings. "
           "Both are for this page's own order of jobs."
         </p>
-        if forecast.ram.set_aside > 0 {
+        if forecast.sweep.ram.set_aside > 0 {
           <p>
-            "On each of them, {memory_text(forecast.ram.set_aside)} of the memory is set aside."
+            "On each of them, {memory_text(forecast.sweep.ram.set_aside)} of the memory is set aside."
           </p>
         }
         if forecast.has_caps() {

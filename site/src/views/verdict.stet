@@ -46,15 +46,15 @@ view HowToRun(forecast: Forecast, count: Int) {
   live ignoring = if forecast.has_caps() { " ignores caps, and" } else { "" }
 
   <p class="how-to-run">
-    if @needed <= forecast.build.memory {
+    if @needed <= forecast.sweep.build.memory {
       "Memory holds no job back, and " <code>"make -j{count}"</code>
       " needs {memory_text(@needed)} at most."
     } else {
       "A plain "
       <code>"make -j{count}"</code>
       "{@ignoring} could need up to {memory_text(@needed)}"
-      if forecast.ram.set_aside > 0 {
-        ", more than {keep_figures_whole(wording.memory_for_jobs(forecast.ram))}"
+      if forecast.sweep.ram.set_aside > 0 {
+        ", more than {keep_figures_whole(wording.memory_for_jobs(forecast.sweep.ram))}"
       }
       "."
     }
