@@ -5,6 +5,8 @@ pub type Amount = Int where it >= 0
 // `set_aside` is the part that's kept from jobs. It may be more than the machine has.
 pub data Ram { whole: Amount, set_aside: Amount }
 
+pub fn Ram.has_set_aside(self) -> Bool { @set_aside > 0 }
+
 pub fn Ram.for_jobs(self) -> Amount {
   claim if @set_aside <= @whole { result + @set_aside == @whole } else { result == 0 }
 

@@ -13,19 +13,26 @@ pub fn jobs_at_once(count: Int) -> Text {
   if count == 1 { "1 job at a time" } else { "{count} jobs at once" }
 }
 
-// If memory is set aside, a figure could be the whole or what's left, so these say which it is.
-pub fn left_for_jobs(ram: Ram) -> Str {
-  if ram.set_aside > 0 { " left for jobs" } else { "" }
-}
+// The ways in which a sentence can name the memory that jobs may use.
+pub type MemoryPhrase = amount | the_amount | amount_of_memory | what_the_machine_has
 
-pub fn memory_for_jobs(ram: Ram) -> Text {
-  "{if ram.set_aside > 0 { "the " } else { "" }}{memory_text(ram.for_jobs())}{left_for_jobs(ram)}"
+// If memory is set aside, a figure could be the whole or what's left, so this says which it is.
+pub fn memory_for_jobs(ram: Ram, phrase: MemoryPhrase) -> Text {
+  amount = memory_text(ram.for_jobs())
+  words = match phrase {
+    :the_amount if ram.has_set_aside() => "the {amount}"
+    :amount | :the_amount => amount
+    :amount_of_memory => "{amount} of memory"
+    :what_the_machine_has => "the machine has"
+  }
+
+  if ram.has_set_aside() { "{words} left for jobs" } else { words }
 }
 
 pub fn with_twice_the_memory(ram: Ram) -> Text {
   larger = ram.scaled(:twice)
-  left = if ram.set_aside > 0 { " ({memory_text(larger.for_jobs())} for jobs)" } else { "" }
-  "With {memory_text(larger.whole)}{left}"
+  whole = "With {memory_text(larger.whole)}"
+  if ram.has_set_aside() { "{whole} ({memory_text(larger.for_jobs())} for jobs)" } else { whole }
 }
 
 const settings_meet_it =
@@ -122,25 +129,29 @@ pub fn clash(stages: [Stage]) -> Text {
 
 fn why_late(forecast: Forecast, lateness: Lateness) -> Text {
   chain = time_text(forecast.chain.time)
-  memory =
-    "{memory_text(forecast.sweep.ram.for_jobs())} of memory{left_for_jobs(forecast.sweep.ram)}"
-  caps = what_caps_add(forecast)
+  memory = memory_for_jobs(forecast.sweep.ram, :amount_of_memory)
   in_this_order = "in this page's own order of jobs. Another order or other caps might make it."
-  match lateness {
-    :chain => "No machine can make it, since the longest chain alone takes {chain}.{caps}"
-    :caps => "{caps.trim()} Without caps the longest takes {chain}."
-    :memory => "With {memory}, even a core for every job is too slow {in_this_order}{caps}"
-    :likely_memory => "With {memory}, a core for every job is too slow as well, {in_this_order} "
-      + "The counts in between weren't tried.{caps}"
-    :too_few_cores => "A machine with more cores than that could make it."
+  caps = what_caps_add(forecast)
+  sentences: List<Text?> = match lateness {
+    :chain => ["No machine can make it, since the longest chain alone takes {chain}.", caps]
+    :caps => [caps, "Without caps the longest takes {chain}."]
+    :memory => ["With {memory}, even a core for every job is too slow {in_this_order}", caps]
+    :likely_memory => [
+      "With {memory}, a core for every job is too slow as well, {in_this_order}",
+      "The counts in between weren't tried.",
+      caps,
+    ]
+    :too_few_cores => ["A machine with more cores than that could make it."]
   }
+
+  sentences.filter_map(sentence => sentence).join(" ")
 }
 
-// A sentence to follow another, or nothing if no cap lengthens the longest chain.
-fn what_caps_add(forecast: Forecast) -> Text {
+// It's none if no cap lengthens the longest chain.
+fn what_caps_add(forecast: Forecast) -> Text? {
   stages = forecast.lengthened_by()
-  if stages.is_empty() { return "" }
-  " With the {caps_on(stages)}, the longest chain takes {time_text(forecast.capped_chain.time)}."
+  if stages.is_empty() { return none }
+  "With the {caps_on(stages)}, the longest chain takes {time_text(forecast.capped_chain.time)}."
 }
 
 fn caps_on(stages: [Stage]) -> Text {
@@ -181,7 +192,7 @@ pub fn limit(forecast: Forecast) -> Finding {
   names =
     longest.positions.map(at => forecast.sweep.build.stages[at].name_for_a_sentence()).join(" → ")
   (floor, chain) = (time_text(forecast.floor), time_text(longest.time))
-  held = "With cores to spare, {memory_for_jobs(forecast.sweep.ram)} holds the rebuild to {floor}"
+  held = "With cores to spare, {memory_for_jobs(forecast.sweep.ram, :the_amount)} holds the rebuild to {floor}"
     + "{unless_outrun(forecast, forecast.floor)}."
   with_caps = if capped.is_empty() { "" } else { ", with the {caps_on(capped)}" }
   match forecast.limit() {
@@ -244,7 +255,7 @@ pub fn effect(forecast: Forecast, upgrade: Upgrade, capping: Capping = :kept) ->
 
 pub fn too_large(stage: Stage, ram: Ram) -> Text {
   "One job of “{stage.name_for_a_sentence()}” needs {memory_text(stage.memory)}, and the machine has "
-    + "{memory_text(ram.for_jobs())}{left_for_jobs(ram)}."
+    + "{memory_for_jobs(ram, :amount)}."
 }
 
 pub fn circle(stages: [Stage], positions: [Size]) -> Text {

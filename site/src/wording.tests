@@ -112,6 +112,17 @@ test "a figure for the memory says so if it's only what's left for jobs" {
     .starts_with("With cores to spare, the 8 GB left for jobs holds the rebuild to 30 min.")
 }
 
+test "each way of naming the memory says that it's what's left, just when some is set aside" {
+  (phrase, if_whole, if_left) = each(
+    (MemoryPhrase.amount, "32 GB", "28 GB left for jobs"),
+    (MemoryPhrase.the_amount, "32 GB", "the 28 GB left for jobs"),
+    (MemoryPhrase.amount_of_memory, "32 GB of memory", "28 GB of memory left for jobs"),
+    (MemoryPhrase.what_the_machine_has, "the machine has", "the machine has left for jobs"),
+  )
+  expect memory_for_jobs(Ram { whole: 32 * gigabyte, set_aside: 0 }, phrase) == if_whole
+  expect memory_for_jobs(Ram { whole: 32 * gigabyte, set_aside: 4 * gigabyte }, phrase) == if_left
+}
+
 test "twice the memory first makes up what the machine lacks of the amount that's set aside" {
   expect with_twice_the_memory(Ram { whole: 16 * gigabyte, set_aside: 24 * gigabyte })
     == "With 32 GB (8 GB for jobs)"

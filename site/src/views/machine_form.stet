@@ -3,7 +3,8 @@ import ../document
 import ../plan { Plan }
 import ../quantity { Quantity }
 import ../ram { Ram }
-import ../units { gigabyte, memory_text }
+import ../units { gigabyte }
+import ../wording { memory_for_jobs }
 import ./number_field { NumberField }
 import ./slider { Slider }
 
@@ -74,7 +75,7 @@ view SetAside(ram: Ram, on.change: Int) {
   <div class="dial">
     <span>"Set aside"</span>
     <small id="memory-left" class="muted">
-      if ram.set_aside > 0 { "{memory_text(ram.for_jobs())} left for jobs" }
+      if ram.has_set_aside() { {memory_for_jobs(ram, :amount)} }
     </small>
     <span class="input">
       <NumberField

@@ -6,7 +6,7 @@ import widgets/toasts
 import ../document
 import ../plan { JobCount, Plan, Stage, StageChange, max_stages }
 import ../quantity { Quantity }
-import ../wording { left_for_jobs }
+import ../wording { memory_for_jobs }
 import ./number_field { NumberField, OptionalNumberField }
 
 pub view StageList(plan: Plan) {
@@ -63,7 +63,7 @@ view StageCard(plan: Plan, stage: Stage) {
       if @is_too_large {
         <span
           class="badge danger"
-          data-tip="One job needs more memory than the machine has{left_for_jobs(plan.ram())}."
+          data-tip="One job needs more memory than {memory_for_jobs(plan.ram(), :what_the_machine_has)}."
         >
           "Too large"
         </span>

@@ -19,7 +19,7 @@ pub view TimelineChart(forecast: Forecast, count: Int) {
         <h2>"The rebuild with {jobs_at_once(count)}"</h2>
         <p>
           "It takes {time_text(@finish)}, and uses at most {memory_text(@timeline.peak_memory())} "
-          "of {memory_for_jobs(forecast.sweep.ram)}."
+          "of {memory_for_jobs(forecast.sweep.ram, :the_amount)}."
         </p>
       </hgroup>
       if forecast.recommended() is some(chosen) and chosen.cores != count {

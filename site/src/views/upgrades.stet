@@ -17,7 +17,7 @@ pub view Upgrades(forecast: Forecast) {
           "Each machine's best time if jobs are held back for memory, and its quickest with safe settings. "
           "Both are for this page's own order of jobs."
         </p>
-        if forecast.sweep.ram.set_aside > 0 {
+        if forecast.sweep.ram.has_set_aside() {
           <p>
             "On each of them, {memory_text(forecast.sweep.ram.set_aside)} of the memory is set aside."
           </p>

@@ -53,8 +53,8 @@ view HowToRun(forecast: Forecast, count: Int) {
       "A plain "
       <code>"make -j{count}"</code>
       "{@ignoring} could need up to {memory_text(@needed)}"
-      if forecast.sweep.ram.set_aside > 0 {
-        ", more than {keep_figures_whole(wording.memory_for_jobs(forecast.sweep.ram))}"
+      if forecast.sweep.ram.has_set_aside() {
+        ", more than {keep_figures_whole(wording.memory_for_jobs(forecast.sweep.ram, :the_amount))}"
       }
       "."
     }
