@@ -1,6 +1,6 @@
 // Puts a forecast into words.
 import ./build { Capping }
-import ./forecast { Forecast, Lateness, Upgrade, near_enough_percent }
+import ./forecast { Forecast, Lateness, Statement, Upgrade, near_enough_percent }
 import ./plan { NameRefusal, Stage, max_name_length }
 import ./ram { Ram }
 import ./sweep { Trial }
@@ -38,18 +38,14 @@ pub fn with_twice_the_memory(ram: Ram) -> Text {
 const settings_meet_it =
   "The safe settings do meet it on this machine, since caps can make a build quicker."
 
-// The page's other answers are for the person's own caps, and say so where safe settings do better.
-pub fn unless_capped(is_outdone: Bool) -> Str {
-  if is_outdone { " without more caps" } else { "" }
-}
-
-// This is for a time that's called the best with this memory, whatever the cores.
-fn unless_outrun(forecast: Forecast, time: Int) -> Str {
-  unless_capped(forecast.quickest_safe(:cores).finish < time)
+// What to add to a statement so that the safe settings don't contradict it.
+pub fn unless_capped(forecast: Forecast, statement: Statement) -> Str {
+  if forecast.is_outdone_by_caps(statement) { " without more caps" } else { "" }
 }
 
 pub fn recommendation(forecast: Forecast) -> Finding {
-  (deadline, proviso) = (time_text(forecast.deadline), unless_capped(forecast.is_outdone_by_caps()))
+  deadline = time_text(forecast.deadline)
+  proviso = unless_capped(forecast, :no_fewer_jobs_are_in_time)
   if forecast.recommended() is some(chosen) {
     return Finding {
       answer: "Run {jobs_at_once(chosen.cores)}",
@@ -58,20 +54,15 @@ pub fn recommendation(forecast: Forecast) -> Finding {
     }
   }
 
-  fastest = forecast.fastest_within(forecast.sweep.tried())
-  lateness = forecast.why_late()
-  counts = if lateness is :chain | :caps | :memory {
-    "count"
-  } else {
-    "count up to {forecast.sweep.tried()}"
-  }
-
+  (tried, lateness) = (forecast.sweep.tried(), forecast.why_late())
+  counts = if lateness is :chain | :caps | :memory { "count" } else { "count up to {tried}" }
   cause = if forecast.is_safely_in_time() { settings_meet_it } else { why_late(forecast, lateness) }
+  fastest = forecast.fastest_within(tried)
+  fastest_proviso = unless_capped(forecast, :best_with_this_memory(fastest.finish))
   Finding {
     answer: "No {counts} meets the deadline{proviso}",
-    reason: "The fastest from 1 to {forecast.sweep.tried()}{unless_outrun(forecast, fastest.finish)} is "
-      + "{jobs_at_once(fastest.cores)}, which takes {time_text(fastest.finish)} and not "
-      + "{deadline}. {cause}",
+    reason: "The fastest from 1 to {tried}{fastest_proviso} is {jobs_at_once(fastest.cores)}, "
+      + "which takes {time_text(fastest.finish)} and not {deadline}. {cause}",
   }
 }
 
@@ -87,7 +78,7 @@ fn fit_to_machine(forecast: Forecast, chosen: Trial) -> Text {
     return "That's {missing} more than you have. {settings_meet_it}"
   }
 
-  proviso = unless_capped(forecast.quickest_safe(:as_it_is).finish < best)
+  proviso = unless_capped(forecast, :best_on_this_machine(best))
   "This machine is {missing} short, and takes {time_text(best)} at best{proviso}."
 }
 
@@ -165,7 +156,8 @@ fn listed(stages: [Stage]) -> Text {
 }
 
 pub fn knee(forecast: Forecast) -> Finding {
-  (floor, proviso) = (time_text(forecast.floor), unless_outrun(forecast, forecast.floor))
+  floor = time_text(forecast.floor)
+  proviso = unless_capped(forecast, :best_with_this_memory(forecast.floor))
   found = forecast.knee() else return Finding {
     answer: "Beyond {forecast.sweep.tried()} cores",
     reason: "They still help at the last count tried. A core for every job would take {floor}{proviso}.",
@@ -193,7 +185,7 @@ pub fn limit(forecast: Forecast) -> Finding {
     longest.positions.map(at => forecast.sweep.build.stages[at].name_for_a_sentence()).join(" → ")
   (floor, chain) = (time_text(forecast.floor), time_text(longest.time))
   held = "With cores to spare, {memory_for_jobs(forecast.sweep.ram, :the_amount)} holds the rebuild to {floor}"
-    + "{unless_outrun(forecast, forecast.floor)}."
+    + "{unless_capped(forecast, :best_with_this_memory(forecast.floor))}."
   with_caps = if capped.is_empty() { "" } else { ", with the {caps_on(capped)}" }
   match forecast.limit() {
     :memory => Finding {

@@ -42,9 +42,25 @@ pub fn Forecast.clash(self) -> List<Stage> {
   if positions.size > @cores { [] } else { positions.map(at => @sweep.build.stages[at]) }
 }
 
-// Caps can make a build quicker, so safe settings on this machine or one with twice the cores can
-// meet the deadline with a count that's smaller than the recommended one, or where there's none.
-pub fn Forecast.is_outdone_by_caps(self) -> Bool {
-  safe = @sweep.survey().best_for(2 * @cores, @deadline)
-  safe.finish <= @deadline and not (@recommended() is some(chosen) and chosen.cores <= safe.count)
+// The things that the page says about the person's own caps, and that more caps could make untrue,
+// since caps can make a build quicker.
+pub type Statement =
+  | no_fewer_jobs_are_in_time
+  | best_with_this_memory(time: Int)
+  | best_on_this_machine(time: Int)
+  | misses_the_deadline(Upgrade)
+
+// Whether some safe settings that were found go against it. A statement that isn't about one
+// machine's cores is held against those for twice the cores, which are all that were found.
+pub fn Forecast.is_outdone_by_caps(self, statement: Statement) -> Bool {
+  match statement {
+    :no_fewer_jobs_are_in_time => {
+      safe = @sweep.survey().best_for(2 * @cores, @deadline)
+      safe.finish <= @deadline
+        and not (@recommended() is some(chosen) and chosen.cores <= safe.count)
+    }
+    :best_with_this_memory(time) => @quickest_safe(:cores).finish < time
+    :best_on_this_machine(time) => @quickest_safe(:as_it_is).finish < time
+    :misses_the_deadline(upgrade) => @quickest_safe(upgrade).finish <= @deadline
+  }
 }

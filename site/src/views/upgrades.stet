@@ -52,7 +52,7 @@ view MachineRow(forecast: Forecast, upgrade: Upgrade, slowest: Int) {
       }
       if @finish > forecast.deadline {
         <small class="danger">
-          "misses the deadline{wording.unless_capped(@safe_finish <= forecast.deadline)}"
+          "misses the deadline{wording.unless_capped(forecast, :misses_the_deadline(upgrade))}"
         </small>
       }
     </div>
