@@ -179,41 +179,28 @@ pub fn knee(forecast: Forecast) -> Finding {
 }
 
 pub fn limit(forecast: Forecast) -> Finding {
-  capped = forecast.lengthened_by()
-  longest = if capped.is_empty() { forecast.chain } else { forecast.capped_chain }
-  names =
-    longest.positions.map(at => forecast.sweep.build.stages[at].name_for_a_sentence()).join(" → ")
-  (floor, chain) = (time_text(forecast.floor), time_text(longest.time))
-  held = "With cores to spare, {memory_for_jobs(forecast.sweep.ram, :the_amount)} holds the rebuild to {floor}"
-    + "{unless_capped(forecast, :best_with_this_memory(forecast.floor))}."
+  (longest, capped) = (forecast.limiting_chain(), forecast.lengthened_by())
+  stages = longest.positions.map(at => forecast.sweep.build.stages[at])
+  (names, time) =
+    (stages.map(stage => stage.name_for_a_sentence()).join(" → "), time_text(longest.time))
   with_caps = if capped.is_empty() { "" } else { ", with the {caps_on(capped)}" }
-  match forecast.limit() {
-    :memory => Finding {
-      answer: "Memory",
-      reason: "{held} Its longest chain takes only {chain}{with_caps}.",
-    }
-    :both => Finding {
-      answer: if forecast.is_held_by_caps() {
-        "Memory and the {caps_on(capped)}"
-      } else {
-        "Memory and a chain"
-      },
-      reason: "{held} {names} takes {chain}{with_caps}.",
-    }
-    :chain if forecast.is_held_by_caps() => Finding {
-      answer: "The {caps_on(capped)}",
-      reason: "{names} takes at least {chain}{with_caps}. Without caps the longest chain takes "
-        + "{time_text(forecast.chain.time)}.",
-    }
-    :chain if longest.positions.size == 1 and capped.is_empty() => Finding {
-      answer: "The length of a job",
-      reason: "One job of “{names}” takes {chain} on any machine.",
-    }
-    :chain => Finding {
-      answer: "A chain of stages",
-      reason: "{names} takes at least {chain} on any machine{with_caps}.",
-    }
+  held =
+    "With cores to spare, {memory_for_jobs(forecast.sweep.ram, :the_amount)} holds the rebuild to "
+      + "{time_text(forecast.floor)}{unless_capped(forecast, :best_with_this_memory(forecast.floor))}."
+  (answer, reason) = match forecast.limit() {
+    :memory => ("Memory", "{held} Its longest chain takes only {time}{with_caps}.")
+    :memory_and_caps =>
+      ("Memory and the {caps_on(capped)}", "{held} {names} takes {time}{with_caps}.")
+    :memory_and_chain => ("Memory and a chain", "{held} {names} takes {time}{with_caps}.")
+    :caps => (
+      "The {caps_on(capped)}",
+      "{names} takes at least {time}{with_caps}. Without caps the longest chain takes {time_text(forecast.chain.time)}.",
+    )
+    :one_job => ("The length of a job", "One job of “{names}” takes {time} on any machine.")
+    :chain => ("A chain of stages", "{names} takes at least {time} on any machine{with_caps}.")
   }
+
+  Finding { answer, reason }
 }
 
 pub fn better_buy(forecast: Forecast, capping: Capping = :kept) -> Finding {

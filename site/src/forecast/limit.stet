@@ -13,13 +13,36 @@ pub fn Forecast.knee(self) -> Trial? {
 }
 
 // What keeps a build from going faster, however many cores it gets.
-pub type Limit = memory | chain | both
+pub type Limit = memory | memory_and_caps | memory_and_chain | caps | one_job | chain
+
+// How much of the blame goes to memory.
+type Blame = whole | shared | nothing
+
+table limit_for(on_memory: Blame, is_held_by_caps: Bool, is_one_job: Bool) -> Limit {
+  :whole   | _     | _     => :memory
+  :shared  | true  | _     => :memory_and_caps
+  :shared  | false | _     => :memory_and_chain
+  :nothing | true  | _     => :caps
+  :nothing | false | true  => :one_job
+  :nothing | false | false => :chain
+}
+
+pub fn Forecast.limit(self) -> Limit {
+  is_held_by_caps = not is_near(@capped_chain.time, @chain.time)
+  is_one_job = @chain.positions.size == 1 and @lengthened_by().is_empty()
+  limit_for(@blame_on_memory(), is_held_by_caps, is_one_job)
+}
 
 // With a core for every job, only memory can keep a build from the time of its longest chain,
 // rounds included. It gets all the blame if it more than doubles that time.
-pub fn Forecast.limit(self) -> Limit {
-  if is_near(@floor, @capped_chain.time) { return :chain }
-  if @floor > 2 * @capped_chain.time { :memory } else { :both }
+fn Forecast.blame_on_memory(self) -> Blame {
+  if is_near(@floor, @capped_chain.time) { return :nothing }
+  if @floor > 2 * @capped_chain.time { :whole } else { :shared }
+}
+
+// The longest chain with its rounds counted. On a tie it's the one that owes nothing to caps.
+pub fn Forecast.limiting_chain(self) -> read Chain {
+  if @lengthened_by().is_empty() { @chain } else { @capped_chain }
 }
 
 // The stages whose caps make the longest chain longer than it would be without any.
@@ -29,6 +52,3 @@ pub fn Forecast.lengthened_by(self) -> List<Stage> {
     .map(at => @sweep.build.stages[at])
     .filter(stage => rounds(stage.jobs, stage.cap) > 1)
 }
-
-// Whether caps add enough to the longest chain to be called the limit in its place.
-pub fn Forecast.is_held_by_caps(self) -> Bool { not is_near(@capped_chain.time, @chain.time) }
