@@ -1,5 +1,5 @@
 // The changes that an answer offers to make to its plan.
-import ./forecast { Upgrade }
+import ./forecast { Machine, Upgrade }
 import ./outcome { Outcome }
 import ./plan { Change, CoreCount, Memory, NewCap, Plan }
 
@@ -33,15 +33,17 @@ pub fn Offer.change(self, outcome: Outcome, plan: Plan) -> Change? {
       caps = forecast.suggestions().map(((stage, cap)) => NewCap { id: stage.id, cap })
       if caps.is_empty() { none } else { :lower_caps(caps) }
     }
-    (:machine(upgrade), :ready(forecast)) => {
-      machine = forecast.machine(upgrade)
-      :machine(try CoreCount.of(machine.cores), try Memory.of(machine.ram.whole))
-    }
+    (:machine(upgrade), :ready(forecast)) => change_to(forecast.machine(upgrade))
 
     // As a change of memory alone, it would be undone together with one that was just typed.
     (:enough_memory, :impossible(:too_large(_))) => :machine(plan.cores, try enough_memory(plan))
     else => none
   }
+}
+
+// It's none if the machine has more cores or memory than a plan may have.
+pub fn change_to(machine: Machine) -> Change? {
+  :machine(try CoreCount.of(machine.cores), try Memory.of(machine.ram.whole))
 }
 
 // Room for the largest job and what's set aside, unless that's more than a machine may have.

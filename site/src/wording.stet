@@ -4,7 +4,7 @@ import ./forecast { Forecast, Lateness, Statement, Upgrade, near_enough_percent 
 import ./plan { NameRefusal, Stage, max_name_length }
 import ./ram { Ram }
 import ./sweep { Trial }
-import ./units { memory_text, time_text }
+import ./units { keep_figures_whole, memory_text, time_text }
 
 // A short answer, and the sentences that back it up.
 pub data Finding { answer: Text, reason: Text }
@@ -80,6 +80,29 @@ fn fit_to_machine(forecast: Forecast, chosen: Trial) -> Text {
 
   proviso = unless_capped(forecast, :best_on_this_machine(best))
   "This machine is {missing} short, and takes {time_text(best)} at best{proviso}."
+}
+
+// A sentence with a command in it, which is drawn as code.
+pub data AboutACommand { before: Text, command: Text, after: Text }
+
+// A count alone doesn't keep a real build within memory, so the page says when it wouldn't.
+pub fn plain_make(forecast: Forecast, count: Int) -> AboutACommand {
+  (command, needed) = ("make -j{count}", memory_text(forecast.unchecked_memory(count)))
+  if forecast.fits_unchecked(count) {
+    return AboutACommand {
+      before: "Memory holds no job back, and",
+      command,
+      after: "needs {needed} at most.",
+    }
+  }
+
+  var after = "could need up to {needed}"
+  if forecast.has_caps() { after = "ignores caps, and {after}" }
+  if forecast.sweep.ram.has_set_aside() {
+    after += ", more than {keep_figures_whole(memory_for_jobs(forecast.sweep.ram, :the_amount))}"
+  }
+
+  AboutACommand { before: "A plain", command, after: "{after}." }
 }
 
 // What to do about a stage's cap, given the one that it has.
@@ -203,7 +226,24 @@ pub fn limit(forecast: Forecast) -> Finding {
   Finding { answer, reason }
 }
 
-pub fn better_buy(forecast: Forecast, capping: Capping = :kept) -> Finding {
+// The better upgrade, and which caps it's for if the plan has any.
+pub data Advice { heading: Text?, finding: Finding }
+
+// Caps that were only taken for want of memory would hide what more of it saves. So the advice with
+// no caps is given too, unless it reads the same.
+pub fn upgrade_advice(forecast: Forecast) -> List<Advice> {
+  kept = better_buy(forecast)
+  if not forecast.has_caps() { return [Advice { heading: none, finding: kept }] }
+  var advice: List<Advice> = [Advice { heading: "With your caps kept", finding: kept }]
+  emptied = better_buy(forecast, capping: :emptied)
+  if emptied != kept {
+    advice.push(Advice { heading: "With no caps", finding: emptied })
+  }
+
+  advice
+}
+
+fn better_buy(forecast: Forecast, capping: Capping = :kept) -> Finding {
   (cores, memory) =
     (effect(forecast, :cores, capping: capping), effect(forecast, :memory, capping: capping))
   compared = "Twice the cores {cores}, and twice the memory {memory}."

@@ -15,6 +15,19 @@ pub fn Forecast.recommended(self) -> Trial? {
   @sweep.trial(try @sweep.series().fewest_within(@deadline))
 }
 
+// This machine can run the recommended count, or else it takes more cores or more caps to meet the
+// deadline, or else nothing that was found meets it.
+pub type Standing = met | short | missed
+
+pub fn Forecast.standing(self) -> Standing {
+  match @recommended() {
+    some(chosen) if chosen.cores <= @cores => :met
+    some(_) => :short
+    none if @is_safely_in_time() => :short
+    none => :missed
+  }
+}
+
 // The quickest way to use this many cores, which may leave some of them out.
 pub fn Forecast.fastest_within(self, cores: Int) -> Trial {
   require 1 <= cores <= @sweep.tried()
@@ -31,6 +44,10 @@ pub fn Forecast.unchecked_memory(self, cores: Int) -> Int {
   claim demand.is_enough(@sweep.build.stages, cores, result)
 
   @sweep.survey().demand.unchecked(cores)
+}
+
+pub fn Forecast.fits_unchecked(self, cores: Int) -> Bool {
+  @unchecked_memory(cores) <= @sweep.build.memory
 }
 
 // What stands in the way if no count that was tried meets the deadline. It's `likely_memory` if a

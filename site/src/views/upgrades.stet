@@ -1,7 +1,7 @@
 // The machine beside three larger ones.
 import ../axis { percent }
 import ../forecast { Forecast, Upgrade }
-import ../plan { max_cores, max_memory }
+import ../offer { change_to }
 import ../units { memory_text, time_text }
 import ../wording
 import ./offer_button { OfferButton }
@@ -36,14 +36,13 @@ pub view Upgrades(forecast: Forecast) {
 }
 
 view MachineRow(forecast: Forecast, upgrade: Upgrade, slowest: Int) {
-  live cores = forecast.machine(upgrade).cores
-  live memory = forecast.machine(upgrade).ram.whole
+  live machine = forecast.machine(upgrade)
   live finish = forecast.finish_with(upgrade)
   live safe_finish = forecast.quickest_safe(upgrade).finish
-  live machine = "{@cores.with_noun("core", "cores")}, {memory_text(@memory)}"
+  live size = "{@machine.cores.with_noun("core", "cores")}, {memory_text(@machine.ram.whole)}"
 
   <li data-upgrade={upgrade}>
-    <div class="name"><b>{upgrade.label}</b><small class="muted">{@machine}</small></div>
+    <div class="name"><b>{upgrade.label}</b><small class="muted">{@size}</small></div>
     <div class="track"><div class="bar" style.width="{percent(@finish, slowest)}%"></div></div>
     <div class="time">
       <b>{time_text(@finish)}</b>
@@ -61,8 +60,8 @@ view MachineRow(forecast: Forecast, upgrade: Upgrade, slowest: Int) {
       <small class="muted">"with safe settings"</small>
       if @safe_finish > forecast.deadline { <small class="danger">"misses the deadline"</small> }
     </div>
-    if upgrade != :as_it_is and @cores <= max_cores and @memory <= max_memory {
-      <OfferButton offer={:machine(upgrade)} class="small" aria-label="Try it: {@machine}">
+    if upgrade != :as_it_is and change_to(@machine) is not none {
+      <OfferButton offer={:machine(upgrade)} class="small" aria-label="Try it: {@size}">
         "Try it"
       </OfferButton>
     }

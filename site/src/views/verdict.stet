@@ -5,25 +5,20 @@ import ../forecast { Forecast }
 import ../offer { enough_memory }
 import ../plan { Plan }
 import ../units { keep_figures_whole, memory_text }
-import ../wording { Finding }
+import ../wording { AboutACommand, Finding }
 import ./offer_button { OfferButton }
 import ./safe_settings { SafeSettings }
 
 pub view Verdict(forecast: Forecast) {
   live advice = wording.recommendation(forecast)
-  live chosen = forecast.recommended()
-  live standing: Literal = match @chosen {
-    some(trial) if trial.cores <= forecast.cores => "met"
-    some(_) => "short"
-    none if forecast.is_safely_in_time() => "short"
-    none => "missed"
-  }
 
-  <section class="panel verdict" data-standing={@standing} aria-label="Recommendation">
+  <section class="panel verdict" data-standing={forecast.standing()} aria-label="Recommendation">
     <div class="answer" role="status">
       <h2>{@advice.answer}</h2>
       <p>{keep_figures_whole(@advice.reason)}</p>
-      if @chosen is some(trial) { <HowToRun forecast={forecast} count={trial.cores}/> }
+      if forecast.recommended() is some(chosen) {
+        <HowToRun sentence={wording.plain_make(forecast, chosen.cores)}/>
+      }
     </div>
     <SafeSettings forecast={forecast}/>
     <dl class="findings">
@@ -34,40 +29,16 @@ pub view Verdict(forecast: Forecast) {
         <Fact finding={wording.limit(forecast)}/>
       </Question>
       <Question icon={icons.trending_up} text="The better upgrade">
-        <BetterBuy forecast={forecast}/>
+        for at, upgrade in wording.upgrade_advice(forecast) key at {
+          <Fact heading={upgrade.heading} finding={upgrade.finding}/>
+        }
       </Question>
     </dl>
   </section>
 }
 
-// A count alone doesn't keep a real build within memory, so the page says when it wouldn't.
-view HowToRun(forecast: Forecast, count: Int) {
-  live needed = forecast.unchecked_memory(count)
-  live ignoring = if forecast.has_caps() { " ignores caps, and" } else { "" }
-
-  <p class="how-to-run">
-    if @needed <= forecast.sweep.build.memory {
-      "Memory holds no job back, and " <code>"make -j{count}"</code>
-      " needs {memory_text(@needed)} at most."
-    } else {
-      "A plain "
-      <code>"make -j{count}"</code>
-      "{@ignoring} could need up to {memory_text(@needed)}"
-      if forecast.sweep.ram.has_set_aside() {
-        ", more than {keep_figures_whole(wording.memory_for_jobs(forecast.sweep.ram, :the_amount))}"
-      }
-      "."
-    }
-  </p>
-}
-
-// Caps that were only taken for want of memory would hide what more of it saves.
-view BetterBuy(forecast: Forecast) {
-  live kept = wording.better_buy(forecast)
-  live emptied = wording.better_buy(forecast, capping: :emptied)
-
-  <Fact proviso={if forecast.has_caps() { "With your caps kept" } else { none }} finding={@kept}/>
-  if @emptied != @kept { <Fact proviso="With no caps" finding={@emptied}/> }
+view HowToRun(sentence: AboutACommand) {
+  <p class="how-to-run">"{sentence.before} " <code>{sentence.command}</code> " {sentence.after}"</p>
 }
 
 view Question(icon: icons.Drawing, text: Str, children: view()) {
@@ -77,9 +48,9 @@ view Question(icon: icons.Drawing, text: Str, children: view()) {
   </div>
 }
 
-view Fact(proviso: Str? = none, finding: Finding) {
+view Fact(heading: Text? = none, finding: Finding) {
   <dd>
-    if proviso is some(words) { <span class="proviso">"{words}: "</span> }
+    if heading is some(words) { <span class="proviso">"{words}: "</span> }
     <strong>{finding.answer}</strong>
   </dd>
   <dd class="muted">{keep_figures_whole(finding.reason)}</dd>
