@@ -4,7 +4,7 @@ import widgets/dialog
 import widgets/shortcuts
 import widgets/toasts
 import widgets/tooltips
-import ./document
+import ./editor
 import ./entry
 import ./forecast { Forecast }
 import ./results
@@ -19,8 +19,8 @@ import ./views/upgrades { Upgrades }
 import ./views/verdict { Impossible, Verdict }
 
 // Undo doesn't outlast a reload, so a plan of the person's own is only replaced if they say so.
-claim before document.open(_) {
-  document.has_example() returned true or dialog.confirm returned true
+claim before editor.open(_) {
+  editor.has_example() returned true or dialog.confirm returned true
 }
 
 type Shortcut = undo | redo
@@ -36,8 +36,8 @@ view Page() {
   fn press(key: KeyEvent) {
     shortcut = @listener.press(key, commands) else return
     match shortcut {
-      :undo => document.undo_change()
-      :redo => document.redo_change()
+      :undo => editor.undo_change()
+      :redo => editor.redo_change()
     }
   }
 
@@ -57,8 +57,8 @@ view Page() {
     </header>
     <main class="workspace">
       <div class="inputs">
-        <MachineForm plan={document.plan}/>
-        <StageList plan={document.plan}/>
+        <MachineForm plan={editor.plan}/>
+        <StageList plan={editor.plan}/>
       </div>
       <Results/>
     </main>

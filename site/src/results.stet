@@ -1,6 +1,6 @@
 // What has been worked out from the plan, and which count is being looked at.
 import worker
-import ./document
+import ./editor
 import ./entry
 import ./forecast { Forecast }
 import ./offer { Offer }
@@ -17,15 +17,15 @@ const batches_per_report = 200_000
 pub var outcome: Outcome? = none
 pub var progress: Int? = none
 
-tested claim @progress is not none or (@outcome?.plan else document.plan) == document.plan
+tested claim @progress is not none or (@outcome?.plan else editor.plan) == editor.plan
 
 // It's kept even when it's half done, since a change of cores or deadline can use the same trials.
 var sweep: Sweep? = none
 
 task work_out {
-  restart on document.plan
+  restart on editor.plan
 
-  current = copy document.plan
+  current = copy editor.plan
   @outcome = await outcome_of(current)
   @progress = none
 }
@@ -69,10 +69,10 @@ pub action accept(offer: Offer) {
 
   // A screen reader can press a button while the focus is still in a field.
   await entry.finish()
-  asked = copy document.plan
-  await until @outcome?.plan == asked or document.plan != asked
-  if document.plan != asked { return }
-  document.change(offer.change(@outcome else return, asked) else return)
+  asked = copy editor.plan
+  await until @outcome?.plan == asked or editor.plan != asked
+  if editor.plan != asked { return }
+  editor.change(offer.change(@outcome else return, asked) else return)
 }
 
 // The count that the person has chosen to look at, if any.

@@ -4,7 +4,7 @@ import codec
 import json
 import router
 import widgets/toasts
-import ./document
+import ./editor
 import ./plan { Plan }
 import ./results
 
@@ -24,7 +24,7 @@ fn address_without_fragment() -> Text { router.url.cut('#').0 }
 pub action copy_link() {
   skip if running
 
-  if await Clipboard.write(link_to(document.plan)) {
+  if await Clipboard.write(link_to(editor.plan)) {
     toasts.show("A link to this plan is copied.", kind: :success)
   } else {
     toasts.show("This browser wouldn't copy the link.", kind: :error)
@@ -44,8 +44,8 @@ action open_shared(found: Plan?) {
   queue if running
 
   shared = found else return toasts.show("That link's plan couldn't be read.", kind: :error)
-  if shared == document.plan { return }
-  if not await document.may_replace("Open the plan in this link?") { return }
-  document.open(shared)
+  if shared == editor.plan { return }
+  if not await editor.may_replace("Open the plan in this link?") { return }
+  editor.open(shared)
   results.pick(none)
 }

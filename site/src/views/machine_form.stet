@@ -1,5 +1,5 @@
 // The machine's cores and memory, and the deadline.
-import ../document
+import ../editor
 import ../plan { Plan }
 import ../quantity { Quantity }
 import ../ram { Ram }
@@ -27,7 +27,7 @@ pub view MachineForm(plan: Plan) {
       quantity={:cores}
       stops={usual_cores}
       number={plan.cores}
-      on.change={document.change(:cores(value))}
+      on.change={editor.change(:cores(value))}
     />
     <Dial
       label="Memory"
@@ -35,16 +35,16 @@ pub view MachineForm(plan: Plan) {
       quantity={:memory}
       stops={usual_memory}
       number={plan.memory}
-      on.change={document.change(:memory(value))}
+      on.change={editor.change(:memory(value))}
     />
-    <SetAside ram={plan.ram()} on.change={document.change(:set_aside(value))}/>
+    <SetAside ram={plan.ram()} on.change={editor.change(:set_aside(value))}/>
     <Dial
       label="Deadline"
       unit="min"
       quantity={:deadline}
       stops={usual_deadlines}
       number={plan.deadline_minutes}
-      on.change={document.change(:deadline(value))}
+      on.change={editor.change(:deadline(value))}
     />
   </section>
 }

@@ -3,7 +3,7 @@ import icons { Icon }
 import text_search
 import widgets/combobox { MultiSelect, Option }
 import widgets/toasts
-import ../document
+import ../editor
 import ../plan { JobCount, Plan, Stage, StageChange, max_stages }
 import ../quantity { Quantity }
 import ../wording { memory_for_jobs }
@@ -32,14 +32,14 @@ pub view StageList(plan: Plan) {
 }
 
 fn add_stage() {
-  document.change(:add_stage)
-  if document.plan.stages.last() is some(added) { Window.focus("stage-name-{added.id}") }
+  editor.change(:add_stage)
+  if editor.plan.stages.last() is some(added) { Window.focus("stage-name-{added.id}") }
 }
 
 view StageCard(plan: Plan, stage: Stage) {
   live is_too_large = stage.memory > plan.ram().for_jobs()
 
-  fn change(part: StageChange) { document.change(:stage(stage.id, part)) }
+  fn change(part: StageChange) { editor.change(:stage(stage.id, part)) }
 
   fn rename(typed: Str) {
     name = plan.read_name(stage.id, typed) catch refusal {
@@ -71,7 +71,7 @@ view StageCard(plan: Plan, stage: Stage) {
       <button
         class="icon ghost small"
         aria-label="Remove {stage.name}"
-        on.click={document.change(:remove_stage(stage.id))}
+        on.click={editor.change(:remove_stage(stage.id))}
       >
         <Icon name={icons.trash_2}/>
       </button>

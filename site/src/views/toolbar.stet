@@ -2,7 +2,7 @@
 import icons { Icon }
 import widgets/menus
 import widgets/toasts
-import ../document
+import ../editor
 import ../examples { Example }
 import ../results
 import ../sharing
@@ -13,8 +13,8 @@ pub view Toolbar() {
       class="icon ghost"
       aria-label="Undo"
       data-tip="Undo"
-      disabled={not document.can_undo}
-      on.click={document.undo_change()}
+      disabled={not editor.can_undo}
+      on.click={editor.undo_change()}
     >
       <Icon name={icons.undo_2}/>
     </button>
@@ -22,8 +22,8 @@ pub view Toolbar() {
       class="icon ghost"
       aria-label="Redo"
       data-tip="Redo"
-      disabled={not document.can_redo}
-      on.click={document.redo_change()}
+      disabled={not editor.can_redo}
+      on.click={editor.redo_change()}
     >
       <Icon name={icons.redo_2}/>
     </button>
@@ -42,8 +42,8 @@ pub view Toolbar() {
 action start_from(example: Example) {
   skip if running
 
-  if not await document.may_replace("Start from “{example.label}”?") { return }
-  if not document.has_example() { toasts.show("Undo brings back the plan that you had.") }
-  document.open(example.plan())
+  if not await editor.may_replace("Start from “{example.label}”?") { return }
+  if not editor.has_example() { toasts.show("Undo brings back the plan that you had.") }
+  editor.open(example.plan())
   results.pick(none)
 }
