@@ -5,8 +5,9 @@ import widgets/shortcuts
 import widgets/toasts
 import widgets/tooltips
 import ./editor
-import ./entry
 import ./forecast { Forecast }
+import ./picker
+import ./pressing
 import ./results
 import ./views/curve_chart { CurveChart }
 import ./views/machine_form { MachineForm }
@@ -33,7 +34,7 @@ const commands = [
 view Page() {
   var listener = shortcuts.Listener()
 
-  fn press(key: KeyEvent) {
+  fn run_shortcut(key: KeyEvent) {
     shortcut = @listener.press(key, commands) else return
     match shortcut {
       :undo => editor.undo_change()
@@ -43,9 +44,9 @@ view Page() {
 
   <div
     class="page"
-    on.keydown={press(event)}
-    on.mousedown={entry.begin_press(event)}
-    on.mouseup={entry.end_press()}
+    on.keydown={run_shortcut(event)}
+    on.mousedown={pressing.begin(event)}
+    on.mouseup={pressing.end()}
   >
     <header class="masthead">
       <Icon name={icons.cpu} class="logo"/>
@@ -98,7 +99,7 @@ view NoStages() {
 }
 
 view Report(forecast: Forecast) {
-  live shown = results.shown_trial(forecast)
+  live shown = picker.shown_trial(forecast)
 
   <Verdict forecast={forecast}/>
   <CurveChart forecast={forecast} shown={@shown}/>

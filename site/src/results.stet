@@ -1,12 +1,9 @@
-// What has been worked out from the plan, and which count is being looked at.
+// What has been worked out from the plan.
 import worker
 import ./editor
-import ./entry
-import ./forecast { Forecast }
-import ./offer { Offer }
 import ./outcome { Attempt, Outcome, start }
 import ./plan { Plan }
-import ./sweep { Sweep, Trial }
+import ./sweep { Sweep }
 
 // The page lays out about this many batches at a time itself, so a small build's answer comes at
 // once. The rest is left to a worker, so that editing stays quick.
@@ -60,31 +57,4 @@ fn carried_on(attempt: Attempt) -> Sweep {
 
   _ = await Window.next_frame()
   attempt.after(batches_per_frame).sweep
-}
-
-// Waits for the answer to the plan as it is now, and takes that answer's offer. It does nothing if
-// the plan changes again first.
-pub action accept(offer: Offer) {
-  restart if running
-
-  // A screen reader can press a button while the focus is still in a field.
-  await entry.finish()
-  asked = copy editor.plan
-  await until @outcome?.plan == asked or editor.plan != asked
-  if editor.plan != asked { return }
-  editor.change(offer.change(@outcome else return, asked) else return)
-}
-
-// The count that the person has chosen to look at, if any.
-var picked: Int? = none
-
-pub fn pick(count: Int?) { @picked = count }
-
-// Until one is picked, it's the recommended count, or else the best that the machine can do.
-pub fn shown_trial(forecast: Forecast) -> Trial {
-  if @picked is some(count) and count <= forecast.sweep.tried() {
-    return forecast.sweep.trial(count)
-  }
-
-  forecast.recommended() else forecast.fastest_within(forecast.cores)
 }

@@ -5,8 +5,8 @@ import json
 import router
 import widgets/toasts
 import ./editor
+import ./picker
 import ./plan { Plan }
-import ./results
 
 const prefix = "plan="
 
@@ -47,5 +47,5 @@ action open_shared(found: Plan?) {
   if shared == editor.plan { return }
   if not await editor.may_replace("Open the plan in this link?") { return }
   editor.open(shared)
-  results.pick(none)
+  picker.pick(none)
 }

@@ -3,7 +3,7 @@ import ../axis { percent }
 import ../curve
 import ../forecast { Forecast }
 import ../idle { Cause }
-import ../results
+import ../picker
 import ../sweep { Sweep, Trial }
 import ../units { time_text }
 import ../wording { jobs_at_once, with_twice_the_memory }
@@ -40,7 +40,7 @@ pub view CurveChart(forecast: Forecast, shown: Trial) {
         min="1"
         max={@counts}
         position={shown.cores}
-        on.slide={results.pick(value)}
+        on.slide={picker.pick(value)}
       />
     </div>
     <Shares trial={shown}/>
@@ -57,11 +57,11 @@ view Plot(forecast: Forecast, shown: Trial, top: Int, has_roomy_line: Bool) {
   // A finger may turn out to be scrolling the page, so it only picks a count when it's lifted.
   fn follow(event: PointerEvent) {
     @hovered = count_under(event)
-    if @is_pressed and not event.touch { results.pick(@hovered) }
+    if @is_pressed and not event.touch { picker.pick(@hovered) }
   }
 
   fn release(event: PointerEvent) {
-    if @is_pressed { results.pick(count_under(event)) }
+    if @is_pressed { picker.pick(count_under(event)) }
     @is_pressed = false
   }
 

@@ -1,5 +1,5 @@
 // A slider that a finger can scroll over.
-import ../entry
+import ../pressing
 
 // A browser has chosen whether to scroll by the time that a finger has gone this many pixels.
 const deciding_distance = 16.0
@@ -38,7 +38,7 @@ pub view Slider(position: Int, on.slide: Int, ...input) {
 
     @finger = next
     held = @held_back.take()
-    await entry.finish()
+    await pressing.leave_field()
     if held is some(to) { on.slide(to) }
   }
 

@@ -2,8 +2,8 @@
 import ../axis { percent }
 import ../forecast { Forecast }
 import ../idle { Cause }
+import ../picker
 import ../plan { Stage }
-import ../results
 import ../timeline { Spot, Step, Timeline }
 import ../units { memory_text, time_text }
 import ../wording { jobs_at_once, memory_for_jobs }
@@ -23,7 +23,7 @@ pub view TimelineChart(forecast: Forecast, count: Int) {
         </p>
       </hgroup>
       if forecast.recommended() is some(chosen) and chosen.cores != count {
-        <button class="small" on.click={results.pick(none)}>
+        <button class="small" on.click={picker.pick(none)}>
           "Back to the recommended {chosen.cores}"
         </button>
       }

@@ -4,7 +4,7 @@ import widgets/menus
 import widgets/toasts
 import ../editor
 import ../examples { Example }
-import ../results
+import ../picker
 import ../sharing
 
 pub view Toolbar() {
@@ -45,5 +45,5 @@ action start_from(example: Example) {
   if not await editor.may_replace("Start from “{example.label}”?") { return }
   if not editor.has_example() { toasts.show("Undo brings back the plan that you had.") }
   editor.open(example.plan())
-  results.pick(none)
+  picker.pick(none)
 }
