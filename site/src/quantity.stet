@@ -3,12 +3,13 @@ import ./plan { max_cores, max_jobs, max_memory, max_minutes }
 import ./units { decimal_text, minute, read_hundredths, read_whole }
 
 // `least` and `most` are in hundredths unless the quantity is whole.
-pub table Quantity | is_whole: Bool | least: Int | most: Int {
-  cores            | true           | 1          | max_cores
-  jobs             | true           | 1          | max_jobs
-  deadline         | true           | 1          | max_minutes
-  time             | false          | 1          | max_minutes * minute
-  memory           | false          | 0          | max_memory
+pub table Quantity | is_whole: Bool | may_be_empty: Bool | least: Int | most: Int {
+  cores            | true           | false              | 1          | max_cores
+  jobs             | true           | false              | 1          | max_jobs
+  cap              | true           | true               | 1          | max_jobs
+  deadline         | true           | false              | 1          | max_minutes
+  time             | false          | false              | 1          | max_minutes * minute
+  memory           | false          | false              | 0          | max_memory
 }
 
 pub fn Quantity.read(self, typed: Str) -> Int? {
@@ -24,7 +25,13 @@ pub fn Quantity.write(self, number: Int) -> Text {
 
 pub fn Quantity.requirement(self) -> Text {
   range = "from {@write(@least)} to {@write(@most)}"
-  if @is_whole { "a whole number {range}" } else { "a number {range}, with two decimals at most" }
+  number = if @is_whole {
+    "a whole number {range}"
+  } else {
+    "a number {range}, with two decimals at most"
+  }
+
+  if @may_be_empty { "{number}, or empty for none" } else { number }
 }
 
 test "the ends of each range are accepted, and nothing past them" (quantity: Quantity) {

@@ -7,7 +7,7 @@ import ../editor
 import ../plan { JobCount, Plan, Stage, StageChange, max_stages }
 import ../quantity { Quantity }
 import ../wording { memory_for_jobs }
-import ./number_field { NumberField, OptionalNumberField }
+import ./number_field { NumberField }
 
 pub view StageList(plan: Plan) {
   live jobs = plan.stages.sum(stage => Int(stage.jobs))
@@ -101,13 +101,14 @@ view StageCard(plan: Plan, stage: Stage) {
       />
       <label>
         "Cap"
-        <OptionalNumberField
+        <NumberField
           label="Cap for {stage.name}"
-          quantity={:jobs}
+          quantity={:cap}
           number={stage.cap.map(cap => Int(cap))}
           placeholder="None"
           data-tip="The most of its jobs that run at once"
-          on.change={change(:cap(value.map(cap => JobCount(cap))))}
+          on.change={change(:cap(JobCount(value)))}
+          on.empty={change(:cap(none))}
         />
       </label>
     </div>
