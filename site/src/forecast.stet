@@ -37,7 +37,7 @@ pub type Forecast {
   pub readonly floor: Int,
 }
   claim @cores >= 1 and @sweep.tried() >= 2 * @cores and @sweep.tried() == counts_to_try(@cores)
-  claim @sweep.compared() == 2 * @cores
+  claim @sweep.has_compared_just(2 * @cores)
   claim is_binding(@sweep.build, :uncapped, @chain)
     and is_binding(@sweep.build, :capped, @capped_chain)
   claim @floor <= unlimited_time(@sweep.build)

@@ -25,7 +25,7 @@ fn Study.new(build: Build, demand: Demand) -> Study {
   }
 }
 
-// This and the next return their effort, as a sweep's steps do.
+// This and `try_next_with_no_caps` return their effort, as a sweep's steps do.
 fn Study.survey_next(edit self) -> Int { @survey.try_next(@kept.finish(@survey.found.size + 1)) }
 
 fn Study.try_next_with_no_caps(edit self) -> Int {
@@ -99,6 +99,10 @@ pub fn Sweep.compared(self) -> Int {
   min(min(@same.survey.found.size, @twice.survey.found.size), @same.emptied.finishes.size)
 }
 
+pub spec fn Sweep.has_compared_just(self, counts: Int) -> Bool {
+  @same.survey.found.size == counts and @twice.survey.found.size == counts and @same.emptied.finishes.size == counts
+}
+
 pub spec fn Sweep.steps(self) -> Int {
   @idle.size + @same.survey.found.size + @twice.survey.found.size + @same.emptied.finishes.size
 }
@@ -131,7 +135,7 @@ pub fn Sweep.compare_next(edit self) -> Int {
 pub fn Sweep.up_to(self, tried: Int, compared: Int) -> Sweep {
   require 0 <= tried <= @tried() and 0 <= compared <= @compared()
   claim result.build == @build and result.ram == @ram
-  claim result.tried() == tried and result.compared() == compared
+  claim result.tried() == tried and result.has_compared_just(compared)
 
   (same, twice) = (@same.up_to(tried, compared), @twice.up_to(tried, compared))
   Sweep { ..self, idle: @idle[..tried], same, twice }
