@@ -22,6 +22,12 @@ test "each machine has its best time and what it saves" {
   expect tab.texts(css(".findings strong"))[2] == "More cores"
 }
 
+test "a saving is worked out from exact times, and rounded by itself" {
+  tab = open_tab("/")
+  expect tab.texts(css("[data-upgrade=as_it_is] .time > *")) == ["1 h 44 min"]
+  expect tab.texts(css("[data-upgrade=memory] .time > *")) == ["1 h 12 min", "saves 32 min 30 s"]
+}
+
 test "each machine has its quickest safe time, and keeps the person's caps" {
   tab = open_with(plan_of(compile_then_link(), cores: 16, gb: 32, deadline: 50))
   notice = "Your caps are kept on all four machines."

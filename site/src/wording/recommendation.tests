@@ -100,6 +100,18 @@ test "a machine isn't called short of cores if safe settings are in time on it" 
   }
 }
 
+test "a machine's best time is only given for its own caps, if late safe settings are quicker" {
+  rows = [
+    Row { name: "A", jobs: 3, minutes: 3, gb: 0 },
+    Row { name: "B", jobs: 5, minutes: 1, gb: 3 },
+    Row { name: "C", jobs: 6, minutes: 1, gb: 1 },
+  ]
+  forecast = forecast_for(rows, cores: 4, gb: 7, deadline: 4)
+  expect safe_outcome(forecast).contains("It takes 5 min")
+  expect recommendation(forecast).reason
+    .ends_with("This machine is 1 core short, and takes 6 min at best without more caps.")
+}
+
 // The deadline is the quickest safe time, so the safe settings always meet it.
 test "the recommendation never contradicts the safe settings" (
   sketches: List<Sketch>,
