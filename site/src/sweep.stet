@@ -100,7 +100,9 @@ pub fn Sweep.compared(self) -> Int {
 }
 
 pub spec fn Sweep.has_compared_just(self, counts: Int) -> Bool {
-  @same.survey.found.size == counts and @twice.survey.found.size == counts and @same.emptied.finishes.size == counts
+  @same.survey.found.size == counts
+    and @twice.survey.found.size == counts
+    and @same.emptied.finishes.size == counts
 }
 
 pub spec fn Sweep.steps(self) -> Int {
